@@ -1,0 +1,142 @@
+// The note that the shift on duty is still working on, and every change that can be made to it.
+import json { Json }
+import ./aged { AgedText, Shift, Stamp }
+import ./note { Id, Note, Paragraph, Removal, Section }
+
+// `carried` has the paragraphs as the previous note left them. A paragraph is never taken out of
+// `paragraphs`. It's listed in `closed` with its reason, so that it can be reopened.
+pub type Draft {
+  pub readonly shift: Shift,
+  pub readonly operator: Text,
+  pub readonly sections: List<Section>,
+  pub readonly carried: List<Paragraph>,
+  pub readonly paragraphs: List<Paragraph>,
+  pub readonly closed: Map<Id, Text>,
+}
+  // No edit can make it forget what the previous note said.
+  claim every method { @carried == old @carried and @shift == old @shift }
+
+pub Draft is Json { is_saved = true }
+
+// Starts the next shift's note from the previous one, under the sections that are now in force. A
+// section that has been dropped from those stays until its last paragraph has gone.
+pub fn Draft.begin(previous: Note?, take operator: Text, in_force: [Section]) -> Draft {
+  // Carrying a note forward keeps every paragraph, and refreshes nothing.
+  claim if previous is some(note) {
+    result.shift == note.shift + 1
+      and result.carried == note.paragraphs
+      and result.paragraphs.size == note.paragraphs.size
+      and every at, was in note.paragraphs {
+        result.paragraphs[at].id == was.id and result.paragraphs[at].text == was.text
+      }
+  }
+
+  carried: List<Paragraph> = if previous is some(note) { note.paragraphs } else { [] }
+  paragraphs = carried.map(was => Paragraph {
+    ..was,
+    section: in_force.first_where(section => section.name == was.section.name) else was.section,
+  })
+
+  var sections = copy in_force
+  for paragraph in paragraphs { sections.push_unique(paragraph.section) }
+  shift = if previous is some(note) { note.shift + 1 } else { 1 }
+  Draft { shift, operator, sections, carried, paragraphs, closed: Map() }
+}
+
+// Adds a paragraph at that position. Copied text keeps the stamps that it comes with.
+pub fn Draft.add(edit self, at: Size, take section: Section, take text: AgedText) {
+  require at <= @paragraphs.size
+
+  claim @paragraphs[at].text == old text
+  claim @paragraphs == (old @paragraphs)[..at] + [@paragraphs[at]] + (old @paragraphs)[at..]
+
+  id = Id { shift: @shift, serial: @paragraphs.size + 1 }
+  @paragraphs.insert(at, Paragraph { id, section, text })
+}
+
+// Replaces a range of one paragraph's text.
+pub fn Draft.replace(edit self, at: Size, from: Size, to: Size, inserted: AgedText) {
+  require at < @paragraphs.size and from <= to <= @paragraphs[at].text.glyphs.size
+
+  spec was = old @paragraphs[at].text.glyphs
+  claim @paragraphs[at].text.glyphs == was[..from] + inserted.glyphs + was[to..]
+  claim only_text_changed(old @paragraphs, @paragraphs, at)
+
+  // Whatever is typed, a paragraph stays overdue while any of its overdue text is left.
+  claim every now: Moment {
+    every position, glyph in was {
+      if (position < from or position >= to)
+          and glyph.is_overdue((old @paragraphs)[at].section.limit(), now) {
+        @paragraphs[at].is_overdue(now)
+      }
+    }
+  }
+
+  @paragraphs[at].text.replace(from, to, inserted)
+}
+
+// Records that the operator has checked one paragraph, and that it's still true.
+pub fn Draft.confirm(edit self, at: Size, now: Moment) {
+  require at < @paragraphs.size
+
+  claim not @paragraphs[at].is_overdue(now)
+  claim only_text_changed(old @paragraphs, @paragraphs, at)
+  claim @paragraphs[at].text.glyphs.map(glyph => glyph.char)
+    == (old @paragraphs)[at].text.glyphs.map(glyph => glyph.char)
+
+  @paragraphs[at].text.restamp(Stamp.new(@shift, now, :confirmed))
+}
+
+spec fn only_text_changed(before: [Paragraph], after: [Paragraph], changed: Int) -> Bool {
+  after.size == before.size and every at, was in before {
+    after[at].id == was.id
+      and after[at].section == was.section
+      and (at == changed or after[at].text == was.text)
+  }
+}
+
+// Moves a paragraph so that it's at position `to`, in that section.
+pub fn Draft.move(edit self, from: Size, to: Size, take section: Section) {
+  require from < @paragraphs.size and to < @paragraphs.size
+
+  // Its text keeps its stamps, and the other paragraphs are untouched.
+  spec was = old @paragraphs
+  claim @paragraphs[to] == Paragraph { ..was[from], section: old section }
+  claim @paragraphs[..to] + @paragraphs[to + 1..] == was[..from] + was[from + 1..]
+
+  paragraph = @paragraphs.remove(from)
+  @paragraphs.insert(to, Paragraph { ..paragraph, section })
+}
+
+pub fn Draft.close(edit self, id: Id, take reason: Text) { @closed[id] = reason }
+
+pub fn Draft.reopen(edit self, id: Id) { _ = @closed.swap_remove(id) }
+
+// Whether the paragraph will be in the note.
+pub fn Draft.keeps(self, paragraph: Paragraph) -> Bool {
+  claim result
+    == (not @closed.has(paragraph.id) and any glyph in paragraph.text.glyphs { glyph.char != ' ' })
+
+  not @closed.has(paragraph.id) and not paragraph.text.is_blank()
+}
+
+pub fn Draft.must_confirm(self, paragraph: Paragraph, now: Moment) -> Bool {
+  @keeps(paragraph) and paragraph.is_overdue(now)
+}
+
+// Returns the note as it stands, not yet signed.
+pub fn Draft.to_note(self, now: Moment) -> Note {
+  claim result.shift == @shift and result.ended == now and not result.is_signed
+  claim result.paragraphs == @paragraphs.filter(paragraph => @keeps(paragraph))
+
+  // Each paragraph of the previous note is still there, or is listed with the words that it had.
+  claim every was in @carried {
+    (any kept in result.paragraphs { kept.id == was.id })
+      != (any removal in result.removed { removal.paragraph == was })
+  }
+
+  kept = @paragraphs.filter(paragraph => @keeps(paragraph))
+  gone = @carried.filter(was => not kept.any(paragraph => paragraph.id == was.id))
+  removed = gone.map(paragraph => Removal { paragraph, reason: @closed.get(paragraph.id) else "" })
+  Note.unsigned(@shift, @operator, now, @sections, kept, removed)
+}
