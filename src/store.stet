@@ -1,0 +1,159 @@
+// The folder that holds the notes. Each shift's note is a file that's written once, and the draft
+// is one more that's replaced as it changes.
+import codec
+import io
+import json { Json }
+import sha256
+import ./aged { Shift }
+import ./draft { Draft }
+import ./note { Note, Section }
+
+pub const draft_file = "draft.json"
+const sections_file = "sections.json"
+
+const first_sections: List<Section> = [
+  Section { name: "Safety", limit_hours: 24 },
+  Section { name: "Readings", limit_hours: 4 },
+  Section { name: "Equipment", limit_hours: 72 },
+  Section { name: "Work in progress", limit_hours: 48 },
+  Section { name: "General", limit_hours: 168 },
+]
+
+// The part of a note that's kept in memory. The rest is read when it's needed.
+pub data Duty is Json { shift: Shift, operator: Text, ended: Moment, is_signed: Bool }
+
+// The checksum is of the content's exact text, and shows if anything else has changed the file.
+data Sealed is Json { sha256: Text, content: json.RawJson }
+
+pub data BadFile { name: Text, problem: Text }
+
+pub BadFile is Shown {
+  fn text(self) -> Text { "{@name} {@problem}" }
+}
+
+// `duties` has the notes that could be read, oldest first. `last_shift` is 0 in a new folder.
+pub type Store {
+  folder: Path,
+  pub readonly duties: Map<Shift, Duty>,
+  pub readonly last_shift: Size,
+}
+
+// An old note that can't be read mustn't stop a handover, so it's only left out of `duties`. The
+// last one has to be sound, since the next is made from it.
+pub fn Store.open(folder: Path) -> Store {
+  files = io.Folder.open_to_read(folder)
+  shifts = files.list_names().filter_map(name => shift_of(name)).sorted()
+  last_shift = Size(shifts.last() else 0)
+  var duties = Map<Shift, Duty>()
+  for shift in shifts {
+    duties[shift] = read_duty(files, shift) catch e {
+      if shift == last_shift { fail e }
+      continue
+    }
+  }
+
+  Store { folder, duties, last_shift }
+}
+
+fn note_file(shift: Shift) -> Text { "shift-{shift.zero_pad(6)}.json" }
+
+fn shift_of(name: Str) -> Shift? {
+  digits = try (try name.strip_prefix("shift-")).strip_suffix(".json")
+  shift = try Shift.of(try Size.of(try digits.to_int()))
+  if note_file(shift) == name { shift } else { none }
+}
+
+fn read_duty(files: io.Folder, shift: Shift) -> Duty {
+  name = note_file(shift)
+  duty = json.decode<Duty>(unseal(files, name)) catch json.Error(e) { fail unreadable(name, e) }
+  if duty.shift != shift { fail BadFile { name, problem: "holds another shift's note" } }
+  duty
+}
+
+pub fn Store.read_note(self, shift: Shift) -> Note {
+  name = note_file(shift)
+  content = unseal(io.Folder.open_to_read(@folder), name)
+  note = json.decode_saved<Note>(content) catch e { fail unreadable(name, e) }
+  if note.shift != shift { fail BadFile { name, problem: "holds another shift's note" } }
+  note
+}
+
+pub fn Store.read_last_note(self) -> Note? { @read_note(try Shift.of(@last_shift)) }
+
+// Fails if the shift already has a note.
+pub fn Store.file(edit self, note: Note) {
+  require note.shift == @last_shift + 1
+
+  io.Folder.open_to_edit(@folder).save_new(note_file(note.shift), seal(json.encode_raw(note)))
+  @duties[note.shift] = Duty {
+    shift: note.shift,
+    operator: note.operator,
+    ended: note.ended,
+    is_signed: note.is_signed,
+  }
+
+  @last_shift += 1
+}
+
+// Filing a note leaves its draft behind, to be ignored here. That makes signing a single write.
+pub fn Store.read_draft(self) -> Draft? {
+  files = io.Folder.open_to_read(@folder)
+  if not files.exists(draft_file) { return none }
+  content = unseal(files, draft_file)
+  draft = json.decode_saved<Draft>(content) catch e { fail unreadable(draft_file, e) }
+  if draft.shift <= @last_shift { return none }
+  if draft.shift - 1 > @last_shift {
+    fail BadFile { name: note_file(draft.shift - 1), problem: "is missing" }
+  }
+
+  draft
+}
+
+pub fn Store.save_draft(self, draft: Draft) {
+  files = io.Folder.open_to_edit(@folder)
+
+  // `read_draft` would ignore this one, so saving it would only seem to work.
+  name = note_file(draft.shift)
+  if files.exists(name) { fail BadFile { name, problem: "has already been filed" } }
+  files.save(draft_file, seal(json.encode_raw(draft)))
+}
+
+// If there's no such file, this writes one for the terminal to edit.
+pub fn Store.sections(self) -> List<Section> {
+  files = io.Folder.open_to_edit(@folder)
+  if not files.exists(sections_file) {
+    files.save_new(sections_file, "{json.pretty(json.encode(first_sections))}\n")
+  }
+
+  content = files.read(sections_file)
+  sections = json.decode_strict<List<Section>>(content) catch e {
+    fail unreadable(sections_file, e)
+  }
+
+  names = Set.of(sections.map(section => section.name))
+  if names.is_empty() or names.size < sections.size or names.any(name => name.is_blank()) {
+    fail BadFile { name: sections_file, problem: "must list sections, each with a name of its own" }
+  }
+
+  sections
+}
+
+fn checksum(content: json.RawJson) -> Text { codec.hex(sha256.sha256(content.text())) }
+
+fn seal(take content: json.RawJson) -> Text {
+  "{json.encode(Sealed { sha256: checksum(content), content })}\n"
+}
+
+fn unseal(files: io.Folder, name: Str) -> Text {
+  bytes = files.read(name)
+  sealed = json.decode<Sealed>(bytes) catch e { fail unreadable(name, e) }
+  if sealed.sha256 != checksum(sealed.content) {
+    fail BadFile { name, problem: "has been changed since it was saved" }
+  }
+
+  sealed.content.json()
+}
+
+fn unreadable(name: Str, cause: json.Error) -> BadFile {
+  BadFile { name, problem: "can't be read: {cause}" }
+}

@@ -1,0 +1,121 @@
+import system { FakeDisk }
+import ./helpers { draft_after, first_note, hour }
+
+with Fs, Disk, FileInfo, FileControl = FakeDisk.new()
+
+const first_file = "notes/shift-000001.json"
+
+fn new_store() -> Store {
+  io.make_folders("notes")
+  Store.open("notes")
+}
+
+fn store_with_two_notes() -> Store {
+  var store = new_store()
+  store.file(first_note())
+  store.file(draft_after(first_note(), "Bob").to_note(hour(24)))
+  store
+}
+
+fn tamper_with(path: Str) { Fs.files[path] = Fs.files[path].replace("62 bar", "26 bar") }
+
+test "notes read back as they were filed" {
+  filed = store_with_two_notes()
+  store = Store.open("notes")
+  expect store.read_note(1) == first_note() and store.read_last_note()?.operator == "Bob"
+  expect store.duties == filed.duties and store.last_shift == 2
+}
+
+test "a shift's note can't be filed over, even by a program that hasn't seen it" {
+  var store = new_store(), other = Store.open("notes")
+  store.file(first_note())
+  rival = Draft.begin(none, "Bob", []).to_note(hour(2))
+  expect other.file(rival) fails io.Error { reason: :exists, .. }
+  expect store.read_note(1) == first_note()
+}
+
+test "a draft is kept until its shift's note is filed" {
+  var store = new_store()
+  expect store.read_draft() is none
+  store.file(first_note())
+  var draft = draft_after(first_note(), "Bob")
+  draft.close(draft.paragraphs[0].id, "gauge is out")
+  store.save_draft(draft)
+  expect store.read_draft() == draft
+  store.file(draft.to_note(hour(24)))
+  expect store.read_draft() is none
+  expect store.save_draft(draft) fails BadFile { problem: "has already been filed", .. }
+}
+
+test "an old note that has been changed is refused, but the folder still opens" {
+  _ = store_with_two_notes()
+  tamper_with(first_file)
+  store = Store.open("notes")
+  expect store.duties.keys() == [2]
+  expect store.read_note(1) fails BadFile { problem: "has been changed since it was saved", .. }
+}
+
+test "the folder doesn't open if its last note has been changed or swapped" {
+  _ = store_with_two_notes()
+  tamper_with("notes/shift-000002.json")
+  expect Store.open("notes") fails BadFile { name: "shift-000002.json", .. }
+  Fs.files["notes/shift-000002.json"] = Fs.files[first_file]
+  expect Store.open("notes") fails BadFile { problem: "holds another shift's note", .. }
+}
+
+test "a draft shows that the note before it is missing" {
+  store = new_store()
+  store.save_draft(draft_after(first_note(), "Bob"))
+  expect store.read_draft() fails BadFile { name: "shift-000001.json", problem: "is missing" }
+}
+
+test "other files in the folder are ignored" {
+  for name in ["shift-1.json", "shift-000000.json", "shift-000001.json.bak", "shift-.json"] {
+    Fs.files["notes/{name}"] = []
+  }
+
+  expect Store.open("notes").last_shift == 0
+}
+
+test "the sections are written out once, and can then be edited" {
+  store = new_store()
+  expect store.sections() == first_sections
+  io.save("notes/sections.json", `[{"name": "Tanks", "limit_hours": 2}]`)
+  expect store.sections() == [Section { name: "Tanks", limit_hours: 2 }]
+}
+
+test "sections that make no sense are refused" {
+  store = new_store()
+  io.save(
+    "notes/sections.json",
+    each(
+      "[]",
+      `[{"name": "A", "limit_hours": 0}]`,
+      `[{"name": " ", "limit_hours": 1}]`,
+      `[{"name": "A", "limit_days": 1}]`,
+      `[{"name": "A", "limit_hours": 1}, {"name": "A", "limit_hours": 2}]`,
+    ),
+  )
+  expect store.sections() fails BadFile { name: "sections.json", .. }
+}
+
+test "after a power cut while signing, there's either the whole note or the draft" {
+  var store = new_store()
+  store.file(first_note())
+  draft = draft_after(first_note(), "Bob")
+  store.save_draft(draft)
+  note = draft.to_note(hour(2)).signed() else panic("nothing is overdue")
+
+  Disk.power_loss_after = each(0..10)
+  var was_filed = true
+  store.file(note) catch _ { was_filed = false }
+  Disk.restart(each(0..10))
+
+  after = Store.open("notes")
+  expect after.read_note(1) == first_note()
+  if was_filed or after.last_shift == 2 {
+    expect after.read_note(2) == note and after.read_draft() is none
+  } else {
+    expect after.read_draft() == draft
+  }
+}
