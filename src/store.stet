@@ -22,6 +22,10 @@ const first_sections: List<Section> = [
 // The part of a note that's kept in memory. The rest is read when it's needed.
 pub data Duty is Json { shift: Shift, operator: Text, ended: Moment, is_signed: Bool }
 
+pub fn Duty.of(note: Note) -> Duty {
+  Duty { shift: note.shift, operator: note.operator, ended: note.ended, is_signed: note.is_signed }
+}
+
 // The checksum is of the content's exact text, and shows if anything else has changed the file.
 data Sealed is Json { sha256: Text, content: json.RawJson }
 
@@ -85,13 +89,7 @@ pub fn Store.file(edit self, note: Note) {
   require note.shift == @last_shift + 1
 
   io.Folder.open_to_edit(@folder).save_new(note_file(note.shift), seal(json.encode_raw(note)))
-  @duties[note.shift] = Duty {
-    shift: note.shift,
-    operator: note.operator,
-    ended: note.ended,
-    is_signed: note.is_signed,
-  }
-
+  @duties[note.shift] = Duty.of(note)
   @last_shift += 1
 }
 

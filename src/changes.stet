@@ -1,0 +1,85 @@
+// What differs between two notes. Confirming a paragraph isn't a change, since it says the same.
+import diff
+import ./note { Id, Paragraph, Removal, Section }
+
+// What a paragraph says, without its ages.
+pub data Statement { id: Id, section: Section, words: Text }
+
+pub type Change =
+  | added(Statement)
+  | altered(before: Statement, after: Statement)  // in its words, its section or both
+  | reordered(Statement)                          // within its section
+  | removed(Statement, reason: Text)
+
+pub fn Statement.of(paragraph: Paragraph) -> Statement {
+  Statement { id: paragraph.id, section: paragraph.section, words: paragraph.text.plain() }
+}
+
+pub fn statements(paragraphs: [Paragraph]) -> List<Statement> {
+  paragraphs.map(paragraph => Statement.of(paragraph))
+}
+
+pub fn Change.statement(self) -> read Statement {
+  match self {
+    :added(statement) | :altered(_, statement) | :reordered(statement) | :removed(statement, _) =>
+      statement
+  }
+}
+
+// `removals` only supplies the reasons, so the notes needn't be consecutive.
+pub fn between(before: [Statement], after: [Statement], removals: [Removal]) -> List<Change> {
+  // Whatever the later note says was already said in the earlier one, or is listed.
+  claim every now in after {
+    before.has(now) or any change in result { brings(change, now) }
+  }
+
+  // Whatever has gone is listed as removed.
+  claim every was in before {
+    (any now in after { now.id == was.id }) or any change in result { drops(change, was) }
+  }
+
+  arrivals(before, after) + departures(before, after, removals) + reorderings(before, after)
+}
+
+spec fn brings(change: Change, now: Statement) -> Bool {
+  match change {
+    :added(statement) | :altered(_, statement) => statement == now
+    else => false
+  }
+}
+
+spec fn drops(change: Change, was: Statement) -> Bool {
+  change is :removed(statement, _) and statement == was
+}
+
+fn arrivals(before: [Statement], after: [Statement]) -> List<Change> {
+  after.filter(now => not before.has(now)).map(now => arrival(before, now))
+}
+
+fn arrival(before: [Statement], now: Statement) -> Change {
+  if before.first_where(was => was.id == now.id) is some(was) {
+    :altered(was, now)
+  } else {
+    :added(now)
+  }
+}
+
+fn departures(before: [Statement], after: [Statement], removals: [Removal]) -> List<Change> {
+  before.filter(was => not after.any(now => now.id == was.id)).map(was => {
+    removal = removals.first_where(each => each.paragraph.id == was.id)
+    Change.removed(was, removal?.reason else "")
+  })
+}
+
+fn reorderings(before: [Statement], after: [Statement]) -> List<Change> {
+  var found = List<Change>()
+  for name in Set.of(after.map(now => now.section.name)) {
+    earlier = before.filter(was => was.section.name == name).map(was => was.id)
+    later = after.filter(now => now.section.name == name)
+    for step in diff.items(earlier, later.map(now => now.id)) {
+      if step is :added(at) and earlier.has(later[at].id) { found.push(:reordered(later[at])) }
+    }
+  }
+
+  found
+}
