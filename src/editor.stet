@@ -1,0 +1,123 @@
+// Working through a draft a paragraph at a time.
+import ./aged { AgedText }
+import ./draft { Draft }
+import ./note { Paragraph, Section }
+
+// A place that can be selected. `paragraph` is a position in the draft, or none in a section that
+// has no paragraphs.
+pub data Spot { section: Section, paragraph: Size? }
+
+data Snapshot { draft: Draft, selected: Size }
+
+// `selected` is a position in `spots()`.
+pub type Editor {
+  pub readonly draft: Draft,
+  pub readonly selected: Size = 0,
+  pub readonly clipboard: AgedText = AgedText {},
+  earlier: List<Frozen<Snapshot>> = [],
+}
+
+pub fn Editor.new(take draft: Draft) -> Editor { Editor { draft } }
+
+// Lists the spots from the top of the note down.
+pub fn Editor.spots(self) -> List<Spot> {
+  var spots = List<Spot>()
+  for section in @draft.sections {
+    first = spots.size
+    for at, paragraph in @draft.paragraphs {
+      if paragraph.section == section { spots.push(Spot { section, paragraph: at }) }
+    }
+
+    if spots.size == first { spots.push(Spot { section, paragraph: none }) }
+  }
+
+  spots
+}
+
+pub fn Editor.spot(self) -> Spot { @spots()[@selected] }
+
+pub fn Editor.paragraph(self) -> read Paragraph? { @draft.paragraphs[try @spot().paragraph] }
+
+pub fn Editor.is_closed(self) -> Bool {
+  @paragraph() is some(paragraph) and @draft.closed.has(paragraph.id)
+}
+
+// Stops at either end of the note.
+pub fn Editor.select_by(edit self, steps: Int) {
+  @selected = (@selected + steps).clamp(0, @spots().size - 1)
+}
+
+fn Editor.select_paragraph(edit self, at: Size) {
+  @selected = @spots().find_where(spot => spot.paragraph == some(at))
+    else panic("every paragraph is in one of the draft's sections")
+}
+
+// Selects the next paragraph that must be confirmed, going round to the top if need be.
+pub fn Editor.select_overdue(edit self, now: Moment) {
+  spots = @spots()
+  for step in 1..=spots.size {
+    position = (@selected + step) % spots.size
+    if spots[position].paragraph is some(at) and @draft.must_confirm(@draft.paragraphs[at], now) {
+      @selected = position
+      return
+    }
+  }
+}
+
+pub fn Editor.confirm(edit self, now: Moment) {
+  at = @spot().paragraph else return
+  if @is_closed() { return }
+  @remember()
+  @draft.confirm(at, now)
+}
+
+pub fn Editor.close(edit self, reason: Str) {
+  id = @paragraph()?.id else return
+  @remember()
+  @draft.close(id, reason.trim())
+}
+
+pub fn Editor.reopen(edit self) {
+  id = @paragraph()?.id else return
+  @remember()
+  @draft.reopen(id)
+}
+
+// Moves the paragraph past its neighbor, or at the edge of its section into the next one.
+pub fn Editor.move(edit self, is_down: Bool) {
+  spot = @spot()
+  from = spot.paragraph else return
+  neighbor = @spots().get(if is_down { @selected + 1 } else { @selected - 1 }) else return
+  to = match neighbor.paragraph {
+    some(at) if neighbor.section == spot.section => at
+    else => if is_down { 0 } else { @draft.paragraphs.size - 1 }
+  }
+
+  @remember()
+  @draft.move(from, to, neighbor.section)
+  @select_paragraph(to)
+}
+
+pub fn Editor.copy_paragraph(edit self) {
+  if @paragraph() is some(paragraph) { @clipboard = paragraph.text }
+}
+
+// Adds a paragraph below the selected one, and selects it.
+pub fn Editor.add(edit self, take text: AgedText) {
+  spot = @spot()
+  at = if spot.paragraph is some(above) { above + 1 } else { 0 }
+  @remember()
+  @draft.add(at, spot.section, text)
+  @select_paragraph(at)
+}
+
+fn Editor.remember(edit self) {
+  @earlier.push(Frozen.of(Snapshot { draft: @draft, selected: @selected }))
+}
+
+// Returns false if there's nothing to undo.
+pub fn Editor.undo(edit self) -> Bool {
+  snapshot = @earlier.pop() else return false
+  (@draft, @selected) = (snapshot.draft, snapshot.selected)
+  true
+}
