@@ -3,8 +3,8 @@ import json { Json }
 import ./aged { AgedText, Shift, Stamp }
 import ./note { Id, Note, Paragraph, Removal, Section }
 
-// `carried` has the paragraphs as the previous note left them. A paragraph is never taken out of
-// `paragraphs`. It's listed in `closed` with its reason, so that it can be reopened.
+// `carried` has the paragraphs as the previous note left them. A closed paragraph stays in
+// `paragraphs`, so that it can be reopened, and `closed` has its reason.
 pub type Draft {
   pub readonly shift: Shift,
   pub readonly operator: Text,
@@ -50,8 +50,16 @@ pub fn Draft.add(edit self, at: Size, take section: Section, take text: AgedText
   claim @paragraphs[at].text == old text
   claim @paragraphs == (old @paragraphs)[..at] + [@paragraphs[at]] + (old @paragraphs)[at..]
 
-  id = Id { shift: @shift, serial: @paragraphs.size + 1 }
+  last_serial = @paragraphs.map(paragraph => paragraph.id.serial).max() else 0
+  id = Id { shift: @shift, serial: last_serial + 1 }
   @paragraphs.insert(at, Paragraph { id, section, text })
+}
+
+pub fn Draft.discard_blank(edit self, at: Size) {
+  require at < @paragraphs.size and @paragraphs[at].text.is_blank()
+
+  @reopen(@paragraphs[at].id)  // The id may be given out again.
+  _ = @paragraphs.remove(at)
 }
 
 // Replaces a range of one paragraph's text.

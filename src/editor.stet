@@ -1,7 +1,8 @@
-// Working through a draft a paragraph at a time.
+// Working through a draft a paragraph at a time, and opening one to edit its words.
 import ./aged { AgedText }
 import ./draft { Draft }
 import ./note { Paragraph, Section }
+import ./typing { Typing }
 
 // A place that can be selected. `paragraph` is a position in the draft, or none in a section that
 // has no paragraphs.
@@ -9,11 +10,12 @@ pub data Spot { section: Section, paragraph: Size? }
 
 data Snapshot { draft: Draft, selected: Size }
 
-// `selected` is a position in `spots()`.
+// `selected` is a position in `spots()`. While there's `typing`, it's the paragraph being edited.
 pub type Editor {
   pub readonly draft: Draft,
   pub readonly selected: Size = 0,
   pub readonly clipboard: AgedText = AgedText {},
+  pub readonly typing: Typing? = none,
   earlier: List<Frozen<Snapshot>> = [],
 }
 
@@ -109,6 +111,54 @@ pub fn Editor.add(edit self, take text: AgedText) {
   @remember()
   @draft.add(at, spot.section, text)
   @select_paragraph(at)
+}
+
+// Opens the selected paragraph, or starts one in an empty section.
+pub fn Editor.start_typing(edit self) {
+  at = @spot().paragraph else return @start_new_paragraph()
+  if @is_closed() { return }
+  @remember()
+  @typing = Typing.new(@draft, at)
+}
+
+// The old text is selected, so it stays as it is unless something is typed over it.
+pub fn Editor.start_rewriting(edit self) {
+  @start_typing()
+  @with_typing((edit typing, edit draft) => typing.select_all(draft))
+}
+
+pub fn Editor.start_new_paragraph(edit self) {
+  @add(AgedText {})
+  @typing = Typing.new(@draft, @spot().paragraph else panic("the new paragraph is selected"))
+}
+
+pub fn Editor.with_typing(edit self, change: fn(edit Typing, edit Draft)) {
+  if edit @typing is some(typing) { change(edit typing, edit @draft) }
+}
+
+pub fn Editor.copy_selection(edit self) {
+  if @typing is some(typing) and typing.has_selection() {
+    @clipboard = typing.selected_text(@draft)
+  }
+}
+
+// Deleting all of a paragraph's words closes it, so that it can be seen and reopened.
+pub fn Editor.finish_typing(edit self) {
+  typing = @typing.take() else return
+  paragraph = copy @draft.paragraphs[typing.paragraph]
+  if paragraph.text.is_blank() {
+    original = typing.original(@draft)
+    if original.is_blank() {
+      @draft.discard_blank(typing.paragraph)
+      @select_by(-1)
+    } else {
+      @draft.replace(typing.paragraph, 0, paragraph.text.glyphs.size, original)
+      @draft.close(paragraph.id, "")
+    }
+  }
+
+  // If nothing came of it, there's nothing to undo.
+  if @earlier.last() is some(last) and last.draft == @draft { _ = @undo() }
 }
 
 fn Editor.remember(edit self) {

@@ -52,3 +52,19 @@ test "undo takes back each change, with the ages" {
   expect editor.undo() and editor.undo() and editor.undo() and not editor.undo()
   expect editor.draft == bobs_editor().draft
 }
+
+test "a paragraph whose words are all deleted is closed" {
+  var editor = bobs_editor()
+  editor.start_rewriting()
+  editor.with_typing((edit typing, edit draft) => typing.delete(edit draft, :left, 80))
+  editor.finish_typing()
+  expect editor.is_closed() and editor.paragraph() == first_note().paragraphs[0]
+}
+
+test "a rewrite or a new paragraph that's abandoned leaves no trace" {
+  var editor = bobs_editor()
+  editor.select_by(1)
+  if each(true, false) { editor.start_rewriting() } else { editor.start_new_paragraph() }
+  editor.finish_typing()
+  expect editor.draft == bobs_editor().draft and editor.selected == 1 and not editor.undo()
+}
