@@ -142,6 +142,15 @@ pub fn Editor.copy_selection(edit self) {
   }
 }
 
+pub fn Editor.cut_selection(edit self) {
+  @copy_selection()
+  if @typing is some(typing) and typing.has_selection() { @insert(AgedText {}) }
+}
+
+pub fn Editor.insert(edit self, text: AgedText) {
+  @with_typing((edit typing, edit draft) => typing.insert(edit draft, text))
+}
+
 // Deleting all of a paragraph's words closes it, so that it can be seen and reopened.
 pub fn Editor.finish_typing(edit self) {
   typing = @typing.take() else return
