@@ -55,10 +55,14 @@ fn Editor.select_paragraph(edit self, at: Size) {
 }
 
 // Selects the next paragraph that must be confirmed, going round to the top if need be.
-pub fn Editor.select_overdue(edit self, now: Moment) {
+pub fn Editor.select_overdue(edit self, now: Moment) { @select_overdue_from(@selected + 1, now) }
+
+pub fn Editor.select_first_overdue(edit self, now: Moment) { @select_overdue_from(0, now) }
+
+fn Editor.select_overdue_from(edit self, start: Int, now: Moment) {
   spots = @spots()
-  for step in 1..=spots.size {
-    position = (@selected + step) % spots.size
+  for step in 0..spots.size {
+    position = (start + step) % spots.size
     if spots[position].paragraph is some(at) and @draft.must_confirm(@draft.paragraphs[at], now) {
       @selected = position
       return

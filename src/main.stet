@@ -1,16 +1,21 @@
-// handover
+// handover FOLDER
 //
-// A shift handover editor in which text fades with age.
+// A shift handover editor in which text fades with age. The notes are kept in FOLDER.
 import cli
 import io
+import printf
 import screen_io { ScreenIo }
+import system
 import terminal
+import zone
 import extra/term_ui as ui
 import ./app { App }
 import ./view
 
-// Edits shift handover notes.
-data Options is cli.Cli {}
+// Edits the shift handover notes in FOLDER, which is created if it's missing.
+data Options { folder: cli.File }
+
+Options is cli.Cli { folder as "FOLDER" }
 
 // How long the program has to finish after a signal such as SIGTERM.
 const time_to_stop = 5s
@@ -18,8 +23,8 @@ const time_to_stop = 5s
 // Takes over the terminal, runs the view until it ends, and then puts the terminal back.
 fn run_on_screen(edit app: App) -> ui.Ending {
   (ending, received) = terminal.full_screen(time_to_stop, screen => with ScreenIo = screen.io() {
-    ui.run(edit app, (edit draft, edit provider) => with ui.View = edit provider {
-      view.show(edit draft)
+    ui.run(edit app, ui.Options { uses_mouse: false }, (edit draft, edit provider) => {
+      with ui.View = edit provider { view.show(edit draft, Clock.now()) }
     })
   })
 
@@ -28,15 +33,39 @@ fn run_on_screen(edit app: App) -> ui.Ending {
   ending
 }
 
+fn print_draft(app: App) {
+  editor = app.editor else return
+  for paragraph in editor.draft.paragraphs.filter(each => editor.draft.keeps(each)) {
+    Console.print(
+      printf.replace_control_chars("{paragraph.section.name}: {paragraph.text.plain()}")
+    )
+  }
+}
+
+fn lock(folder: Path) -> io.Lock {
+  io.make_folders(folder)
+  io.lock("{folder}/", 0s)
+}
+
+fn report(problem: Str) -> u8 { io.report(1, "handover: {system.unquoted_line(problem)}") }
+
 fn main() -> u8 {
-  _ = cli.read<Options>("handover") catch e { return cli.report(e) }
-  var app = App {}
-  ending = run_on_screen(edit app) catch e {
-    return io.report(1, "handover: can't use the terminal: {e}")
+  options = cli.read<Options>("handover") catch e { return cli.report(e) }
+  folder = options.folder.path()
+  _lock = lock(folder) catch e {
+    return report(if e.reason is :busy { "these notes are open in another window" } else { "{e}" })
   }
 
-  match ending {
+  var app = App.open(folder, zone.local(system.time_zone())) catch e { return report("{e}") }
+  code: u8 = match run_on_screen(edit app) {
     :quit => 0
     :interrupted => 130  // as a shell reports Ctrl-C
+  } catch e {
+    report("can't use the terminal: {e}")
   }
+
+  app.save_draft()
+  cause = app.save_failure else return code
+  print_draft(app)
+  report("the draft couldn't be saved, so it's printed above: {cause}")
 }

@@ -1,38 +1,85 @@
-// These tests run the real main on a fake terminal. Time is simulated, so waiting takes no time.
-import sockets { FakeSignals }
-import system { FakeEnv, FakeLog, FakeStdin, FakeStdout }
-import unix { FakeTerminal }
-
-with Env = FakeEnv.new(),
-  Log = FakeLog.new(),
-  Signals = FakeSignals.new(),
-  Stdin = FakeStdin { input: [], stays_open: true },
-  Stdout, Console = FakeStdout.new(),
-  Terminal = FakeTerminal.new()
-
-test "Esc quits, and the terminal is put back" {
-  // If the Esc were lost, the program would rightly keep running.
-  run_as_written()
-  Stdin.after(1s, "Ann\r")
-  Stdin.after(2s, "\x1b")
-  expect main() == 0 and Terminal.mode is :normal
-  expect Stdout.out.contains("on duty")
+// These tests run the real main on a simulated machine.
+import extra/tui
+import server/scenarios {
+  HostProcess, becomes_true, read_file, run_command, start_command, write_file,
 }
 
-test "Ctrl-C isn't a success" {
-  run_as_written()
-  Stdin.after(1s, "\x03")
-  expect main() == 130
+fn screen(program: HostProcess) -> Text {
+  var pane = tui.Pane.new(80, 24, 0)
+  _ = pane.push(program.terminal_output().bytes)
+  pane.frame(0).text()
 }
 
-test "the terminal is put back after SIGTERM" {
-  run_as_written()  // If the signal were lost, the program would rightly keep running.
-  Signals.after(1s, :term)
-  _ = main()
-  expect Terminal.mode is :normal and Signals.exit_signal == :term
+// Types the keys, and waits for the screen to show the text.
+fn press(program: HostProcess, keys: Str, expected: Str) {
+  program.type_text(keys)
+  expect becomes_true(5s, () => screen(program).contains(expected))
 }
 
-test "it says so if there's no terminal" {
-  Terminal.attached = false
-  expect main() == 1 and Log.lines.any(line => line.contains("can't use the terminal"))
+fn start_as(name: Str) -> HostProcess {
+  program = start_command("notes", has_terminal: true)
+  press(program, "", "Who is coming on duty?")
+  press(program, "{name}\r", "· {name} ·")
+  program
+}
+
+test "the last keys are saved, however the program is asked to stop" with scenarios {
+  scenarios.run(main, autostart: false, () => {
+    program = start_as("Ann")
+    press(program, "aFlare is lit\x1b", "Flare is lit")
+    press(program, "", "confirm")
+    press(program, "e again\r\r", "lit again")
+    match each(0, 1, 2) {
+      0 => {
+        program.type_text("q")
+        expect program.wait_for_exit(5s) == 0
+      }
+      1 => {
+        program.type_text("\x03")
+        expect program.wait_for_exit(5s) == 130
+      }
+      else => {
+        program.signal(:term)
+        expect program.wait_for_exit(5s) == 143
+      }
+    }
+
+    expect screen(start_as("Ann")).contains("Flare is lit again")
+  })
+}
+
+test "a second window is refused while the first carries on" with scenarios {
+  scenarios.run(main, autostart: false, () => {
+    first = start_as("Ann")
+    second = start_command("notes", has_terminal: true)
+    press(first, "aStill mine", "Still mine")
+    expect second.wait_for_exit(5s) == 1 and second.terminal_output().contains("another window")
+  })
+}
+
+test "a draft that can't be saved is printed" with scenarios {
+  scenarios.run(main, autostart: false, () => {
+    program = start_as("Ann")
+    scenarios.set_disk_fault(:full)
+    press(program, "aFlare is lit\r\r", "NOT SAVED")
+    program.type_text("q")
+    expect program.wait_for_exit(5s) == 1
+    expect program.terminal_output().contains("Safety: Flare is lit")
+  })
+}
+
+test "a damaged draft is named and left alone" with scenarios {
+  scenarios.run(main, autostart: false, () => {
+    write_file("notes/draft.json", "shopping list")
+    result = run_command("notes")
+    expect result.exit_code == 1 and result.stderr.contains("draft.json can't be read")
+    expect read_file("notes/draft.json") == "shopping list"
+  })
+}
+
+test "it says so if there's no terminal" with scenarios {
+  scenarios.run(main, autostart: false, () => {
+    result = run_command("notes")
+    expect result.exit_code == 1 and result.stderr.contains("can't use the terminal")
+  })
 }

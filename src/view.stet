@@ -1,15 +1,158 @@
-// What each screen shows, and what its keys do.
+// What each screen shows, and the keys that lead from one to another.
 import extra/term_ui as ui
+import extra/tui { Run }
+import ./aged { Stamp }
 import ./app { App }
+import ./editor { Editor }
+import ./keys
+import ./look { Band, Present }
+import ./sheet
 
-pub fn show(edit app: App) {
-  if app.on_duty is some(name) {
-    ui.label("{name} is on duty.")
-  } else {
-    ui.label("Who is coming on duty?")
-    if ui.text_input("name", edit app.typed_name) { app.sign_in() }
+const save_interval = 500ms
+
+const note_keys: List<(Str, Str)> = [
+  ("↑↓", "select"),
+  ("Tab", "next overdue"),
+  ("c", "confirm"),
+  ("e", "edit"),
+  ("r", "rewrite"),
+  ("x", "close"),
+  ("a", "add"),
+  ("J/K", "move"),
+  ("y/p", "copy/paste"),
+  ("u", "undo"),
+  ("q", "quit"),
+]
+
+const typing_keys: List<(Str, Str)> = [
+  ("Esc", "done"),
+  ("Enter", "next paragraph"),
+  ("Shift+arrows", "select"),
+  ("^A", "select all"),
+  ("^X", "cut"),
+  ("^C", "copy"),
+  ("^V", "paste"),
+  ("^W", "delete word"),
+  ("^Z", "undo"),
+]
+
+pub fn show(edit app: App, now: Moment) {
+  ui.intercept_keys(_ => {
+    app.notice = ""
+    false
+  })
+
+  // This also redraws the screen, so that text ages while nobody touches it.
+  if ui.every("save", save_interval) { app.save_draft() }
+
+  ui.column(height: :fill, style: look.paper, () => {
+    match app.screen {
+      :sign_in => sign_in(edit app, now)
+      :editing | :closing => editing(edit app, now)
+    }
+  })
+}
+
+fn sign_in(edit app: App, now: Moment) {
+  title_bar("Shift handover", app.when(now))
+  ui.column(height: :fill, padding: (2, 1), () => {
+    if question("Who is coming on duty?", edit app.typed) { app.sign_in(now) }
+  })
+
+  if ui.is_pressed(:escape) { ui.quit() }
+  footer(app, [("Enter", "sign in"), ("Esc", "quit")])
+}
+
+fn editing(edit app: App, now: Moment) {
+  editor = app.working()
+  draft = editor.draft
+  overdue = draft.paragraphs.count(paragraph => draft.must_confirm(paragraph, now))
+  status = if overdue > 0 { "{overdue} to confirm" } else { "nothing overdue" }
+  title_bar("Shift {draft.shift} · {draft.operator} · {status}", app.when(now))
+
+  var viewport = app.viewport
+  ui.canvas((edit frame) => sheet.draw(edit frame, edit viewport, editor, now))
+  ui.separator()
+  ui.column(height: :fixed(2), padding: (1, 0), () => provenance(app, editor, now))
+  ui.row(padding: (1, 0), () => ui.styled_text(look.legend(), wraps: false))
+  is_typing = editor.typing is not none
+  app.viewport = viewport
+
+  if app.screen is :closing { return closing(edit app) }
+  footer(app, if is_typing { typing_keys } else { note_keys })
+  if not is_typing {
+    if ui.is_pressed(:char('x')) { app.close_or_reopen() }
+    if ui.is_pressed(:char('q')) { ui.quit() }
   }
 
-  if ui.is_pressed(:escape, help: "quit") { ui.quit() }
-  ui.key_help()
+  ui.on_event(event => keys.apply(edit app.working(), event, app.viewport.columns, now))
+}
+
+// Says who answers for the selected paragraph's text, and since when.
+fn provenance(app: App, editor: Editor, now: Moment) {
+  paragraph =
+    editor.paragraph() else return ui.label("Press a to add a paragraph here.", style: look.muted)
+  if editor.draft.closed.get(paragraph.id) is some(reason) {
+    ui.label(if reason.is_empty() { "Closed." } else { "Closed: {reason}" })
+    return ui.label("Press x to reopen it.", style: look.muted)
+  }
+
+  present = Present { shift: editor.draft.shift, now }
+  match look.stamps_by_age(paragraph.text, now)[..] {
+    [] => {}
+    [only] => stamp_label(app, "All of it", only, present)
+    [oldest, .., newest] => {
+      stamp_label(app, "Oldest part", oldest, present)
+      stamp_label(app, "Newest part", newest, present)
+    }
+  }
+}
+
+fn stamp_label(app: App, part: Str, stamp: Stamp, present: Present) {
+  who = "{app.operator_of(stamp.shift)} in shift {stamp.shift}"
+  style = Band.of(stamp, present).style()
+  ui.label("{part}: {stamp.origin.name} by {who}, {app.when(stamp.at)}", style: style)
+}
+
+fn closing(edit app: App) {
+  ui.row(padding: (1, 0), () => {
+    if question("Why is it closed?", edit app.typed) {
+      app.working().close(app.typed)
+      app.show(:editing)
+    }
+  })
+
+  if ui.is_pressed(:escape) { app.show(:editing) }
+  footer(app, [("Enter", "close it, with or without a reason"), ("Esc", "keep it")])
+}
+
+// Returns true at Enter.
+fn question(prompt: Str, edit answer: Text) -> Bool {
+  var is_answered = false
+  ui.row(gap: 1, () => {
+    ui.label(prompt, style: look.accent)
+    is_answered = ui.text_input(prompt, edit answer)
+  })
+
+  is_answered
+}
+
+fn title_bar(title: Str, aside: Str) {
+  ui.row(gap: 1, padding: (1, 0), style: look.bar, () => {
+    ui.label(title, width: :fill)
+    ui.label(aside)
+  })
+}
+
+fn footer(app: App, help: [(Str, Str)]) {
+  ui.column(padding: (1, 0), () => {
+    if app.save_failure is some(cause) { ui.text("NOT SAVED: {cause}", style: look.warning) }
+    if not app.notice.is_empty() { ui.text(app.notice, style: look.warning) }
+
+    // Non-breaking spaces keep each key on one row with its meaning.
+    ui.styled_text(help.flat_map(((key, meaning)) => [
+      Run { text: key, style: look.accent },
+      Run { text: "\u{a0}{meaning.replace(" ", "\u{a0}")}  ", style: look.muted },
+    ]))
+  })
 }

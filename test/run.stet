@@ -25,14 +25,13 @@ fn main() {
     input_permit: exec.any_input(),
   }
 
-  // To pass arguments, write "{program} ARG" in place of `program`.
-  :started(child) = exec.start(program, options) else panic("it didn't start")
+  :started(child) = exec.start("{program} notes", options) else panic("it didn't start")
   terminal = Exec.stream(child, :input) else panic("it has no terminal")
   var screen = tui.Pane.new(80, 24, 0)
   wait_for(terminal, edit screen, "Who is coming on duty?")
   terminal.add("Ann\r".bytes)
-  wait_for(terminal, edit screen, "Ann is on duty")
-  terminal.add("\x1b".bytes)
+  wait_for(terminal, edit screen, "Shift 1 · Ann")
+  terminal.add("q".bytes)
 
   // Read to the end, since it can't end while the terminal's buffer is full.
   while tasks.limit_waits(10s, () => terminal.next()) is not none {}
