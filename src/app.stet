@@ -3,11 +3,13 @@ import zone { Zone }
 import ./aged { Shift }
 import ./draft { Draft }
 import ./editor { Editor }
+import ./note { Note }
 import ./operator
+import ./pages { Page }
 import ./sheet { Viewport }
 import ./store { Store }
 
-pub type Screen = sign_in | editing | closing
+pub type Screen = sign_in | editing | closing | review(Page)
 
 // `editor` has the draft of the shift that's under way, if there is one, and `saved` is what the
 // folder has of that. `typed` is the answer to the current question, and `notice` is shown until
@@ -63,6 +65,40 @@ pub fn App.close_or_reopen(edit self) {
   } else if @working().paragraph() is not none {
     @show(:closing)
   }
+}
+
+// Returns none, and goes to what has to be confirmed, if the draft can't be signed yet.
+fn App.signed_note(edit self, now: Moment) -> Note? {
+  note = @working().draft.to_note(now).signed()
+  if note is none {
+    @working().select_first_overdue(now)
+    @show(:editing)
+    @notice = "Not signed: confirm, rewrite or close each paragraph that's marked !"
+  }
+
+  note
+}
+
+pub fn App.review(edit self, now: Moment) {
+  note = @signed_note(now) else return
+  @show(:review(pages.review(@working().draft, note)))
+}
+
+// The ages are checked again, since a limit may have passed during the review.
+pub fn App.sign(edit self, now: Moment) {
+  note = @signed_note(now) else return
+  @notice = "Shift {note.shift} is signed."
+  @file(note) catch e { @notice = "Not signed: {e}" }
+}
+
+// Ends the shift that's under way.
+fn App.file(edit self, note: Note) {
+  if @store.file(note) is some(warning) {
+    @notice = "Shift {note.shift} is filed, but may not survive a power cut: {warning}"
+  }
+
+  (@editor, @saved, @save_failure) = (none, none, none)
+  @show(:sign_in)
 }
 
 // Work goes on after a failure, which stays on the screen until a later call succeeds.

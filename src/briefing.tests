@@ -8,7 +8,7 @@ with Fs, Disk, FileInfo, FileControl = FakeDisk.new()
 fn store_after_ann() -> Store {
   io.make_folders("notes")
   var store = Store.open("notes")
-  store.file(first_note())
+  expect store.file(first_note()) is none
   store
 }
 
@@ -22,7 +22,7 @@ fn work(edit store: Store, name: Str, change: fn(edit Draft)) {
   change(edit draft)
   now = hour(12 * draft.shift)
   for at in 0..draft.paragraphs.size { draft.confirm(at, now) }
-  store.file(draft.to_note(now).signed() else panic("everything is confirmed"))
+  expect store.file(draft.to_note(now).signed() else panic("everything is confirmed")) is none
 }
 
 fn describe(change: Change) -> Text {

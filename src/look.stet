@@ -10,6 +10,8 @@ pub const muted = Style { color: :numbered(245) }
 pub const accent = Style { color: :numbered(81), bold: true }
 pub const warning = Style { color: :numbered(214), bold: true }
 pub const struck = Style { color: :numbered(174), strike: true }
+pub const added = Style { color: :numbered(231), background: :numbered(24), bold: true }
+pub const dropped = Style { color: :numbered(224), background: :numbered(52), bold: true }
 
 pub table Band | label: Str    | shade: u8 | is_italic: Bool {
   this_shift   | "this shift"  | 120       | false
@@ -77,13 +79,15 @@ pub fn margin_word(word: Str, style: Style = muted) -> Run {
   Run { text: "{word.pad_start(margin_width - 1)} ", style }
 }
 
-pub fn heading(section: Section) -> List<Run> {
+pub fn limit_label(section: Section) -> Text {
   hours = section.limit_hours
-  limit = if hours > 24 and hours % 24 == 0 {
-    "{hours / 24} days"
-  } else {
-    hours.with_noun("hour", "hours")
-  }
+  if hours > 24 and hours % 24 == 0 { return "limit {hours / 24} days" }
+  "limit {hours.with_noun("hour", "hours")}"
+}
 
-  [Run { text: section.name, style: accent }, Run { text: "  limit {limit}", style: muted }]
+pub fn heading(section: Section) -> List<Run> {
+  [
+    Run { text: section.name, style: accent },
+    Run { text: "  {limit_label(section)}", style: muted },
+  ]
 }

@@ -84,13 +84,23 @@ pub fn Store.read_note(self, shift: Shift) -> Note {
 
 pub fn Store.read_last_note(self) -> Note? { @read_note(try Shift.of(@last_shift)) }
 
-// Fails if the shift already has a note.
-pub fn Store.file(edit self, note: Note) {
+// Fails if the shift already has a note. A save can also fail after the file has its name. The note
+// is then filed and can't be taken back, so that failure is returned as a warning.
+pub fn Store.file(edit self, note: Note) -> io.Error? {
   require note.shift == @last_shift + 1
 
-  io.Folder.open_to_edit(@folder).save_new(note_file(note.shift), seal(json.encode_raw(note)))
+  files = io.Folder.open_to_edit(@folder)
+  name = note_file(note.shift)
+  sealed = seal(json.encode_raw(note))
+  var warning: io.Error? = none
+  files.save_new(name, sealed) catch e {
+    if not files.exists(name) or files.read(name) != sealed.bytes { fail e }
+    warning = e
+  }
+
   @duties[note.shift] = Duty.of(note)
   @last_shift += 1
+  warning
 }
 
 // Filing a note leaves its draft behind, to be ignored here. That makes signing a single write.

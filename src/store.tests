@@ -12,8 +12,8 @@ fn new_store() -> Store {
 
 fn store_with_two_notes() -> Store {
   var store = new_store()
-  store.file(first_note())
-  store.file(draft_after(first_note(), "Bob").to_note(hour(24)))
+  expect store.file(first_note()) is none
+  expect store.file(draft_after(first_note(), "Bob").to_note(hour(24))) is none
   store
 }
 
@@ -28,7 +28,7 @@ test "notes read back as they were filed" {
 
 test "a shift's note can't be filed over, even by a program that hasn't seen it" {
   var store = new_store(), other = Store.open("notes")
-  store.file(first_note())
+  expect store.file(first_note()) is none
   rival = Draft.begin(none, "Bob", []).to_note(hour(2))
   expect other.file(rival) fails io.Error { reason: :exists, .. }
   expect store.read_note(1) == first_note()
@@ -37,12 +37,12 @@ test "a shift's note can't be filed over, even by a program that hasn't seen it"
 test "a draft is kept until its shift's note is filed" {
   var store = new_store()
   expect store.read_draft() is none
-  store.file(first_note())
+  expect store.file(first_note()) is none
   var draft = draft_after(first_note(), "Bob")
   draft.close(draft.paragraphs[0].id, "gauge is out")
   store.save_draft(draft)
   expect store.read_draft() == draft
-  store.file(draft.to_note(hour(24)))
+  expect store.file(draft.to_note(hour(24))) is none
   expect store.read_draft() is none
   expect store.save_draft(draft) fails BadFile { problem: "has already been filed", .. }
 }
@@ -101,14 +101,13 @@ test "sections that make no sense are refused" {
 
 test "after a power cut while signing, there's either the whole note or the draft" {
   var store = new_store()
-  store.file(first_note())
+  expect store.file(first_note()) is none
   draft = draft_after(first_note(), "Bob")
   store.save_draft(draft)
   note = draft.to_note(hour(2)).signed() else panic("nothing is overdue")
 
   Disk.power_loss_after = each(0..10)
-  var was_filed = true
-  store.file(note) catch _ { was_filed = false }
+  was_filed = (store.file(note) is none) catch _ { false }
   Disk.restart(each(0..10))
 
   after = Store.open("notes")

@@ -6,6 +6,7 @@ import ./app { App }
 import ./editor { Editor }
 import ./keys
 import ./look { Band, Present }
+import ./pages { Page }
 import ./sheet
 
 const save_interval = 500ms
@@ -21,6 +22,7 @@ const note_keys: List<(Str, Str)> = [
   ("J/K", "move"),
   ("y/p", "copy/paste"),
   ("u", "undo"),
+  ("s", "sign"),
   ("q", "quit"),
 ]
 
@@ -46,9 +48,10 @@ pub fn show(edit app: App, now: Moment) {
   if ui.every("save", save_interval) { app.save_draft() }
 
   ui.column(height: :fill, style: look.paper, () => {
-    match app.screen {
+    match copy app.screen {
       :sign_in => sign_in(edit app, now)
       :editing | :closing => editing(edit app, now)
+      :review(page) => review(edit app, page, now)
     }
   })
 }
@@ -82,6 +85,7 @@ fn editing(edit app: App, now: Moment) {
   footer(app, if is_typing { typing_keys } else { note_keys })
   if not is_typing {
     if ui.is_pressed(:char('x')) { app.close_or_reopen() }
+    if ui.is_pressed(:char('s')) { app.review(now) }
     if ui.is_pressed(:char('q')) { ui.quit() }
   }
 
@@ -124,6 +128,37 @@ fn closing(edit app: App) {
 
   if ui.is_pressed(:escape) { app.show(:editing) }
   footer(app, [("Enter", "close it, with or without a reason"), ("Esc", "keep it")])
+}
+
+fn review(edit app: App, page: Page, now: Moment) {
+  draft = app.working().draft
+  title_bar("Sign shift {draft.shift} as {draft.operator}?", app.when(now))
+  scrolling("review", page)
+  footer(app, [
+    ("Y", "sign it, after which it can't be changed"),
+    ("↑↓", "scroll"),
+    ("Esc", "back"),
+  ])
+
+  // It's a capital so that a word typed by mistake, such as "system", can't sign the note.
+  if ui.is_pressed(:char('Y')) { app.sign(now) }
+  if ui.is_pressed(:escape) { app.show(:editing) }
+}
+
+// The scroll position starts afresh for each name.
+fn scrolling(name: Str, page: Page) {
+  ui.scroll_list(name, page.size, at => {
+    block = page.value[at]
+    ui.row(padding: (1, 0), () => {
+      if block.margin is some(margin) {
+        ui.label(margin.text, style: margin.style, width: :fixed(look.margin_width))
+      }
+
+      ui.styled_text(block.body, width: :fill)
+    })
+  })
+
+  ui.separator()
 }
 
 // Returns true at Enter.

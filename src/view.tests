@@ -20,7 +20,7 @@ fn Desk.start(now: Moment) -> Desk {
 fn Desk.after_ann() -> Desk {
   io.make_folders("notes")
   var store = Store.open("notes")
-  store.file(first_note())
+  expect store.file(first_note()) is none
   Desk.start(hour(12))
 }
 
@@ -81,4 +81,47 @@ test "a failed save stays on the screen until one succeeds" {
   Fs.free_bytes = 1_000_000
   expect not desk.press("").contains("NOT SAVED")
   expect Store.open("notes").read_draft() == desk.app.working().draft
+}
+
+test "signing is refused until what's overdue has been confirmed" {
+  var desk = Desk.with_bob_on_duty()
+  refused = desk.press("jjsY")
+  expect refused.contains("▌  ! 12h Inlet") and Store.open("notes").last_shift == 1
+  expect desk.press("s").contains("Not signed: confirm, rewrite or close")
+  expect desk.press("cs").contains("Sign shift 2 as Bob?")
+  signed = desk.press("Y")
+  expect signed.contains("Shift 2 is signed.") and signed.contains("Who is coming on duty?")
+  expect Store.open("notes").read_note(2).is_signed
+}
+
+test "a limit that passes during the review stops the signature" {
+  var desk = Desk.with_bob_on_duty()
+  expect desk.press("cs").contains("You've changed nothing.")
+  desk.now = hour(17)
+  expect desk.press("Y").contains("Not signed") and Store.open("notes").last_shift == 1
+}
+
+test "the review lists what was changed, added and closed" {
+  var desk = Desk.with_bob_on_duty()
+  screen = desk.press("rInlet at 64 bar\rTank is full{escape}jjxlock is off\rs")
+  expect screen.lines()[3..8] == [
+    " changed Readings: Inlet at 64 bar",
+    "     was Inlet at 62 bar",
+    "     new Readings: Tank is full",
+    " removed Equipment: Valve 7 is locked shut",
+    "     why lock is off",
+  ]
+}
+
+test "if the disk fails while signing, the screen agrees with the folder" {
+  var desk = Desk.with_bob_on_duty()
+  _ = desk.press("cs")
+  Fs.failing_changes = [each(0..8)]
+  screen = desk.press("Y")
+  Fs.failing_changes = []
+  if Store.open("notes").last_shift == 2 {
+    expect screen.contains("Who is coming on duty?") and screen.contains("Shift 2 is")
+  } else {
+    expect screen.contains("Not signed") and desk.press("Y").contains("Shift 2 is signed.")
+  }
 }
