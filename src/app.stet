@@ -1,15 +1,17 @@
 // Which screen is up, and how one leads to the next.
 import zone { Zone }
 import ./aged { Shift }
+import ./briefing { Briefing }
 import ./draft { Draft }
 import ./editor { Editor }
+import ./look { Present }
 import ./note { Note }
 import ./operator
 import ./pages { Page }
 import ./sheet { Viewport }
 import ./store { Store }
 
-pub type Screen = sign_in | editing | closing | review(Page)
+pub type Screen = sign_in | briefing(name: Text, Page) | editing | closing | review(Page)
 
 // `editor` has the draft of the shift that's under way, if there is one, and `saved` is what the
 // folder has of that. `typed` is the answer to the current question, and `notice` is shown until
@@ -35,24 +37,41 @@ pub fn App.open(folder: Path, take zone: Zone) -> App {
 
 pub fn App.show(edit self, take screen: Screen) { (@screen, @typed) = (screen, "") }
 
+// Signing in only shows the briefing, so anyone can read it without starting a shift.
 pub fn App.sign_in(edit self, now: Moment) {
   name = operator.tidy_name(@typed) else return
-  @take_duty(name, now) catch e { @notice = "Can't start the shift: {e}" }
+  briefing = Briefing.for_operator(name, @store, @left_unsigned(name, now)) catch e {
+    @notice = "Can't read the last note: {e}"
+    return
+  }
+
+  present = Present { shift: (briefing.latest?.shift else 0) + 1, now }
+  @show(:briefing(name, pages.handover(briefing, present, @zone)))
 }
 
-// Resumes the operator's draft, or starts one from the last note.
-fn App.take_duty(edit self, name: Str, now: Moment) {
-  if @editor is some(editor) {
-    if not operator.is_same(editor.draft.operator, name) {
-      @notice = "{editor.draft.operator} hasn't signed yet."
-      return
-    }
-  } else {
-    @editor = Editor.new(Draft.begin(@store.read_last_note(), name, @store.sections()))
+// Returns the note of the shift that's under way, if that isn't this operator's.
+pub fn App.left_unsigned(self, name: Str, now: Moment) -> Note? {
+  editor = try @editor
+  if operator.is_same(editor.draft.operator, name) { none } else { editor.draft.to_note(now) }
+}
+
+// Resumes the operator's own draft, or starts one. Someone else's is first filed unsigned.
+pub fn App.take_duty(edit self, name: Str, now: Moment) {
+  @prepare_draft(name, now) catch e {
+    @notice = "Can't start the shift: {e}"
+    return
   }
 
   @working().select_first_overdue(now)
   @show(:editing)
+}
+
+fn App.prepare_draft(edit self, name: Str, now: Moment) {
+  unsigned = @left_unsigned(name, now)
+  if @editor is not none and unsigned is none { return }
+  sections = @store.sections()
+  if unsigned is some(note) { @file(note) }
+  @editor = Editor.new(Draft.begin(@store.read_last_note(), name, sections))
 }
 
 pub fn App.working(self) -> edit Editor {
@@ -118,4 +137,4 @@ pub fn App.operator_of(self, shift: Shift) -> Text {
   @store.duties.get(shift)?.operator else "someone"
 }
 
-pub fn App.when(self, moment: Moment) -> Text { @zone.format("%a %-d %b %Y %H:%M", moment) }
+pub fn App.when(self, moment: Moment) -> Text { look.when(moment, @zone) }

@@ -1,4 +1,5 @@
 // How age is shown: the colors that text fades through, and the labels beside it.
+import zone { Zone }
 import extra/tui { Run, Style }
 import ./aged { AgedText, Glyph, Shift, Stamp }
 import ./note { Paragraph, Section }
@@ -42,6 +43,20 @@ pub fn glyph_style(glyph: Glyph, section: Section, present: Present) -> Style {
     underline: glyph.is_overdue(section.limit(), present.now),
   }
 }
+
+// Returns a paragraph's text, in a run for each change of style.
+pub fn aged_runs(paragraph: Paragraph, present: Present) -> List<Run> {
+  var runs = List<Run>()
+  for glyph in paragraph.text.glyphs {
+    style = glyph_style(glyph, paragraph.section, present)
+    if runs.last()?.style != some(style) { runs.push(Run { text: "", style }) }
+    runs[runs.size - 1].text.push_char(glyph.char)
+  }
+
+  runs
+}
+
+pub fn when(moment: Moment, local: Zone) -> Text { local.format("%a %-d %b %Y %H:%M", moment) }
 
 pub fn legend() -> List<Run> {
   bands = Band.all.filter(band => band is not :unknown)

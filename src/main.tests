@@ -19,7 +19,7 @@ fn press(program: HostProcess, keys: Str, expected: Str) {
 fn start_as(name: Str) -> HostProcess {
   program = start_command("notes", has_terminal: true)
   press(program, "", "Who is coming on duty?")
-  press(program, "{name}\r", "· {name} ·")
+  press(program, "{name}\r\r", "· {name} · nothing overdue")
   program
 }
 

@@ -1,10 +1,13 @@
 // The screens that are only read, as lists of blocks that the view wraps and scrolls.
 import diff
+import zone { Zone }
 import extra/tui { Run, Style }
+import ./briefing { Briefing }
 import ./changes { Change, Statement }
 import ./draft { Draft }
-import ./look
-import ./note { Note }
+import ./look { Present }
+import ./note { Id, Note, Paragraph }
+import ./store { Duty }
 
 pub data Block { margin: Run? = none, body: List<Run> }
 
@@ -16,6 +19,114 @@ pub fn review(draft: Draft, note: Note) -> Page {
   found = changes.between(before, changes.statements(note.paragraphs), note.removed)
   intro = if found.is_empty() { "You've changed nothing." } else { "The next reader will be told:" }
   Frozen.of([line(intro), line("")] + found.flat_map(change => change_blocks(change)))
+}
+
+// What an incoming operator reads: a summary, what has been removed, the note with its changes
+// marked, and then what each shift did.
+pub fn handover(briefing: Briefing, present: Present, zone: Zone) -> Page {
+  latest =
+    briefing.latest else return Frozen.of([line("There are no notes yet. Yours is the first.")])
+  net = changes.between(briefing.known, changes.statements(latest.paragraphs), [])
+  touched = Set.of(briefing.steps.flat_map(step => step.changes.map(each => each.statement().id)))
+  body = by_section(latest, paragraph => marked_blocks(paragraph, net, touched, present))
+  Frozen.of(summary(briefing, zone) + removals(briefing) + body + shift_by_shift(briefing, zone))
+}
+
+fn summary(briefing: Briefing, zone: Zone) -> List<Block> {
+  var blocks: List<Block> = [
+    line(match briefing.last_duty {
+      some(duty) =>
+        "You were last on duty in shift {duty.shift}, until {look.when(duty.ended, zone)}."
+      none => "You have no earlier shift under this name, so read all of the note."
+    }),
+  ]
+
+  if briefing.steps.last() is some(last) {
+    first = briefing.steps[0].duty.shift
+    count = briefing.steps.sum(step => step.changes.size).with_noun("change", "changes")
+    blocks.push(
+      line(
+        if briefing.steps.size == 1 {
+          "{last.duty.operator} made {count} in shift {first}."
+        } else {
+          "Shifts {first} to {last.duty.shift} made {count}, which are also listed at the end."
+        }
+      )
+    )
+  } else {
+    blocks.push(line("Nothing has changed since."))
+  }
+
+  for step in briefing.steps.filter(each => not each.duty.is_signed) {
+    blocks.push(line("{step.duty.operator} didn't sign shift {step.duty.shift}.", look.warning))
+  }
+
+  for shift in briefing.gaps {
+    blocks.push(
+      line("Shift {shift}'s note can't be read, so changes may be missing.", look.warning)
+    )
+  }
+
+  blocks
+}
+
+fn removals(briefing: Briefing) -> List<Block> {
+  var blocks = List<Block>()
+  for step in briefing.steps {
+    for change in step.changes.filter(each => each is :removed(_, _)) {
+      blocks.append(change_blocks(change))
+      blocks.push(aside("by", "{step.duty.operator} in shift {step.duty.shift}"))
+    }
+  }
+
+  if blocks.is_empty() { [] } else { [line(""), line("Removed", look.warning)] + blocks }
+}
+
+fn by_section(note: Note, blocks_for: fn(Paragraph) -> List<Block>) -> List<Block> {
+  var blocks = List<Block>()
+  for section in note.sections {
+    paragraphs = note.paragraphs.filter(paragraph => paragraph.section == section)
+    if paragraphs.is_empty() { continue }
+    blocks.append([line(""), Block { body: look.heading(section) }])
+    for paragraph in paragraphs { blocks.append(blocks_for(paragraph)) }
+  }
+
+  blocks
+}
+
+// `net` compares the note with the one that the reader knew, and `touched` has every paragraph that
+// any shift changed on the way.
+fn marked_blocks(
+  paragraph: Paragraph,
+  net: [Change],
+  touched: Set<Id>,
+  present: Present,
+) -> List<Block> {
+  change = net.first_where(each => each.statement().id == paragraph.id)
+  var block = aged_block(paragraph, present)
+  if change is none and not touched.has(paragraph.id) { return [block] }
+  tag = if change is some(found) { tag_of(found) } else { "changed back" }
+  block.body = [Run { text: tag.upper_ascii(), style: look.added }, Run { text: " " }] + block.body
+  [block] + if change is some(found) { detail_blocks(found) } else { [] }
+}
+
+fn aged_block(paragraph: Paragraph, present: Present) -> Block {
+  Block { margin: look.margin(paragraph, present), body: look.aged_runs(paragraph, present) }
+}
+
+// One shift's changes are already all marked in the note.
+fn shift_by_shift(briefing: Briefing, zone: Zone) -> List<Block> {
+  if briefing.steps.size <= 1 { return [] }
+  briefing.steps.flat_map(step => {
+    found = step.changes.flat_map(change => change_blocks(change))
+    [line(""), line(duty_label(step.duty, zone), look.accent)]
+      + if found.is_empty() { [aside("", "no changes")] } else { found }
+  })
+}
+
+pub fn duty_label(duty: Duty, zone: Zone) -> Text {
+  ending = if duty.is_signed { "signed" } else { "NOT SIGNED, taken over" }
+  "Shift {duty.shift} · {duty.operator} · {ending} {look.when(duty.ended, zone)}"
 }
 
 fn line(text: Str, style: Style = Style {}) -> Block { Block { body: [Run { text, style }] } }

@@ -1,6 +1,6 @@
 // What each screen shows, and the keys that lead from one to another.
 import extra/term_ui as ui
-import extra/tui { Run }
+import extra/tui { Key, Run }
 import ./aged { Stamp }
 import ./app { App }
 import ./editor { Editor }
@@ -10,6 +10,7 @@ import ./pages { Page }
 import ./sheet
 
 const save_interval = 500ms
+const recent_shifts = 6
 
 const note_keys: List<(Str, Str)> = [
   ("↑↓", "select"),
@@ -23,6 +24,7 @@ const note_keys: List<(Str, Str)> = [
   ("y/p", "copy/paste"),
   ("u", "undo"),
   ("s", "sign"),
+  ("o", "other operator"),
   ("q", "quit"),
 ]
 
@@ -50,6 +52,7 @@ pub fn show(edit app: App, now: Moment) {
   ui.column(height: :fill, style: look.paper, () => {
     match copy app.screen {
       :sign_in => sign_in(edit app, now)
+      :briefing(name, page) => briefing(edit app, name, page, now)
       :editing | :closing => editing(edit app, now)
       :review(page) => review(edit app, page, now)
     }
@@ -60,10 +63,42 @@ fn sign_in(edit app: App, now: Moment) {
   title_bar("Shift handover", app.when(now))
   ui.column(height: :fill, padding: (2, 1), () => {
     if question("Who is coming on duty?", edit app.typed) { app.sign_in(now) }
+    ui.label("")
+    if app.editor is some(editor) {
+      ui.label("Shift {editor.draft.shift} · {editor.draft.operator} · on duty, not yet signed")
+    }
+
+    for shift in reverse max(app.store.last_shift - recent_shifts + 1, 1)..=app.store.last_shift {
+      duty = app.store.duties.get(shift) else continue
+      ui.label(pages.duty_label(duty, app.zone), style: look.muted)
+    }
+
+    damaged = app.store.last_shift - app.store.duties.size
+    if damaged > 0 {
+      ui.label("")
+      notes = damaged.with_noun("older note is", "older notes are")
+      ui.text("{notes} missing or damaged.", style: look.warning)
+    }
   })
 
   if ui.is_pressed(:escape) { ui.quit() }
   footer(app, [("Enter", "sign in"), ("Esc", "quit")])
+}
+
+fn briefing(edit app: App, name: Str, page: Page, now: Moment) {
+  title_bar("Handover for {name}", app.when(now))
+  scrolling("briefing", page)
+  legend()
+
+  // A takeover can't be undone, so it has a key that a second Enter can't press by accident.
+  (key, label, meaning): (Key, Str, Text) = match app.left_unsigned(name, now) {
+    some(note) => (:char('T'), "T", "take over, and file {note.operator}'s note unsigned")
+    none => (:enter, "Enter", if app.editor is none { "start your shift" } else { "carry on" })
+  }
+
+  footer(app, [(label, meaning), ("↑↓", "scroll"), ("Esc", "back")])
+  if ui.is_pressed(key) { app.take_duty(name, now) }
+  if ui.is_pressed(:escape) { app.show(:sign_in) }
 }
 
 fn editing(edit app: App, now: Moment) {
@@ -77,7 +112,7 @@ fn editing(edit app: App, now: Moment) {
   ui.canvas((edit frame) => sheet.draw(edit frame, edit viewport, editor, now))
   ui.separator()
   ui.column(height: :fixed(2), padding: (1, 0), () => provenance(app, editor, now))
-  ui.row(padding: (1, 0), () => ui.styled_text(look.legend(), wraps: false))
+  legend()
   is_typing = editor.typing is not none
   app.viewport = viewport
 
@@ -86,6 +121,7 @@ fn editing(edit app: App, now: Moment) {
   if not is_typing {
     if ui.is_pressed(:char('x')) { app.close_or_reopen() }
     if ui.is_pressed(:char('s')) { app.review(now) }
+    if ui.is_pressed(:char('o')) { app.show(:sign_in) }
     if ui.is_pressed(:char('q')) { ui.quit() }
   }
 
@@ -177,6 +213,10 @@ fn title_bar(title: Str, aside: Str) {
     ui.label(title, width: :fill)
     ui.label(aside)
   })
+}
+
+fn legend() {
+  ui.row(padding: (1, 0), () => ui.styled_text(look.legend(), wraps: false))
 }
 
 fn footer(app: App, help: [(Str, Str)]) {

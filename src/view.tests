@@ -39,7 +39,7 @@ fn Desk.screen(edit self) -> Text {
 
 fn Desk.with_bob_on_duty() -> Desk {
   var desk = Desk.after_ann()
-  _ = desk.press("Bob\r")
+  _ = desk.press("Bob\r\r")
   desk
 }
 
@@ -71,7 +71,7 @@ test "half-typed words survive a restart" {
   var desk = Desk.with_bob_on_duty()
   _ = desk.press("aTank at 8")
   var restarted = Desk.start(hour(13))
-  expect restarted.press("bob\r").contains("1h Tank at 8")
+  expect restarted.press("bob\r\r").contains("1h Tank at 8")
 }
 
 test "a failed save stays on the screen until one succeeds" {
@@ -124,4 +124,72 @@ test "if the disk fails while signing, the screen agrees with the folder" {
   } else {
     expect screen.contains("Not signed") and desk.press("Y").contains("Shift 2 is signed.")
   }
+}
+
+test "the incoming operator reads what changed since their last shift" {
+  var desk = Desk.with_bob_on_duty()
+  _ = desk.press("rInlet at 64 bar\rLeak at flange{escape}je off{escape}sY")
+  desk.now = hour(24)
+  _ = desk.press("Cy\r\rcjxtightened\rje\x17\x7f{escape}jxlock is off\rsY")
+  desk.session.resize((80, 40))
+  expect desk.press("Ann\r").lines()[1..36].join("\n").trim_end() == """
+     You were last on duty in shift 1, until Mon 4 Jan 2027 07:00.
+     Shifts 2 to 3 made 6 changes, which are also listed at the end.
+
+     Removed
+     removed Readings: Leak at flange
+         why tightened
+          by Cy in shift 3
+     removed Equipment: Valve 7 is locked shut
+         why lock is off
+          by Cy in shift 3
+
+     Readings  limit 4 hours
+         now CHANGED Inlet at 64 bar
+         was Inlet at 62 bar
+
+     Equipment  limit 3 days
+         24h CHANGED BACK Pump A is running
+
+     Shift 2 · Bob · signed Mon 4 Jan 2027 18:00
+     changed Readings: Inlet at 64 bar
+         was Inlet at 62 bar
+         new Readings: Leak at flange
+     changed Equipment: Pump A is running off
+         was Pump A is running
+
+     Shift 3 · Cy · signed Tue 5 Jan 2027 06:00
+     changed Equipment: Pump A is running
+         was Pump A is running off
+     removed Readings: Leak at flange
+         why tightened
+     removed Equipment: Valve 7 is locked shut
+         why lock is off
+    """
+}
+
+test "reading a briefing starts no shift" {
+  var desk = Desk.after_ann()
+  expect desk.press("Manager\r").contains("You have no earlier shift")
+  expect desk.press("{escape}Ann\r").contains("Nothing has changed since.")
+  expect Store.open("notes").read_draft() is none
+}
+
+test "taking over files the unfinished note unsigned, and refreshes nothing" {
+  var desk = Desk.with_bob_on_duty()
+  offered = desk.press("jxstopped\roCy\r\r")
+  expect offered.contains("Bob didn't sign shift 2.") and offered.contains("why stopped")
+  expect Store.open("notes").last_shift == 1
+  taken = desk.press("T")
+  expect taken.contains("Shift 3 · Cy · 1 to confirm") and taken.contains("! 12h Inlet")
+  expect not Store.open("notes").read_note(2).is_signed
+}
+
+test "the sign-in screen says if an old note is damaged" {
+  var desk = Desk.with_bob_on_duty()
+  _ = desk.press("csY")
+  io.save("notes/shift-000001.json", "")
+  var restarted = Desk.start(hour(24))
+  expect restarted.screen().contains("1 older note is missing or damaged.")
+  expect restarted.press("Ann\r").contains("Shift 1's note can't be read")
 }

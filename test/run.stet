@@ -29,7 +29,7 @@ fn main() {
   terminal = Exec.stream(child, :input) else panic("it has no terminal")
   var screen = tui.Pane.new(80, 24, 0)
   wait_for(terminal, edit screen, "Who is coming on duty?")
-  terminal.add("Ann\r".bytes)
+  terminal.add("Ann\r\r".bytes)
   wait_for(terminal, edit screen, "Shift 1 · Ann")
   terminal.add("q".bytes)
 
