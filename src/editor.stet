@@ -1,7 +1,8 @@
 // Working through a draft a paragraph at a time, and opening one to edit its words.
-import ./aged { AgedText }
+import ./aged { AgedText, Stamp }
 import ./draft { Draft }
 import ./note { Paragraph, Section }
+import ./pasting
 import ./typing { Typing }
 
 // A place that can be selected. `paragraph` is a position in the draft, or none in a section that
@@ -153,6 +154,14 @@ pub fn Editor.cut_selection(edit self) {
 
 pub fn Editor.insert(edit self, text: AgedText) {
   @with_typing((edit typing, edit draft) => typing.insert(edit draft, text))
+}
+
+// Takes text from the terminal. It goes in at the cursor, or else becomes a paragraph.
+pub fn Editor.paste(edit self, pasted: Str, now: Moment) {
+  unknown = Stamp.new(@draft.shift, now, :pasted)
+  text = pasting.date(pasted, @draft.paragraphs, unknown)
+  if text.is_blank() { return }
+  if @typing is none { @add(text) } else { @insert(text) }
 }
 
 // Deleting all of a paragraph's words closes it, so that it can be seen and reopened.

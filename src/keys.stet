@@ -7,6 +7,11 @@ const page_steps = 10
 
 // Returns false for a key that means nothing here.
 pub fn apply(edit editor: Editor, event: Event, columns: Int, now: Moment) -> Bool {
+  if event is :paste(text) {
+    editor.paste(text, now)
+    return true
+  }
+
   :key(key, mods) = event else return false
   if editor.typing is none { return apply_to_note(edit editor, key, mods, now) }
   apply_to_words(edit editor, key, mods, columns, now)

@@ -151,7 +151,8 @@ fn provenance(app: App, editor: Editor, now: Moment) {
 fn stamp_label(app: App, part: Str, stamp: Stamp, present: Present) {
   who = "{app.operator_of(stamp.shift)} in shift {stamp.shift}"
   style = Band.of(stamp, present).style()
-  ui.label("{part}: {stamp.origin.name} by {who}, {app.when(stamp.at)}", style: style)
+  since = if stamp.origin is :pasted { "so its age is unknown" } else { app.when(stamp.at) }
+  ui.label("{part}: {stamp.origin.name} by {who}, {since}", style: style)
 }
 
 fn closing(edit app: App) {

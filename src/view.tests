@@ -193,3 +193,11 @@ test "the sign-in screen says if an old note is damaged" {
   expect restarted.screen().contains("1 older note is missing or damaged.")
   expect restarted.press("Ann\r").contains("Shift 1's note can't be read")
 }
+
+test "the terminal's own paste can't make old text new" {
+  var desk = Desk.with_bob_on_duty()
+  expect desk.press("\x1b[200~Inlet at 62 bar\x1b[201~").count("! 12h Inlet at 62 bar") == 2
+  outside = desk.press("a\x1b[200~sent by e-mail\x1b[201~{escape}")
+  expect outside.contains("! ? sent by e-mail") and outside.contains("so its age is unknown")
+  expect desk.press("c").contains("now sent by e-mail")
+}

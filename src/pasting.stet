@@ -1,0 +1,51 @@
+// Dates the text that the terminal pastes. That arrives with no stamps, and if it counted as just
+// written, then copying with the mouse would make any old statement new.
+import unicode
+import ./aged { AgedText, Glyph, Stamp }
+import ./note { Paragraph }
+
+// Fewer words than this could match the note by chance, and borrow an age that isn't theirs.
+const min_words = 3
+
+// A line that's found in `sources` gets the stamps that it has there. Any other gets `unknown`.
+// Lines are joined by spaces, since they're often the rows of one wrapped paragraph.
+pub fn date(pasted: Str, sources: [Paragraph], unknown: Stamp) -> AgedText {
+  var glyphs = List<Glyph>()
+  for index, line in pasted.replace("\r\n", "\n").replace("\r", "\n").lines() {
+    if index > 0 and glyphs.last()?.char != some(' ') {
+      glyphs.push(Glyph { char: ' ', stamp: unknown })
+    }
+
+    found = if unicode.words(line).size >= min_words { oldest_copy(line, sources) } else { none }
+    glyphs.append((found else AgedText.stamped(line.replace("\t", " "), unknown)).glyphs)
+  }
+
+  AgedText { glyphs }
+}
+
+// There's no telling which copy was the one selected, so each character takes its oldest stamp.
+fn oldest_copy(line: Str, sources: [Paragraph]) -> AgedText? {
+  chars = line.char_list()
+  var found: AgedText? = none
+  for source in sources {
+    glyphs = source.text.glyphs
+    for start in 0..=glyphs.size - chars.size {
+      if not every at in 0..chars.size { glyphs[start + at].char == chars[at] } { continue }
+      var candidate = source.text.excerpt(start, start + chars.size)
+      if found is some(other) {
+        for at, glyph in other.glyphs {
+          if is_older(glyph.stamp, candidate.glyphs[at].stamp) { candidate.glyphs[at] = glyph }
+        }
+      }
+
+      found = candidate
+    }
+  }
+
+  found
+}
+
+fn is_older(one: Stamp, other: Stamp) -> Bool {
+  one.origin is :pasted
+    or (other.origin is not :pasted and (one.shift, one.at) < (other.shift, other.at))
+}

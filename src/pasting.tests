@@ -1,0 +1,23 @@
+import ./helpers { first_note, hour, marked, written }
+
+fn dated(pasted: Str, sources: [Paragraph]) -> Text {
+  marked(date(pasted, sources, Stamp.new(9, hour(96), :pasted)))
+}
+
+test "words from the note keep their age, even across wrapped rows" {
+  expect dated("7 is locked", first_note().paragraphs) == "<1>7 is locked"
+  expect dated("Inlet at 62\r\nPump A is", first_note().paragraphs)
+    == "<1>Inlet at 62<9> <1>Pump A is"
+}
+
+test "other words, and too few to be sure of, have no age" {
+  expect dated("Inlet at 64 bar", first_note().paragraphs) == "<9>Inlet at 64 bar"
+  expect dated("62 bar", first_note().paragraphs) == "<9>62 bar"
+  expect dated("a\tb\r\rc\n", []) == "<9>a b c"
+}
+
+test "of two copies, the older one counts" {
+  older = first_note().paragraphs[1]
+  newer = Paragraph { ..older, text: written("Pump A is running", 2) }
+  expect dated("Pump A is", each([older, newer], [newer, older])) == "<1>Pump A is"
+}
