@@ -11,7 +11,13 @@ import ./pages { Page }
 import ./sheet { Viewport }
 import ./store { Store }
 
-pub type Screen = sign_in | briefing(name: Text, Page) | editing | closing | review(Page)
+pub type Screen =
+  | sign_in
+  | briefing(name: Text, Page)
+  | editing
+  | closing
+  | review(Page)
+  | history(Shift, Page, back: Screen)
 
 // `editor` has the draft of the shift that's under way, if there is one, and `saved` is what the
 // folder has of that. `typed` is the answer to the current question, and `notice` is shown until
@@ -118,6 +124,13 @@ fn App.file(edit self, note: Note) {
 
   (@editor, @saved, @save_failure) = (none, none, none)
   @show(:sign_in)
+}
+
+// Does nothing if that shift has no note.
+pub fn App.show_history(edit self, shift: Int, take back: Screen) {
+  if not 1 <= shift <= @store.last_shift { return }
+  page = pages.filed(@store.read_note(shift), @zone) catch e { pages.unreadable("{e}") }
+  @show(:history(shift, page, back))
 }
 
 // Work goes on after a failure, which stays on the screen until a later call succeeds.

@@ -32,6 +32,21 @@ pub fn handover(briefing: Briefing, present: Present, zone: Zone) -> Page {
   Frozen.of(summary(briefing, zone) + removals(briefing) + body + shift_by_shift(briefing, zone))
 }
 
+// A note with the ages that it had when it was filed.
+pub fn filed(note: Note, zone: Zone) -> Page {
+  present = Present { shift: note.shift, now: note.ended }
+  title =
+    line(duty_label(Duty.of(note), zone), if note.is_signed { Style {} } else { look.warning })
+  removed = note.removed.flat_map(each => {
+    change_blocks(:removed(Statement.of(each.paragraph), each.reason))
+  })
+
+  body = by_section(note, paragraph => [aged_block(paragraph, present)])
+  Frozen.of([title] + under_removed(removed) + body)
+}
+
+pub fn unreadable(cause: Str) -> Page { Frozen.of([line(cause, look.warning)]) }
+
 fn summary(briefing: Briefing, zone: Zone) -> List<Block> {
   var blocks: List<Block> = [
     line(match briefing.last_duty {
@@ -79,6 +94,10 @@ fn removals(briefing: Briefing) -> List<Block> {
     }
   }
 
+  under_removed(blocks)
+}
+
+fn under_removed(blocks: [Block]) -> List<Block> {
   if blocks.is_empty() { [] } else { [line(""), line("Removed", look.warning)] + blocks }
 }
 

@@ -1,8 +1,8 @@
 // What each screen shows, and the keys that lead from one to another.
 import extra/term_ui as ui
 import extra/tui { Key, Run }
-import ./aged { Stamp }
-import ./app { App }
+import ./aged { Shift, Stamp }
+import ./app { App, Screen }
 import ./editor { Editor }
 import ./keys
 import ./look { Band, Present }
@@ -24,6 +24,7 @@ const note_keys: List<(Str, Str)> = [
   ("y/p", "copy/paste"),
   ("u", "undo"),
   ("s", "sign"),
+  ("h", "history"),
   ("o", "other operator"),
   ("q", "quit"),
 ]
@@ -55,6 +56,7 @@ pub fn show(edit app: App, now: Moment) {
       :briefing(name, page) => briefing(edit app, name, page, now)
       :editing | :closing => editing(edit app, now)
       :review(page) => review(edit app, page, now)
+      :history(shift, page, back) => history(edit app, shift, page, back)
     }
   })
 }
@@ -96,7 +98,8 @@ fn briefing(edit app: App, name: Str, page: Page, now: Moment) {
     none => (:enter, "Enter", if app.editor is none { "start your shift" } else { "carry on" })
   }
 
-  footer(app, [(label, meaning), ("↑↓", "scroll"), ("Esc", "back")])
+  footer(app, [(label, meaning), ("↑↓", "scroll"), ("h", "history"), ("Esc", "back")])
+  history_key(edit app)
   if ui.is_pressed(key) { app.take_duty(name, now) }
   if ui.is_pressed(:escape) { app.show(:sign_in) }
 }
@@ -121,6 +124,7 @@ fn editing(edit app: App, now: Moment) {
   if not is_typing {
     if ui.is_pressed(:char('x')) { app.close_or_reopen() }
     if ui.is_pressed(:char('s')) { app.review(now) }
+    history_key(edit app)
     if ui.is_pressed(:char('o')) { app.show(:sign_in) }
     if ui.is_pressed(:char('q')) { ui.quit() }
   }
@@ -180,6 +184,20 @@ fn review(edit app: App, page: Page, now: Moment) {
   // It's a capital so that a word typed by mistake, such as "system", can't sign the note.
   if ui.is_pressed(:char('Y')) { app.sign(now) }
   if ui.is_pressed(:escape) { app.show(:editing) }
+}
+
+fn history_key(edit app: App) {
+  if ui.is_pressed(:char('h')) { app.show_history(app.store.last_shift, app.screen) }
+}
+
+fn history(edit app: App, shift: Shift, page: Page, back: Screen) {
+  title_bar("History · note {shift} of {app.store.last_shift}", "ages as they were then")
+  scrolling("history {shift}", page)
+  legend()
+  footer(app, [("←", "earlier"), ("→", "later"), ("↑↓", "scroll"), ("Esc", "back")])
+  if ui.is_pressed(:left) { app.show_history(shift - 1, back) }
+  if ui.is_pressed(:right) { app.show_history(shift + 1, back) }
+  if ui.is_pressed(:escape) { app.show(back) }
 }
 
 // The scroll position starts afresh for each name.

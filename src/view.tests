@@ -201,3 +201,14 @@ test "the terminal's own paste can't make old text new" {
   expect outside.contains("! ? sent by e-mail") and outside.contains("so its age is unknown")
   expect desk.press("c").contains("now sent by e-mail")
 }
+
+test "the history shows each note as it was signed" {
+  var desk = Desk.with_bob_on_duty()
+  _ = desk.press("xgauge is out\rsY")
+  desk.now = hour(500)
+  second = desk.press("Ann\r\rh\x1b[C")
+  expect second.contains("Shift 2 · Bob · signed") and second.contains("why gauge is out")
+  first = desk.press("\x1b[D\x1b[D")
+  expect first.contains("Shift 1 · Ann · signed") and first.contains("1h Inlet at 62 bar")
+  expect desk.press(escape).contains("Shift 3 · Ann · 2 to confirm")
+}
