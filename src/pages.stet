@@ -182,9 +182,7 @@ fn detail_blocks(change: Change) -> List<Block> {
   match change {
     :added(_) => []
     :reordered(_) => [aside("", "to another place in its section")]
-    :removed(_, reason) => [
-      aside("why", if reason.is_empty() { "no reason given" } else { reason }),
-    ]
+    :removed(_, reason) => [aside("reason", if reason.is_empty() { "none given" } else { reason })]
     :altered(was, now) => {
       var blocks = List<Block>()
       if was.words != now.words {

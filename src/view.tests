@@ -109,7 +109,7 @@ test "the review lists what was changed, added and closed" {
     "     was Inlet at 62 bar",
     "     new Readings: Tank is full",
     " removed Equipment: Valve 7 is locked shut",
-    "     why lock is off",
+    "  reason lock is off",
   ]
 }
 
@@ -138,10 +138,10 @@ test "the incoming operator reads what changed since their last shift" {
 
      Removed
      removed Readings: Leak at flange
-         why tightened
+      reason tightened
           by Cy in shift 3
      removed Equipment: Valve 7 is locked shut
-         why lock is off
+      reason lock is off
           by Cy in shift 3
 
      Readings  limit 4 hours
@@ -162,9 +162,9 @@ test "the incoming operator reads what changed since their last shift" {
      changed Equipment: Pump A is running
          was Pump A is running off
      removed Readings: Leak at flange
-         why tightened
+      reason tightened
      removed Equipment: Valve 7 is locked shut
-         why lock is off
+      reason lock is off
     """
 }
 
@@ -178,7 +178,7 @@ test "reading a briefing starts no shift" {
 test "taking over files the unfinished note unsigned, and refreshes nothing" {
   var desk = Desk.with_bob_on_duty()
   offered = desk.press("jxstopped\roCy\r\r")
-  expect offered.contains("Bob didn't sign shift 2.") and offered.contains("why stopped")
+  expect offered.contains("Bob didn't sign shift 2.") and offered.contains("reason stopped")
   expect Store.open("notes").last_shift == 1
   taken = desk.press("T")
   expect taken.contains("Shift 3 · Cy · 1 to confirm") and taken.contains("! 12h Inlet")
@@ -207,7 +207,7 @@ test "the history shows each note as it was signed" {
   _ = desk.press("xgauge is out\rsY")
   desk.now = hour(500)
   second = desk.press("Ann\r\rh\x1b[C")
-  expect second.contains("Shift 2 · Bob · signed") and second.contains("why gauge is out")
+  expect second.contains("Shift 2 · Bob · signed") and second.contains("reason gauge is out")
   first = desk.press("\x1b[D\x1b[D")
   expect first.contains("Shift 1 · Ann · signed") and first.contains("1h Inlet at 62 bar")
   expect desk.press(escape).contains("Shift 3 · Ann · 2 to confirm")
