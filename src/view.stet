@@ -42,8 +42,9 @@ const typing_keys: List<(Str, Str)> = [
 ]
 
 pub fn show(edit app: App, now: Moment) {
-  ui.intercept_keys(_ => {
-    app.notice = ""
+  ui.intercept_keys(event => {
+    is_redraw = event is :key(:char('l'), :ctrl)
+    if not is_redraw { app.notice = "" }
     false
   })
 
