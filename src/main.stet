@@ -17,6 +17,19 @@ data Options { folder: cli.File }
 
 Options is cli.Cli { folder as "FOLDER" }
 
+// A filed note never changes: the only file that's ever replaced is the draft, and none is renamed
+// or removed. `save_new` fails if its name is taken.
+claim before io.Folder.save(_, name, _, _, _) { name == "draft.json" }
+
+claim never uses files except [
+  files.read,
+  io.lock,
+  io.make_folders,
+  io.Folder.open_to_edit,
+  io.Folder.save,
+  io.Folder.save_new,
+]
+
 // How long the program has to finish after a signal such as SIGTERM.
 const time_to_stop = 5s
 

@@ -8,7 +8,7 @@ import ./aged { Shift }
 import ./draft { Draft }
 import ./note { Note, Section }
 
-pub const draft_file = "draft.json"
+const draft_file = "draft.json"
 const sections_file = "sections.json"
 
 const first_sections: List<Section> = [
