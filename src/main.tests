@@ -83,3 +83,18 @@ test "it says so if there's no terminal" with scenarios {
     expect result.exit_code == 1 and result.stderr.contains("can't use the terminal")
   })
 }
+
+test "a power cut loses neither a signed note nor the next shift's words" with scenarios {
+  scenarios.run(main, autostart: false, () => {
+    program = start_as("Ann")
+    press(program, "aFlare is lit\r\rsY", "Shift 1 is signed.")
+    signed = read_file("notes/shift-000001.json")
+    press(program, "Bob\r\raPilot is out", "Pilot is out")
+    scenarios.wait(1s)
+    scenarios.power_loss()
+
+    shown = screen(start_as("Bob"))
+    expect shown.contains("Flare is lit") and shown.contains("Pilot is out")
+    expect signed is not none and read_file("notes/shift-000001.json") == signed
+  })
+}

@@ -3,6 +3,7 @@ import io
 import system { FakeDisk }
 import zone
 import ./helpers { first_note, hour }
+import ./note { Note }
 import ./store { Store }
 
 with Fs, Disk, FileInfo, FileControl = FakeDisk.new()
@@ -211,4 +212,81 @@ test "the history shows each note as it was signed" {
   first = desk.press("\x1b[D\x1b[D")
   expect first.contains("Shift 1 · Ann · signed") and first.contains("1h Inlet at 62 bar")
   expect desk.press(escape).contains("Shift 3 · Ann · 2 to confirm")
+}
+
+// Each of these is sent whatever is on the screen, so its letters may be commands or text.
+table Move       | keys: Str                     | is_typed: Bool {
+  up             | "\x1b[A"                      | false
+  down           | "\x1b[B"                      | false
+  left           | "\x1b[D"                      | false
+  select_word    | "\x1b[1;6D"                   | false
+  move_up        | "\x1b[1;2A"                   | false
+  move_down      | "\x1b[1;2B"                   | false
+  last           | "\x1b[F"                      | false
+  next_overdue   | "\t"                          | false
+  enter          | "\r"                          | false
+  backspace      | "\x7f"                        | false
+  select_all     | "\x01"                        | false
+  cut            | "\x18"                        | false
+  paste          | "\x16"                        | false
+  undo           | "\x1a"                        | false
+  terminal_paste | "\x1b[200~Pump A is\x1b[201~" | false
+  escape         | "\x1b"                        | false
+  add            | "a圧 e\u{301}"                | true
+  rewrite        | "rnew words"                  | true
+  confirm        | "c\tc\tc"                     | true
+  close          | "x\r"                         | true
+  duplicate      | "yp"                          | true
+  sign           | "sY"                          | true
+  sign_in        | "Ann\r\r"                     | true
+  take_over      | "oCy\rT"                      | true
+  history        | "h"                           | true
+}
+
+fn check_note(note: Note, before: Note) {
+  for paragraph in note.paragraphs {
+    for glyph in paragraph.text.glyphs.filter(each => each.char != ' ' and note.is_signed) {
+      expect note.ended - glyph.stamp.at <= 1h * paragraph.section.limit_hours
+    }
+  }
+
+  kept = note.paragraphs.map(paragraph => paragraph.id)
+  expect Set.of(kept).size == kept.size
+  expect note.removed.map(each => each.paragraph)
+    == before.paragraphs.filter(was => not kept.has(was.id))
+}
+
+type Moves = List<Move> where it.size <= 60
+
+test "no keys break a note's rules, on a screen of any size" (moves: Moves, columns: u8, rows: u8) {
+  set_time_limit(120s)
+  var desk = Desk.with_bob_on_duty(), filed: List<Note> = [first_note()]
+  desk.session.resize((columns / 2, rows / 8))
+  for move in moves {
+    _ = desk.press(move.keys)
+    desk.now += 40m
+    if desk.app.store.last_shift > filed.size {
+      note = desk.app.store.read_note(filed.size + 1)
+      check_note(note, filed[filed.size - 1])
+      filed.push(note)
+    }
+  }
+
+  store = Store.open("notes")
+  expect filed.all(note => store.read_note(note.shift) == note)
+  expect store.read_draft() == desk.app.editor?.draft
+}
+
+test "without typing or confirming, no keys make any text look new" (moves: Moves) {
+  set_time_limit(120s)
+  var desk = Desk.with_bob_on_duty()
+  for move in moves {
+    // Esc stands in for the moves that would type.
+    _ = desk.press(if move.is_typed { escape } else { move.keys })
+    for paragraph in desk.app.working().draft.paragraphs {
+      expect paragraph.text.glyphs.all(
+        glyph => glyph.stamp.at == hour(0) or glyph.stamp.origin is :pasted
+      )
+    }
+  }
 }
