@@ -42,18 +42,14 @@ pub fn Briefing.for_operator(name: Str, store: Store, unfinished: Note?) -> Brie
 }
 
 fn Briefing.start_from(edit self, take note: Note) {
-  @known = changes.statements(note.paragraphs)
+  @known = changes.statements_in(note)
   @latest = note
 }
 
 fn Briefing.add_step(edit self, take note: Note) {
-  before: List<Statement> = if @latest is some(last) {
-    changes.statements(last.paragraphs)
-  } else {
-    []
-  }
+  before: List<Statement> = if @latest is some(last) { changes.statements_in(last) } else { [] }
 
-  found = changes.between(before, changes.statements(note.paragraphs), note.removed)
+  found = changes.between(before, changes.statements_in(note), note.removed)
   @steps.push(Step { duty: Duty.of(note), changes: found })
   @latest = note
 }

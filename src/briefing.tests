@@ -98,3 +98,13 @@ test "a note that can't be read is named, and its lasting changes still show" {
   expect Briefing.for_operator("Ann", store, none).gaps == [2]
   expect told("Ann", store) == ["Cy: removed Inlet at 62 bar ()"]
 }
+
+test "changes are told in the order of the sections" {
+  var store = store_after_ann()
+  work(edit store, "Bob", (edit draft) => {
+    draft.add(0, equipment, written("Leak", 2))
+    draft.add(4, readings, written("Tank at 80%", 2))
+  })
+
+  expect told("Ann", store) == ["Bob: added Tank at 80%", "Bob: added Leak"]
+}

@@ -1,6 +1,6 @@
 // What differs between two notes. Confirming a paragraph isn't a change, since it says the same.
 import diff
-import ./note { Id, Paragraph, Removal, Section }
+import ./note { Id, Note, Paragraph, Removal, Section }
 
 // What a paragraph says, without its ages.
 pub data Statement { id: Id, section: Section, words: Text }
@@ -17,6 +17,14 @@ pub fn Statement.of(paragraph: Paragraph) -> Statement {
 
 pub fn statements(paragraphs: [Paragraph]) -> List<Statement> {
   paragraphs.map(paragraph => Statement.of(paragraph))
+}
+
+// A note keeps its paragraphs in order only within each section. This lists them as they're shown.
+pub fn statements_in(note: Note) -> List<Statement> {
+  statements(note.paragraphs).sorted_by(
+    statement => note.sections.find(statement.section)
+      else panic("a note lists its paragraphs' sections")
+  )
 }
 
 pub fn Change.statement(self) -> read Statement {

@@ -16,7 +16,7 @@ pub type Page = Frozen<List<Block>>
 // What an operator sees before signing.
 pub fn review(draft: Draft, note: Note) -> Page {
   before = changes.statements(draft.carried)
-  found = changes.between(before, changes.statements(note.paragraphs), note.removed)
+  found = changes.between(before, changes.statements_in(note), note.removed)
   intro = if found.is_empty() { "You've changed nothing." } else { "The next reader will be told:" }
   Frozen.of([line(intro), line("")] + found.flat_map(change => change_blocks(change)))
 }
@@ -26,7 +26,7 @@ pub fn review(draft: Draft, note: Note) -> Page {
 pub fn handover(briefing: Briefing, present: Present, zone: Zone) -> Page {
   latest =
     briefing.latest else return Frozen.of([line("There are no notes yet. Yours is the first.")])
-  net = changes.between(briefing.known, changes.statements(latest.paragraphs), [])
+  net = changes.between(briefing.known, changes.statements_in(latest), [])
   touched = Set.of(briefing.steps.flat_map(step => step.changes.map(each => each.statement().id)))
   body = by_section(latest, paragraph => marked_blocks(paragraph, net, touched, present))
   Frozen.of(summary(briefing, zone) + removals(briefing) + body + shift_by_shift(briefing, zone))
