@@ -43,6 +43,7 @@ pub fn Glyph.is_overdue(self, limit: Duration, now: Moment) -> Bool {
 
 pub fn AgedText.stamped(text: Str, stamp: Stamp) -> AgedText {
   claim every glyph in result.glyphs { glyph.stamp == stamp }
+  claim result.glyphs.map(glyph => glyph.char) == text.char_list()
 
   AgedText { glyphs: text.char_list().map(char => Glyph { char, stamp }) }
 }
