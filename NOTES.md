@@ -14,3 +14,20 @@
 5. No paragraph disappears without being listed for the next reader.
 6. I'm shown everything that changed since I was last on duty, even if it came and went while I was away.
 7. A crash or a power cut doesn't lose a signed note, or more than the last moment of my typing.
+
+## Other rules
+- Age is clock time, counted from the start of the minute in which the text was typed or confirmed. Text exactly at its limit isn't yet past it. A shift's own text can become overdue before that shift ends.
+- Spaces are never overdue. Deleting words refreshes nothing.
+- Text dated more than five minutes in the future has no known age, and must be confirmed.
+- When the terminal pastes, a line of three or more words that's also in the draft gets the age that it has there, or the oldest if it's there twice. Any other pasted text has no known age, and must be confirmed. A terminal that doesn't mark its pastes makes them look like typing.
+- There's no way to confirm several paragraphs at once.
+- A paragraph that's moved to another section comes under that section's limit.
+- Deleting all of a paragraph's words closes it. A removed paragraph is listed as the previous note had it, so one that's added and closed in the same shift isn't listed.
+- An operator was last on duty in the last shift that was filed under their name, signed or not. Names match whatever their case. Someone with no such shift gets the whole note, with the changes from the last signed shift on.
+- A confirmation isn't listed as a change. A section's new limit is, for each paragraph in it.
+- Reading a briefing doesn't start a shift.
+- A section that's dropped from sections.json stays, with its old limit, until it's empty.
+- Undo reaches back to when the shift began or the program started.
+- Only one window can have a folder open.
+- If the last note or the draft is damaged, the program names the file and doesn't start. An older note that's missing or damaged only brings a warning, at sign-in and in any briefing that needs it.
+- If the draft can't be saved, the screen says so and editing goes on. If it still can't at the end, it's printed.
