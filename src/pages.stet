@@ -121,12 +121,17 @@ fn marked_blocks(
   touched: Set<Id>,
   present: Present,
 ) -> List<Block> {
-  change = net.first_where(each => each.statement().id == paragraph.id)
+  found = net.filter(change => change.statement().id == paragraph.id)
   var block = aged_block(paragraph, present)
-  if change is none and not touched.has(paragraph.id) { return [block] }
-  tag = if change is some(found) { tag_of(found) } else { "changed back" }
+  if found.is_empty() and not touched.has(paragraph.id) { return [block] }
+  tag = if found.is_empty() {
+    "changed back"
+  } else {
+    found.map(change => tag_of(change)).join(" and ")
+  }
+
   block.body = [Run { text: tag.upper_ascii(), style: look.added }, Run { text: " " }] + block.body
-  [block] + if change is some(found) { detail_blocks(found) } else { [] }
+  [block] + found.flat_map(change => detail_blocks(change))
 }
 
 fn aged_block(paragraph: Paragraph, present: Present) -> Block {

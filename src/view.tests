@@ -169,6 +169,17 @@ test "the incoming operator reads what changed since their last shift" {
     """
 }
 
+test "a paragraph that one shift both reworded and moved is marked as both" {
+  var desk = Desk.with_bob_on_duty()
+  _ = desk.press("cje hot{escape}JsY")
+  expect desk.press("Ann\r").lines()[8..12] == [
+    "     12h Valve 7 is locked shut",
+    "     12h CHANGED AND MOVED Pump A is running hot",
+    "     was Pump A is running",
+    "         to another place in its section",
+  ]
+}
+
 test "reading a briefing starts no shift" {
   var desk = Desk.after_ann()
   expect desk.press("Manager\r").contains("You have no earlier shift")
