@@ -29,5 +29,5 @@
 - A section that's dropped from sections.json stays, with its old limit, until it's empty.
 - Undo reaches back to when the shift began or the program started.
 - Only one window can have a folder open.
-- If the last note or the draft is damaged, the program names the file and doesn't start. An older note that's missing or damaged only brings a warning, at sign-in and in any briefing that needs it.
+- If the last note or the draft is damaged, the program names the file and doesn't start. An older note that's missing or damaged only brings a warning, at sign-in and in any briefing that needs it. What that shift changed is then listed under the next one. If the next one removed a paragraph that the lost one had reworded, both wordings are listed.
 - If the draft can't be saved, the screen says so and editing goes on. If it still can't at the end, it's printed.

@@ -47,9 +47,6 @@ fn Briefing.start_from(edit self, take note: Note) {
 }
 
 fn Briefing.add_step(edit self, take note: Note) {
-  before: List<Statement> = if @latest is some(last) { changes.statements_in(last) } else { [] }
-
-  found = changes.between(before, changes.statements_in(note), note.removed)
-  @steps.push(Step { duty: Duty.of(note), changes: found })
+  @steps.push(Step { duty: Duty.of(note), changes: changes.leading_to(note, @latest) })
   @latest = note
 }

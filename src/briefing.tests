@@ -99,6 +99,27 @@ test "a note that can't be read is named, and its lasting changes still show" {
   expect told("Ann", store) == ["Cy: removed Inlet at 62 bar ()"]
 }
 
+test "a removal is told even if the note that had the paragraph can't be read" {
+  var store = store_after_ann()
+  work(edit store, "Bob", (edit draft) => {
+    draft.replace(0, 9, 11, written("64", 2))
+    draft.add(3, equipment, written("Leak", 2))
+  })
+
+  work(edit store, "Cy", (edit draft) => {
+    draft.close(draft.paragraphs[0].id, "gauge is out")
+    draft.close(draft.paragraphs[3].id, "tightened")
+  })
+
+  io.remove("notes/shift-000002.json")
+  recorded: List<Text> = [
+    "Cy: removed Inlet at 64 bar (gauge is out)",
+    "Cy: removed Leak (tightened)",
+  ]
+  expect told("Ann", store) == ["Cy: removed Inlet at 62 bar (gauge is out)"] + recorded
+  expect told("Bob", store).filter(line => line.contains("removed")) == recorded
+}
+
 test "changes are told in the order of the sections" {
   var store = store_after_ann()
   work(edit store, "Bob", (edit draft) => {

@@ -34,6 +34,14 @@ pub fn Change.statement(self) -> read Statement {
   }
 }
 
+// `earlier` is the nearest note before this one that could be read. If one was lost in between,
+// this note's own list may be all that's left of what it removed.
+pub fn leading_to(note: Note, earlier: Note?) -> List<Change> {
+  known: List<Statement> = if earlier is some(last) { statements_in(last) } else { [] }
+  removed = note.removed.map(removal => Statement.of(removal.paragraph))
+  between(known + removed.filter(was => not known.has(was)), statements_in(note), note.removed)
+}
+
 // `removals` only supplies the reasons, so the notes needn't be consecutive.
 pub fn between(before: [Statement], after: [Statement], removals: [Removal]) -> List<Change> {
   // Whatever the later note says was already said in the earlier one, or is listed.
