@@ -25,7 +25,7 @@
 - Deleting all of a paragraph's words closes it. A removed paragraph is listed as the previous note had it, so one that's added and closed in the same shift isn't listed.
 - An operator was last on duty in the last shift that was filed under their name, signed or not. Names match whatever their case. Someone with no such shift gets the whole note, with the changes from the last signed shift on.
 - A confirmation isn't listed as a change. A section's new limit is, for each paragraph in it.
-- Reading a briefing doesn't start a shift.
+- Reading a briefing doesn't start a shift. Its ages are brought up to date each minute.
 - A section that's dropped from sections.json stays, with its old limit, until it's empty.
 - Undo reaches back to when the shift began or the program started.
 - Only one window can have a folder open.

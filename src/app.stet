@@ -13,7 +13,7 @@ import ./store { Store }
 
 pub type Screen =
   | sign_in
-  | briefing(name: Text, Page)
+  | briefing(name: Text, Page, ages_at: Moment)
   | editing
   | closing
   | review(Page)
@@ -46,13 +46,24 @@ pub fn App.show(edit self, take screen: Screen) { (@screen, @typed) = (screen, "
 // Signing in only shows the briefing, so anyone can read it without starting a shift.
 pub fn App.sign_in(edit self, now: Moment) {
   name = operator.tidy_name(@typed) else return
+  @show_briefing(name, now)
+}
+
+// A page has its ages built in, so one that's left on the screen is made again each minute.
+pub fn App.age_briefing(edit self, now: Moment) {
+  if @screen is :briefing(name, _, ages_at) and ages_at.round_down(1m) != now.round_down(1m) {
+    @show_briefing(name, now)
+  }
+}
+
+fn App.show_briefing(edit self, name: Str, now: Moment) {
   briefing = Briefing.for_operator(name, @store, @left_unsigned(name, now)) catch e {
     @notice = "Can't read the last note: {e}"
     return
   }
 
   present = Present { shift: (briefing.latest?.shift else 0) + 1, now }
-  @show(:briefing(name, pages.handover(briefing, present, @zone)))
+  @show(:briefing(name, pages.handover(briefing, present, @zone), now))
 }
 
 // Returns the note of the shift that's under way, if that isn't this operator's.

@@ -180,6 +180,22 @@ test "a paragraph that one shift both reworded and moved is marked as both" {
   ]
 }
 
+test "a briefing that's left on the screen goes on aging" {
+  var desk = Desk.with_bob_on_duty()
+  expect desk.press("csYAnn\r").contains("now Inlet at 62 bar")
+  desk.now = hour(17)
+  expect desk.press("").contains("! 5h Inlet at 62 bar")
+
+  // It also catches up after a look at the history, and stays where it was scrolled to.
+  _ = desk.press("h")
+  desk.now = hour(18)
+  expect desk.press(escape).contains("! 6h Inlet at 62 bar")
+  desk.session.resize((80, 8))
+  expect desk.press("\x1b[F").contains("18h Valve 7")
+  desk.now = hour(19)
+  expect desk.press("").contains("19h Valve 7")
+}
+
 test "reading a briefing starts no shift" {
   var desk = Desk.after_ann()
   expect desk.press("Manager\r").contains("You have no earlier shift")
