@@ -2,7 +2,9 @@
 import io
 import system { FakeDisk }
 import zone
-import ./helpers { first_note, hour }
+import extra/tui { Frame }
+import ./aged { AgedText }
+import ./helpers { draft_after, equipment, first_note, hour, written }
 import ./note { Note }
 import ./store { Store }
 
@@ -33,10 +35,11 @@ fn Desk.press(edit self, keys: Str) -> Text {
   @screen()
 }
 
-fn Desk.screen(edit self) -> Text {
-  frame = @session.render((edit provider) => with ui.View = edit provider { show(edit @app, @now) })
-  frame.text().replace("\u{a0}", " ")
+fn Desk.frame(edit self) -> Frame {
+  @session.render((edit provider) => with ui.View = edit provider { show(edit @app, @now) })
 }
+
+fn Desk.screen(edit self) -> Text { @frame().text().replace("\u{a0}", " ") }
 
 fn Desk.with_bob_on_duty() -> Desk {
   var desk = Desk.after_ann()
@@ -239,6 +242,76 @@ test "the history shows each note as it was signed" {
   first = desk.press("\x1b[D\x1b[D")
   expect first.contains("Shift 1 · Ann · signed") and first.contains("1h Inlet at 62 bar")
   expect desk.press(escape).contains("Shift 3 · Ann · 2 to confirm")
+}
+
+// Bob files the second note at hour 200, unsigned, with a word of each age in one paragraph.
+fn Desk.with_every_age() -> Desk {
+  _ = Desk.after_ann()
+  var text = written("@week ", 1)
+  for (word, shift, at) in [
+    ("@late ", 1, 120),
+    ("@days ", 1, 140),
+    ("@day ", 1, 170),
+    ("@hours ", 1, 190),
+    ("@mine ", 2, 199),
+  ] {
+    text.glyphs.append(AgedText.stamped(word, Stamp.new(shift, hour(at), :written)).glyphs)
+  }
+
+  text.glyphs.append(AgedText.stamped("@pasted", Stamp.new(2, hour(199), :pasted)).glyphs)
+  var draft = draft_after(first_note(), "Bob"), store = Store.open("notes")
+  draft.add(0, equipment, text)
+  expect store.file(draft.to_note(hour(200))) is none
+  Desk.start(hour(200))
+}
+
+// Says how the terminal would draw each word that begins with @.
+fn Desk.inks(edit self) -> List<Text> {
+  @frame().runs().flat_map(row => row).flat_map(run => {
+    shade = if run.style.color is :numbered(number) { "{number}" } else { "plain" }
+    slant = if run.style.italic { " italic" } else { "" }
+    line = if run.style.underline { " underlined" } else { "" }
+    run.text.words()
+      .filter(word => word.starts_with("@"))
+      .map(word => "{word} {shade}{slant}{line}")
+  })
+}
+
+fn expected_inks(is_bobs_shift: Bool) -> List<Text> {
+  [
+    "@week 242 italic underlined",
+    "@late 246 underlined",
+    "@days 246",
+    "@day 251",
+    "@hours 231",
+    if is_bobs_shift { "@mine 120" } else { "@mine 231" },
+    "@pasted 214 italic underlined",
+  ]
+}
+
+test "a briefing fades and underlines each word, whether or not its paragraph is marked" {
+  var desk = Desk.with_every_age()
+  (name, row) = each(("Ann", "! ? NEW @week"), ("Bob", "! ? @week"))
+  expect desk.press("{name}\r").contains(row) and desk.inks() == expected_inks(false)
+}
+
+test "the draft fades and underlines each word" {
+  var desk = Desk.with_every_age()
+  expect desk.press("Cy\r\r").contains("! ? @week") and desk.inks() == expected_inks(false)
+}
+
+test "the history fades and underlines each word as it was then" {
+  var desk = Desk.with_every_age()
+  desk.now = hour(1000)
+  expect desk.press("Cy\rh").contains("! ? @week") and desk.inks() == expected_inks(true)
+}
+
+test "a note that's damaged while the program runs is named, and isn't shown" {
+  var desk = Desk.with_bob_on_duty()
+  io.save("notes/shift-000001.json", "")
+  expect desk.press("h").contains("shift-000001.json can't be read")
+  refused = desk.press("{escape}oCy\r")
+  expect refused.contains("Can't read the last note") and refused.contains("Who is coming on duty?")
 }
 
 // Each of these is sent whatever is on the screen, so its letters may be commands or text.
