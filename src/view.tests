@@ -199,6 +199,15 @@ test "a briefing that's left on the screen goes on aging" {
   expect desk.press("").contains("19h Valve 7")
 }
 
+test "every word of a long briefing can be scrolled to" {
+  var desk = Desk.with_bob_on_duty()
+  words = List.filled_by(400, at => "w{at}.")
+  _ = desk.press("c\x1b[200~{words.join(" ")}\x1b[201~cjxstopped\rsY")
+  var seen = desk.press("Ann\r")
+  for _ in 0..5 { seen += desk.press("\x1b[6~") }
+  expect words.all(word => seen.contains(word)) and seen.contains("Valve 7 is locked shut")
+}
+
 test "reading a briefing starts no shift" {
   var desk = Desk.after_ann()
   expect desk.press("Manager\r").contains("You have no earlier shift")
@@ -356,6 +365,41 @@ fn check_note(note: Note, before: Note) {
     == before.paragraphs.filter(was => not kept.has(was.id))
 }
 
+// Leaves out spaces and line breaks, so that it doesn't matter where the screen wraps.
+fn squeezed(text: Str) -> Text { text.replace(" ", "").replace("\n", "") }
+
+// Signs in on a screen that's tall enough for the whole briefing, and looks there for all that
+// happened after the operator's last note. `notes` may end with someone else's unfinished one.
+fn check_briefing(name: Str, notes: [Note], now: Moment) {
+  var desk = Desk.start(now)
+  desk.session.resize((100, 400))
+  shown = squeezed(desk.press("{name}\r"))
+  own = notes.find_last_where(note => note.operator == name) else return
+  for at in own + 1..notes.size {
+    (before, note) = (notes[at - 1], notes[at])
+    for paragraph in note.paragraphs {
+      words = paragraph.text.plain()
+      expect shown.contains(squeezed(words))
+      was = before.paragraphs.first_where(each => each.id == paragraph.id) else continue
+      if was.text.plain() != words {
+        expect shown.contains(squeezed("{words} was {was.text.plain()}"))
+      }
+
+      if was.section != paragraph.section {
+        expect shown.contains(squeezed("was in {was.section.name}"))
+      }
+    }
+
+    for removal in note.removed {
+      what = "{removal.paragraph.section.name}: {removal.paragraph.text.plain()}"
+      why = if removal.reason.is_empty() { "none given" } else { removal.reason[..] }
+      expect shown.contains(
+        squeezed("removed {what} reason {why} by {note.operator} in shift {note.shift}")
+      )
+    }
+  }
+}
+
 type Moves = List<Move> where it.size <= 60
 
 test "no keys break a note's rules, on a screen of any size" (moves: Moves, columns: u8, rows: u8) {
@@ -375,6 +419,33 @@ test "no keys break a note's rules, on a screen of any size" (moves: Moves, colu
   store = Store.open("notes")
   expect filed.all(note => store.read_note(note.shift) == note)
   expect store.read_draft() == desk.app.editor?.draft
+}
+
+// Each list of moves is one operator's turn at the desk, and may itself sign or hand over.
+type Edits = List<Move> where it.size <= 12
+type Shifts = List<Edits> where 1 <= it.size <= 5
+
+test "whatever keys each shift presses, the others are shown what came of them" (shifts: Shifts) {
+  set_time_limit(120s)
+  var desk = Desk.after_ann()
+  names = ["Bob", "Cy", "Di"]
+  for index, edits in shifts {
+    // Of Enter and T, the one that the briefing doesn't offer does nothing.
+    desk = Desk.start(hour(12 * (index + 1)))
+    expect desk.press("{names[index % 3]}\r\rT").contains("· {names[index % 3]} ·")
+    for move in edits { _ = desk.press(move.keys) }
+  }
+
+  store = Store.open("notes")
+  notes = List.filled_by(store.last_shift, at => store.read_note(at + 1))
+  for name in Set.of(notes.map(note => note.operator)) {
+    var known = copy notes
+    if store.read_draft() is some(draft) and draft.operator != name {
+      known.push(draft.to_note(desk.now))
+    }
+
+    check_briefing(name, known, desk.now)
+  }
 }
 
 test "without typing or confirming, no keys make any text look new" (moves: Moves) {
