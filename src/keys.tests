@@ -1,5 +1,7 @@
 import extra/tui { InputParser }
-import ./helpers { draft_after, first_note, hour, marked }
+import ./aged { AgedText, Glyph, Stamp }
+import ./helpers { draft_after, first_note, hour, marked, written }
+import ./note { Paragraph }
 
 // Bob types these bytes at the start of the second shift. Returns the paragraphs that he'd hand on.
 fn after_typing(bytes: Str) -> List<Text> {
@@ -34,4 +36,149 @@ test "a copy made before a confirmation is still old" {
   expect after_typing("ycp") == ["<2>Inlet at 62 bar", "<1>Inlet at 62 bar", pump, valve]
 }
 
+test "a closed paragraph can't be confirmed or edited" {
+  var editor = Editor.new(draft_after(first_note(), "Bob"))
+  editor.close("")
+  closed = copy editor.draft
+  expect apply(edit editor, :key(:char(each('c', 'e', 'r')), :plain), 70, hour(12))
+  expect editor.draft == closed and editor.typing is none
+}
+
 test "pasting nothing changes nothing" { expect after_typing("pr\x16\x1b") == after_typing("") }
+
+// While a paragraph is open, the letters are typed. Otherwise they're commands.
+table Press    | key: Key   | mods: Mods {
+  c            | :char('c') | :plain
+  e            | :char('e') | :plain
+  r            | :char('r') | :plain
+  a            | :char('a') | :plain
+  y            | :char('y') | :plain
+  p            | :char('p') | :plain
+  u            | :char('u') | :plain
+  space        | :char(' ') | :plain
+  enter        | :enter     | :plain
+  escape       | :escape    | :plain
+  tab          | :tab       | :plain
+  up           | :up        | :plain
+  down         | :down      | :plain
+  shift_up     | :up        | :shift
+  shift_down   | :down      | :shift
+  page_up      | :page_up   | :plain
+  page_down    | :page_down | :plain
+  home         | :home      | :plain
+  left         | :left      | :plain
+  select_left  | :left      | :ctrl_shift
+  select_right | :right     | :shift
+  word_right   | :right     | :ctrl
+  backspace    | :backspace | :plain
+  delete       | :delete    | :plain
+  ctrl_w       | :char('w') | :ctrl
+  ctrl_a       | :char('a') | :ctrl
+  ctrl_c       | :char('c') | :ctrl
+  ctrl_x       | :char('x') | :ctrl
+  ctrl_v       | :char('v') | :ctrl
+  ctrl_z       | :char('z') | :ctrl
+}
+
+type Presses = List<Press> where it.size <= 80
+
+// What a key found: the paragraphs, the selected one, and the selected part of that.
+data Before {
+  paragraphs: List<Paragraph>,
+  paragraph: Paragraph?,
+  is_closed: Bool,
+  selection: (Size, Size)?,
+}
+
+// Returns the paragraphs' texts, in an order that moving them doesn't change.
+fn texts(paragraphs: [Paragraph]) -> List<AgedText> {
+  paragraphs
+    .sorted_by(each => (each.id.shift, each.id.serial))
+    .map(each => each.text)
+    .filter(text => not text.is_blank())
+}
+
+fn Before.texts_with(self, glyphs: [Glyph]) -> List<AgedText> {
+  texts(@paragraphs.map(each => if @paragraph?.id == some(each.id) {
+    Paragraph { ..each, text: AgedText { glyphs } }
+  } else {
+    each
+  }))
+}
+
+// Checks a key that was pressed in an open paragraph, and didn't undo or finish.
+fn check_typing(
+  press: Press,
+  before: Before,
+  after: [Paragraph],
+  edit copied: AgedText,
+  now: Moment,
+) {
+  (some(open), some((from, to))) = (before.paragraph, before.selection) else panic("one is open")
+  was = open.text.glyphs
+  if press is :ctrl_c | :ctrl_x and from < to { copied = AgedText { glyphs: was[from..to] } }
+  replacement: List<Glyph> = match (press.key, press.mods) {
+    (:char(char), :plain) => [Glyph { char, stamp: Stamp { shift: 3, at: now, origin: :written } }]
+    (:char('v'), :ctrl) if not copied.glyphs.is_empty() => copied.glyphs
+    (:char('x' | 'w'), :ctrl) | (:backspace | :delete, _) => []
+    else => was[from..to]
+  }
+
+  // With nothing selected, a key that deletes takes some of what's beside the cursor.
+  left = after.first_where(each => each.id == open.id)?.text.glyphs.size else panic("it's open")
+  start = if from == to and press is :backspace | :ctrl_w { from - (was.size - left) } else { from }
+  end = if from == to and press is :delete { to + (was.size - left) } else { to }
+  expect texts(after) == before.texts_with(was[..start] + replacement + was[end..])
+}
+
+// Checks a key that was pressed with no paragraph open, and didn't undo.
+fn check_command(
+  press: Press,
+  before: Before,
+  after: [Paragraph],
+  edit copied: AgedText,
+  now: Moment,
+) {
+  if press is :y and before.paragraph is some(selected) { copied = selected.text }
+  if press is :c and not before.is_closed and before.paragraph is some(selected) {
+    stamp = Stamp { shift: 3, at: now, origin: :confirmed }
+    expect texts(after)
+      == before.texts_with(selected.text.glyphs.map(glyph => Glyph { ..glyph, stamp }))
+  } else if press is :p and not copied.is_blank() {
+    expect texts(after) == texts(before.paragraphs) + [copied]
+  } else {
+    expect texts(after) == texts(before.paragraphs)
+  }
+}
+
+test "a key dates only what it types or confirms, and all else keeps its stamp" (presses: Presses) {
+  var second = draft_after(first_note(), "Bob")
+  second.replace(0, 9, 11, written("64", 2))
+  second.replace(1, 10, 17, written("off", 2))
+  var editor = Editor.new(draft_after(second.to_note(hour(24)), "Cy"))
+  var copied = AgedText {}, past = List<List<AgedText>>()
+  for index, press in presses {
+    now = hour(24) + 1m * index
+    before = Before {
+      paragraphs: editor.draft.paragraphs,
+      paragraph: editor.paragraph(),
+      is_closed: editor.is_closed(),
+      selection: editor.typing?.selection(),
+    }
+
+    is_typing = editor.typing is not none
+    past.push(texts(before.paragraphs))
+    _ = apply(edit editor, :key(press.key, press.mods), 10, now)
+
+    // Undo goes back to how things once were, and so does finishing with every word deleted.
+    is_emptied =
+      is_typing and press is :enter | :escape and before.paragraph?.text.is_blank() == some(true)
+    if press is :ctrl_z or (press is :u and not is_typing) or is_emptied {
+      expect past.has(texts(editor.draft.paragraphs))
+    } else if is_typing {
+      check_typing(press, before, editor.draft.paragraphs, edit copied, now)
+    } else {
+      check_command(press, before, editor.draft.paragraphs, edit copied, now)
+    }
+  }
+}
