@@ -84,6 +84,30 @@ test "it says so if there's no terminal" with scenarios {
   })
 }
 
+test "a crash during steady typing loses only the last moment of it" with scenarios {
+  scenarios.run(main, autostart: false, () => {
+    program = start_as("Ann")
+    press(program, "aCount:", "Count:")
+
+    // The keys come faster than the saves, so a save that waited for a pause would never happen.
+    typed = "abcdefghijklmnopqrstuvwxyz"[..each(20..=25)]
+    for char in typed.chars {
+      program.type_text("{char}")
+      scenarios.wait(100ms)
+    }
+
+    if each(true, false) {
+      scenarios.power_loss()
+    } else {
+      program.signal(:kill)
+      _ = program.wait_for_exit(5s)
+    }
+
+    // Five keys are half a second's worth.
+    expect screen(start_as("Ann")).contains("Count:{typed[..typed.size - 5]}")
+  })
+}
+
 test "a power cut loses neither a signed note nor the next shift's words" with scenarios {
   scenarios.run(main, autostart: false, () => {
     program = start_as("Ann")

@@ -130,6 +130,30 @@ test "if the disk fails while signing, the screen agrees with the folder" {
   }
 }
 
+test "wherever the power fails, what was shown as saved or signed is there afterward" {
+  var desk = Desk.with_bob_on_duty()
+  (start, last_cut) = (Fs.changes_tried, 40)
+  Disk.power_loss_after = each(0..=last_cut)
+
+  // These keys save drafts, sign one note, and file another by taking over.
+  var saved = List<Text>(), was_signed = false
+  for keys in ["caFlare is lit\r\r", "sY", "Cy\r\raPilot is out\r\r", "oDi\r\rT", "aTank is full"] {
+    screen = desk.press(keys)
+    if screen.contains("Shift 2 is signed.") { was_signed = true }
+    if desk.app.editor is some(editor) and not screen.contains("NOT SAVED") {
+      saved = editor.draft.paragraphs.map(paragraph => paragraph.text.plain())
+    }
+  }
+
+  expect Fs.changes_tried - start < last_cut  // Otherwise the last writes were never cut.
+  Disk.restart(each(0..4))
+  store = Store.open("notes")
+  expect store.duties.size == store.last_shift and store.read_note(1) == first_note()
+  if was_signed { expect store.read_note(2).is_signed }
+  found = store.read_draft()?.paragraphs else store.read_note(store.last_shift).paragraphs
+  expect saved.all(words => found.any(paragraph => paragraph.text.plain() == words))
+}
+
 test "the incoming operator reads what changed since their last shift" {
   var desk = Desk.with_bob_on_duty()
   _ = desk.press("rInlet at 64 bar\rLeak at flange{escape}je off{escape}sY")
