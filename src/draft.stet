@@ -15,6 +15,7 @@ pub type Draft {
 }
   // No edit can make it forget what the previous note said.
   claim every method { @carried == old @carried and @shift == old @shift }
+  claim every method { @operator == old @operator and @sections == old @sections }
 
 pub Draft is Json { is_saved = true }
 
@@ -29,6 +30,25 @@ pub fn Draft.begin(previous: Note?, take operator: Text, in_force: [Section]) ->
       and every at, was in note.paragraphs {
         result.paragraphs[at].id == was.id and result.paragraphs[at].text == was.text
       }
+  }
+
+  // A paragraph stays in its section, under the limit that's now in force. It keeps its old limit
+  // only if that section has been dropped.
+  claim every at, was in result.carried {
+    result.paragraphs[at].section.name == was.section.name
+      and if any section in in_force { section.name == was.section.name } {
+        in_force.has(result.paragraphs[at].section)
+      } else {
+        result.paragraphs[at].section == was.section
+      }
+  }
+
+  // No paragraph is out of sight, in a section that isn't shown, or starts out closed.
+  claim every paragraph in result.paragraphs { result.sections.has(paragraph.section) }
+  claim in_force.is_prefix_of(result.sections)
+  claim result.closed.is_empty() and result.operator == old operator
+  claim if previous is none {
+    result.shift == 1 and result.carried.is_empty() and result.paragraphs.is_empty()
   }
 
   carried: List<Paragraph> = if previous is some(note) { note.paragraphs } else { [] }
@@ -47,8 +67,12 @@ pub fn Draft.begin(previous: Note?, take operator: Text, in_force: [Section]) ->
 pub fn Draft.add(edit self, at: Size, take section: Section, take text: AgedText) {
   require at <= @paragraphs.size
 
-  claim @paragraphs[at].text == old text
+  claim @paragraphs[at].text == old text and @paragraphs[at].section == old section
   claim @paragraphs == (old @paragraphs)[..at] + [@paragraphs[at]] + (old @paragraphs)[at..]
+
+  // Its id is neither an earlier shift's nor another paragraph's, so it can't hide a removal.
+  claim @paragraphs[at].id.shift == @shift
+  claim every other in old @paragraphs { other.id != @paragraphs[at].id }
 
   last_serial = @paragraphs.map(paragraph => paragraph.id.serial).max() else 0
   id = Id { shift: @shift, serial: last_serial + 1 }
@@ -57,6 +81,8 @@ pub fn Draft.add(edit self, at: Size, take section: Section, take text: AgedText
 
 pub fn Draft.discard_blank(edit self, at: Size) {
   require at < @paragraphs.size and @paragraphs[at].text.is_blank()
+
+  claim @paragraphs == (old @paragraphs).without(at)
 
   @reopen(@paragraphs[at].id)  // The id may be given out again.
   _ = @paragraphs.remove(at)
@@ -92,6 +118,14 @@ pub fn Draft.confirm(edit self, at: Size, now: Moment) {
   claim @paragraphs[at].text.glyphs.map(glyph => glyph.char)
     == (old @paragraphs)[at].text.glyphs.map(glyph => glyph.char)
 
+  // All of it is credited to this shift, as confirmed in this minute.
+  claim every glyph in @paragraphs[at].text.glyphs {
+    glyph.stamp.shift == @shift
+      and glyph.stamp.origin is :confirmed
+      and glyph.stamp.at <= now
+      and now - glyph.stamp.at < 1m
+  }
+
   @paragraphs[at].text.restamp(Stamp.new(@shift, now, :confirmed))
 }
 
@@ -116,9 +150,24 @@ pub fn Draft.move(edit self, from: Size, to: Size, take section: Section) {
   @paragraphs.insert(to, Paragraph { ..paragraph, section })
 }
 
-pub fn Draft.close(edit self, id: Id, take reason: Text) { @closed[id] = reason }
+pub fn Draft.close(edit self, id: Id, take reason: Text) {
+  claim @closed.get(id) == some(old reason) and @paragraphs == old @paragraphs
+  claim every other: Id {
+    other == id or @closed.get(other) == (old @closed).get(other)
+  }
 
-pub fn Draft.reopen(edit self, id: Id) { _ = @closed.swap_remove(id) }
+  @closed[id] = reason
+}
+
+pub fn Draft.reopen(edit self, id: Id) {
+  // It comes back as old as it was.
+  claim not @closed.has(id) and @paragraphs == old @paragraphs
+  claim every other: Id {
+    other == id or @closed.get(other) == (old @closed).get(other)
+  }
+
+  _ = @closed.swap_remove(id)
+}
 
 // Whether the paragraph will be in the note.
 pub fn Draft.keeps(self, paragraph: Paragraph) -> Bool {
@@ -135,12 +184,19 @@ pub fn Draft.must_confirm(self, paragraph: Paragraph, now: Moment) -> Bool {
 // Returns the note as it stands, not yet signed.
 pub fn Draft.to_note(self, now: Moment) -> Note {
   claim result.shift == @shift and result.ended == now and not result.is_signed
+  claim result.operator == @operator and result.sections == @sections
   claim result.paragraphs == @paragraphs.filter(paragraph => @keeps(paragraph))
 
   // Each paragraph of the previous note is still there, or is listed with the words that it had.
   claim every was in @carried {
     (any kept in result.paragraphs { kept.id == was.id })
       != (any removal in result.removed { removal.paragraph == was })
+  }
+
+  // Nothing else is listed, and each removal has the reason that was given for it.
+  claim every removal in result.removed {
+    @carried.has(removal.paragraph)
+      and removal.reason == (@closed.get(removal.paragraph.id) else "")
   }
 
   kept = @paragraphs.filter(paragraph => @keeps(paragraph))
