@@ -49,6 +49,8 @@ pub fn AgedText.stamped(text: Str, stamp: Stamp) -> AgedText {
 }
 
 pub fn AgedText.plain(self) -> Text {
+  claim result.char_list() == @glyphs.map(glyph => glyph.char)
+
   var text = ""
   for glyph in @glyphs { text.push_char(glyph.char) }
   text

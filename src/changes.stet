@@ -12,6 +12,9 @@ pub type Change =
   | removed(Statement, reason: Text)
 
 pub fn Statement.of(paragraph: Paragraph) -> Statement {
+  claim result.id == paragraph.id and result.section == paragraph.section
+  claim result.words.char_list() == paragraph.text.glyphs.map(glyph => glyph.char)
+
   Statement { id: paragraph.id, section: paragraph.section, words: paragraph.text.plain() }
 }
 
@@ -21,6 +24,12 @@ pub fn statements(paragraphs: [Paragraph]) -> List<Statement> {
 
 // A note keeps its paragraphs in order only within each section. This lists them as they're shown.
 pub fn statements_in(note: Note) -> List<Statement> {
+  claim result.size == note.paragraphs.size
+  claim every paragraph in note.paragraphs { result.has(Statement.of(paragraph)) }
+  claim every statement in result {
+    any paragraph in note.paragraphs { statement == Statement.of(paragraph) }
+  }
+
   statements(note.paragraphs).sorted_by(
     statement => note.sections.find(statement.section)
       else panic("a note lists its paragraphs' sections")
@@ -54,6 +63,9 @@ pub fn between(before: [Statement], after: [Statement], removals: [Removal]) -> 
     (any now in after { now.id == was.id }) or any change in result { drops(change, was) }
   }
 
+  // Nothing is listed that didn't happen.
+  claim every change in result { happened(change, before, after, removals) }
+
   arrivals(before, after) + departures(before, after, removals) + reorderings(before, after)
 }
 
@@ -66,6 +78,32 @@ spec fn brings(change: Change, now: Statement) -> Bool {
 
 spec fn drops(change: Change, was: Statement) -> Bool {
   change is :removed(statement, _) and statement == was
+}
+
+// Of a reordering, this says only that the paragraph stayed in its section.
+spec fn happened(
+  change: Change,
+  before: [Statement],
+  after: [Statement],
+  removals: [Removal],
+) -> Bool {
+  match change {
+    :added(now) => after.has(now) and every was in before { was.id != now.id }
+    :altered(was, now) => before.has(was) and after.has(now) and was.id == now.id and was != now
+    :reordered(now) => after.has(now)
+      and any was in before { was.id == now.id and was.section.name == now.section.name }
+    :removed(was, reason) => before.has(was)
+      and (every now in after { now.id != was.id })
+      and is_reason_for(was.id, reason, removals)
+  }
+}
+
+spec fn is_reason_for(id: Id, reason: Str, removals: [Removal]) -> Bool {
+  if any removal in removals { removal.paragraph.id == id } {
+    any removal in removals { removal.paragraph.id == id and removal.reason == reason }
+  } else {
+    reason == ""
+  }
 }
 
 fn arrivals(before: [Statement], after: [Statement]) -> List<Change> {
@@ -88,6 +126,10 @@ fn departures(before: [Statement], after: [Statement], removals: [Removal]) -> L
 }
 
 fn reorderings(before: [Statement], after: [Statement]) -> List<Change> {
+  claim every change in result {
+    change is :reordered(_) and happened(change, before, after, [])
+  }
+
   var found = List<Change>()
   for name in Set.of(after.map(now => now.section.name)) {
     earlier = before.filter(was => was.section.name == name).map(was => was.id)
