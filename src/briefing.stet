@@ -5,22 +5,86 @@ import ./note { Note }
 import ./operator
 import ./store { Duty, Store }
 
-// What one shift did to the note.
-pub data Step { duty: Duty, changes: List<Change> }
+// What one shift did to the note. `earlier` is the note that its own was compared with.
+pub type Step {
+  pub readonly duty: Duty,
+  pub readonly changes: List<Change>,
+  note: ProofOnly<Note>,
+  earlier: ProofOnly<Note?>,
+}
+  claim @duty == Duty.of(@note) and @changes == changes.leading_to(@note, @earlier)
 
-// `known` is what the note said before the first step, and `gaps` are the shifts whose notes
-// couldn't be read.
-pub data Briefing {
-  last_duty: Duty?,
-  known: List<Statement> = [],
-  steps: List<Step> = [],
-  gaps: List<Shift> = [],
-  latest: Note? = none,
+// `known` is what the note said before the first step, which is `start`, and `gaps` are the shifts
+// whose notes couldn't be read.
+pub type Briefing {
+  pub readonly last_duty: Duty?,
+  pub readonly known: List<Statement> = [],
+  pub readonly steps: List<Step> = [],
+  pub readonly gaps: List<Shift> = [],
+  pub readonly latest: Note? = none,
+  start: ProofOnly<Note?> = proof_only(none),
+}
+  claim if @start is some(note) { @known == changes.statements_in(note) } else { @known.is_empty() }
+
+  // Each step begins where the one before it ended, so no change can fall between two.
+  claim every at, step in @steps {
+    step.earlier == if at == 0 { @start } else { some(@steps[at - 1].note) }
+  }
+  claim @latest == if @steps.last() is some(step) { some(step.note) } else { @start }
+
+// Returns the last shift that this operator knows about, or 0. A newcomer has no last duty, and is
+// told what the last signed note and any after it changed.
+spec fn last_known_by(name: Str, duties: [Duty]) -> Int {
+  if duties.last_where(duty => operator.is_same(duty.operator, name)) is some(own) {
+    return own.shift
+  }
+
+  if duties.last_where(duty => duty.is_signed) is some(signed) { signed.shift - 1 } else { 0 }
 }
 
-// `unfinished` is the draft of an operator who left without signing. A newcomer has no last duty,
-// and is told what the last signed note and any after it changed.
+spec fn Briefing.covers(self, shift: Int) -> Bool {
+  (any gap in @gaps { gap == shift }) or any step in @steps { step.duty.shift == shift }
+}
+
+spec fn was_read(note: Note) -> Bool {
+  any Store.read_note(_, _) returned found { found == note }
+}
+
+// `unfinished` is the draft of an operator who left without signing.
 pub fn Briefing.for_operator(name: Str, store: Store, unfinished: Note?) -> Briefing {
+  spec since = last_known_by(name, store.duties.values())
+
+  // However long they were away, each shift since has a step or is named as a gap.
+  claim if succeeds {
+    every shift in since + 1..=store.last_shift { result.covers(shift) }
+  }
+
+  claim if succeeds and unfinished is some(note) {
+    result.steps.last() is some(step) and step.note == note
+  }
+
+  // It starts from the note that they knew, and has the later ones in order, as they were read.
+  claim if succeeds and 1 <= since <= store.last_shift {
+    result.gaps.has(since) or result.start is not none
+  }
+
+  claim if succeeds and result.start is some(start) { start.shift == since and was_read(start) }
+  claim if succeeds {
+    every at, step in result.steps {
+      if unfinished is none or at < result.steps.size - 1 {
+        was_read(step.note)
+          and step.duty.shift > if at == 0 { since } else { result.steps[at - 1].duty.shift }
+      }
+    }
+  }
+
+  // Only a note that can't be read is left out, or stops the briefing.
+  claim if succeeds {
+    every shift in result.gaps { Store.read_note(_, shift) failed _ }
+  }
+
+  claim if fails { Store.read_note(_, store.last_shift) failed _ }
+
   duties = store.duties.values()
   last_duty = duties.last_where(duty => operator.is_same(duty.operator, name))
   last_signed = duties.last_where(duty => duty.is_signed)?.shift else 1
@@ -28,6 +92,15 @@ pub fn Briefing.for_operator(name: Str, store: Store, unfinished: Note?) -> Brie
 
   var briefing = Briefing { last_duty }
   for shift in max(last_known, 1)..=store.last_shift {
+    invariant every done in since + 1..shift { briefing.covers(done) }
+    invariant every step in briefing.steps {
+      since < step.duty.shift < shift and was_read(step.note)
+    }
+
+    invariant every at in 1..briefing.steps.size {
+      briefing.steps[at - 1].duty.shift < briefing.steps[at].duty.shift
+    }
+
     note = store.read_note(shift) catch e {
       if shift == store.last_shift { fail e }
       briefing.gaps.push(shift)
@@ -42,11 +115,20 @@ pub fn Briefing.for_operator(name: Str, store: Store, unfinished: Note?) -> Brie
 }
 
 fn Briefing.start_from(edit self, take note: Note) {
+  proved require @steps.is_empty()
+
   @known = changes.statements_in(note)
+  @start = proof_only(note)
   @latest = note
 }
 
 fn Briefing.add_step(edit self, take note: Note) {
-  @steps.push(Step { duty: Duty.of(note), changes: changes.leading_to(note, @latest) })
+  @steps.push(Step {
+    duty: Duty.of(note),
+    changes: changes.leading_to(note, @latest),
+    note: proof_only(note),
+    earlier: proof_only(@latest),
+  })
+
   @latest = note
 }

@@ -46,9 +46,46 @@ pub fn Change.statement(self) -> read Statement {
 // `earlier` is the nearest note before this one that could be read. If one was lost in between,
 // this note's own list may be all that's left of what it removed.
 pub fn leading_to(note: Note, earlier: Note?) -> List<Change> {
+  // Each paragraph is listed, unless the earlier note had it in the same words and section.
+  claim every now in note.paragraphs {
+    (earlier is some(last)
+        and any was in last.paragraphs { Statement.of(was) == Statement.of(now) })
+      or any change in result { brings(change, Statement.of(now)) }
+  }
+
+  // Whatever has gone is listed, whichever of the two notes records it.
+  claim if earlier is some(last) {
+    every was in last.paragraphs {
+      (any now in note.paragraphs { now.id == was.id })
+        or any change in result { drops(change, Statement.of(was)) }
+    }
+  }
+
+  claim every removal in note.removed {
+    (any now in note.paragraphs { now.id == removal.paragraph.id })
+      or any change in result { drops(change, Statement.of(removal.paragraph)) }
+  }
+
+  // Nothing else is listed.
+  claim every change in result {
+    happened(
+      change,
+      if earlier is some(last) { statements_in(last) } else { [] },
+      statements_in(note),
+      note.removed,
+    )
+      or (change is :removed(_, _)
+        and happened(change, recorded_as_removed(note), statements_in(note), note.removed))
+  }
+
   known: List<Statement> = if earlier is some(last) { statements_in(last) } else { [] }
-  removed = note.removed.map(removal => Statement.of(removal.paragraph))
-  between(known + removed.filter(was => not known.has(was)), statements_in(note), note.removed)
+  after = statements_in(note)
+  unknown = recorded_as_removed(note).filter(was => not known.has(was))
+  between(known, after, note.removed) + departures(unknown, after, note.removed)
+}
+
+fn recorded_as_removed(note: Note) -> List<Statement> {
+  note.removed.map(removal => Statement.of(removal.paragraph))
 }
 
 // `removals` only supplies the reasons, so the notes needn't be consecutive.

@@ -75,6 +75,8 @@ fn read_duty(files: io.Folder, shift: Shift) -> Duty {
 }
 
 pub fn Store.read_note(self, shift: Shift) -> Note {
+  claim if succeeds { result.shift == shift }
+
   name = note_file(shift)
   content = unseal(io.Folder.open_to_read(@folder), name)
   note = json.decode_saved<Note>(content) catch e { fail unreadable(name, e) }
