@@ -24,16 +24,55 @@ pub fn review(draft: Draft, note: Note) -> Page {
 // What an incoming operator reads: a summary, what has been removed, the note with its changes
 // marked, and then what each shift did.
 pub fn handover(briefing: Briefing, present: Present, zone: Zone) -> Page {
+  // What any missed shift removed is there in its own words, with the reason and who did it.
+  claim every step in briefing.steps {
+    every change in step.changes { tells_removal(result.value, change, step.duty) }
+  }
+
+  // After more than one shift, each one's changes are listed, so what came and went is there too.
+  claim if briefing.steps.size > 1 {
+    every step in briefing.steps {
+      every change in step.changes {
+        every block in change_blocks(change) { result.value.has(block) }
+      }
+    }
+  }
+
+  // The whole note is there, in the colors of its ages.
+  claim if briefing.latest is some(note) {
+    every paragraph in note.paragraphs {
+      if note.sections.has(paragraph.section) {
+        any block in result.value { is_aged(block, paragraph, present) }
+      }
+    }
+  }
+
   latest =
     briefing.latest else return Frozen.of([line("There are no notes yet. Yours is the first.")])
   net = changes.between(briefing.known, changes.statements_in(latest), [])
   touched = Set.of(briefing.steps.flat_map(step => step.changes.map(each => each.statement().id)))
   body = by_section(latest, paragraph => marked_blocks(paragraph, net, touched, present))
+  prove every paragraph in latest.paragraphs {
+    if latest.sections.has(paragraph.section) {
+      body.has(marked_blocks(paragraph, net, touched, present)[0])
+    }
+  }
+
   Frozen.of(summary(briefing, zone) + removals(briefing) + body + shift_by_shift(briefing, zone))
 }
 
 // A note with the ages that it had when it was filed.
 pub fn filed(note: Note, zone: Zone) -> Page {
+  claim every paragraph in note.paragraphs {
+    if note.sections.has(paragraph.section) {
+      any block in result.value {
+        is_aged(block, paragraph, Present { shift: note.shift, now: note.ended })
+      }
+    }
+  }
+
+  claim every removal in note.removed { says(result.value, removal.paragraph.text.plain()) }
+
   present = Present { shift: note.shift, now: note.ended }
   title =
     line(duty_label(Duty.of(note), zone), if note.is_signed { Style {} } else { look.warning })
@@ -42,7 +81,35 @@ pub fn filed(note: Note, zone: Zone) -> Page {
   })
 
   body = by_section(note, paragraph => [aged_block(paragraph, present)])
+  prove every paragraph in note.paragraphs {
+    if note.sections.has(paragraph.section) { body.has(aged_block(paragraph, present)) }
+  }
+
   Frozen.of([title] + under_removed(removed) + body)
+}
+
+spec fn says(blocks: [Block], text: Str) -> Bool {
+  any block in blocks {
+    any run in block.body { run.text == text }
+  }
+}
+
+spec fn tells_removal(blocks: [Block], change: Change, duty: Duty) -> Bool {
+  if change is :removed(was, reason) {
+    says(blocks, was.words)
+      and (reason.is_empty() or says(blocks, reason))
+      and says(blocks, "{duty.operator} in shift {duty.shift}")
+  } else {
+    true
+  }
+}
+
+// A tag may come before the paragraph's own text.
+spec fn is_aged(block: Block, paragraph: Paragraph, present: Present) -> Bool {
+  runs = look.aged_runs(paragraph, present)
+  block.margin == some(look.margin(paragraph, present))
+    and block.body.size >= runs.size
+    and block.body[block.body.size - runs.size..] == runs
 }
 
 pub fn unreadable(cause: Str) -> Page { Frozen.of([line(cause, look.warning)]) }
@@ -86,15 +153,22 @@ fn summary(briefing: Briefing, zone: Zone) -> List<Block> {
 }
 
 fn removals(briefing: Briefing) -> List<Block> {
-  var blocks = List<Block>()
-  for step in briefing.steps {
-    for change in step.changes.filter(each => each is :removed(_, _)) {
-      blocks.append(change_blocks(change))
-      blocks.push(aside("by", "{step.duty.operator} in shift {step.duty.shift}"))
-    }
+  claim every step in briefing.steps {
+    every change in step.changes { tells_removal(result, change, step.duty) }
   }
 
-  under_removed(blocks)
+  under_removed(
+    briefing.steps.flat_map(
+      step => step.changes.flat_map(change => removal_blocks(change, step.duty))
+    )
+  )
+}
+
+fn removal_blocks(change: Change, duty: Duty) -> List<Block> {
+  claim tells_removal(result, change, duty)
+
+  if change is not :removed(_, _) { return [] }
+  change_blocks(change) + [aside("by", "{duty.operator} in shift {duty.shift}")]
 }
 
 fn under_removed(blocks: [Block]) -> List<Block> {
@@ -102,15 +176,18 @@ fn under_removed(blocks: [Block]) -> List<Block> {
 }
 
 fn by_section(note: Note, blocks_for: fn(Paragraph) -> List<Block>) -> List<Block> {
-  var blocks = List<Block>()
-  for section in note.sections {
-    paragraphs = note.paragraphs.filter(paragraph => paragraph.section == section)
-    if paragraphs.is_empty() { continue }
-    blocks.append([line(""), Block { body: look.heading(section) }])
-    for paragraph in paragraphs { blocks.append(blocks_for(paragraph)) }
+  claim every paragraph in note.paragraphs {
+    if note.sections.has(paragraph.section) {
+      every block in blocks_for(paragraph) { result.has(block) }
+    }
   }
 
-  blocks
+  note.sections.flat_map(section => {
+    paragraphs = note.paragraphs.filter(paragraph => paragraph.section == section)
+    if paragraphs.is_empty() { return [] }
+    [line(""), Block { body: look.heading(section) }]
+      + paragraphs.flat_map(paragraph => blocks_for(paragraph))
+  })
 }
 
 // `net` compares the note with the one that the reader knew, and `touched` has every paragraph that
@@ -121,6 +198,8 @@ fn marked_blocks(
   touched: Set<Id>,
   present: Present,
 ) -> List<Block> {
+  claim result.size > 0 and is_aged(result[0], paragraph, present)
+
   found = net.filter(change => change.statement().id == paragraph.id)
   var block = aged_block(paragraph, present)
   if found.is_empty() and not touched.has(paragraph.id) { return [block] }
@@ -135,11 +214,21 @@ fn marked_blocks(
 }
 
 fn aged_block(paragraph: Paragraph, present: Present) -> Block {
+  claim is_aged(result, paragraph, present)
+
   Block { margin: look.margin(paragraph, present), body: look.aged_runs(paragraph, present) }
 }
 
 // One shift's changes are already all marked in the note.
 fn shift_by_shift(briefing: Briefing, zone: Zone) -> List<Block> {
+  claim if briefing.steps.size > 1 {
+    every step in briefing.steps {
+      every change in step.changes {
+        every block in change_blocks(change) { result.has(block) }
+      }
+    }
+  }
+
   if briefing.steps.size <= 1 { return [] }
   briefing.steps.flat_map(step => {
     found = step.changes.flat_map(change => change_blocks(change))
@@ -170,6 +259,11 @@ fn tag_of(change: Change) -> Str {
 }
 
 fn change_blocks(change: Change) -> List<Block> {
+  claim if change is :added(now) | :reordered(now) { says(result, now.words) }
+  claim if change is :removed(was, reason) {
+    says(result, was.words) and (reason.is_empty() or says(result, reason))
+  }
+
   statement = change.statement()
   words: List<Run> = match change {
     :altered(was, now) => differing_words(was, now, :added)
