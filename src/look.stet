@@ -27,6 +27,18 @@ pub table Band | label: Str    | shade: u8 | is_italic: Bool {
 pub data Present { shift: Shift, now: Moment }
 
 pub fn Band.of(stamp: Stamp, present: Present) -> Band {
+  // Text never looks fresher than it is, and text of unknown age never looks fresh.
+  spec hours = (present.now - stamp.at) / 1h
+  claim (result is :unknown) == (stamp.origin is :pasted or stamp.at - present.now > 5m)
+  claim match result {
+    :this_shift => hours < 24 and stamp.shift == present.shift
+    :under_a_day => hours < 24 and stamp.shift != present.shift
+    :a_day => 24 <= hours < 48
+    :days => 48 <= hours < 168
+    :a_week => 168 <= hours
+    :unknown => true
+  }
+
   age = stamp.age(present.now) else return :unknown
   if age >= 168h { return :a_week }
   if age >= 48h { return :days }
@@ -38,6 +50,9 @@ pub fn Band.style(self) -> Style { Style { color: :numbered(@shade), italic: @is
 
 // The color always tells the age. What's past its limit is underlined as well.
 pub fn glyph_style(glyph: Glyph, section: Section, present: Present) -> Style {
+  claim result.color is :numbered(shade) and shade == Band.of(glyph.stamp, present).shade
+  claim result.underline == note.is_past(glyph, section.limit_hours, present.now)
+
   Style {
     ..Band.of(glyph.stamp, present).style(),
     underline: glyph.is_overdue(section.limit(), present.now),
@@ -46,14 +61,28 @@ pub fn glyph_style(glyph: Glyph, section: Section, present: Present) -> Style {
 
 // Returns a paragraph's text, in a run for each change of style.
 pub fn aged_runs(paragraph: Paragraph, present: Present) -> List<Run> {
+  // Every character is there, in the style of its own age.
+  claim styled_chars(result) == paragraph.text.glyphs.map(
+    glyph => (glyph.char, glyph_style(glyph, paragraph.section, present))
+  )
+
   var runs = List<Run>()
-  for glyph in paragraph.text.glyphs {
+  for at, glyph in paragraph.text.glyphs {
+    invariant styled_chars(runs) == paragraph.text.glyphs[..at].map(
+      each => (each.char, glyph_style(each, paragraph.section, present))
+    )
+
     style = glyph_style(glyph, paragraph.section, present)
     if runs.last()?.style != some(style) { runs.push(Run { text: "", style }) }
     runs[runs.size - 1].text.push_char(glyph.char)
   }
 
   runs
+}
+
+spec fn styled_chars(runs: [Run]) -> [(Char, Style)] {
+  last = runs.last() else return []
+  styled_chars(runs[..runs.size - 1]) + last.text.char_list().map(char => (char, last.style))
 }
 
 pub fn when(moment: Moment, local: Zone) -> Text { local.format("%a %-d %b %Y %H:%M", moment) }

@@ -45,7 +45,7 @@ pub fn Paragraph.is_overdue(self, now: Moment) -> Bool {
   @text.glyphs.any(glyph => glyph.is_overdue(@section.limit(), now))
 }
 
-spec fn is_past(glyph: Glyph, hours: Hours, now: Moment) -> Bool {
+pub spec fn is_past(glyph: Glyph, hours: Hours, now: Moment) -> Bool {
   glyph.char != ' '
     and (glyph.stamp.origin is :pasted
       or now - glyph.stamp.at > 1h * hours

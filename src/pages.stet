@@ -25,52 +25,34 @@ pub fn review(draft: Draft, note: Note) -> Page {
 // marked, and then what each shift did.
 pub fn handover(briefing: Briefing, present: Present, zone: Zone) -> Page {
   // What any missed shift removed is there in its own words, with the reason and who did it.
-  claim every step in briefing.steps {
-    every change in step.changes { tells_removal(result.value, change, step.duty) }
-  }
+  claim tells_removals(result.value, briefing)
 
   // After more than one shift, each one's changes are listed, so what came and went is there too.
-  claim if briefing.steps.size > 1 {
-    every step in briefing.steps {
-      every change in step.changes {
-        every block in change_blocks(change) { result.value.has(block) }
-      }
-    }
-  }
+  claim if briefing.steps.size > 1 { lists_changes(result.value, briefing) }
 
-  // The whole note is there, in the colors of its ages.
+  // The whole note is there in the colors of its ages, and whatever differs from the note that the
+  // reader knew is marked, with how it was.
+  claim if briefing.latest is some(note) { shows_ages(result.value, note, present) }
   claim if briefing.latest is some(note) {
-    every paragraph in note.paragraphs {
-      if note.sections.has(paragraph.section) {
-        any block in result.value { is_aged(block, paragraph, present) }
-      }
-    }
+    shows_marks(
+      result.value,
+      note,
+      changes.between(briefing.known, changes.statements_in(note), []),
+      present,
+    )
   }
 
   latest =
     briefing.latest else return Frozen.of([line("There are no notes yet. Yours is the first.")])
   net = changes.between(briefing.known, changes.statements_in(latest), [])
   touched = Set.of(briefing.steps.flat_map(step => step.changes.map(each => each.statement().id)))
-  body = by_section(latest, paragraph => marked_blocks(paragraph, net, touched, present))
-  prove every paragraph in latest.paragraphs {
-    if latest.sections.has(paragraph.section) {
-      body.has(marked_blocks(paragraph, net, touched, present)[0])
-    }
-  }
-
+  body = marked_note(latest, net, touched, present)
   Frozen.of(summary(briefing, zone) + removals(briefing) + body + shift_by_shift(briefing, zone))
 }
 
 // A note with the ages that it had when it was filed.
 pub fn filed(note: Note, zone: Zone) -> Page {
-  claim every paragraph in note.paragraphs {
-    if note.sections.has(paragraph.section) {
-      any block in result.value {
-        is_aged(block, paragraph, Present { shift: note.shift, now: note.ended })
-      }
-    }
-  }
-
+  claim shows_ages(result.value, note, Present { shift: note.shift, now: note.ended })
   claim every removal in note.removed { says(result.value, removal.paragraph.text.plain()) }
 
   present = Present { shift: note.shift, now: note.ended }
@@ -88,9 +70,17 @@ pub fn filed(note: Note, zone: Zone) -> Page {
   Frozen.of([title] + under_removed(removed) + body)
 }
 
+pub fn unreadable(cause: Str) -> Page { Frozen.of([line(cause, look.warning)]) }
+
 spec fn says(blocks: [Block], text: Str) -> Bool {
   any block in blocks {
     any run in block.body { run.text == text }
+  }
+}
+
+spec fn tells_removals(blocks: [Block], briefing: Briefing) -> Bool {
+  every step in briefing.steps {
+    every change in step.changes { tells_removal(blocks, change, step.duty) }
   }
 }
 
@@ -104,6 +94,39 @@ spec fn tells_removal(blocks: [Block], change: Change, duty: Duty) -> Bool {
   }
 }
 
+spec fn has_all(blocks: [Block], wanted: [Block]) -> Bool {
+  every block in wanted { blocks.has(block) }
+}
+
+spec fn lists_changes(blocks: [Block], briefing: Briefing) -> Bool {
+  every step in briefing.steps {
+    every change in step.changes { has_all(blocks, change_blocks(change)) }
+  }
+}
+
+spec fn shows_ages(blocks: [Block], note: Note, present: Present) -> Bool {
+  every paragraph in note.paragraphs {
+    if note.sections.has(paragraph.section) {
+      any block in blocks { is_aged(block, paragraph, present) }
+    }
+  }
+}
+
+spec fn shows_marks(blocks: [Block], note: Note, net: [Change], present: Present) -> Bool {
+  every paragraph in note.paragraphs {
+    if note.sections.has(paragraph.section) { marks(blocks, paragraph, net, present) }
+  }
+}
+
+spec fn marks(blocks: [Block], paragraph: Paragraph, net: [Change], present: Present) -> Bool {
+  every change in net {
+    if change.statement().id == paragraph.id {
+      (any block in blocks { is_marked(block, paragraph, present) })
+        and has_all(blocks, detail_blocks(change))
+    }
+  }
+}
+
 // A tag may come before the paragraph's own text.
 spec fn is_aged(block: Block, paragraph: Paragraph, present: Present) -> Bool {
   runs = look.aged_runs(paragraph, present)
@@ -112,7 +135,9 @@ spec fn is_aged(block: Block, paragraph: Paragraph, present: Present) -> Bool {
     and block.body[block.body.size - runs.size..] == runs
 }
 
-pub fn unreadable(cause: Str) -> Page { Frozen.of([line(cause, look.warning)]) }
+spec fn is_marked(block: Block, paragraph: Paragraph, present: Present) -> Bool {
+  is_aged(block, paragraph, present) and block.body.size > 0 and block.body[0].style == look.added
+}
 
 fn summary(briefing: Briefing, zone: Zone) -> List<Block> {
   var blocks: List<Block> = [
@@ -153,9 +178,7 @@ fn summary(briefing: Briefing, zone: Zone) -> List<Block> {
 }
 
 fn removals(briefing: Briefing) -> List<Block> {
-  claim every step in briefing.steps {
-    every change in step.changes { tells_removal(result, change, step.duty) }
-  }
+  claim tells_removals(result, briefing)
 
   under_removed(
     briefing.steps.flat_map(
@@ -177,9 +200,7 @@ fn under_removed(blocks: [Block]) -> List<Block> {
 
 fn by_section(note: Note, blocks_for: fn(Paragraph) -> List<Block>) -> List<Block> {
   claim every paragraph in note.paragraphs {
-    if note.sections.has(paragraph.section) {
-      every block in blocks_for(paragraph) { result.has(block) }
-    }
+    if note.sections.has(paragraph.section) { has_all(result, blocks_for(paragraph)) }
   }
 
   note.sections.flat_map(section => {
@@ -192,6 +213,20 @@ fn by_section(note: Note, blocks_for: fn(Paragraph) -> List<Block>) -> List<Bloc
 
 // `net` compares the note with the one that the reader knew, and `touched` has every paragraph that
 // any shift changed on the way.
+fn marked_note(note: Note, net: [Change], touched: Set<Id>, present: Present) -> List<Block> {
+  claim shows_ages(result, note, present)
+  claim shows_marks(result, note, net, present)
+
+  blocks = by_section(note, paragraph => marked_blocks(paragraph, net, touched, present))
+  prove every paragraph in note.paragraphs {
+    if note.sections.has(paragraph.section) {
+      blocks.has(marked_blocks(paragraph, net, touched, present)[0])
+    }
+  }
+
+  blocks
+}
+
 fn marked_blocks(
   paragraph: Paragraph,
   net: [Change],
@@ -199,6 +234,7 @@ fn marked_blocks(
   present: Present,
 ) -> List<Block> {
   claim result.size > 0 and is_aged(result[0], paragraph, present)
+  claim marks(result, paragraph, net, present)
 
   found = net.filter(change => change.statement().id == paragraph.id)
   var block = aged_block(paragraph, present)
@@ -221,13 +257,7 @@ fn aged_block(paragraph: Paragraph, present: Present) -> Block {
 
 // One shift's changes are already all marked in the note.
 fn shift_by_shift(briefing: Briefing, zone: Zone) -> List<Block> {
-  claim if briefing.steps.size > 1 {
-    every step in briefing.steps {
-      every change in step.changes {
-        every block in change_blocks(change) { result.has(block) }
-      }
-    }
-  }
+  claim if briefing.steps.size > 1 { lists_changes(result, briefing) }
 
   if briefing.steps.size <= 1 { return [] }
   briefing.steps.flat_map(step => {
