@@ -122,6 +122,8 @@ pub fn App.review(edit self, now: Moment) {
 
 // The ages are checked again, since a limit may have passed during the review.
 pub fn App.sign(edit self, now: Moment) {
+  claim before Store.file(_, note) { note.is_signed and note.ended == now }
+
   note = @signed_note(now) else return
   @notice = "Shift {note.shift} is signed."
   @file(note) catch e { @notice = "Not signed: {e}" }

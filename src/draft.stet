@@ -17,6 +17,13 @@ pub type Draft {
   claim every method { @carried == old @carried and @shift == old @shift }
   claim every method { @operator == old @operator and @sections == old @sections }
 
+  // No edit can put a paragraph in a section that isn't shown.
+  claim every method {
+    if every was in old @paragraphs { @sections.has(was.section) } {
+      every paragraph in @paragraphs { @sections.has(paragraph.section) }
+    }
+  }
+
 pub Draft is Json { is_saved = true }
 
 // Starts the next shift's note from the previous one, under the sections that are now in force. A
@@ -65,7 +72,7 @@ pub fn Draft.begin(previous: Note?, take operator: Text, in_force: [Section]) ->
 
 // Adds a paragraph at that position. Copied text keeps the stamps that it comes with.
 pub fn Draft.add(edit self, at: Size, take section: Section, take text: AgedText) {
-  require at <= @paragraphs.size
+  require at <= @paragraphs.size and @sections.has(section)
 
   claim @paragraphs[at].text == old text and @paragraphs[at].section == old section
   claim @paragraphs == (old @paragraphs)[..at] + [@paragraphs[at]] + (old @paragraphs)[at..]
@@ -139,7 +146,7 @@ spec fn only_text_changed(before: [Paragraph], after: [Paragraph], changed: Int)
 
 // Moves a paragraph so that it's at position `to`, in that section.
 pub fn Draft.move(edit self, from: Size, to: Size, take section: Section) {
-  require from < @paragraphs.size and to < @paragraphs.size
+  require from < @paragraphs.size and to < @paragraphs.size and @sections.has(section)
 
   // Its text keeps its stamps, and the other paragraphs are untouched.
   spec was = old @paragraphs

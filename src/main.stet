@@ -21,6 +21,10 @@ Options is cli.Cli { folder as "FOLDER" }
 // or removed. `save_new` fails if its name is taken.
 claim before io.Folder.save(_, name, _, _, _) { name == "draft.json" }
 
+// Every save is on the disk before it returns.
+claim before io.Folder.save(_, _, _, _, durable) { durable }
+claim before io.Folder.save_new(_, _, _, _, durable) { durable }
+
 claim never uses files except [
   files.read,
   io.lock,

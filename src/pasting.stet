@@ -10,6 +10,9 @@ const min_words = 3
 // A line that's found in `sources` gets the stamps that it has there. Any other gets `unknown`.
 // Lines are joined by spaces, since they're often the rows of one wrapped paragraph.
 pub fn date(pasted: Str, sources: [Paragraph], unknown: Stamp) -> AgedText {
+  // No character gets an age unless the draft has that character with that age.
+  claim every glyph in result.glyphs { glyph.stamp == unknown or is_in(sources, glyph) }
+
   var glyphs = List<Glyph>()
   for index, line in pasted.replace("\r\n", "\n").replace("\r", "\n").lines() {
     if index > 0 and glyphs.last()?.char != some(' ') {
@@ -23,8 +26,16 @@ pub fn date(pasted: Str, sources: [Paragraph], unknown: Stamp) -> AgedText {
   AgedText { glyphs }
 }
 
+spec fn is_in(sources: [Paragraph], glyph: Glyph) -> Bool {
+  any source in sources { source.text.glyphs.has(glyph) }
+}
+
 // There's no telling which copy was the one selected, so each character takes its oldest stamp.
 fn oldest_copy(line: Str, sources: [Paragraph]) -> AgedText? {
+  claim if result is some(text) {
+    every glyph in text.glyphs { is_in(sources, glyph) }
+  }
+
   chars = line.char_list()
   var found: AgedText? = none
   for source in sources {
