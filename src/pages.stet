@@ -15,6 +15,14 @@ pub type Page = Frozen<List<Block>>
 
 // What an operator sees before signing.
 pub fn review(draft: Draft, note: Note) -> Page {
+  claim every change in changes.between(
+    changes.statements(draft.carried),
+    changes.statements_in(note),
+    note.removed,
+  ) {
+    has_all(result.value, change_blocks(change))
+  }
+
   before = changes.statements(draft.carried)
   found = changes.between(before, changes.statements_in(note), note.removed)
   intro = if found.is_empty() { "You've changed nothing." } else { "The next reader will be told:" }
@@ -53,7 +61,10 @@ pub fn handover(briefing: Briefing, present: Present, zone: Zone) -> Page {
 // A note with the ages that it had when it was filed.
 pub fn filed(note: Note, zone: Zone) -> Page {
   claim shows_ages(result.value, note, Present { shift: note.shift, now: note.ended })
-  claim every removal in note.removed { says(result.value, removal.paragraph.text.plain()) }
+  claim every removal in note.removed {
+    says(result.value, removal.paragraph.text.plain())
+      and (removal.reason.is_empty() or says(result.value, removal.reason))
+  }
 
   present = Present { shift: note.shift, now: note.ended }
   title =

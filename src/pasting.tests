@@ -21,3 +21,19 @@ test "of two copies, the older one counts" {
   newer = Paragraph { ..older, text: written("Pump A is running", 2) }
   expect dated("Pump A is", each([older, newer], [newer, older])) == "<1>Pump A is"
 }
+
+test "of two copies from one shift, the earlier counts, and one of unknown age outweighs both" {
+  earlier = first_note().paragraphs[1]
+  origin = each(aged.Origin.confirmed, :pasted)
+  other = Paragraph {
+    ..earlier,
+    text: AgedText.stamped("Pump A is running", Stamp.new(1, hour(1), origin)),
+  }
+
+  pasted = date(
+    "Pump A is running",
+    each([earlier, other], [other, earlier]),
+    Stamp.new(9, hour(96), :pasted),
+  )
+  expect pasted == if origin is :pasted { other.text } else { earlier.text }
+}

@@ -232,6 +232,22 @@ test "every word of a long briefing can be scrolled to" {
   expect words.all(word => seen.contains(word)) and seen.contains("Valve 7 is locked shut")
 }
 
+test "the review, the briefing and the history list each of many removals with its own reason" {
+  var desk = Desk.with_bob_on_duty()
+  tags = List.filled_by(30, at => "Tag {at}")
+  _ = desk.press("ca{tags.join("\r")}{escape}sYCy\r\r")
+
+  // Home selects the first spot, which is in Safety and empty. The inlet's reading is next.
+  _ = desk.press("\x1b[Hj{tags.map(tag => "jx{tag} is off\r").join("")}")
+  desk.session.resize((80, 120))
+  for keys in ["s", "YBob\r", "h"] {
+    shown = desk.press(keys)
+    for tag in tags {
+      expect shown.contains("removed Readings: {tag}\n  reason {tag} is off\n")
+    }
+  }
+}
+
 test "reading a briefing starts no shift" {
   var desk = Desk.after_ann()
   expect desk.press("Manager\r").contains("You have no earlier shift")
