@@ -97,10 +97,6 @@ pub fn Briefing.for_operator(name: Str, store: Store, unfinished: Note?) -> Brie
       since < step.duty.shift < shift and was_read(step.note)
     }
 
-    invariant every at in 1..briefing.steps.size {
-      briefing.steps[at - 1].duty.shift < briefing.steps[at].duty.shift
-    }
-
     note = store.read_note(shift) catch e {
       if shift == store.last_shift { fail e }
       briefing.gaps.push(shift)

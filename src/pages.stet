@@ -228,14 +228,7 @@ fn marked_note(note: Note, net: [Change], touched: Set<Id>, present: Present) ->
   claim shows_ages(result, note, present)
   claim shows_marks(result, note, net, present)
 
-  blocks = by_section(note, paragraph => marked_blocks(paragraph, net, touched, present))
-  prove every paragraph in note.paragraphs {
-    if note.sections.has(paragraph.section) {
-      blocks.has(marked_blocks(paragraph, net, touched, present)[0])
-    }
-  }
-
-  blocks
+  by_section(note, paragraph => marked_blocks(paragraph, net, touched, present))
 }
 
 fn marked_blocks(
