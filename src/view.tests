@@ -274,6 +274,14 @@ test "the sign-in screen says if an old note is damaged" {
   expect restarted.press("Ann\r").contains("Shift 1's note can't be read")
 }
 
+test "an operator whose only note is damaged is warned that changes may be missing" {
+  var desk = Desk.with_bob_on_duty()
+  _ = desk.press("cjxstopped\rsYCy\r\rsYDi\r\rsY")
+  io.save("notes/shift-000001.json", "")
+  var restarted = Desk.start(hour(24))
+  expect restarted.press("Ann\r").contains("1 earlier note can't be read")
+}
+
 test "the terminal's own paste can't make old text new" {
   var desk = Desk.with_bob_on_duty()
   expect desk.press("\x1b[200~Inlet at 62 bar\x1b[201~").count("! 12h Inlet at 62 bar") == 2
