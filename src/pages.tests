@@ -188,6 +188,12 @@ fn check_briefings(turns: [Turn], is_last_filed: Bool) {
     readable = records.filter(record => not lost.has(record.shift))
     expect lines[summary_size..] == expected_lines(readable, since)
 
+    // Counting from when they really were last on duty, they're told everything or else warned.
+    if filed.last_where(record => record.turn.name == name) is some(own) {
+      expect lines[summary_size..] == expected_lines(readable, own.shift)
+        or lines[..summary_size].any(line => line.contains("can't be read"))
+    }
+
     unsigned = readable.filter(each => each.shift > since and each.turn.ending is :taken_over)
     expect lines[2..summary_size]
       == unsigned.map(each => "{each.turn.name.name} didn't sign shift {each.shift}.")
