@@ -15,12 +15,14 @@ pub type Step {
   claim @duty == Duty.of(@note) and @changes == changes.leading_to(@note, @earlier)
 
 // `known` is what the note said before the first step, which is `start`, and `gaps` are the shifts
-// whose notes couldn't be read.
+// whose notes couldn't be read. `maybe_own` counts any such notes from before `start` that may be
+// the reader's last.
 pub type Briefing {
   pub readonly last_duty: Duty?,
   pub readonly known: List<Statement> = [],
   pub readonly steps: List<Step> = [],
   pub readonly gaps: List<Shift> = [],
+  pub readonly maybe_own: Int = 0,
   pub readonly latest: Note? = none,
   start: ProofOnly<Note?> = proof_only(none),
 }
@@ -89,8 +91,9 @@ pub fn Briefing.for_operator(name: Str, store: Store, unfinished: Note?) -> Brie
   last_duty = duties.last_where(duty => operator.is_same(duty.operator, name))
   last_signed = duties.last_where(duty => duty.is_signed)?.shift else 1
   last_known = last_duty?.shift else (last_signed - 1)
+  maybe_own = if last_duty is none { store.lost_before(last_known) } else { 0 }
 
-  var briefing = Briefing { last_duty }
+  var briefing = Briefing { last_duty, maybe_own }
   for shift in max(last_known, 1)..=store.last_shift {
     invariant every done in since + 1..shift { briefing.covers(done) }
     invariant every step in briefing.steps {

@@ -185,6 +185,13 @@ fn summary(briefing: Briefing, zone: Zone) -> List<Block> {
     )
   }
 
+  if briefing.maybe_own > 0 {
+    notes = briefing.maybe_own.with_noun("earlier note", "earlier notes")
+    blocks.push(
+      line("{notes} can't be read. If you wrote one, changes may be missing.", look.warning)
+    )
+  }
+
   blocks
 }
 

@@ -195,11 +195,19 @@ fn check_briefings(turns: [Turn], is_last_filed: Bool) {
     }
 
     unsigned = readable.filter(each => each.shift > since and each.turn.ending is :taken_over)
+    var doubt = List<Text>()
+    earlier = lost.count(shift => shift < since)
+    if earlier > 0 and sound.all(record => record.turn.name != name) {
+      notes = if earlier == 1 { "1 earlier note" } else { "{earlier} earlier notes" }
+      doubt.push("{notes} can't be read. If you wrote one, changes may be missing.")
+    }
+
     expect lines[2..summary_size]
       == unsigned.map(each => "{each.turn.name.name} didn't sign shift {each.shift}.")
         + lost
           .filter(shift => shift >= since)
           .map(shift => "Shift {shift}'s note can't be read, so changes may be missing.")
+        + doubt
   }
 }
 

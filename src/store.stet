@@ -59,6 +59,11 @@ pub fn Store.open(folder: Path) -> Store {
   Store { folder, duties, last_shift }
 }
 
+// Counts the notes from before that shift that were missing or damaged when the folder was opened.
+pub fn Store.lost_before(self, end: Int) -> Int {
+  max(end - 1, 0) - @duties.count((shift, _) => shift < end)
+}
+
 fn note_file(shift: Shift) -> Text { "shift-{shift.zero_pad(6)}.json" }
 
 fn shift_of(name: Str) -> Shift? {

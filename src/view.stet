@@ -79,7 +79,7 @@ fn sign_in(edit app: App, now: Moment) {
       ui.label(pages.duty_label(duty, app.zone), style: look.muted)
     }
 
-    damaged = app.store.last_shift - app.store.duties.size
+    damaged = app.store.lost_before(app.store.last_shift)
     if damaged > 0 {
       ui.label("")
       notes = damaged.with_noun("older note is", "older notes are")
