@@ -37,3 +37,9 @@ test "of two copies from one shift, the earlier counts, and one of unknown age o
   )
   expect pasted == if origin is :pasted { other.text } else { earlier.text }
 }
+
+test "a line that's only found inside other words says something else, and has no age" {
+  source = Paragraph { ..first_note().paragraphs[1], text: written("Tank 12 is unsafe at 6.5", 1) }
+  line = each("2 is unsafe", "12 is un", "is unsafe at 6", "is unsafe at 6.")
+  expect dated(line, [source]) == "<9>{line}"
+}
