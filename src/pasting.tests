@@ -43,3 +43,32 @@ test "a line that's only found inside other words says something else, and has n
   line = each("2 is unsafe", "12 is un", "is unsafe at 6", "is unsafe at 6.")
   expect dated(line, [source]) == "<9>{line}"
 }
+
+// Each of these is part of another.
+table Word | text: Str {
+  safe     | "safe"
+  unsafe   | "unsafe"
+  five     | "5"
+  minus    | "-5"
+  fraction | "5.5"
+  stop     | "5."
+}
+
+fn sentences(size: Int) -> List<List<Word>> {
+  if size == 0 { return [[]] }
+  sentences(size - 1).flat_map(start => Word.all.map(word => start + [word]))
+}
+
+fn spelled(words: [Word]) -> Text { words.map(word => word.text).join(" ") }
+
+type Words = List<Word> where 3 <= it.size <= 8
+
+test "a pasted line has an age just if the draft has those very words in a row" (draft: Words) {
+  source = Paragraph { ..first_note().paragraphs[1], text: written(spelled(draft), 1) }
+  for line in sentences(3) {
+    // The mouse may stop short of a full stop.
+    same = [line, if line[2] is :five { [line[0], line[1], Word.stop] } else { line }]
+    is_there = any at in 0..=draft.size - 3 { same.has(draft[at..at + 3]) }
+    expect dated(spelled(line), [source]) == "<{if is_there { 1 } else { 9 }}>{spelled(line)}"
+  }
+}
