@@ -19,7 +19,7 @@
 - Age is clock time, counted from the start of the minute in which the text was typed or confirmed. Text exactly at its limit isn't yet past it. A shift's own text can become overdue before that shift ends.
 - Spaces are never overdue. Deleting words refreshes nothing.
 - Text dated more than five minutes in the future has no known age, and must be confirmed.
-- When the terminal pastes, a line of three or more words that's also in the draft gets the age that it has there, or the oldest if it's there twice. Any other pasted text has no known age, and must be confirmed. A terminal that doesn't mark its pastes makes them look like typing.
+- When the terminal pastes, a line of three or more whole words that's also in the draft gets the age that it has there, or the oldest if it's there twice. Any other pasted text has no known age, and must be confirmed. A terminal that doesn't mark its pastes makes them look like typing.
 - There's no way to confirm several paragraphs at once.
 - A paragraph that's moved to another section comes under that section's limit.
 - Deleting all of a paragraph's words closes it. A removed paragraph is listed as the previous note had it, so one that's added and closed in the same shift isn't listed.

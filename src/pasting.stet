@@ -42,6 +42,7 @@ fn oldest_copy(line: Str, sources: [Paragraph]) -> AgedText? {
     glyphs = source.text.glyphs
     for start in 0..=glyphs.size - chars.size {
       if not every at in 0..chars.size { glyphs[start + at].char == chars[at] } { continue }
+      if not is_whole_words(glyphs, start, start + chars.size) { continue }
       var candidate = source.text.excerpt(start, start + chars.size)
       if found is some(other) {
         for at, glyph in other.glyphs {
@@ -54,6 +55,18 @@ fn oldest_copy(line: Str, sources: [Paragraph]) -> AgedText? {
   }
 
   found
+}
+
+// Part of a word can say something else, as "safe" does in "unsafe", or "6" in "6.5". Only the
+// punctuation after the last word may be left off.
+fn is_whole_words(glyphs: [Glyph], from: Size, to: Size) -> Bool {
+  is_punctuated = glyphs.get(to) is some(next) and next.char is '.' | ',' | ';' | ':'
+  is_word_edge(glyphs, from)
+    and (is_word_edge(glyphs, to) or (is_punctuated and is_word_edge(glyphs, to + 1)))
+}
+
+fn is_word_edge(glyphs: [Glyph], at: Size) -> Bool {
+  at == 0 or at == glyphs.size or glyphs[at - 1].char == ' ' or glyphs[at].char == ' '
 }
 
 fn is_older(one: Stamp, other: Stamp) -> Bool {
