@@ -48,6 +48,13 @@ test "the last keys are saved, however the program is asked to stop" with scenar
   })
 }
 
+test "Esc finishes a paragraph even if the next key arrives with it" with scenarios {
+  scenarios.run(main, autostart: false, () => {
+    program = start_as("Ann")
+    press(program, "aFlare is lit\x1bsY", "Shift 1 is signed.")
+  })
+}
+
 test "a second window is refused while the first carries on" with scenarios {
   scenarios.run(main, autostart: false, () => {
     first = start_as("Ann")
