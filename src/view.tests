@@ -78,6 +78,38 @@ test "half-typed words survive a restart" {
   expect restarted.press("bob\r\r").contains("1h Tank at 8")
 }
 
+// Starts from `app`, and reads each burst of keys as the real program does. Returns the screen and
+// the editor that result, and whether it quit.
+fn after_bursts(app: App, bursts: [Str]) -> (Text, Editor?, Bool) {
+  var desk = Desk { app, session: ui.Session.new((80, 24)), now: hour(12) }
+  for burst in bursts {
+    desk.session.send_keys(burst)
+    _ = desk.screen()
+  }
+
+  (desk.screen(), desk.app.editor, desk.session.has_quit())
+}
+
+// A terminal sends Alt and a key as Esc and that key. If the key isn't a command, Alt was meant.
+test "a command does the same however soon it follows Esc, and Alt with any other key is no Esc" {
+  var desk = Desk.with_bob_on_duty()
+  _ = desk.press("jypj{each("", "r", "e hot")}")
+  arrows = ["A", "B", "C", "D", "H", "F", "5~", "6~", "3~", "1;2A", "1;2B", "1;2C"]
+  keys = List.filled_by(96, at => "{Char(u8(32 + at))}")
+    + arrows.map(code => "{escape}[{code}")
+    + ["\t", "\r", "\x1a"]
+
+  for key in keys {
+    together = after_bursts(desk.app, ["{escape}{key}"])
+    apart = after_bursts(desk.app, [escape, key])
+    if apart != after_bursts(desk.app, [escape]) {
+      expect (key, together) == (key, apart)
+    } else {
+      expect (key, together.1?.typing is none) == (key, desk.app.working().typing is none)
+    }
+  }
+}
+
 test "a failed save stays on the screen until one succeeds" {
   var desk = Desk.with_bob_on_duty()
   Fs.free_bytes = 0
