@@ -20,6 +20,7 @@
 - Spaces are never overdue. Deleting words refreshes nothing.
 - Text dated more than five minutes in the future has no known age, and must be confirmed.
 - When the terminal pastes, a line of three or more whole words that's also in the draft gets the age that it has there, or the oldest if it's there twice. Any other pasted text has no known age, and must be confirmed. A terminal that doesn't mark its pastes makes them look like typing.
+- A terminal sends Alt and a key just as it sends a quick Esc and that key. On the draft, a command key then counts as Esc and the command, and any other leaves the paragraph open. Other screens don't take it as Esc.
 - There's no way to confirm several paragraphs at once.
 - A paragraph that's moved to another section comes under that section's limit.
 - Deleting all of a paragraph's words closes it. A removed paragraph is listed as the previous note had it, so one that's added and closed in the same shift isn't listed.

@@ -5,6 +5,9 @@ import ./typing { Motion }
 
 const page_steps = 10
 
+// These include the letters that the view handles, since they lead to another screen.
+const command_letters = "jkceraJKypuxshoq"
+
 // Returns false for a key that means nothing here.
 pub fn apply(edit editor: Editor, event: Event, columns: Int, now: Moment) -> Bool {
   if event is :paste(text) {
@@ -15,6 +18,19 @@ pub fn apply(edit editor: Editor, event: Event, columns: Int, now: Moment) -> Bo
   :key(key, mods) = event else return false
   if editor.typing is none { return apply_to_note(edit editor, key, mods, now) }
   apply_to_words(edit editor, key, mods, columns, now)
+}
+
+// Esc with another key close behind it is read as Alt and that key. This returns that key if it's a
+// command. With any other, such as Backspace, someone really pressed Alt and means to go on typing.
+pub fn command_after_escape(event: Event) -> Event? {
+  match event {
+    :key(:char(char), :alt) if command_letters.char_list().has(char) => :key(:char(char), :plain)
+    :key(:char('z'), :ctrl_alt) => :key(:char('z'), :ctrl)
+    :key(key, :alt) if key is :up | :down | :page_up | :page_down | :home | :end | :tab | :enter =>
+      :key(key, :plain)
+    :key(key, :alt_shift) if key is :up | :down => :key(key, :shift)
+    else => none
+  }
 }
 
 fn apply_to_note(edit editor: Editor, key: Key, mods: Mods, now: Moment) -> Bool {

@@ -1,6 +1,6 @@
 // What each screen shows, and the keys that lead from one to another.
 import extra/term_ui as ui
-import extra/tui { Key, Run }
+import extra/tui { Event, Key, Run }
 import ./aged { Shift, Stamp }
 import ./app { App, Screen }
 import ./editor { Editor }
@@ -103,7 +103,7 @@ fn briefing(edit app: App, name: Str, page: Page, now: Moment) {
   }
 
   footer(app, [(label, meaning), ("↑↓", "scroll"), ("h", "history"), ("Esc", "back")])
-  history_key(edit app)
+  if ui.is_pressed(:char('h')) { app.show_history(app.store.last_shift, app.screen) }
   if ui.is_pressed(key) { app.take_duty(name, now) }
   if ui.is_pressed(:escape) { app.show(:sign_in) }
 }
@@ -125,15 +125,26 @@ fn editing(edit app: App, now: Moment) {
 
   if app.screen is :closing { return closing(edit app) }
   footer(app, if is_typing { typing_keys } else { note_keys })
-  if not is_typing {
-    if ui.is_pressed(:char('x')) { app.close_or_reopen() }
-    if ui.is_pressed(:char('s')) { app.review(now) }
-    history_key(edit app)
-    if ui.is_pressed(:char('o')) { app.show(:sign_in) }
-    if ui.is_pressed(:char('q')) { ui.quit() }
+  ui.on_event(event => {
+    command = keys.command_after_escape(event) else return apply(edit app, event, now)
+    app.working().finish_typing()
+    apply(edit app, command, now)
+  })
+}
+
+// Returns false for a key that means nothing to the draft's screen.
+fn apply(edit app: App, event: Event, now: Moment) -> Bool {
+  is_command = app.working().typing is none
+  match event {
+    :key(:char('x'), :plain) if is_command => app.close_or_reopen()
+    :key(:char('s'), :plain) if is_command => app.review(now)
+    :key(:char('h'), :plain) if is_command => app.show_history(app.store.last_shift, app.screen)
+    :key(:char('o'), :plain) if is_command => app.show(:sign_in)
+    :key(:char('q'), :plain) if is_command => ui.quit()
+    else => return keys.apply(edit app.working(), event, app.viewport.columns, now)
   }
 
-  ui.on_event(event => keys.apply(edit app.working(), event, app.viewport.columns, now))
+  true
 }
 
 // Says who answers for the selected paragraph's text, and since when.
@@ -188,10 +199,6 @@ fn review(edit app: App, page: Page, now: Moment) {
   // It's a capital so that a word typed by mistake, such as "system", can't sign the note.
   if ui.is_pressed(:char('Y')) { app.sign(now) }
   if ui.is_pressed(:escape) { app.show(:editing) }
-}
-
-fn history_key(edit app: App) {
-  if ui.is_pressed(:char('h')) { app.show_history(app.store.last_shift, app.screen) }
 }
 
 fn history(edit app: App, shift: Shift, page: Page, back: Screen) {
