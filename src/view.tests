@@ -322,6 +322,13 @@ test "the terminal's own paste can't make old text new" {
   expect desk.press("c").contains("now sent by e-mail")
 }
 
+test "a pasted no-break space isn't overdue once the words around it are retyped" {
+  var desk = Desk.with_bob_on_duty()
+  _ = desk.press("c\x1b[200~64\u{a0}bar\x1b[201~")
+  retyped = desk.press("e\x7f\x7f\x7fpsi\x1b[H\x1b[3~\x1b[3~93{escape}")
+  expect retyped.contains("now 93 psi") and retyped.contains("nothing overdue")
+}
+
 test "the history shows each note as it was signed" {
   var desk = Desk.with_bob_on_duty()
   _ = desk.press("xgauge is out\rsY")
