@@ -182,3 +182,16 @@ test "a key dates only what it types or confirms, and all else keeps its stamp" 
     }
   }
 }
+
+test "every kind of space is a plain one, whether it's typed or pasted" {
+  spaces = List.filled_by(0x3001, at => u32(at)).filter_map(code => Char.of(code))
+  for space in spaces.filter(char => char.is_space()) {
+    var editor = Editor.new(draft_after(first_note(), "Bob"))
+    expect apply(edit editor, :paste("{space}"), 70, hour(12))
+    expect editor.draft == draft_after(first_note(), "Bob")
+    editor.start_rewriting()
+    expect apply(edit editor, :paste("64{space}bar"), 70, hour(12))
+    expect apply(edit editor, :key(:char(space), :plain), 70, hour(12))
+    expect editor.paragraph()?.text.plain() == "64 bar "
+  }
+}

@@ -13,6 +13,11 @@ pub fn date(pasted: Str, sources: [Paragraph], unknown: Stamp) -> AgedText {
   // No character gets an age unless the draft has that character with that age.
   claim every glyph in result.glyphs { glyph.stamp == unknown or is_in(sources, glyph) }
 
+  // The rules about spaces know only the plain one, so no other kind comes in from outside.
+  claim every glyph in result.glyphs {
+    glyph.char == ' ' or not glyph.char.is_space() or is_in(sources, glyph)
+  }
+
   var glyphs = List<Glyph>()
   for index, line in pasted.replace("\r\n", "\n").replace("\r", "\n").lines() {
     if index > 0 and glyphs.last()?.char != some(' ') {
