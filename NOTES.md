@@ -17,7 +17,7 @@
 
 ## Other rules
 - Age is clock time, counted from the start of the minute in which the text was typed or confirmed. Text exactly at its limit isn't yet past it. A shift's own text can become overdue before that shift ends.
-- Spaces are never overdue. Deleting words refreshes nothing.
+- Spaces are never overdue. A tab, a no-break space or a line break that's pasted becomes a plain space. Deleting words refreshes nothing.
 - Text dated more than five minutes in the future has no known age, and must be confirmed.
 - When the terminal pastes, a line of three or more whole words that's also in the draft gets the age that it has there, or the oldest if it's there twice. Any other pasted text has no known age, and must be confirmed. A terminal that doesn't mark its pastes makes them look like typing.
 - A terminal sends Alt and a key just as it sends a quick Esc and that key. On the draft, a command key then counts as Esc and the command, and any other leaves the paragraph open. Other screens don't take it as Esc.

@@ -24,8 +24,9 @@ pub fn date(pasted: Str, sources: [Paragraph], unknown: Stamp) -> AgedText {
       glyphs.push(Glyph { char: ' ', stamp: unknown })
     }
 
-    found = if unicode.words(line).size >= min_words { oldest_copy(line, sources) } else { none }
-    glyphs.append((found else AgedText.stamped(line.replace("\t", " "), unknown)).glyphs)
+    chars = line.char_list().map(char => if char.is_space() { ' ' } else { char })
+    found = if unicode.words(line).size >= min_words { oldest_copy(chars, sources) } else { none }
+    glyphs.append(found?.glyphs else chars.map(char => Glyph { char, stamp: unknown }))
   }
 
   AgedText { glyphs }
@@ -36,12 +37,11 @@ spec fn is_in(sources: [Paragraph], glyph: Glyph) -> Bool {
 }
 
 // There's no telling which copy was the one selected, so each character takes its oldest stamp.
-fn oldest_copy(line: Str, sources: [Paragraph]) -> AgedText? {
+fn oldest_copy(chars: [Char], sources: [Paragraph]) -> AgedText? {
   claim if result is some(text) {
     every glyph in text.glyphs { is_in(sources, glyph) }
   }
 
-  chars = line.char_list()
   var found: AgedText? = none
   for source in sources {
     glyphs = source.text.glyphs
