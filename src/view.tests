@@ -239,6 +239,12 @@ test "a paragraph that one shift both reworded and moved is marked as both" {
   ]
 }
 
+test "a paragraph that was only passed by another isn't marked as changed back" {
+  var desk = Desk.with_bob_on_duty()
+  _ = desk.press("cjjKsYCy\r\r\x1b[Hjjxlock is off\rsY")
+  expect desk.press("Ann\r").contains("12h Pump A is running")
+}
+
 test "a briefing that's left on the screen goes on aging" {
   var desk = Desk.with_bob_on_duty()
   expect desk.press("csYAnn\r").contains("now Inlet at 62 bar")
