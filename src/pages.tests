@@ -1,6 +1,6 @@
 // These tests work a run of shifts twice: for real, and on plain lists. Each operator's briefing
-// then has to be, line for line, what those lists say. Nothing here changes the paragraphs' order,
-// since there's more than one right way to tell that.
+// then has to be, line for line, what those lists say. The model never changes the paragraphs'
+// order, since there's more than one right way to tell that.
 import io
 import system { FakeDisk }
 import ./helpers { hour, written }
@@ -227,4 +227,29 @@ test "after days off, each missed shift's changes and removals are shown" {
   }
 
   check_briefings(turns, each(true, false))
+}
+
+type Shuffle = move(u8, u8) | close(u8)
+type Shuffles = List<Shuffle> where it.size <= 8
+
+test "shifts that only reorder and close paragraphs change none back" (shuffles: Shuffles) {
+  io.make_folders("notes")
+  var store = Store.open("notes")
+  turn = Turn { name: :ann, edits: List.filled(5, Edit.add(:tanks, :open)) }
+  _ = work(edit store, turn, [])
+  for shuffle in shuffles {
+    var draft = Draft.begin(store.read_last_note(), "bob", [turn.section(:tanks)])
+    count = draft.paragraphs.size
+    if count == 0 { break }
+    match shuffle {
+      :move(from, to) => draft.move(Int(from) % count, Int(to) % count, turn.section(:tanks))
+      :close(at) => draft.close(draft.paragraphs[Int(at) % count].id, "")
+    }
+
+    expect store.file(draft.to_note(hour(13))) is none
+  }
+
+  present = Present { shift: store.last_shift + 1, now: hour(13) }
+  page = handover(Briefing.for_operator("ann", store, none), present, Zone.new_utc())
+  expect page.all(block => not block.plain().lower_ascii().contains("changed back"))
 }
