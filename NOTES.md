@@ -25,6 +25,7 @@
 - A paragraph that's moved to another section comes under that section's limit.
 - Deleting all of a paragraph's words closes it. A removed paragraph is listed as the previous note had it, so one that's added and closed in the same shift isn't listed.
 - An operator was last on duty in the last shift that was filed under their name, signed or not. Names match whatever their case. Someone with no such shift gets the whole note, with the changes from the last signed shift on, and a warning if any earlier note can't be read, since it may be theirs.
+- When two paragraphs swap places, either may be listed as moved. CHANGED BACK marks only one whose words or section changed and changed back.
 - A confirmation isn't listed as a change. A section's new limit is, for each paragraph in it.
 - Reading a briefing doesn't start a shift. Its ages are brought up to date each minute.
 - A section that's dropped from sections.json stays, with its old limit, until it's empty.

@@ -53,8 +53,7 @@ pub fn handover(briefing: Briefing, present: Present, zone: Zone) -> Page {
   latest =
     briefing.latest else return Frozen.of([line("There are no notes yet. Yours is the first.")])
   net = changes.between(briefing.known, changes.statements_in(latest), [])
-  touched = Set.of(briefing.steps.flat_map(step => step.changes.map(each => each.statement().id)))
-  body = marked_note(latest, net, touched, present)
+  body = marked_note(latest, net, altered_ids(briefing), present)
   Frozen.of(summary(briefing, zone) + removals(briefing) + body + shift_by_shift(briefing, zone))
 }
 
@@ -229,8 +228,14 @@ fn by_section(note: Note, blocks_for: fn(Paragraph) -> List<Block>) -> List<Bloc
   })
 }
 
-// `net` compares the note with the one that the reader knew, and `touched` has every paragraph that
-// any shift changed on the way.
+// A reordering doesn't count, since either of two paragraphs that swap places may be listed for it.
+fn altered_ids(briefing: Briefing) -> Set<Id> {
+  all = briefing.steps.flat_map(step => step.changes)
+  Set.of(all.filter(change => change is not :reordered(_)).map(change => change.statement().id))
+}
+
+// `net` compares the note with the one that the reader knew, and `touched` has every paragraph
+// whose words or section any shift changed on the way.
 fn marked_note(note: Note, net: [Change], touched: Set<Id>, present: Present) -> List<Block> {
   claim shows_ages(result, note, present)
   claim shows_marks(result, note, net, present)
