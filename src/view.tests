@@ -303,6 +303,13 @@ test "taking over files the unfinished note unsigned, and refreshes nothing" {
   expect not Store.open("notes").read_note(2).is_signed
 }
 
+test "a shift that's still under way isn't said to have been taken over" {
+  var desk = Desk.with_bob_on_duty()
+  desk.session.resize((80, 40))
+  shown = desk.press("oManager\r")
+  expect shown.contains("Shift 2 · Bob · on duty, not yet signed") and not shown.contains("taken")
+}
+
 test "the sign-in screen says if an old note is damaged" {
   var desk = Desk.with_bob_on_duty()
   _ = desk.press("csY")
