@@ -103,7 +103,7 @@ fn Record.removal_lines(self, was: Entry) -> List<Text> {
 }
 
 // Returns all of a briefing but its summary, for someone who knew the note of shift `since`.
-fn expected_lines(readable: [Record], since: Int) -> List<Text> {
+fn expected_lines(readable: [Record], since: Int, last_filed: Int) -> List<Text> {
   known: List<Entry> = readable.first_where(record => record.shift == since)?.entries else []
   missed = readable.filter(record => record.shift > since)
   var removed = List<Text>(), shifts = List<Text>(), touched = Set<Int>(), latest = known
@@ -124,7 +124,8 @@ fn expected_lines(readable: [Record], since: Int) -> List<Text> {
 
     ending = if record.turn.ending is :taken_over { "NOT SIGNED, taken over" } else { "signed" }
     ended = look.when(hour(12 * record.shift), Zone.new_utc())
-    shifts.append(["", "Shift {record.shift} · {record.turn.name.name} · {ending} {ended}"])
+    state = if record.shift > last_filed { "on duty, not yet signed" } else { "{ending} {ended}" }
+    shifts.append(["", "Shift {record.shift} · {record.turn.name.name} · {state}"])
     shifts.append(if lines.is_empty() { ["no changes"] } else { lines })
     latest = record.entries
   }
@@ -186,11 +187,11 @@ fn check_briefings(turns: [Turn], is_last_filed: Bool) {
     lines = handover(briefing, present, Zone.new_utc()).map(block => block.plain())
     summary_size = lines.find("") else lines.size
     readable = records.filter(record => not lost.has(record.shift))
-    expect lines[summary_size..] == expected_lines(readable, since)
+    expect lines[summary_size..] == expected_lines(readable, since, filed.size)
 
     // Counting from when they really were last on duty, they're told everything or else warned.
     if filed.last_where(record => record.turn.name == name) is some(own) {
-      expect lines[summary_size..] == expected_lines(readable, own.shift)
+      expect lines[summary_size..] == expected_lines(readable, own.shift, filed.size)
         or lines[..summary_size].any(line => line.contains("can't be read"))
     }
 
