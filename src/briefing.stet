@@ -8,6 +8,7 @@ import ./store { Duty, Store }
 // What one shift did to the note. `earlier` is the note that its own was compared with.
 pub type Step {
   pub readonly duty: Duty,
+  pub readonly is_filed: Bool,
   pub readonly changes: List<Change>,
   note: ProofOnly<Note>,
   earlier: ProofOnly<Note?>,
@@ -106,10 +107,10 @@ pub fn Briefing.for_operator(name: Str, store: Store, unfinished: Note?) -> Brie
       continue
     }
 
-    if shift == last_known { briefing.start_from(note) } else { briefing.add_step(note) }
+    if shift == last_known { briefing.start_from(note) } else { briefing.add_step(note, true) }
   }
 
-  if unfinished is some(note) { briefing.add_step(note) }
+  if unfinished is some(note) { briefing.add_step(note, false) }
   briefing
 }
 
@@ -121,9 +122,10 @@ fn Briefing.start_from(edit self, take note: Note) {
   @latest = note
 }
 
-fn Briefing.add_step(edit self, take note: Note) {
+fn Briefing.add_step(edit self, take note: Note, is_filed: Bool) {
   @steps.push(Step {
     duty: Duty.of(note),
+    is_filed,
     changes: changes.leading_to(note, @latest),
     note: proof_only(note),
     earlier: proof_only(@latest),

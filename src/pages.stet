@@ -2,7 +2,7 @@
 import diff
 import zone { Zone }
 import extra/tui { Run, Style }
-import ./briefing { Briefing }
+import ./briefing { Briefing, Step }
 import ./changes { Change, Statement }
 import ./draft { Draft }
 import ./look { Present }
@@ -278,9 +278,18 @@ fn shift_by_shift(briefing: Briefing, zone: Zone) -> List<Block> {
   if briefing.steps.size <= 1 { return [] }
   briefing.steps.flat_map(step => {
     found = step.changes.flat_map(change => change_blocks(change))
-    [line(""), line(duty_label(step.duty, zone), look.accent)]
+    [line(""), line(step_label(step, zone), look.accent)]
       + if found.is_empty() { [aside("", "no changes")] } else { found }
   })
+}
+
+fn step_label(step: Step, zone: Zone) -> Text {
+  duty = step.duty
+  if step.is_filed { duty_label(duty, zone) } else { draft_label(duty.shift, duty.operator) }
+}
+
+pub fn draft_label(shift: Int, operator: Str) -> Text {
+  "Shift {shift} · {operator} · on duty, not yet signed"
 }
 
 pub fn duty_label(duty: Duty, zone: Zone) -> Text {

@@ -71,7 +71,7 @@ fn sign_in(edit app: App, now: Moment) {
     if question("Who is coming on duty?", edit app.typed) { app.sign_in(now) }
     ui.label("")
     if app.editor is some(editor) {
-      ui.label("Shift {editor.draft.shift} · {editor.draft.operator} · on duty, not yet signed")
+      ui.label(pages.draft_label(editor.draft.shift, editor.draft.operator))
     }
 
     for shift in reverse max(app.store.last_shift - recent_shifts + 1, 1)..=app.store.last_shift {
