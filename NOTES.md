@@ -5,6 +5,12 @@
 - **Must every paragraph be rewritten, confirmed or closed on every shift?** Here only those past their limit must be. Otherwise nothing would ever fade.
 - **Who may sign?** Operators are taken at their word. There are no passwords.
 - **What if an operator leaves without signing?** The next one can take over. The unfinished note is then filed as it stands, marked as not signed, and its text keeps its age.
+- **Should moving an overdue paragraph clear it?** Today one `J` takes a 12-hour-old reading into Equipment, where it can be signed unconfirmed. The next reader is told of the move. It could instead have to be confirmed first.
+- **Should a paragraph that's added and closed in one shift be listed?** Today "Gas smell at jetty", closed with "nothing found", leaves no trace. It could be listed as removed, along with every slip that's closed.
+- **Should pasted text ever take an age from the draft?** Today it does, so that copying with the mouse keeps ages. But "safe to enter tank 12" then gets the age and author of "not safe to enter tank 12". Every paste could have to be confirmed.
+- **Who answers for a deletion?** Today, if Bob deletes "not" from Ann's sentence, all of it is still "written by Ann", though the briefing shows the change as his. It could have to be confirmed.
+- **Should a clock that's behind the last note stop a signature?** Today nothing warns of it. Text dated after the clock must be confirmed, but older text looks younger than it is.
+- **Should the program notice that the newest note has been deleted?** Today, if the next shift hasn't started, the last saved draft comes back as unsigned with no warning, and that shift can be filed again. That's also the only way on from a damaged last note. Noticing would take a second write at each signature.
 
 ## Rules that must always hold
 1. Old text never passes for new. Carrying it forward, moving it or copying it keeps its age.
@@ -23,7 +29,7 @@
 - A terminal sends Alt and a key just as it sends a quick Esc and that key. On the draft, a command key then counts as Esc and the command, and any other leaves the paragraph open. Other screens don't take it as Esc.
 - There's no way to confirm several paragraphs at once.
 - A paragraph that's moved to another section comes under that section's limit.
-- Deleting all of a paragraph's words closes it. A removed paragraph is listed as the previous note had it, so one that's added and closed in the same shift isn't listed.
+- Deleting all of a paragraph's words closes it. If the program stops before that edit is finished, it's left empty instead, and is still listed as removed. A removed paragraph is listed as the previous note had it, so one that's added and closed in the same shift isn't listed.
 - An operator was last on duty in the last shift that was filed under their name, signed or not. Names match whatever their case. Someone with no such shift gets the whole note, with the changes from the last signed shift on, and a warning if any earlier note can't be read, since it may be theirs.
 - When two paragraphs swap places, either may be listed as moved. CHANGED BACK marks only one whose words or section changed and changed back.
 - A confirmation isn't listed as a change. A section's new limit is, for each paragraph in it.
