@@ -10,7 +10,7 @@
 - **Should pasted text ever take an age from the draft?** Today it does, so that copying with the mouse keeps ages. But "safe to enter tank 12" then gets the age and author of "not safe to enter tank 12". Every paste could have to be confirmed.
 - **Who answers for a deletion?** Today, if Bob deletes "not" from Ann's sentence, all of it is still "written by Ann", though the briefing shows the change as his. It could have to be confirmed.
 - **Should a clock that's behind the last note stop a signature?** Today nothing warns of it. Text dated after the clock must be confirmed, but older text looks younger than it is.
-- **Should the program notice that the newest note has been deleted?** Today, if the next shift hasn't started, the last saved draft comes back as unsigned with no warning, and that shift can be filed again. That's also the only way on from a damaged last note. Noticing would take a second write at each signature.
+- **Should the program notice that the newest note has been deleted?** Today, if the next shift hasn't started, the last saved draft comes back as unsigned with no warning, and that shift can be filed again. Without a backup, that's also how to carry on after a damaged last note. Noticing would take a second write at each signature.
 
 ## Rules that must always hold
 1. Old text never passes for new. Carrying it forward, moving it or copying it keeps its age.
