@@ -1,14 +1,8 @@
 # Notes
 
 ## Open questions
-- **What are the sections and their limits?** The spec only says that readings get a shorter one. A new folder starts with Safety 24 hours, Readings 4, Equipment 72, Work in progress 48 and General 168. These are guesses, which the terminal should check.
-- **Must every paragraph be rewritten, confirmed or closed on every shift?** Here only those past their limit must be. Otherwise nothing would ever fade.
-- **Who may sign?** Operators are taken at their word. There are no passwords.
-- **What if an operator leaves without signing?** The next one can take over. The unfinished note is then filed as it stands, marked as not signed, and its text keeps its age.
-- **Should moving an overdue paragraph clear it?** Today one `J` takes a 12-hour-old reading into Equipment, where it can be signed unconfirmed. The next reader is told of the move. It could instead have to be confirmed first.
 - **Should a paragraph that's added and closed in one shift be listed?** Today "Gas smell at jetty", closed with "nothing found", leaves no trace. It could be listed as removed, along with every slip that's closed.
 - **Should pasted text ever take an age from the draft?** Today it does, so that copying with the mouse keeps ages. But "safe to enter tank 12" then gets the age and author of "not safe to enter tank 12". Every paste could have to be confirmed.
-- **Who answers for a deletion?** Today, if Bob deletes "not" from Ann's sentence, all of it is still "written by Ann", though the briefing shows the change as his. It could have to be confirmed.
 - **Should a clock that's behind the last note stop a signature?** Today nothing warns of it. Text dated after the clock must be confirmed, but older text looks younger than it is.
 - **Should the program notice that the newest note has been deleted?** Today, if the next shift hasn't started, the last saved draft comes back as unsigned with no warning, and that shift can be filed again. Without a backup, that's also how to carry on after a damaged last note. Noticing would take a second write at each signature.
 
@@ -22,13 +16,17 @@
 7. A crash or a power cut doesn't lose a signed note, or more than the last moment of my typing.
 
 ## Other rules
+- A new folder starts with Safety 24 hours, Readings 4, Equipment 72, Work in progress 48 and General 168.
+- Only the paragraphs that are past their limit must be rewritten, confirmed or closed.
+- Operators are taken at their word. There are no passwords.
+- If an operator leaves without signing, the next one can take over. The unfinished note is then filed as it stands, marked as not signed, and its text keeps its age.
 - Age is clock time, counted from the start of the minute in which the text was typed or confirmed. Text exactly at its limit isn't yet past it. A shift's own text can become overdue before that shift ends.
-- Spaces are never overdue. A tab, a no-break space or a line break that's pasted becomes a plain space. Deleting words refreshes nothing.
+- Spaces are never overdue. A tab, a no-break space or a line break that's pasted becomes a plain space. Deleting words refreshes nothing, and needs no confirmation.
 - Text dated more than five minutes in the future has no known age, and must be confirmed.
 - When the terminal pastes, a line of three or more whole words that's also in the draft gets the age that it has there, or the oldest if it's there twice. Any other pasted text has no known age, and must be confirmed. A terminal that doesn't mark its pastes makes them look like typing.
 - A terminal sends Alt and a key just as it sends a quick Esc and that key. On the draft, a command key then counts as Esc and the command, and any other leaves the paragraph open. Other screens don't take it as Esc.
 - There's no way to confirm several paragraphs at once.
-- A paragraph that's moved to another section comes under that section's limit.
+- A paragraph that's moved to another section comes under that section's limit, even if it was overdue.
 - Deleting all of a paragraph's words closes it. If the program stops before that edit is finished, it's left empty instead, and is still listed as removed. A removed paragraph is listed as the previous note had it, so one that's added and closed in the same shift isn't listed.
 - An operator was last on duty in the last shift that was filed under their name, signed or not. Names match whatever their case. Someone with no such shift gets the whole note, with the changes from the last signed shift on, and a warning if any earlier note can't be read, since it may be theirs.
 - When two paragraphs swap places, either may be listed as moved. CHANGED BACK marks only one whose words or section changed and changed back.
