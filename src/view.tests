@@ -4,7 +4,7 @@ import system { FakeDisk }
 import zone
 import extra/tui { Frame }
 import ./aged { AgedText }
-import ./helpers { draft_after, equipment, first_note, hour, written }
+import ./helpers { draft_after, equipment, first_note, hour, marked, written }
 import ./note { Note }
 import ./store { Store }
 
@@ -47,6 +47,19 @@ fn Desk.with_bob_on_duty() -> Desk {
   desk
 }
 
+// Bob starts twelve hours after Ann wrote this note, under the default limits. The inlet's reading
+// is selected.
+fn Desk.with_five_paragraphs() -> Desk {
+  io.make_folders("notes")
+  var desk = Desk.start(hour(0))
+  _ = desk.press("Ann\r\raGas detector GD-4 is inhibited{escape}")
+  _ = desk.press("jaInlet at 64 bar\rTank 2 at 81%{escape}")
+  _ = desk.press("jaPump A is running\rValve 7 is locked shut{escape}sY")
+  desk.now = hour(12)
+  expect desk.press("Bob\r\r").contains("Shift 2 · Bob · 2 to confirm")
+  desk
+}
+
 test "a blank name isn't accepted" {
   var desk = Desk.after_ann()
   expect desk.press(" \r").contains("Who is coming on duty?")
@@ -69,6 +82,28 @@ test "x asks for a reason, and reopens what's closed" {
   closed = desk.press("xquick check\r")
   expect closed.contains("closed Inlet") and closed.contains("Closed: quick check")
   expect desk.press("x").contains("! 12h Inlet")
+}
+
+test "rewriting a closed paragraph reopens it, and one u closes it again" {
+  var desk = Desk.with_five_paragraphs()
+  _ = desk.press("jjjxdone\r")
+  closed = copy desk.app.working().draft
+  rewritten = desk.press("rstill closed{escape}")
+  expect rewritten.contains("now still closed") and rewritten.contains("All of it: written by Bob")
+  expect rewritten.contains("! 12h Inlet at 64 bar") and rewritten.contains("! 12h Tank 2 at 81%")
+  expect desk.app.working().draft.paragraphs[..4] == closed.paragraphs[..4]
+  expect desk.press("u").contains("Closed: done") and desk.app.working().draft == closed
+  expect desk.press("x").contains("12h Valve 7 is locked shut")
+}
+
+test "a closed paragraph stays closed until it's changed, and its old words keep their age" {
+  var desk = Desk.with_five_paragraphs()
+  expect desk.press("jjjxdone\r\r{escape}").contains("Closed: done")
+  edited = desk.press("e, tagged{escape}")
+  expect edited.contains("12h Valve 7 is locked shut, tagged")
+  expect edited.contains("Oldest part: written by Ann in shift 1, Mon 4 Jan 2027 06:00")
+  expect marked(desk.app.working().draft.paragraphs[4].text)
+    == "<1>Valve 7 is locked shut<2>, tagged"
 }
 
 test "half-typed words survive a restart" {
