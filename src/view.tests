@@ -583,6 +583,26 @@ test "whatever keys each shift presses, the others are shown what came of them" 
   }
 }
 
+test "whatever came before, the letters after e, Enter or r are words" (edits: Edits) {
+  set_time_limit(120s)
+  var desk = Desk.with_bob_on_duty()
+  letters = List.filled_by(94, at => "{Char(u8(33 + at))}").join("")
+  for move in edits { _ = desk.press(move.keys) }
+  _ = desk.press(escape)
+  if desk.app.screen is not :editing { return }
+  _ = desk.press(each("", "x\r{escape}"))  // This tries the paragraph both open and closed.
+
+  before = desk.app.working().draft.paragraphs
+  for key in ["e", "\r", "r"] {
+    editor = after_bursts(desk.app, [key, letters]).1 else panic("the shift is still under way")
+    open = editor.paragraph() else panic("a paragraph is selected")
+    kept = if key == "r" { "" } else { desk.app.working().paragraph()?.text.plain() else "" }
+    expect open.text.plain() == kept + letters
+    expect editor.draft.paragraphs.filter(each => each.id != open.id)
+      == before.filter(each => each.id != open.id)
+  }
+}
+
 test "without typing or confirming, no keys make any text look new" (moves: Moves) {
   set_time_limit(120s)
   var desk = Desk.with_bob_on_duty()
