@@ -14,6 +14,7 @@
 5. No paragraph disappears without being listed for the next reader.
 6. I'm shown everything that changed since I was last on duty, even if it came and went while I was away.
 7. A crash or a power cut doesn't lose a signed note, or more than the last moment of my typing.
+8. After `e`, Enter or `r` on a paragraph, the letters that I type are words, never commands.
 
 ## Other rules
 - A new folder starts with Safety 24 hours, Readings 4, Equipment 72, Work in progress 48 and General 168.
@@ -28,6 +29,7 @@
 - There's no way to confirm several paragraphs at once.
 - A paragraph that's moved to another section comes under that section's limit, even if it was overdue.
 - Deleting all of a paragraph's words closes it. If the program stops before that edit is finished, it's left empty instead, and is still listed as removed. A removed paragraph is listed as the previous note had it, so one that's added and closed in the same shift isn't listed.
+- A closed paragraph that's retyped in the same words hasn't changed, so it stays closed and keeps its ages. One `u` after any edit of a closed paragraph leaves it closed with its reason, even if the edit changed nothing. If the program stops during that edit, it counts as finished.
 - An operator was last on duty in the last shift that was filed under their name, signed or not. Names match whatever their case. Someone with no such shift gets the whole note, with the changes from the last signed shift on, and a warning if any earlier note can't be read, since it may be theirs.
 - When two paragraphs swap places, either may be listed as moved. CHANGED BACK marks only one whose words or section changed and changed back.
 - A confirmation isn't listed as a change. A section's new limit is, for each paragraph in it.

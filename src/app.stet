@@ -148,14 +148,14 @@ pub fn App.show_history(edit self, shift: Int, take back: Screen) {
 
 // Work goes on after a failure, which stays on the screen until a later call succeeds.
 pub fn App.save_draft(edit self) {
-  editor = @editor else return
-  if @saved is some(saved) and saved == editor.draft and @save_failure is none { return }
-  @store.save_draft(editor.draft) catch e {
+  draft = @editor?.draft_to_save() else return
+  if @saved is some(saved) and saved == draft and @save_failure is none { return }
+  @store.save_draft(draft) catch e {
     @save_failure = "{e}"
     return
   }
 
-  (@saved, @save_failure) = (editor.draft, none)
+  (@saved, @save_failure) = (draft, none)
 }
 
 pub fn App.operator_of(self, shift: Shift) -> Text {

@@ -118,12 +118,15 @@ pub fn Editor.add(edit self, take text: AgedText) {
   @select_paragraph(at)
 }
 
-// Opens the selected paragraph, or starts one in an empty section.
+// Opens the selected paragraph, even if it's closed, or starts one in an empty section.
 pub fn Editor.start_typing(edit self) {
+  // It always opens one, or the letters that follow would be commands.
+  claim @typing is not none
+
   at = @spot().paragraph else return @start_new_paragraph()
-  if @is_closed() { return }
   @remember()
   @typing = Typing.new(@draft, at)
+  @draft.reopen(@draft.paragraphs[at].id)
 }
 
 // The old text is selected, so it stays as it is unless something is typed over it.
@@ -167,6 +170,10 @@ pub fn Editor.paste(edit self, pasted: Str, now: Moment) {
 // Deleting all of a paragraph's words closes it, so that it can be seen and reopened.
 pub fn Editor.finish_typing(edit self) {
   typing = @typing.take() else return
+
+  // This stays a step to undo even if nothing changed, or one undo would take back the closing.
+  if typing.closed_with is not none { return typing.close_again_unless_reworded(edit @draft) }
+
   paragraph = copy @draft.paragraphs[typing.paragraph]
   if paragraph.text.is_blank() {
     original = typing.original(@draft)
@@ -181,6 +188,14 @@ pub fn Editor.finish_typing(edit self) {
 
   // If nothing came of it, there's nothing to undo.
   if @earlier.last() is some(last) and last.draft == @draft { _ = @undo() }
+}
+
+// If the program stops in the middle of an edit, a closed paragraph mustn't lose its words or its
+// reason just for having been opened.
+pub fn Editor.draft_to_save(self) -> Draft {
+  var draft = @draft
+  if @typing is some(typing) { typing.close_again_unless_reworded(edit draft) }
+  draft
 }
 
 fn Editor.remember(edit self) {

@@ -36,11 +36,11 @@ test "a copy made before a confirmation is still old" {
   expect after_typing("ycp") == ["<2>Inlet at 62 bar", "<1>Inlet at 62 bar", pump, valve]
 }
 
-test "a closed paragraph can't be confirmed or edited" {
+test "a closed paragraph can't be confirmed" {
   var editor = Editor.new(draft_after(first_note(), "Bob"))
   editor.close("")
   closed = copy editor.draft
-  expect apply(edit editor, :key(:char(each('c', 'e', 'r')), :plain), 70, hour(12))
+  expect apply(edit editor, :key(:char('c'), :plain), 70, hour(12))
   expect editor.draft == closed and editor.typing is none
 }
 
@@ -181,6 +181,26 @@ test "a key dates only what it types or confirms, and all else keeps its stamp" 
       check_command(press, before, editor.draft.paragraphs, edit copied, now)
     }
   }
+}
+
+test "a closed paragraph is reopened just if it's left with other words" (presses: Presses) {
+  var editor = Editor.new(draft_after(first_note(), "Bob"))
+  editor.close("done")
+  closed = copy editor.draft
+  expect apply(edit editor, :key(each(Key.char('e'), :char('r'), :enter), :plain), 10, hour(12))
+  for press in presses.filter(press => press is not :enter | :escape) {
+    _ = apply(edit editor, :key(press.key, press.mods), 10, hour(12))
+  }
+
+  (typed, saved) = (copy editor.draft.paragraphs, editor.draft_to_save())
+  expect apply(edit editor, :key(:escape, :plain), 10, hour(12)) and editor.draft == saved
+  if typed[0].text.is_blank() or typed[0].text.plain() == "Inlet at 62 bar" {
+    expect editor.draft == closed
+  } else {
+    expect editor.draft.closed.is_empty() and editor.draft.paragraphs == typed
+  }
+
+  expect editor.undo() and editor.draft == closed
 }
 
 test "every kind of space is a plain one, whether it's typed or pasted" {

@@ -51,8 +51,8 @@ fn run_on_screen(edit app: App) -> ui.Ending {
 }
 
 fn print_draft(app: App) {
-  editor = app.editor else return
-  for paragraph in editor.draft.paragraphs.filter(each => editor.draft.keeps(each)) {
+  draft = app.editor?.draft_to_save() else return
+  for paragraph in draft.paragraphs.filter(each => draft.keeps(each)) {
     Console.print(
       printf.replace_control_chars("{paragraph.section.name}: {paragraph.text.plain()}")
     )

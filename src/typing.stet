@@ -9,9 +9,11 @@ pub type Motion = left | right | word_left | word_right | up | down | row_start 
 data Snapshot { text: AgedText, cursor: Size }
 
 // `paragraph` is a position in the draft. The selection lies between `anchor` and `cursor`.
+// `closed_with` is the paragraph's reason, if it was closed when the typing began.
 pub type Typing {
   pub readonly paragraph: Size,
   pub readonly cursor: Size,
+  pub readonly closed_with: Text?,
   anchor: Size,
   is_in_word: Bool = false,
   earlier: List<Frozen<Snapshot>> = [],
@@ -20,7 +22,8 @@ pub type Typing {
 // The cursor starts at the end.
 pub fn Typing.new(draft: Draft, paragraph: Size) -> Typing {
   end = draft.paragraphs[paragraph].text.glyphs.size
-  Typing { paragraph, cursor: end, anchor: end }
+  closed_with = draft.closed.get(draft.paragraphs[paragraph].id)
+  Typing { paragraph, cursor: end, closed_with, anchor: end }
 }
 
 fn Typing.text(self, draft: Draft) -> read AgedText { draft.paragraphs[@paragraph].text }
@@ -115,4 +118,13 @@ pub fn Typing.undo(edit self, edit draft: Draft) {
 // Returns the text as it was before any of this typing.
 pub fn Typing.original(self, draft: Draft) -> AgedText {
   if @earlier.first() is some(snapshot) { snapshot.text } else { @text(draft) }
+}
+
+// Puts a paragraph that was closed back as it was, unless it now has other words.
+pub fn Typing.close_again_unless_reworded(self, edit draft: Draft) {
+  reason = @closed_with else return
+  original = @original(draft)
+  if not @text(draft).is_blank() and @text(draft).plain() != original.plain() { return }
+  draft.replace(@paragraph, 0, @text(draft).glyphs.size, original)
+  draft.close(draft.paragraphs[@paragraph].id, reason)
 }

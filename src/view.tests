@@ -91,7 +91,7 @@ test "rewriting a closed paragraph reopens it, and one u closes it again" {
   rewritten = desk.press("rstill closed{escape}")
   expect rewritten.contains("now still closed") and rewritten.contains("All of it: written by Bob")
   expect rewritten.contains("! 12h Inlet at 64 bar") and rewritten.contains("! 12h Tank 2 at 81%")
-  expect desk.app.working().draft.paragraphs[..4] == closed.paragraphs[..4]
+  expect closed.paragraphs.count(each => desk.app.working().draft.paragraphs.has(each)) == 4
   expect desk.press("u").contains("Closed: done") and desk.app.working().draft == closed
   expect desk.press("x").contains("12h Valve 7 is locked shut")
 }
@@ -102,8 +102,16 @@ test "a closed paragraph stays closed until it's changed, and its old words keep
   edited = desk.press("e, tagged{escape}")
   expect edited.contains("12h Valve 7 is locked shut, tagged")
   expect edited.contains("Oldest part: written by Ann in shift 1, Mon 4 Jan 2027 06:00")
-  expect marked(desk.app.working().draft.paragraphs[4].text)
-    == "<1>Valve 7 is locked shut<2>, tagged"
+  expect desk.app.working().paragraph() is some(valve)
+    and marked(valve.text) == "<1>Valve 7 is locked shut<2>, tagged"
+}
+
+test "a closed paragraph keeps its words and its reason if the program stops while it's open" {
+  var desk = Desk.with_five_paragraphs()
+  _ = desk.press("jjjxdone\r")
+  closed = copy desk.app.working().draft
+  _ = desk.press(each("e", "r\x7f", "e\x17shut"))
+  expect Desk.start(hour(13)).app.working().draft == closed
 }
 
 test "half-typed words survive a restart" {
@@ -553,7 +561,7 @@ test "no keys break a note's rules, on a screen of any size" (moves: Moves, colu
 
   store = Store.open("notes")
   expect filed.all(note => store.read_note(note.shift) == note)
-  expect store.read_draft() == desk.app.editor?.draft
+  expect store.read_draft() == desk.app.editor?.draft_to_save()
 }
 
 // Each list of moves is one operator's turn at the desk, and may itself sign or hand over.
