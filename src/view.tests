@@ -192,6 +192,67 @@ test "the review lists what was changed, added and closed" {
   ]
 }
 
+const came_and_went = """
+   removed Safety: Gas smell at jetty
+           added and closed in the same shift
+    reason nothing found
+  """
+
+// He also confirms both readings.
+fn Desk.after_bobs_false_alarm() -> Desk {
+  var desk = Desk.with_five_paragraphs()
+  desk.session.resize((80, 50))
+  _ = desk.press("cjc\x1b[HaGas smell at jetty{escape}xnothing found\raOops{escape}x\r")
+  desk
+}
+
+test "what's added and closed with a reason is listed as removed, and a slip isn't" {
+  var desk = Desk.after_bobs_false_alarm()
+  reviewed = desk.press("s")
+  expect reviewed.lines()[3..40].join("\n").trim_end() == came_and_went
+  told = desk.press("YCy\r\rsYAnn\r")
+  expect told.contains("Shifts 2 to 3 made 1 change,")
+  expect told.contains("{came_and_went}\n      by Bob in shift 2")
+    and told.count(came_and_went) == 2
+  filed = desk.press("h\x1b[D")
+  expect filed.contains("Shift 2 · Bob · signed") and filed.contains(came_and_went)
+  expect not told.contains("Oops") and not filed.contains("Oops")
+}
+
+test "what came and went in a shift is listed when it's taken over" {
+  var desk = Desk.after_bobs_false_alarm()
+  for keys in ["oCy\r", "ToAnn\r"] {
+    told = desk.press(keys)
+    expect told.contains("{came_and_went}\n      by Bob in shift 2") and not told.contains("Oops")
+  }
+}
+
+test "the age of what came and went doesn't stop a signature" {
+  var desk = Desk.after_bobs_false_alarm()
+  desk.now = hour(40)
+  expect desk.press("\tc\tc\tcsY").contains("Shift 2 is signed.")
+  expect desk.press("Ann\r").contains(came_and_went)
+}
+
+test "the question says that no reason makes a slip, but only of this shift's own paragraph" {
+  var desk = Desk.with_five_paragraphs()
+  expect not desk.press("x").contains("slip")
+  expect desk.press("{escape}aOops{escape}x").contains("it's a slip, and isn't listed")
+}
+
+test "a paragraph that's reworded and then closed is listed once, with both wordings" {
+  var desk = Desk.with_five_paragraphs()
+  _ = desk.press("cjc\x1b[He, now back in service{escape}x\r")
+  for keys in ["s", "YAnn\r", "h"] {
+    shown = desk.press(keys)
+    expect shown.count("removed") == 1 and shown.contains("""
+       removed Safety: Gas detector GD-4 is inhibited
+        became Gas detector GD-4 is inhibited, now back in service
+        reason none given
+      """)
+  }
+}
+
 test "if the disk fails while signing, the screen agrees with the folder" {
   var desk = Desk.with_bob_on_duty()
   _ = desk.press("cs")
