@@ -200,6 +200,15 @@ pub fn Draft.to_note(self, now: Moment) -> Note {
       != (any removal in result.removed { removal.paragraph == was })
   }
 
+  // Whatever is left closed with a reason is listed with that reason, whenever it was added.
+  claim every paragraph in @paragraphs {
+    if @closed.get(paragraph.id) is some(reason) and not reason.is_empty() {
+      any removal in result.removed {
+        removal.paragraph.id == paragraph.id and removal.reason == reason
+      }
+    }
+  }
+
   // Nothing else is listed, and each removal has the reason that was given for it.
   claim every removal in result.removed {
     @carried.has(removal.paragraph)

@@ -21,7 +21,9 @@ data Turn { name: Name, edits: Edits, ending: Ending = :signed, is_strict: Bool 
 type Turns = List<Turn> where 1 <= it.size <= 10
 
 data Entry { key: Int, area: Area, hours: Int, word: Word }
-data Record { shift: Int, turn: Turn, entries: List<Entry>, closed: List<(Entry, Text)> }
+
+// Each closed entry comes with the lines that go under it.
+data Record { shift: Int, turn: Turn, entries: List<Entry>, closed: List<(Entry, List<Text>)> }
 
 fn Turn.hours(self, area: Area) -> Int {
   if @is_strict and area is :pumps { 2 } else { 4 }
@@ -67,8 +69,19 @@ fn work(edit store: Store, turn: Turn, carried: [Entry]) -> Record {
   note = draft.to_note(now)
   filed = if turn.ending is :taken_over { note } else { note.signed() else panic("it's confirmed") }
   expect store.file(filed) is none
+  var closed = List<(Entry, List<Text>)>()
+  for last in entries.filter(entry => reasons.has(entry.key)) {
+    why = "reason {reasons[last.key]}"
+    if carried.first_where(each => each.key == last.key) is some(was) {
+      closed.push(
+        (was, if was.word == last.word { [why] } else { ["became {last.word.name}", why] })
+      )
+    } else if why != "reason none given" {
+      closed.push((last, ["added and closed in the same shift", why]))
+    }
+  }
+
   entries.retain(entry => not reasons.has(entry.key))
-  closed = carried.filter(was => reasons.has(was.key)).map(was => (was, reasons[was.key]))
   Record { shift: draft.shift, turn, entries, closed }
 }
 
@@ -98,8 +111,9 @@ fn Record.gone(self, known: [Entry]) -> List<Entry> {
 }
 
 fn Record.removal_lines(self, was: Entry) -> List<Text> {
-  reason = @closed.first_where(each => each.0.key == was.key)?.1 else "none given"
-  ["removed {was.area.name}: {was.word.name}", "reason {reason}"]
+  details: List<Text> =
+    @closed.first_where(each => each.0.key == was.key)?.1 else ["reason none given"]
+  ["removed {was.area.name}: {was.word.name}"] + details
 }
 
 // Returns all of a briefing but its summary, for someone who knew the note of shift `since`.

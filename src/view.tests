@@ -549,6 +549,7 @@ table Move       | keys: Str                         | is_typed: Bool {
   rewrite        | "rnew words"                      | true
   confirm        | "c\tc\tc"                         | true
   close          | "\x1bx\r"                         | true
+  close_as_done  | "\x1bxdone\r"                     | true
   duplicate      | "yp"                              | true
   sign           | "\x1bsYAnn\r\r"                   | true
   hand_over      | "\x1b\tc\tc\tc\tc\tc\tcsYBob\r\r" | true
@@ -649,6 +650,28 @@ test "whatever keys each shift presses, the others are shown what came of them" 
     }
 
     check_briefing(name, known, desk.now)
+  }
+}
+
+test "the next reader sees the last words and reason of all that's closed with one" (edits: Edits) {
+  set_time_limit(120s)
+  var desk = Desk.with_bob_on_duty()
+  for keys in edits.map(move => move.keys) + [escape, each("", "aLeak", "e hot")] {
+    _ = desk.press(keys)
+  }
+
+  _ = desk.press(Move.close_as_done.keys)
+  draft = desk.app.editor?.draft else return
+  var reader = Desk.start(desk.now)
+  reader.session.resize((100, 400))
+  shown = squeezed(reader.press("Di\r"))
+  for paragraph in draft.paragraphs {
+    reason = draft.closed.get(paragraph.id) else continue
+    if reason.is_empty() { continue }
+    words = paragraph.text.plain()
+    expect ["", "added and closed in the same shift"].any(remark => {
+      shown.contains(squeezed("{words} {remark} reason {reason} by {draft.operator}"))
+    })
   }
 }
 
