@@ -1,7 +1,6 @@
 # Notes
 
 ## Open questions
-- **Should a paragraph that's added and closed in one shift be listed?** Today "Gas smell at jetty", closed with "nothing found", leaves no trace. It could be listed as removed, along with every slip that's closed.
 - **Should pasted text ever take an age from the draft?** Today it does, so that copying with the mouse keeps ages. But "safe to enter tank 12" then gets the age and author of "not safe to enter tank 12". Every paste could have to be confirmed.
 - **Should a clock that's behind the last note stop a signature?** Today nothing warns of it. Text dated after the clock must be confirmed, but older text looks younger than it is.
 - **Should the program notice that the newest note has been deleted?** Today, if the next shift hasn't started, the last saved draft comes back as unsigned with no warning, and that shift can be filed again. Without a backup, that's also how to carry on after a damaged last note. Noticing would take a second write at each signature.
@@ -11,7 +10,7 @@
 2. Fixing one word doesn't refresh the rest of its paragraph.
 3. Nobody signs a note with anything in it that's past its section's limit.
 4. A signed note never changes.
-5. No paragraph disappears without being listed for the next reader.
+5. No paragraph disappears without being listed for the next reader, except a slip: one that's added in a shift and closed in it with no reason. If I leave a paragraph closed with a reason, the next reader sees its last words and that reason.
 6. I'm shown everything that changed since I was last on duty, even if it came and went while I was away.
 7. A crash or a power cut doesn't lose a signed note, or more than the last moment of my typing.
 8. After `e`, Enter or `r` on a paragraph, the letters that I type are words, never commands.
@@ -28,7 +27,8 @@
 - A terminal sends Alt and a key just as it sends a quick Esc and that key. On the draft, a command key then counts as Esc and the command, and any other leaves the paragraph open. Other screens don't take it as Esc.
 - There's no way to confirm several paragraphs at once.
 - A paragraph that's moved to another section comes under that section's limit, even if it was overdue.
-- Deleting all of a paragraph's words closes it. If the program stops before that edit is finished, it's left empty instead, and is still listed as removed. A removed paragraph is listed as the previous note had it, so one that's added and closed in the same shift isn't listed.
+- Deleting all of a paragraph's words closes it. If the program stops before that edit is finished, it's left empty instead, and is still listed as removed.
+- A removed paragraph is listed as the previous note had it, and also with its last words if the shift reworded it before closing it. One that the shift added is listed with its last words and section, and says so. Either is one change, and its age never stops a signature.
 - A closed paragraph that's retyped in the same words hasn't changed, so it stays closed and keeps its ages. One `u` after any edit of a closed paragraph leaves it closed with its reason, even if the edit changed nothing. If the program stops during that edit, it counts as finished.
 - An operator was last on duty in the last shift that was filed under their name, signed or not. Names match whatever their case. Someone with no such shift gets the whole note, with the changes from the last signed shift on, and a warning if any earlier note can't be read, since it may be theirs.
 - When two paragraphs swap places, either may be listed as moved. CHANGED BACK marks only one whose words or section changed and changed back.

@@ -30,7 +30,7 @@ fn describe(change: Change) -> Text {
     :added(now) => "added {now.words}"
     :altered(was, now) => "{was.section.name}/{was.words} to {now.section.name}/{now.words}"
     :reordered(now) => "reordered {now.words}"
-    :removed(was, reason) => "removed {was.words} ({reason})"
+    :removed(was, reason, _) => "removed {was.words} ({reason})"
   }
 }
 

@@ -1,6 +1,6 @@
 // What differs between two notes. Confirming a paragraph isn't a change, since it says the same.
 import diff
-import ./note { Id, Note, Paragraph, Removal, Section }
+import ./note { Handling, Id, Note, Paragraph, Removal, Section }
 
 // What a paragraph says, without its ages.
 pub data Statement { id: Id, section: Section, words: Text }
@@ -9,7 +9,7 @@ pub type Change =
   | added(Statement)
   | altered(before: Statement, after: Statement)  // in its words, its section or both
   | reordered(Statement)                          // within its section
-  | removed(Statement, reason: Text)
+  | removed(Statement, reason: Text, Handling)
 
 pub fn Statement.of(paragraph: Paragraph) -> Statement {
   claim result.id == paragraph.id and result.section == paragraph.section
@@ -38,8 +38,10 @@ pub fn statements_in(note: Note) -> List<Statement> {
 
 pub fn Change.statement(self) -> read Statement {
   match self {
-    :added(statement) | :altered(_, statement) | :reordered(statement) | :removed(statement, _) =>
-      statement
+    :added(statement)
+      | :altered(_, statement)
+      | :reordered(statement)
+      | :removed(statement, _, _) => statement
   }
 }
 
@@ -74,11 +76,22 @@ pub fn leading_to(note: Note, earlier: Note?) -> List<Change> {
       statements_in(note),
       note.removed,
     )
-      or (change is :removed(_, _)
+      or (change is :removed(_, _, _)
         and happened(change, recorded_as_removed(note), statements_in(note), note.removed))
   }
 
-  known: List<Statement> = if earlier is some(last) { statements_in(last) } else { [] }
+  since(if earlier is some(last) { statements_in(last) } else { [] }, note)
+}
+
+// Compares a note with what was known, and adds the removals that only the note itself records,
+// such as of a paragraph that came and went in its shift.
+pub fn since(known: [Statement], note: Note) -> List<Change> {
+  claim between(known, statements_in(note), note.removed).is_prefix_of(result)
+  claim every removal in note.removed {
+    (any now in note.paragraphs { now.id == removal.paragraph.id })
+      or any change in result { drops(change, Statement.of(removal.paragraph)) }
+  }
+
   after = statements_in(note)
   unknown = recorded_as_removed(note).filter(was => not known.has(was))
   between(known, after, note.removed) + departures(unknown, after, note.removed)
@@ -88,7 +101,7 @@ fn recorded_as_removed(note: Note) -> List<Statement> {
   note.removed.map(removal => Statement.of(removal.paragraph))
 }
 
-// `removals` only supplies the reasons, so the notes needn't be consecutive.
+// `removals` only says why and how each one went, so the notes needn't be consecutive.
 pub fn between(before: [Statement], after: [Statement], removals: [Removal]) -> List<Change> {
   // Whatever the later note says was already said in the earlier one, or is listed.
   claim every now in after {
@@ -114,7 +127,7 @@ spec fn brings(change: Change, now: Statement) -> Bool {
 }
 
 spec fn drops(change: Change, was: Statement) -> Bool {
-  change is :removed(statement, _) and statement == was
+  change is :removed(statement, _, _) and statement == was
 }
 
 // Of a reordering, this says only that the paragraph stayed in its section.
@@ -129,17 +142,19 @@ spec fn happened(
     :altered(was, now) => before.has(was) and after.has(now) and was.id == now.id and was != now
     :reordered(now) => after.has(now)
       and any was in before { was.id == now.id and was.section.name == now.section.name }
-    :removed(was, reason) => before.has(was)
+    :removed(was, reason, handling) => before.has(was)
       and (every now in after { now.id != was.id })
-      and is_reason_for(was.id, reason, removals)
+      and is_recorded_for(was.id, reason, handling, removals)
   }
 }
 
-spec fn is_reason_for(id: Id, reason: Str, removals: [Removal]) -> Bool {
+spec fn is_recorded_for(id: Id, reason: Str, handling: Handling, removals: [Removal]) -> Bool {
   if any removal in removals { removal.paragraph.id == id } {
-    any removal in removals { removal.paragraph.id == id and removal.reason == reason }
+    any removal in removals {
+      removal.paragraph.id == id and removal.reason == reason and removal.handling == handling
+    }
   } else {
-    reason == ""
+    reason == "" and handling is :untouched
   }
 }
 
@@ -158,7 +173,7 @@ fn arrival(before: [Statement], now: Statement) -> Change {
 fn departures(before: [Statement], after: [Statement], removals: [Removal]) -> List<Change> {
   before.filter(was => not after.any(now => now.id == was.id)).map(was => {
     removal = removals.first_where(each => each.paragraph.id == was.id)
-    Change.removed(was, removal?.reason else "")
+    Change.removed(was, removal?.reason else "", removal?.handling else :untouched)
   })
 }
 

@@ -1,7 +1,7 @@
 // The note that the shift on duty is still working on, and every change that can be made to it.
 import json { Json }
 import ./aged { AgedText, Shift, Stamp }
-import ./note { Id, Note, Paragraph, Removal, Section }
+import ./note { Handling, Id, Note, Paragraph, Removal, Section }
 
 // `carried` has the paragraphs as the previous note left them. A closed paragraph stays in
 // `paragraphs`, so that it can be reopened, and `closed` has its reason.
@@ -188,6 +188,10 @@ pub fn Draft.must_confirm(self, paragraph: Paragraph, now: Moment) -> Bool {
   @keeps(paragraph) and paragraph.is_overdue(now)
 }
 
+pub fn Draft.is_carried(self, id: Id) -> Bool { @carried.any(was => was.id == id) }
+
+fn Draft.reason_for(self, id: Id) -> Text { @closed.get(id) else "" }
+
 // Returns the note as it stands, not yet signed.
 pub fn Draft.to_note(self, now: Moment) -> Note {
   claim result.shift == @shift and result.ended == now and not result.is_signed
@@ -209,14 +213,56 @@ pub fn Draft.to_note(self, now: Moment) -> Note {
     }
   }
 
+  // So are its last words. `add` sees to it that no two paragraphs have the same id.
+  claim every paragraph in @paragraphs {
+    if @closed.has(paragraph.id)
+        and not paragraph.text.is_blank()
+        and (every other in @paragraphs { other.id != paragraph.id or other == paragraph }) {
+      every removal in result.removed {
+        if removal.paragraph.id == paragraph.id { has_last_words(removal, paragraph) }
+      }
+    }
+  }
+
   // Nothing else is listed, and each removal has the reason that was given for it.
   claim every removal in result.removed {
-    @carried.has(removal.paragraph)
-      and removal.reason == (@closed.get(removal.paragraph.id) else "")
+    removal.reason == (@closed.get(removal.paragraph.id) else "")
+      and if removal.handling is :added {
+        @paragraphs.has(removal.paragraph)
+          and not removal.reason.is_empty()
+          and every was in @carried { was.id != removal.paragraph.id }
+      } else {
+        @carried.has(removal.paragraph)
+      }
   }
 
   kept = @paragraphs.filter(paragraph => @keeps(paragraph))
-  gone = @carried.filter(was => not kept.any(paragraph => paragraph.id == was.id))
-  removed = gone.map(paragraph => Removal { paragraph, reason: @closed.get(paragraph.id) else "" })
-  Note.unsigned(@shift, @operator, now, @sections, kept, removed)
+  gone = @carried
+    .filter(was => not kept.any(paragraph => paragraph.id == was.id))
+    .map(was => Removal {
+      paragraph: was,
+      reason: @reason_for(was.id),
+      handling: @handling_of(was),
+    })
+
+  // What's added and then closed with no reason is a slip.
+  came_and_went = @paragraphs
+    .filter(each => not @reason_for(each.id).is_empty() and not @is_carried(each.id))
+    .map(each => Removal { paragraph: each, reason: @reason_for(each.id), handling: :added })
+
+  Note.unsigned(@shift, @operator, now, @sections, kept, gone + came_and_went)
+}
+
+fn Draft.handling_of(self, carried: Paragraph) -> Handling {
+  last = @paragraphs.first_where(each => each.id == carried.id) else return :untouched
+  words = last.text.plain()
+  if last.text.is_blank() or words == carried.text.plain() { :untouched } else { :reworded(words) }
+}
+
+spec fn has_last_words(removal: Removal, paragraph: Paragraph) -> Bool {
+  if removal.handling is :reworded(words) {
+    words == paragraph.text.plain()
+  } else {
+    removal.paragraph.text.plain() == paragraph.text.plain()
+  }
 }

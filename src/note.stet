@@ -11,8 +11,12 @@ pub data Id is Json { shift: Shift, serial: Int }
 
 pub data Paragraph is Json { id: Id, section: Section, text: AgedText }
 
-// `paragraph` is as the note before had it. `reason` is empty if none was given.
-pub data Removal is Json { paragraph: Paragraph, reason: Text }
+// What a shift did to a paragraph's words before it closed it.
+pub type Handling = untouched | reworded(last_words: Text) | added
+
+// `paragraph` is as the note before had it, or as it was closed if this shift added it. `reason` is
+// empty if none was given.
+pub data Removal is Json { paragraph: Paragraph, reason: Text, handling: Handling = :untouched }
 
 // A note is filed unsigned only if someone takes over from an operator who has left.
 pub type Note {

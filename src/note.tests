@@ -1,4 +1,4 @@
-import ./helpers { equipment, hour, readings, written }
+import ./helpers { equipment, first_note, hour, readings, written }
 
 fn note_with(section: Section, text: AgedText, ended: Moment) -> Note {
   paragraph = Paragraph { id: Id { shift: 1, serial: 1 }, section, text }
@@ -24,6 +24,12 @@ test "old spaces between new words don't" {
   text.replace(0, 2, written("64", 2))
   text.replace(3, 6, written("bar", 2))
   expect note_with(readings, text, hour(12)).signed() is not none
+}
+
+test "a removal that was saved with only its reason still reads" {
+  paragraph = first_note().paragraphs[0]
+  saved = `{"paragraph":` + json.encode(paragraph) + `,"reason":"done"}`
+  expect json.decode<Removal>(saved) == Removal { paragraph, reason: "done", handling: :untouched }
 }
 
 test "a file can't pass off an overdue note as signed" {

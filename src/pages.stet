@@ -6,7 +6,7 @@ import ./briefing { Briefing, Step }
 import ./changes { Change, Statement }
 import ./draft { Draft }
 import ./look { Present }
-import ./note { Id, Note, Paragraph }
+import ./note { Handling, Id, Note, Paragraph }
 import ./store { Duty }
 
 pub data Block { margin: Run? = none, body: List<Run> }
@@ -15,16 +15,11 @@ pub type Page = Frozen<List<Block>>
 
 // What an operator sees before signing.
 pub fn review(draft: Draft, note: Note) -> Page {
-  claim every change in changes.between(
-    changes.statements(draft.carried),
-    changes.statements_in(note),
-    note.removed,
-  ) {
+  claim every change in changes.since(changes.statements(draft.carried), note) {
     has_all(result.value, change_blocks(change))
   }
 
-  before = changes.statements(draft.carried)
-  found = changes.between(before, changes.statements_in(note), note.removed)
+  found = changes.since(changes.statements(draft.carried), note)
   intro = if found.is_empty() { "You've changed nothing." } else { "The next reader will be told:" }
   Frozen.of([line(intro), line("")] + found.flat_map(change => change_blocks(change)))
 }
@@ -63,13 +58,14 @@ pub fn filed(note: Note, zone: Zone) -> Page {
   claim every removal in note.removed {
     says(result.value, removal.paragraph.text.plain())
       and (removal.reason.is_empty() or says(result.value, removal.reason))
+      and says_last_words(result.value, removal.handling)
   }
 
   present = Present { shift: note.shift, now: note.ended }
   title =
     line(duty_label(Duty.of(note), zone), if note.is_signed { Style {} } else { look.warning })
   removed = note.removed.flat_map(each => {
-    change_blocks(:removed(Statement.of(each.paragraph), each.reason))
+    change_blocks(:removed(Statement.of(each.paragraph), each.reason, each.handling))
   })
 
   body = by_section(note, paragraph => [aged_block(paragraph, present)])
@@ -88,6 +84,10 @@ spec fn says(blocks: [Block], text: Str) -> Bool {
   }
 }
 
+spec fn says_last_words(blocks: [Block], handling: Handling) -> Bool {
+  if handling is :reworded(words) { says(blocks, words) } else { true }
+}
+
 spec fn tells_removals(blocks: [Block], briefing: Briefing) -> Bool {
   every step in briefing.steps {
     every change in step.changes { tells_removal(blocks, change, step.duty) }
@@ -95,8 +95,9 @@ spec fn tells_removals(blocks: [Block], briefing: Briefing) -> Bool {
 }
 
 spec fn tells_removal(blocks: [Block], change: Change, duty: Duty) -> Bool {
-  if change is :removed(was, reason) {
+  if change is :removed(was, reason, handling) {
     says(blocks, was.words)
+      and says_last_words(blocks, handling)
       and (reason.is_empty() or says(blocks, reason))
       and says(blocks, "{duty.operator} in shift {duty.shift}")
   } else {
@@ -207,7 +208,7 @@ fn removals(briefing: Briefing) -> List<Block> {
 fn removal_blocks(change: Change, duty: Duty) -> List<Block> {
   claim tells_removal(result, change, duty)
 
-  if change is not :removed(_, _) { return [] }
+  if change is not :removed(_, _, _) { return [] }
   change_blocks(change) + [aside("by", "{duty.operator} in shift {duty.shift}")]
 }
 
@@ -309,14 +310,16 @@ fn tag_of(change: Change) -> Str {
     :altered(was, now) if was.words != now.words => "changed"
     :altered(was, now) => if was.section.name == now.section.name { "limit" } else { "moved" }
     :reordered(_) => "moved"
-    :removed(_, _) => "removed"
+    :removed(_, _, _) => "removed"
   }
 }
 
 fn change_blocks(change: Change) -> List<Block> {
   claim if change is :added(now) | :reordered(now) { says(result, now.words) }
-  claim if change is :removed(was, reason) {
-    says(result, was.words) and (reason.is_empty() or says(result, reason))
+  claim if change is :removed(was, reason, handling) {
+    says(result, was.words)
+      and says_last_words(result, handling)
+      and (reason.is_empty() or says(result, reason))
   }
 
   statement = change.statement()
@@ -325,7 +328,7 @@ fn change_blocks(change: Change) -> List<Block> {
     else => [Run { text: statement.words }]
   }
 
-  tag_style = if change is :removed(_, _) { look.warning } else { look.accent }
+  tag_style = if change is :removed(_, _, _) { look.warning } else { look.accent }
   section = Run { text: "{statement.section.name}: ", style: look.muted }
   [Block { margin: look.margin_word(tag_of(change), tag_style), body: [section] + words }]
     + detail_blocks(change)
@@ -336,7 +339,8 @@ fn detail_blocks(change: Change) -> List<Block> {
   match change {
     :added(_) => []
     :reordered(_) => [aside("", "to another place in its section")]
-    :removed(_, reason) => [aside("reason", if reason.is_empty() { "none given" } else { reason })]
+    :removed(_, reason, handling) => handling_blocks(handling)
+      + [aside("reason", if reason.is_empty() { "none given" } else { reason })]
     :altered(was, now) => {
       var blocks = List<Block>()
       if was.words != now.words {
@@ -350,6 +354,14 @@ fn detail_blocks(change: Change) -> List<Block> {
 
       blocks
     }
+  }
+}
+
+fn handling_blocks(handling: Handling) -> List<Block> {
+  match handling {
+    :untouched => []
+    :reworded(words) => [Block { margin: look.margin_word("became"), body: [Run { text: words }] }]
+    :added => [aside("", "added and closed in the same shift")]
   }
 }
 

@@ -175,6 +175,12 @@ fn stamp_label(app: App, part: Str, stamp: Stamp, present: Present) {
 }
 
 fn closing(edit app: App) {
+  if app.working().paragraph() is some(selected)
+      and not app.working().draft.is_carried(selected.id) {
+    slip = "You added it in this shift. With no reason, it's a slip, and isn't listed."
+    ui.column(padding: (1, 0), () => ui.text(slip, style: look.accent))
+  }
+
   ui.row(padding: (1, 0), () => {
     if question("Why is it closed?", edit app.typed) {
       app.working().close(app.typed)

@@ -566,8 +566,12 @@ fn check_note(note: Note, before: Note) {
 
   kept = note.paragraphs.map(paragraph => paragraph.id)
   expect Set.of(kept).size == kept.size
-  expect note.removed.map(each => each.paragraph)
-    == before.paragraphs.filter(was => not kept.has(was.id))
+  gone = before.paragraphs.filter(was => not kept.has(was.id))
+  expect note.removed.first_items(gone.size).map(each => each.paragraph) == gone
+  for added in note.removed[gone.size..] {
+    expect added.handling is :added and not added.reason.is_empty()
+    expect added.paragraph.id.shift == note.shift and not kept.has(added.paragraph.id)
+  }
 }
 
 // Leaves out spaces and line breaks, so that it doesn't matter where the screen wraps.
@@ -597,9 +601,15 @@ fn check_briefing(name: Str, notes: [Note], now: Moment) {
 
     for removal in note.removed {
       what = "{removal.paragraph.section.name}: {removal.paragraph.text.plain()}"
+      how: Text = match removal.handling {
+        :untouched => ""
+        :reworded(words) => "became {words}"
+        :added => "added and closed in the same shift"
+      }
+
       why = if removal.reason.is_empty() { "none given" } else { removal.reason[..] }
       expect shown.contains(
-        squeezed("removed {what} reason {why} by {note.operator} in shift {note.shift}")
+        squeezed("removed {what} {how} reason {why} by {note.operator} in shift {note.shift}")
       )
     }
   }
