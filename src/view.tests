@@ -290,6 +290,26 @@ test "wherever the power fails, what was shown as saved or signed is there after
   expect saved.all(words => found.any(paragraph => paragraph.text.plain() == words))
 }
 
+test "a signed note that's deleted is put back at the next start" {
+  var desk = Desk.with_five_paragraphs()
+  _ = desk.press("cjcaFlare pilot relit{escape}sY")
+  filed = io.read("notes/shift-000002.json")
+  io.remove("notes/shift-000002.json")
+
+  var restarted = Desk.start(hour(13))
+  first = restarted.screen()
+  expect first.contains("shift-000002.json was missing, and has been put back as it was filed.")
+  expect first.contains("Shift 2 · Bob · signed") and io.read("notes/shift-000002.json") == filed
+  told = restarted.press("Ann\r")
+  expect told.contains("NEW Flare pilot relit") and not told.contains("didn't sign")
+  if each(true, false) {
+    expect restarted.press("{escape}Bob\r\r").contains("Shift 3 · Bob")
+  }
+
+  var again = Desk.start(hour(14))
+  expect not again.screen().contains("shift-000002.json")
+}
+
 test "the incoming operator reads what changed since their last shift" {
   var desk = Desk.with_bob_on_duty()
   _ = desk.press("rInlet at 64 bar\rLeak at flange{escape}je off{escape}sY")
