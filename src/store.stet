@@ -96,8 +96,9 @@ pub fn Store.read_last_note(self) -> Note? { @read_note(try Shift.of(@last_shift
 pub fn Store.file(edit self, note: Note) -> io.Error? {
   require note.shift == @last_shift + 1
 
-  // A note counts as filed without a warning only once it has been saved.
+  // A note counts as filed without a warning only once it has been saved, and so has a copy.
   claim if succeeds and result is none { io.Folder.save_new returned _ }
+  claim if succeeds and result is none { io.Folder.save returned _ }
   claim @last_shift == if succeeds { note.shift } else { old @last_shift }
 
   files = io.Folder.open_to_edit(@folder)

@@ -310,6 +310,27 @@ test "a signed note that's deleted is put back at the next start" {
   expect not again.screen().contains("shift-000002.json")
 }
 
+test "however signing is cut short, deleting the note's file doesn't take back a signature" {
+  var desk = Desk.with_bob_on_duty()
+  _ = desk.press("cs")
+  (start, last_cut) = (Fs.changes_tried, 20)
+  (cut, is_power_cut) = (each(0..=last_cut), each(true, false))
+  if is_power_cut { Disk.power_loss_after = cut } else { Fs.failing_changes = [cut] }
+  screen = desk.press("Y")
+  expect Fs.changes_tried - start < last_cut  // Otherwise the last writes were never cut.
+  Fs.failing_changes = []
+  if is_power_cut { Disk.restart(each(0..4)) }
+
+  // Without power, nobody sees the screen.
+  filed = Fs.files.get("notes/shift-000002.json")
+  if filed is none and (is_power_cut or screen.contains("Not signed")) { return }
+  io.remove("notes/shift-000002.json")
+  var restarted = Desk.start(hour(13))
+  expect restarted.screen().contains("Shift 2 · Bob · signed")
+  expect restarted.press("Bob\r\r").contains("Shift 3 · Bob")
+  if filed is some(bytes) { expect io.read("notes/shift-000002.json") == bytes }
+}
+
 test "the incoming operator reads what changed since their last shift" {
   var desk = Desk.with_bob_on_duty()
   _ = desk.press("rInlet at 64 bar\rLeak at flange{escape}je off{escape}sY")
