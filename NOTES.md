@@ -3,7 +3,6 @@
 ## Open questions
 - **Should pasted text ever take an age from the draft?** Today it does, so that copying with the mouse keeps ages. But "safe to enter tank 12" then gets the age and author of "not safe to enter tank 12". Every paste could have to be confirmed.
 - **Should a clock that's behind the last note stop a signature?** Today nothing warns of it. Text dated after the clock must be confirmed, but older text looks younger than it is.
-- **Should the program notice that the newest note has been deleted?** Today, if the next shift hasn't started, the last saved draft comes back as unsigned with no warning, and that shift can be filed again. Without a backup, that's also how to carry on after a damaged last note. Noticing would take a second write at each signature.
 
 ## Rules that must always hold
 1. Old text never passes for new. Carrying it forward, moving it or copying it keeps its age.
@@ -14,6 +13,7 @@
 6. I'm shown everything that changed since I was last on duty, even if it came and went while I was away.
 7. A crash or a power cut doesn't lose a signed note, or more than the last moment of my typing.
 8. After `e`, Enter or `r` on a paragraph, the letters that I type are words, never commands.
+9. Deleting the newest note's file never gets a signed shift shown as unsigned, or signed again.
 
 ## Other rules
 - A new folder starts with Safety 24 hours, Readings 4, Equipment 72, Work in progress 48 and General 168.
@@ -38,4 +38,5 @@
 - Undo reaches back to when the shift began or the program started.
 - Only one window can have a folder open.
 - If the last note or the draft is damaged, the program names the file and doesn't start. An older note that's missing or damaged only brings a warning, at sign-in and in any briefing that needs it. What that shift changed is then listed under the next one. If the next one removed a paragraph that the lost one had reworded, both wordings are listed.
+- A note is filed once its copy is in draft.json, so it can't be signed while that file can't be saved. If its own file then can't be written, the screen asks for a restart, and no shift can begin until then. A note that's filed by a takeover is copied too. The sign-in screen names a file that was put back until the next note is filed or the program ends.
 - If the draft can't be saved, the screen says so and editing goes on. If it still can't at the end, it's printed.

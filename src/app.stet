@@ -131,11 +131,15 @@ pub fn App.sign(edit self, now: Moment) {
 
 // Ends the shift that's under way.
 fn App.file(edit self, note: Note) {
+  @saved = none  // Even a failure may have replaced the draft's file.
   if @store.file(note) is some(warning) {
-    @notice = "Shift {note.shift} is filed, but may not survive a power cut: {warning}"
+    @notice = match warning {
+      :not_durable(e) => "Shift {note.shift} is filed, but may not survive a power cut: {e}"
+      :only_copied(e) => "Shift {note.shift} is filed, but restart the program to write it out: {e}"
+    }
   }
 
-  (@editor, @saved, @save_failure) = (none, none, none)
+  (@editor, @save_failure) = (none, none)
   @show(:sign_in)
 }
 

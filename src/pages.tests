@@ -182,7 +182,10 @@ fn check_briefings(turns: [Turn], is_last_filed: Bool) {
   }
 
   unfinished = if is_last_filed { none } else { store.read_last_note() }
-  if not is_last_filed { io.remove("notes/shift-{turns.size.zero_pad(6)}.json") }
+  if not is_last_filed {
+    for name in ["shift-{turns.size.zero_pad(6)}.json", "draft.json"] { io.remove("notes/{name}") }
+  }
+
   filed = records[..records.size - if is_last_filed { 0 } else { 1 }]
 
   // The program doesn't start without the last filed note, so that one is never lost.

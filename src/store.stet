@@ -1,5 +1,6 @@
 // The folder that holds the notes. Each shift's note is a file that's written once, and the draft
-// is one more that's replaced as it changes.
+// is one more that's replaced as it changes. Between shifts, the draft's file holds a copy of the
+// last note instead.
 import codec
 import io
 import json { Json }
@@ -35,18 +36,30 @@ pub BadFile is Shown {
   fn text(self) -> Text { "{@name} {@problem}" }
 }
 
+// What went wrong after a note was filed, when it could no longer be taken back.
+pub type Warning = not_durable(io.Error) | only_copied(io.Error)
+
 // `duties` has the notes that could be read, oldest first. `last_shift` is 0 in a new folder.
+// `put_back` names the last note's file, if that was missing when the folder was opened.
 pub type Store {
   folder: Path,
   pub readonly duties: Map<Shift, Duty>,
   pub readonly last_shift: Size,
+  pub readonly put_back: Text?,
 }
 
 // An old note that can't be read mustn't stop a handover, so it's only left out of `duties`. The
 // last one has to be sound, since the next is made from it.
 pub fn Store.open(folder: Path) -> Store {
   files = io.Folder.open_to_read(folder)
-  shifts = files.list_names().filter_map(name => shift_of(name)).sorted()
+  var shifts = files.list_names().filter_map(name => shift_of(name)).sorted()
+  var put_back: Text? = none
+  if copied_shift(files) is some(shift) and shift > (shifts.last() else 0) {
+    io.Folder.open_to_edit(folder).save_new(note_file(shift), files.read(draft_file))
+    shifts.push(shift)
+    put_back = note_file(shift)
+  }
+
   last_shift = Size(shifts.last() else 0)
   var duties = Map<Shift, Duty>()
   for shift in shifts {
@@ -56,7 +69,13 @@ pub fn Store.open(folder: Path) -> Store {
     }
   }
 
-  Store { folder, duties, last_shift }
+  Store { folder, duties, last_shift, put_back }
+}
+
+// Returns none unless the draft's file holds a note. A draft isn't a Duty, since it hasn't ended.
+fn copied_shift(files: io.Folder) -> Shift? {
+  if not files.exists(draft_file) { return none }
+  json.try_decode<Duty>(unseal(files, draft_file))?.shift
 }
 
 // Counts the notes from before that shift that were missing or damaged when the folder was opened.
@@ -91,9 +110,10 @@ pub fn Store.read_note(self, shift: Shift) -> Note {
 
 pub fn Store.read_last_note(self) -> Note? { @read_note(try Shift.of(@last_shift)) }
 
-// Fails if the shift already has a note. A save can also fail after the file has its name. The note
-// is then filed and can't be taken back, so that failure is returned as a warning.
-pub fn Store.file(edit self, note: Note) -> io.Error? {
+// Fails if the shift already has a note. The copy is saved first, so that there's never a note's
+// file whose loss would bring back the draft. The note is filed from then on, since `open` would
+// put it back, and so any later failure is returned as a warning.
+pub fn Store.file(edit self, note: Note) -> Warning? {
   require note.shift == @last_shift + 1
 
   // A note counts as filed without a warning only once it has been saved, and so has a copy.
@@ -103,22 +123,33 @@ pub fn Store.file(edit self, note: Note) -> io.Error? {
 
   files = io.Folder.open_to_edit(@folder)
   name = note_file(note.shift)
+  if files.exists(name) { fail files.error(name, :exists) }
   sealed = seal(json.encode_raw(note))
-  var warning: io.Error? = none
+  var warning: Warning? = none
+  files.save(draft_file, sealed) catch e {
+    if not holds(files, draft_file, sealed) { fail e }
+    warning = :not_durable(e)
+  }
+
   files.save_new(name, sealed) catch e {
-    if not files.exists(name) or files.read(name) != sealed.bytes { fail e }
-    warning = e
+    warning = if holds(files, name, sealed) { :not_durable(e) } else { :only_copied(e) }
   }
 
   @duties[note.shift] = Duty.of(note)
   @last_shift += 1
+  @put_back = none
   warning
 }
 
-// Filing a note leaves its draft behind, to be ignored here. That makes signing a single write.
+// A save can fail after the file has its name. One that can't be read back doesn't count as saved.
+fn holds(files: io.Folder, name: Str, sealed: Str) -> Bool {
+  (files.read(name) == sealed.bytes) catch _ { false }
+}
+
+// An earlier release left a shift's draft behind when it filed the note, and that's ignored here.
 pub fn Store.read_draft(self) -> Draft? {
   files = io.Folder.open_to_read(@folder)
-  if not files.exists(draft_file) { return none }
+  if not files.exists(draft_file) or copied_shift(files) is not none { return none }
   content = unseal(files, draft_file)
   draft = json.decode_saved<Draft>(content) catch e { fail unreadable(draft_file, e) }
   if draft.shift <= @last_shift { return none }

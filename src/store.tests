@@ -69,6 +69,53 @@ test "a draft shows that the note before it is missing" {
   expect store.read_draft() fails BadFile { name: "shift-000001.json", problem: "is missing" }
 }
 
+test "the newest note is put back whatever else is missing, and an older one isn't" {
+  _ = store_with_two_notes()
+  filed = io.read("notes/shift-000002.json")
+  io.remove(first_file)
+  expect Store.open("notes").put_back is none
+  io.remove("notes/shift-000002.json")
+  store = Store.open("notes")
+  expect store.put_back == "shift-000002.json" and io.read("notes/shift-000002.json") == filed
+  expect store.duties.keys() == [2] and store.read_draft() is none
+}
+
+test "a damaged last note is left alone, and put back once it has been moved away" {
+  _ = store_with_two_notes()
+  filed = io.read("notes/shift-000002.json")
+  tamper_with("notes/shift-000002.json")
+  expect Store.open("notes") fails BadFile { name: "shift-000002.json", .. }
+  io.rename("notes/shift-000002.json", "notes/damaged.json")
+  expect Store.open("notes").last_shift == 2 and io.read("notes/shift-000002.json") == filed
+}
+
+test "a damaged copy is never put back" {
+  _ = store_with_two_notes()
+  io.remove("notes/shift-000002.json")
+  tamper_with("notes/draft.json")
+  expect Store.open("notes") fails BadFile { name: "draft.json", .. }
+  expect not io.exists("notes/shift-000002.json")
+}
+
+test "a missing note isn't put back once the next shift has begun" {
+  store = store_with_two_notes()
+  store.save_draft(draft_after(store.read_note(2), "Cy"))
+  io.remove("notes/shift-000002.json")
+  expect Store.open("notes").read_draft() fails BadFile {
+    name: "shift-000002.json",
+    problem: "is missing",
+  }
+}
+
+test "the draft that an earlier release left behind counts only if its note is missing" {
+  _ = store_with_two_notes()
+  draft = draft_after(first_note(), "Bob")
+  io.save("notes/draft.json", seal(json.encode_raw(draft)))
+  expect Store.open("notes").read_draft() is none
+  io.remove("notes/shift-000002.json")
+  expect Store.open("notes").read_draft() == draft
+}
+
 test "other files in the folder are ignored" {
   for name in ["shift-1.json", "shift-000000.json", "shift-000001.json.bak", "shift-.json"] {
     Fs.files["notes/{name}"] = []

@@ -79,6 +79,11 @@ fn sign_in(edit app: App, now: Moment) {
       ui.label(pages.duty_label(duty, app.zone), style: look.muted)
     }
 
+    if app.store.put_back is some(name) {
+      ui.label("")
+      ui.text("{name} was missing, and has been put back as it was filed.", style: look.warning)
+    }
+
     damaged = app.store.lost_before(app.store.last_shift)
     if damaged > 0 {
       ui.label("")

@@ -256,7 +256,7 @@ test "a paragraph that's reworded and then closed is listed once, with both word
 test "if the disk fails while signing, the screen agrees with the folder" {
   var desk = Desk.with_bob_on_duty()
   _ = desk.press("cs")
-  Fs.failing_changes = [each(0..8)]
+  Fs.failing_changes = [each(0..20)]
   screen = desk.press("Y")
   Fs.failing_changes = []
   if Store.open("notes").last_shift == 2 {
@@ -268,7 +268,7 @@ test "if the disk fails while signing, the screen agrees with the folder" {
 
 test "wherever the power fails, what was shown as saved or signed is there afterward" {
   var desk = Desk.with_bob_on_duty()
-  (start, last_cut) = (Fs.changes_tried, 40)
+  (start, last_cut) = (Fs.changes_tried, 55)
   Disk.power_loss_after = each(0..=last_cut)
 
   // These keys save drafts, sign one note, and file another by taking over.
