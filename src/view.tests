@@ -406,6 +406,26 @@ test "a briefing that's left on the screen goes on aging" {
   expect desk.press("").contains("19h Valve 7")
 }
 
+const clock_warning = "Clock is behind the last note (Mon 4 Jan 2027 18:00). Ages may be too low."
+
+test "a clock that's put back brings a warning, and doesn't stop a signature" {
+  var desk = Desk.with_five_paragraphs()
+  _ = desk.press("cjcsY")
+  (back, is_warned) = each((20h, true), (4m, false))
+  desk.now -= back
+  for (keys, title) in [
+    ("", "Shift handover"),
+    ("Cy\r", "Handover for Cy"),
+    ("\r", "Shift 3 · Cy"),
+    ("c\tc\tc\tc\tcs", "Sign shift 3"),
+  ] {
+    shown = desk.press(keys)
+    expect shown.contains(title) and shown.contains(clock_warning) == is_warned
+  }
+
+  expect desk.press("Y").contains("Shift 3 is signed.")
+}
+
 test "every word of a long briefing can be scrolled to" {
   var desk = Desk.with_bob_on_duty()
   words = List.filled_by(400, at => "w{at}.")
