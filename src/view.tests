@@ -746,6 +746,24 @@ test "the next reader sees the last words and reason of all that's closed with o
   }
 }
 
+test "every screen but the history warns just while the clock is behind the last note" (
+  edits: Edits,
+) {
+  set_time_limit(120s)
+  var desk = Desk.with_bob_on_duty()
+  for keys in edits.map(move => move.keys) + [escape, "x", "{escape}oCy\r", "T"] {
+    desk.now = hour(12)
+    _ = desk.press(keys)
+    last = Store.open("notes").read_last_note() else panic("Ann's note is there")
+    for behind in [-20h, 0s, 5m, 5m + 1ms, 20h, 24h * 4000] {
+      desk.now = last.ended - behind
+      is_warned = behind > 5m and desk.app.screen is not :history(_, _, _)
+      warning = "({desk.app.when(last.ended)}). Ages may be too low."
+      expect desk.screen().contains(warning) == is_warned
+    }
+  }
+}
+
 test "whatever came before, the letters after e, Enter or r are words" (edits: Edits) {
   set_time_limit(120s)
   var desk = Desk.with_bob_on_duty()
