@@ -2,7 +2,7 @@
 
 ## Open questions
 - **Should pasted text ever take an age from the draft?** Today it does, so that copying with the mouse keeps ages. But "safe to enter tank 12" then gets the age and author of "not safe to enter tank 12". Every paste could have to be confirmed.
-- **Should a clock that's behind the last note stop a signature?** Today nothing warns of it. Text dated after the clock must be confirmed, but older text looks younger than it is.
+- **Should the clock's warning outlast the next note?** It goes by the last note, so it ends once a shift is signed or taken over under the wrong clock, though older text still looks too young. It could go by the latest time in any note, but one note with a wrong date would then keep it up until that date.
 
 ## Rules that must always hold
 1. Old text never passes for new. Carrying it forward, moving it or copying it keeps its age.

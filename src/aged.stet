@@ -15,7 +15,7 @@ pub data AgedText { glyphs: List<Glyph> = [] }
 pub data Stretch is Json { text: Text, stamp: Stamp }
 
 // A clock that's being corrected may step back this far without casting doubt on any text.
-const clock_tolerance = 5m
+pub const clock_tolerance = 5m
 
 // The time is rounded down so that a typed sentence is one or two stretches, and not one for each
 // key.

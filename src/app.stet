@@ -162,6 +162,12 @@ pub fn App.save_draft(edit self) {
   (@saved, @save_failure) = (draft, none)
 }
 
+// Returns when the last note was filed, if the clock is too far behind that for ages to be trusted.
+pub fn App.filed_ahead_of(self, now: Moment) -> Moment? {
+  filed = try @store.duties.get(try Shift.of(@store.last_shift))?.ended
+  if filed - now > aged.clock_tolerance { filed } else { none }
+}
+
 pub fn App.operator_of(self, shift: Shift) -> Text {
   if @editor is some(editor) and editor.draft.shift == shift { return editor.draft.operator }
   @store.duties.get(shift)?.operator else "someone"

@@ -66,7 +66,7 @@ pub fn show(edit app: App, now: Moment) {
 }
 
 fn sign_in(edit app: App, now: Moment) {
-  title_bar("Shift handover", app.when(now))
+  title_with_clock(app, "Shift handover", now)
   ui.column(height: :fill, padding: (2, 1), () => {
     if question("Who is coming on duty?", edit app.typed) { app.sign_in(now) }
     ui.label("")
@@ -97,7 +97,7 @@ fn sign_in(edit app: App, now: Moment) {
 }
 
 fn briefing(edit app: App, name: Str, page: Page, now: Moment) {
-  title_bar("Handover for {name}", app.when(now))
+  title_with_clock(app, "Handover for {name}", now)
   scrolling("briefing", page)
   legend()
 
@@ -118,7 +118,7 @@ fn editing(edit app: App, now: Moment) {
   draft = editor.draft
   overdue = draft.paragraphs.count(paragraph => draft.must_confirm(paragraph, now))
   status = if overdue > 0 { "{overdue} to confirm" } else { "nothing overdue" }
-  title_bar("Shift {draft.shift} · {draft.operator} · {status}", app.when(now))
+  title_with_clock(app, "Shift {draft.shift} · {draft.operator} · {status}", now)
 
   var viewport = app.viewport
   ui.canvas((edit frame) => sheet.draw(edit frame, edit viewport, editor, now))
@@ -199,7 +199,7 @@ fn closing(edit app: App) {
 
 fn review(edit app: App, page: Page, now: Moment) {
   draft = app.working().draft
-  title_bar("Sign shift {draft.shift} as {draft.operator}?", app.when(now))
+  title_with_clock(app, "Sign shift {draft.shift} as {draft.operator}?", now)
   scrolling("review", page)
   footer(app, [
     ("Y", "sign it, after which it can't be changed"),
@@ -247,6 +247,14 @@ fn question(prompt: Str, edit answer: Text) -> Bool {
   })
 
   is_answered
+}
+
+// It only warns, since it may be the note's date that's wrong.
+fn title_with_clock(app: App, title: Str, now: Moment) {
+  title_bar(title, app.when(now))
+  filed = app.filed_ahead_of(now) else return
+  warning = "Clock is behind the last note ({app.when(filed)}). Ages may be too low."
+  ui.column(padding: (1, 0), () => ui.text(warning, style: look.warning))
 }
 
 fn title_bar(title: Str, aside: Str) {

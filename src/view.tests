@@ -426,6 +426,15 @@ test "a clock that's put back brings a warning, and doesn't stop a signature" {
   expect desk.press("Y").contains("Shift 3 is signed.")
 }
 
+test "the clock's warning comes and goes without disturbing what's being typed" {
+  var desk = Desk.after_ann()
+  _ = desk.press("Bb\x1b[D")
+  desk.now = hour(0)
+  expect desk.press("o").contains("Ages may be too low.")
+  desk.now = hour(1)
+  expect desk.press("\r").contains("Handover for Bob") and not desk.screen().contains("too low")
+}
+
 test "every word of a long briefing can be scrolled to" {
   var desk = Desk.with_bob_on_duty()
   words = List.filled_by(400, at => "w{at}.")
