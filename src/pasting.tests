@@ -44,6 +44,12 @@ test "a line that's only found inside other words says something else, and has n
   expect dated(line, [source]) == "<9>{line}"
 }
 
+test "words that leave out a paragraph's \"not\" aren't credited to its author" {
+  text = written("It is not safe to enter tank 12", 2)
+  source = Paragraph { ..first_note().paragraphs[1], text }
+  expect dated("safe to enter tank 12", [source]) == "<9>safe to enter tank 12"
+}
+
 // Each of these is part of another.
 table Word | text: Str {
   safe     | "safe"

@@ -509,6 +509,17 @@ test "the terminal's own paste can't make old text new" {
   expect desk.press("c").contains("now sent by e-mail")
 }
 
+test "part of a paragraph keeps its age by the clipboard, but not by the terminal's paste" {
+  var desk = Desk.with_five_paragraphs()
+  part = desk.press("jjj\x1b[200~Valve 7 is locked\x1b[201~")
+  expect part.contains("! ? Valve 7 is locked\n") and part.contains("3 to confirm")
+  anns = "All of it: written by Ann in shift 1, Mon 4 Jan 2027 06:00"
+  whole = desk.press("\x1b[200~ Valve 7 is locked shut \x1b[201~")
+  expect whole.contains("▌    12h  Valve 7 is locked shut") and whole.contains(anns)
+  copied = desk.press("kke\x1b[H{"\x1b[1;2C".repeat(17)}\x03\r\x16{escape}")
+  expect copied.contains("▌    12h Valve 7 is locked\n") and copied.contains(anns)
+}
+
 test "a pasted no-break space isn't overdue once the words around it are retyped" {
   var desk = Desk.with_bob_on_duty()
   _ = desk.press("c\x1b[200~64\u{a0}bar\x1b[201~")
