@@ -67,14 +67,16 @@ fn sentences(size: Int) -> List<List<Word>> {
 
 fn spelled(words: [Word]) -> Text { words.map(word => word.text).join(" ") }
 
-type Words = List<Word> where 3 <= it.size <= 8
+type Words = List<Word> where 1 <= it.size <= 4
 
-test "a pasted line has an age just if the draft has those very words in a row" (draft: Words) {
-  source = Paragraph { ..first_note().paragraphs[1], text: written(spelled(draft), 1) }
-  for line in sentences(3) {
-    // The mouse may stop short of a full stop.
-    same = [line, if line[2] is :five { [line[0], line[1], Word.stop] } else { line }]
-    is_there = any at in 0..=draft.size - 3 { same.has(draft[at..at + 3]) }
-    expect dated(spelled(line), [source]) == "<{if is_there { 1 } else { 9 }}>{spelled(line)}"
+test "a pasted line has an age just if it's the whole of a paragraph" (draft: Words) {
+  (start, end) = (each("", "  "), each("", " "))
+  text = written("{start}{spelled(draft)}{end}", 1)
+  source = Paragraph { ..first_note().paragraphs[1], text }
+  for line in sentences(1) + sentences(2) + sentences(3) + [draft] {
+    words = spelled(line)
+    expect dated(words, [source]) == "<{if line == draft { 1 } else { 9 }}>{words}"
+    expect dated(" {words}\t ", [source])
+      == if line == draft { "<9> <1>{words}<9>  " } else { "<9> {words}  " }
   }
 }
