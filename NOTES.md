@@ -1,7 +1,6 @@
 # Notes
 
 ## Open questions
-- **Should pasted text ever take an age from the draft?** Today it does, so that copying with the mouse keeps ages. But "safe to enter tank 12" then gets the age and author of "not safe to enter tank 12". Every paste could have to be confirmed.
 - **Should the clock's warning outlast the next note?** It goes by the last note, so it ends once a shift is signed or taken over under the wrong clock, though older text still looks too young. It could go by the latest time in any note, but one note with a wrong date would then keep it up until that date.
 
 ## Rules that must always hold
@@ -23,7 +22,7 @@
 - Age is clock time, counted from the start of the minute in which the text was typed or confirmed. Text exactly at its limit isn't yet past it. A shift's own text can become overdue before that shift ends.
 - Spaces are never overdue. A tab, a no-break space or a line break that's pasted becomes a plain space. Deleting words refreshes nothing, and needs no confirmation.
 - Text dated more than five minutes in the future has no known age, and must be confirmed.
-- When the terminal pastes, a line of three or more whole words that's also in the draft gets the age that it has there, or the oldest if it's there twice. Any other pasted text has no known age, and must be confirmed. A terminal that doesn't mark its pastes makes them look like typing.
+- The lines of a terminal's paste are joined by spaces, and a closed paragraph counts among those that a line may match. A terminal that doesn't mark its pastes makes them look like typing.
 - A terminal sends Alt and a key just as it sends a quick Esc and that key. On the draft, a command key then counts as Esc and the command, and any other leaves the paragraph open. Other screens don't take it as Esc.
 - There's no way to confirm several paragraphs at once.
 - A paragraph that's moved to another section comes under that section's limit, even if it was overdue.

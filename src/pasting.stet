@@ -1,13 +1,10 @@
 // Dates the text that the terminal pastes. That arrives with no stamps, and if it counted as just
 // written, then copying with the mouse would make any old statement new.
-import unicode
 import ./aged { AgedText, Glyph, Stamp }
 import ./note { Paragraph }
 
-// Fewer words than this could match the note by chance, and borrow an age that isn't theirs.
-const min_words = 3
-
-// A line that's found in `sources` gets the stamps that it has there. Any other gets `unknown`.
+// A line that's the whole of one of `sources` gets the stamps that it has there, and any other gets
+// `unknown`. Part of a paragraph can say the opposite of it, as by leaving out a "not".
 // Lines are joined by spaces, since they're often the rows of one wrapped paragraph.
 pub fn date(pasted: Str, sources: [Paragraph], unknown: Stamp) -> AgedText {
   // No character gets an age unless the draft has that character with that age.
@@ -25,8 +22,10 @@ pub fn date(pasted: Str, sources: [Paragraph], unknown: Stamp) -> AgedText {
     }
 
     chars = line.char_list().map(char => if char.is_space() { ' ' } else { char })
-    found = if unicode.words(line).size >= min_words { oldest_copy(chars, sources) } else { none }
-    glyphs.append(found?.glyphs else chars.map(char => Glyph { char, stamp: unknown }))
+    var dated = AgedText { glyphs: chars.map(char => Glyph { char, stamp: unknown }) }
+    (from, to) = word_range(dated.glyphs)
+    if oldest_copy(chars[from..to], sources) is some(found) { dated.replace(from, to, found) }
+    glyphs.append(dated.glyphs)
   }
 
   AgedText { glyphs }
@@ -36,42 +35,52 @@ spec fn is_in(sources: [Paragraph], glyph: Glyph) -> Bool {
   any source in sources { source.text.glyphs.has(glyph) }
 }
 
+// Returns what's left without the spaces at either end.
+fn word_range(glyphs: [Glyph]) -> (Size, Size) {
+  spec start = result.0
+  spec end = result.1
+  claim start <= end <= glyphs.size
+  claim every at, glyph in glyphs { start <= at < end or glyph.char.is_space() }
+  claim start == end or not (glyphs[start].char.is_space() or glyphs[end - 1].char.is_space())
+
+  first = glyphs.find_where(glyph => not glyph.char.is_space()) else return (0, 0)
+  last = glyphs.find_last_where(glyph => not glyph.char.is_space()) else panic("there's a first")
+  (first, last + 1)
+}
+
+fn words_of(source: Paragraph) -> AgedText {
+  (from, to) = word_range(source.text.glyphs)
+  source.text.excerpt(from, to)
+}
+
+fn spells(text: AgedText, chars: [Char]) -> Bool { text.glyphs.map(glyph => glyph.char) == chars }
+
 // There's no telling which copy was the one selected, so each character takes its oldest stamp.
 fn oldest_copy(chars: [Char], sources: [Paragraph]) -> AgedText? {
+  // Only a paragraph that says just this gives any ages, and one that does always gives them.
+  claim (result is not none) == any source in sources { spells(words_of(source), chars) }
   claim if result is some(text) {
-    every glyph in text.glyphs { is_in(sources, glyph) }
+    every glyph in text.glyphs {
+      any source in sources {
+        spells(words_of(source), chars) and source.text.glyphs.has(glyph)
+      }
+    }
   }
 
   var found: AgedText? = none
   for source in sources {
-    glyphs = source.text.glyphs
-    for start in 0..=glyphs.size - chars.size {
-      if not every at in 0..chars.size { glyphs[start + at].char == chars[at] } { continue }
-      if not is_whole_words(glyphs, start, start + chars.size) { continue }
-      var candidate = source.text.excerpt(start, start + chars.size)
-      if found is some(other) {
-        for at, glyph in other.glyphs {
-          if is_older(glyph.stamp, candidate.glyphs[at].stamp) { candidate.glyphs[at] = glyph }
-        }
+    var candidate = words_of(source)
+    if not spells(candidate, chars) { continue }
+    if found is some(other) {
+      for at, glyph in other.glyphs {
+        if is_older(glyph.stamp, candidate.glyphs[at].stamp) { candidate.glyphs[at] = glyph }
       }
-
-      found = candidate
     }
+
+    found = candidate
   }
 
   found
-}
-
-// Part of a word can say something else, as "safe" does in "unsafe", or "6" in "6.5". Only the
-// punctuation after the last word may be left off.
-fn is_whole_words(glyphs: [Glyph], from: Size, to: Size) -> Bool {
-  is_punctuated = glyphs.get(to) is some(next) and next.char is '.' | ',' | ';' | ':'
-  is_word_edge(glyphs, from)
-    and (is_word_edge(glyphs, to) or (is_punctuated and is_word_edge(glyphs, to + 1)))
-}
-
-fn is_word_edge(glyphs: [Glyph], at: Size) -> Bool {
-  at == 0 or at == glyphs.size or glyphs[at - 1].char == ' ' or glyphs[at].char == ' '
 }
 
 fn is_older(one: Stamp, other: Stamp) -> Bool {

@@ -4,13 +4,14 @@ fn dated(pasted: Str, sources: [Paragraph]) -> Text {
   marked(date(pasted, sources, Stamp.new(9, hour(96), :pasted)))
 }
 
-test "words from the note keep their age, even across wrapped rows" {
-  expect dated("7 is locked", first_note().paragraphs) == "<1>7 is locked"
-  expect dated("Inlet at 62\r\nPump A is", first_note().paragraphs)
-    == "<1>Inlet at 62<9> <1>Pump A is"
+test "each line that's a whole paragraph keeps its age, but the rows of a wrapped one don't" {
+  expect dated("Inlet at 62 bar\r\nPump A is running", first_note().paragraphs)
+    == "<1>Inlet at 62 bar<9> <1>Pump A is running"
+  expect dated("Valve 7 is\r\nlocked shut", first_note().paragraphs) == "<9>Valve 7 is locked shut"
 }
 
-test "other words, and too few to be sure of, have no age" {
+test "other words, and parts of a paragraph, have no age" {
+  expect dated("7 is locked", first_note().paragraphs) == "<9>7 is locked"
   expect dated("Inlet at 64 bar", first_note().paragraphs) == "<9>Inlet at 64 bar"
   expect dated("62 bar", first_note().paragraphs) == "<9>62 bar"
   expect dated("a\tb\r\rc\n", []) == "<9>a b c"
@@ -19,7 +20,7 @@ test "other words, and too few to be sure of, have no age" {
 test "of two copies, the older one counts" {
   older = first_note().paragraphs[1]
   newer = Paragraph { ..older, text: written("Pump A is running", 2) }
-  expect dated("Pump A is", each([older, newer], [newer, older])) == "<1>Pump A is"
+  expect dated("Pump A is running", each([older, newer], [newer, older])) == "<1>Pump A is running"
 }
 
 test "of two copies from one shift, the earlier counts, and one of unknown age outweighs both" {

@@ -609,33 +609,34 @@ test "a note that's damaged while the program runs is named, and isn't shown" {
 }
 
 // Each of these is sent whatever is on the screen, so its letters may be commands or text.
-table Move       | keys: Str                         | is_typed: Bool {
-  up             | "\x1b[A"                          | false
-  down           | "\x1b[B"                          | false
-  left           | "\x1b[D"                          | false
-  select_word    | "\x1b[1;6D"                       | false
-  move_up        | "\x1b[1;2A"                       | false
-  move_down      | "\x1b[1;2B"                       | false
-  last           | "\x1b[F"                          | false
-  next_overdue   | "\t"                              | false
-  enter          | "\r"                              | false
-  backspace      | "\x7f"                            | false
-  select_all     | "\x01"                            | false
-  cut            | "\x18"                            | false
-  paste          | "\x16"                            | false
-  undo           | "\x1a"                            | false
-  terminal_paste | "\x1b[200~Pump A is\x1b[201~"     | false
-  escape         | "\x1b"                            | false
-  add            | "a圧 e\u{301}"                    | true
-  rewrite        | "rnew words"                      | true
-  confirm        | "c\tc\tc"                         | true
-  close          | "\x1bx\r"                         | true
-  close_as_done  | "\x1bxdone\r"                     | true
-  duplicate      | "yp"                              | true
-  sign           | "\x1bsYAnn\r\r"                   | true
-  hand_over      | "\x1b\tc\tc\tc\tc\tc\tcsYBob\r\r" | true
-  take_over      | "\x1boCy\r\rT"                    | true
-  history        | "h"                               | true
+table Move       | keys: Str                             | is_typed: Bool {
+  up             | "\x1b[A"                              | false
+  down           | "\x1b[B"                              | false
+  left           | "\x1b[D"                              | false
+  select_word    | "\x1b[1;6D"                           | false
+  move_up        | "\x1b[1;2A"                           | false
+  move_down      | "\x1b[1;2B"                           | false
+  last           | "\x1b[F"                              | false
+  next_overdue   | "\t"                                  | false
+  enter          | "\r"                                  | false
+  backspace      | "\x7f"                                | false
+  select_all     | "\x01"                                | false
+  cut            | "\x18"                                | false
+  paste          | "\x16"                                | false
+  undo           | "\x1a"                                | false
+  terminal_paste | "\x1b[200~Pump A is\x1b[201~"         | false
+  paste_whole    | "\x1b[200~Pump A is running\x1b[201~" | false
+  escape         | "\x1b"                                | false
+  add            | "a圧 e\u{301}"                        | true
+  rewrite        | "rnew words"                          | true
+  confirm        | "c\tc\tc"                             | true
+  close          | "\x1bx\r"                             | true
+  close_as_done  | "\x1bxdone\r"                         | true
+  duplicate      | "yp"                                  | true
+  sign           | "\x1bsYAnn\r\r"                       | true
+  hand_over      | "\x1b\tc\tc\tc\tc\tc\tcsYBob\r\r"     | true
+  take_over      | "\x1boCy\r\rT"                        | true
+  history        | "h"                                   | true
 }
 
 fn check_note(note: Note, before: Note) {
