@@ -48,29 +48,30 @@ fn word_range(glyphs: [Glyph]) -> (Size, Size) {
   (first, last + 1)
 }
 
-fn words_of(source: Paragraph) -> AgedText {
-  (from, to) = word_range(source.text.glyphs)
-  source.text.excerpt(from, to)
-}
+fn says_just(source: Paragraph, chars: [Char]) -> Bool {
+  spec words = word_range(source.text.glyphs)
+  claim result == (source.text.glyphs[words.0..words.1].map(glyph => glyph.char) == chars)
 
-fn spells(text: AgedText, chars: [Char]) -> Bool { text.glyphs.map(glyph => glyph.char) == chars }
+  glyphs = source.text.glyphs
+  (from, to) = word_range(glyphs)
+  to - from == chars.size and every at in 0..chars.size { glyphs[from + at].char == chars[at] }
+}
 
 // There's no telling which copy was the one selected, so each character takes its oldest stamp.
 fn oldest_copy(chars: [Char], sources: [Paragraph]) -> AgedText? {
   // Only a paragraph that says just this gives any ages, and one that does always gives them.
-  claim (result is not none) == any source in sources { spells(words_of(source), chars) }
+  claim (result is not none) == any source in sources { says_just(source, chars) }
   claim if result is some(text) {
     every glyph in text.glyphs {
-      any source in sources {
-        spells(words_of(source), chars) and source.text.glyphs.has(glyph)
-      }
+      any source in sources { says_just(source, chars) and source.text.glyphs.has(glyph) }
     }
   }
 
   var found: AgedText? = none
   for source in sources {
-    var candidate = words_of(source)
-    if not spells(candidate, chars) { continue }
+    if not says_just(source, chars) { continue }
+    (from, to) = word_range(source.text.glyphs)
+    var candidate = source.text.excerpt(from, to)
     if found is some(other) {
       for at, glyph in other.glyphs {
         if is_older(glyph.stamp, candidate.glyphs[at].stamp) { candidate.glyphs[at] = glyph }
