@@ -267,6 +267,7 @@ test "if the disk fails while signing, the screen agrees with the folder" {
 }
 
 test "wherever the power fails, what was shown as saved or signed is there afterward" {
+  set_time_limit(120s)
   var desk = Desk.with_bob_on_duty()
   (start, last_cut) = (Fs.changes_tried, 55)
   Disk.power_loss_after = each(0..=last_cut)
