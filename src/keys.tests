@@ -151,12 +151,12 @@ fn check_command(
   }
 }
 
-test "a key dates only what it types or confirms, and all else keeps its stamp" (presses: Presses) {
+fn check_stamps(presses: [Press]) {
   var second = draft_after(first_note(), "Bob")
   second.replace(0, 9, 11, written("64", 2))
   second.replace(1, 10, 17, written("off", 2))
   var editor = Editor.new(draft_after(second.to_note(hour(24)), "Cy"))
-  var copied = AgedText {}, past = List<List<AgedText>>()
+  var copied = AgedText {}, past = List<List<AgedText>>(), when_closed: Paragraph? = none
   for index, press in presses {
     now = hour(24) + 1m * index
     before = Before {
@@ -168,19 +168,45 @@ test "a key dates only what it types or confirms, and all else keeps its stamp" 
 
     is_typing = editor.typing is not none
     past.push(texts(before.paragraphs))
+    if not is_typing {
+      when_closed = if before.is_closed { before.paragraph } else { none }
+    }
+
     _ = apply(edit editor, :key(press.key, press.mods), 10, now)
 
     // Undo goes back to how things once were, and so does finishing with every word deleted.
-    is_emptied =
-      is_typing and press is :enter | :escape and before.paragraph?.text.is_blank() == some(true)
+    is_finished = is_typing and press is :enter | :escape
+    is_emptied = is_finished and before.paragraph?.text.is_blank() == some(true)
     if press is :ctrl_z or (press is :u and not is_typing) or is_emptied {
       expect past.has(texts(editor.draft.paragraphs))
+    } else if is_finished
+        and when_closed is some(closed)
+        and before.paragraph is some(open)
+        and (open.id, open.text.plain()) == (closed.id, closed.text.plain()) {
+      // A closed paragraph that's left in the same words is put back as it was.
+      expect texts(editor.draft.paragraphs) == before.texts_with(closed.text.glyphs)
     } else if is_typing {
       check_typing(press, before, editor.draft.paragraphs, edit copied, now)
     } else {
       check_command(press, before, editor.draft.paragraphs, edit copied, now)
     }
+
+    if is_finished { when_closed = none }
   }
+}
+
+test "a key dates only what it types or confirms, and all else keeps its stamp" (presses: Presses) {
+  check_stamps(presses)
+}
+
+test "retyping a space in a closed paragraph dates nothing" {
+  reopen: List<Press> = [:r, :ctrl_w, :escape, :e]
+  retype: List<Press> = [:shift_up, :left, :left, :space, :select_right, :ctrl_w, :enter]
+  check_stamps(reopen + retype)
+}
+
+test "a new paragraph in a closed one's words is still new" {
+  check_stamps([:e, :ctrl_a, :e, :escape, :e, :ctrl_w, :escape, :a, :e, :escape])
 }
 
 test "a closed paragraph is reopened just if it's left with other words" (presses: Presses) {
