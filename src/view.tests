@@ -114,6 +114,70 @@ test "a closed paragraph keeps its words and its reason if the program stops whi
   expect Desk.start(hour(13)).app.working().draft == closed
 }
 
+// Gives the draft's paragraphs in one section, with the shift that answers for each stretch.
+fn Desk.section(self, name: Str) -> List<Text> {
+  @app.working().draft.paragraphs
+    .filter(paragraph => paragraph.section.name == name)
+    .map(paragraph => marked(paragraph.text))
+}
+
+test "words that are typed after a blank line are words, and confirm nothing" {
+  var desk = Desk.with_five_paragraphs()
+  expect desk.press("e\r\rcheck again at noon{escape}").contains("2 to confirm")
+  expect desk.section("Readings")
+    == ["<1>Inlet at 64 bar", "<2>check again at noon", "<1>Tank 2 at 81%"]
+  expect desk.press("s").contains("Not signed")
+}
+
+test "a blank line between two new paragraphs loses neither, and is no step to undo" {
+  var desk = Desk.with_five_paragraphs()
+  anns = desk.section("Equipment")
+  _ = desk.press("jjjaCompressor K-1 tripped\r\rPump B is on standby{escape}")
+  expect desk.section("Equipment")
+    == anns + ["<2>Compressor K-1 tripped", "<2>Pump B is on standby"]
+  _ = desk.press("u")
+  expect desk.section("Equipment") == anns + ["<2>Compressor K-1 tripped"]
+  _ = desk.press("u")
+  expect desk.section("Equipment") == anns
+}
+
+test "a second Enter in an empty section starts no second paragraph" {
+  var desk = Desk.with_five_paragraphs()
+  expect desk.press("\x1b[F\r\rcrane on site{escape}").contains("All of it: written by Bob")
+  expect desk.section("General") == ["<2>crane on site"]
+}
+
+test "a paragraph whose words were just deleted can still be rewritten after Enter" {
+  var desk = Desk.with_five_paragraphs()
+  expect desk.press("r\x7f\rInlet at 66 bar{escape}").contains("All of it: written by Bob")
+  expect desk.section("Readings") == ["<2>Inlet at 66 bar", "<1>Tank 2 at 81%"]
+  expect not desk.app.working().is_closed()
+  expect desk.press("jcs").lines()[3..20].join("\n").trim_end() == """
+     changed Readings: Inlet at 66 bar
+         was Inlet at 64 bar
+    """
+}
+
+test "Esc after Enter closes a paragraph whose words were deleted, and keeps its reason" {
+  var desk = Desk.with_five_paragraphs()
+  inlet = desk.press("r\x7f\r{escape}")
+  expect inlet.contains("closed Inlet at 64 bar") and inlet.contains("Closed.")
+  valve = desk.press("jjjxdone\rr\x7f\r{escape}")
+  expect valve.contains("closed Valve 7 is locked shut") and valve.contains("Closed: done")
+  expect desk.section("Readings") == ["<1>Inlet at 64 bar", "<1>Tank 2 at 81%"]
+  expect desk.section("Equipment") == ["<1>Pump A is running", "<1>Valve 7 is locked shut"]
+}
+
+test "blank lines at the end don't stop the typing, and leave nothing in the note" {
+  var desk = Desk.with_five_paragraphs()
+  expect desk.press("jjjaFlare pilot relit\r \r\r").contains("\n Esc done")
+  expect desk.press(escape).contains("▌    now Flare pilot relit")
+  expect desk.section("Equipment")[2..] == ["<2>Flare pilot relit"]
+  expect desk.press("\tc\tcsY").contains("Shift 2 is signed.")
+  expect Store.open("notes").read_note(2).paragraphs.size == 6
+  expect desk.press("Ann\r").contains("made 1 change")
+}
+
 test "half-typed words survive a restart" {
   var desk = Desk.with_bob_on_duty()
   _ = desk.press("aTank at 8")
