@@ -10,6 +10,11 @@ const command_letters = "jkceraJKypuxshoq"
 
 // Returns false for a key that means nothing here.
 pub fn apply(edit editor: Editor, event: Event, columns: Int, now: Moment) -> Bool {
+  // Only Esc ends the typing. If anything else did, the letters that follow would be commands.
+  claim if (old editor).typing is not none and event is not :key(:escape, :plain) {
+    editor.typing is not none
+  }
+
   if event is :paste(text) {
     editor.paste(text, now)
     return true

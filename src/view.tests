@@ -870,6 +870,57 @@ test "whatever came before, the letters after e, Enter or r are words" (edits: E
   }
 }
 
+// Each group of letters would do harm as commands.
+table Stroke | keys: Str {
+  enter      | "\r"
+  space      | " "
+  confirm    | "check"
+  undo       | "up"
+  leave      | "xshoq"
+  erase      | "\x01\x7f"
+}
+
+type Strokes = List<Stroke> where it.size <= 20
+
+test "until Esc, all that's typed is kept as words, wherever Enter comes in it" (
+  edits: Edits,
+  strokes: Strokes,
+) {
+  set_time_limit(120s)
+  var desk = Desk.with_bob_on_duty()
+  for move in edits { _ = desk.press(move.keys) }
+  _ = desk.press(escape)
+  if desk.app.screen is not :editing { return }
+  _ = desk.press(each("e", "a", "x\r{escape}e"))  // The last closes it first, or reopens it.
+
+  // `lines` has the words of the paragraph that was opened, and of each that's started below it.
+  opened = copy desk.app.working()
+  first = opened.spot().paragraph else panic("a paragraph is open")
+  var lines: List<Text> = [opened.draft.paragraphs[first].text.plain()]
+  for stroke in strokes {
+    (before, last) = (copy desk.app.working(), lines.size - 1)
+    expect desk.press(stroke.keys).contains("Esc done")
+    match stroke {
+      :enter if lines[last].is_blank() => expect desk.app.working() == before
+      :enter => lines.push("")
+      :erase => lines[last] = ""
+      else => lines[last] += stroke.keys
+    }
+
+    paragraphs = desk.app.working().draft.paragraphs
+    end = first + lines.size
+    expect paragraphs[first..end].map(paragraph => paragraph.text.plain()) == lines
+    expect paragraphs[..first] == opened.draft.paragraphs[..first]
+    expect paragraphs[end..] == opened.draft.paragraphs[first + 1..]
+
+    // Nothing is confirmed: each character is as old as it was, or has just been written.
+    for glyph in paragraphs[first..end].flat_map(paragraph => paragraph.text.glyphs) {
+      expect glyph.stamp == Stamp.new(opened.draft.shift, desk.now, :written)
+        or opened.draft.paragraphs[first].text.glyphs.has(glyph)
+    }
+  }
+}
+
 test "without typing or confirming, no keys make any text look new" (moves: Moves) {
   set_time_limit(120s)
   var desk = Desk.with_bob_on_duty()
