@@ -11,8 +11,9 @@
 5. No paragraph disappears without being listed for the next reader, except a slip: one that's added in a shift and closed in it with no reason. If I leave a paragraph closed with a reason, the next reader sees its last words and that reason.
 6. I'm shown everything that changed since I was last on duty, even if it came and went while I was away.
 7. A crash or a power cut doesn't lose a signed note, or more than the last moment of my typing.
-8. After `e`, Enter or `r` on a paragraph, the letters that I type are words, never commands.
+8. After `e`, Enter or `r` on a paragraph, the letters that I type are words, never commands. Once I'm typing in a paragraph, they're words until I press Esc, however often I press Enter.
 9. Deleting the newest note's file never gets a signed shift shown as unsigned, or signed again.
+10. Pressing Enter never confirms a paragraph or loses what I typed, and no signed note has an empty paragraph.
 
 ## Other rules
 - A new folder starts with Safety 24 hours, Readings 4, Equipment 72, Work in progress 48 and General 168.
@@ -26,7 +27,8 @@
 - A terminal sends Alt and a key just as it sends a quick Esc and that key. On the draft, a command key then counts as Esc and the command, and any other leaves the paragraph open. Other screens don't take it as Esc.
 - There's no way to confirm several paragraphs at once.
 - A paragraph that's moved to another section comes under that section's limit, even if it was overdue.
-- Deleting all of a paragraph's words closes it. If the program stops before that edit is finished, it's left empty instead, and is still listed as removed.
+- Enter does nothing in a paragraph that's empty or has only spaces, whether it's new or its words were just deleted, and it adds no step to undo.
+- Deleting all of a paragraph's words and then pressing Esc closes it, and it keeps its reason if it was closed before. If the program stops before that edit is finished, it's left empty instead, and is still listed as removed.
 - A removed paragraph is listed as the previous note had it, and also with its last words if the shift reworded it before closing it. One that the shift added is listed with its last words and section, and says so. Either is one change, and its age never stops a signature.
 - A closed paragraph that's retyped in the same words hasn't changed, so it stays closed and keeps its ages. One `u` after any edit of a closed paragraph leaves it closed with its reason, even if the edit changed nothing. If the program stops during that edit, it counts as finished.
 - An operator was last on duty in the last shift that was filed under their name, signed or not. Names match whatever their case. Someone with no such shift gets the whole note, with the changes from the last signed shift on, and a warning if any earlier note can't be read, since it may be theirs.

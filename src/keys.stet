@@ -97,11 +97,9 @@ fn apply_to_words(edit editor: Editor, key: Key, mods: Mods, columns: Int, now: 
     (:char('z'), :ctrl) => editor.with_typing((edit typing, edit draft) => typing.undo(edit draft))
     (:escape, :plain) => editor.finish_typing()
 
-    // If Enter only finished, someone who typed on would be giving commands, such as c to confirm.
-    (:enter, :plain) => {
-      has_words = editor.paragraph() is some(paragraph) and not paragraph.text.is_blank()
+    (:enter, :plain) => if editor.paragraph() is some(open) and not open.text.is_blank() {
       editor.finish_typing()
-      if has_words { editor.start_new_paragraph() }
+      editor.start_new_paragraph()
     }
     else => return false
   }

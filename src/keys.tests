@@ -22,9 +22,9 @@ test "c confirms one paragraph, r rewrites one, and u takes either back" {
   expect after_typing("cjrStopped\x1buu") == after_typing("")
 }
 
-test "Enter goes on to a new paragraph, and a second Enter stops" {
+test "Enter goes on to a new paragraph, and a second Enter does nothing" {
   expect after_typing("aTank 1\rcold\r\rkk")
-    == ["<1>Inlet at 62 bar", "<2>Tank 1", "<2>cold", pump, valve]
+    == ["<1>Inlet at 62 bar", "<2>Tank 1", "<2>cold", "<2>kk", pump, valve]
 }
 
 test "words that are cut from one paragraph keep their age in another" {
@@ -175,8 +175,9 @@ fn check_stamps(presses: [Press]) {
     _ = apply(edit editor, :key(press.key, press.mods), 10, now)
 
     // Undo goes back to how things once were, and so does finishing with every word deleted.
-    is_finished = is_typing and press is :enter | :escape
-    is_emptied = is_finished and before.paragraph?.text.is_blank() == some(true)
+    has_words = before.paragraph?.text.is_blank() == some(false)
+    is_finished = is_typing and (press is :escape or (press is :enter and has_words))
+    is_emptied = is_finished and not has_words
     if press is :ctrl_z or (press is :u and not is_typing) or is_emptied {
       expect past.has(texts(editor.draft.paragraphs))
     } else if is_finished

@@ -28,7 +28,8 @@ test "the last keys are saved, however the program is asked to stop" with scenar
     program = start_as("Ann")
     press(program, "aFlare is lit\x1b", "Flare is lit")
     press(program, "", "confirm")
-    press(program, "e again\r\r", "lit again")
+    press(program, "e again", "lit again")
+    press(program, "\x1b", "confirm")
     match each(0, 1, 2) {
       0 => {
         program.type_text("q")
@@ -68,7 +69,8 @@ test "a draft that can't be saved is printed" with scenarios {
   scenarios.run(main, autostart: false, () => {
     program = start_as("Ann")
     scenarios.set_disk_fault(:full)
-    press(program, "aFlare is lit\r\r", "NOT SAVED")
+    press(program, "aFlare is lit", "NOT SAVED")
+    press(program, "\x1b", "confirm")
     program.type_text("q")
     expect program.wait_for_exit(5s) == 1
     expect program.terminal_output().contains("Safety: Flare is lit")
@@ -118,7 +120,7 @@ test "a crash during steady typing loses only the last moment of it" with scenar
 test "a power cut loses neither a signed note nor the next shift's words" with scenarios {
   scenarios.run(main, autostart: false, () => {
     program = start_as("Ann")
-    press(program, "aFlare is lit\r\rsY", "Shift 1 is signed.")
+    press(program, "aFlare is lit\x1bsY", "Shift 1 is signed.")
     signed = read_file("notes/shift-000001.json")
     press(program, "Bob\r\raPilot is out", "Pilot is out")
     scenarios.wait(1s)

@@ -338,7 +338,13 @@ test "wherever the power fails, what was shown as saved or signed is there after
 
   // These keys save drafts, sign one note, and file another by taking over.
   var saved = List<Text>(), was_signed = false
-  for keys in ["caFlare is lit\r\r", "sY", "Cy\r\raPilot is out\r\r", "oDi\r\rT", "aTank is full"] {
+  for keys in [
+    "caFlare is lit{escape}",
+    "sY",
+    "Cy\r\raPilot is out{escape}",
+    "oDi\r\rT",
+    "aTank is full",
+  ] {
     screen = desk.press(keys)
     if screen.contains("Shift 2 is signed.") { was_signed = true }
     if desk.app.editor is some(editor) and not screen.contains("NOT SAVED") {

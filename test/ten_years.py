@@ -92,7 +92,7 @@ try:
     press("\x1b[F", f"Remark {SHIFTS}:")
     press("\r", "3 to confirm")
     press("c\tc\tc", "nothing overdue")
-    press("a" + "A long paragraph, typed a key at a time. " * 50 + "The end.\r\rs", "Sign shift")
+    press("a" + "A long paragraph, typed a key at a time. " * 50 + "The end.\r\r\x1bs", "Sign shift")
     press("Y", f"Shift {SHIFTS + 1} is signed.")
 finally:
     program.kill()
