@@ -198,6 +198,11 @@ pub fn Draft.to_note(self, now: Moment) -> Note {
   claim result.operator == @operator and result.sections == @sections
   claim result.paragraphs == @paragraphs.filter(paragraph => @keeps(paragraph))
 
+  // No paragraph of a note is empty, or only spaces.
+  claim every kept in result.paragraphs {
+    any glyph in kept.text.glyphs { glyph.char != ' ' }
+  }
+
   // Each paragraph of the previous note is still there, or is listed with the words that it had.
   claim every was in @carried {
     (any kept in result.paragraphs { kept.id == was.id })

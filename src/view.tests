@@ -185,6 +185,15 @@ test "half-typed words survive a restart" {
   expect restarted.press("bob\r\r").contains("1h Tank at 8")
 }
 
+test "an empty paragraph that's left by a restart isn't in the signed note" {
+  var desk = Desk.with_five_paragraphs()
+  _ = desk.press("cjcaFlare pilot relit\r{each("", " ")}\r")
+  var restarted = Desk.start(hour(13))
+  expect restarted.press("Bob\r\rsY").contains("Shift 2 is signed.")
+  note = Store.open("notes").read_note(2)
+  expect note.paragraphs.size == 6 and note.removed.is_empty()
+}
+
 // Starts from `app`, and reads each burst of keys as the real program does. Returns the screen and
 // the editor that result, and whether it quit.
 fn after_bursts(app: App, bursts: [Str]) -> (Text, Editor?, Bool) {
@@ -712,6 +721,7 @@ table Move       | keys: Str                             | is_typed: Bool {
 
 fn check_note(note: Note, before: Note) {
   for paragraph in note.paragraphs {
+    expect not paragraph.text.plain().is_blank()
     for glyph in paragraph.text.glyphs.filter(each => each.char != ' ' and note.is_signed) {
       expect note.ended - glyph.stamp.at <= 1h * paragraph.section.limit_hours
     }
