@@ -1,7 +1,7 @@
 # Notes
 
 ## Open questions
-- **Should the clock's warning outlast the next note?** It goes by the last note, so it ends once a shift is signed or taken over under the wrong clock, though older text still looks too young. It could go by the latest time in any note, but one note with a wrong date would then keep it up until that date.
+None.
 
 ## Rules that must always hold
 1. Old text never passes for new. Carrying it forward, moving it or copying it keeps its age.
