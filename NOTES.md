@@ -1,7 +1,8 @@
 # Notes
 
 ## Open questions
-None.
+- Is a copy that's put in another section a move? The ticket doesn't say. Its past lists it like one, but as "Copied from", since the original may still be in its place.
+- Does a shift that confirms a paragraph and then closes it count as confirming it? It doesn't while the paragraph is closed, since it hasn't kept the wording.
 
 ## Rules that must always hold
 1. Old text never passes for new. Carrying it forward, moving it or copying it keeps its age.
@@ -14,6 +15,8 @@ None.
 8. After `e`, Enter or `r` on a paragraph, the letters that I type are words, never commands. Once I'm typing in a paragraph, they're words until I press Esc, however often I press Enter.
 9. Deleting the newest note's file never gets a signed shift shown as unsigned, or signed again.
 10. Pressing Enter never confirms a paragraph or loses what I typed, and no signed note has an empty paragraph.
+11. Confirming, moving or copying a paragraph, or retyping the same words, never shortens the time that its wording is shown to have stood.
+12. Reading a past changes nothing in the draft or in any note.
 
 ## Other rules
 - A new folder starts with Safety 24 hours, Readings 4, Equipment 72, Work in progress 48 and General 168.
@@ -35,6 +38,11 @@ None.
 - When two paragraphs swap places, either may be listed as moved. CHANGED BACK marks only one whose words or section changed and changed back.
 - A confirmation isn't listed as a change. A section's new limit is, for each paragraph in it.
 - Reading a briefing doesn't start a shift. Its ages are brought up to date each minute.
+- A briefing that shows someone's unfinished draft marks and counts that draft's open paragraphs. Two paragraphs in the same wording count as two. The review's list of them is brought up to date each minute.
+- How long each wording has stood is read from the notes at each sign-in and takeover. A past is read each time that it's opened.
+- A note that follows lost ones is compared with the nearest one before them that can be read. A wording or a move that first shows in it is given the shifts that may have made it, and no operator, and that note doesn't count as confirming the new wording.
+- A closed paragraph's past has the words and the section that it was closed with. A paragraph with no words has no wording and no "Worded" line, and its past is what the filed notes say of it.
+- Spaces needn't be retyped for a shift to count as confirming, and text of unknown age never counts. An operator's count goes under their name as it was spelled in the first of those shifts.
 - A section that's dropped from sections.json stays, with its old limit, until it's empty.
 - Undo reaches back to when the shift began or the program started.
 - Only one window can have a folder open.
