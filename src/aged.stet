@@ -56,6 +56,18 @@ pub fn AgedText.plain(self) -> Text {
   text
 }
 
+// Returns the words without spaces at either end or repeated spaces.
+pub fn AgedText.wording(self) -> Text {
+  var text = ""
+  for at, glyph in @glyphs {
+    if glyph.char == ' ' { continue }
+    if not text.is_empty() and @glyphs[at - 1].char == ' ' { text.push_char(' ') }
+    text.push_char(glyph.char)
+  }
+
+  text
+}
+
 pub fn AgedText.is_blank(self) -> Bool { @glyphs.all(glyph => glyph.char == ' ') }
 
 pub fn AgedText.excerpt(self, from: Size, to: Size) -> AgedText {

@@ -39,3 +39,10 @@ test "text reads back with its stamps" (pieces: List<(Text, Bool)>) {
 
   expect json.decode<AgedText>(json.encode(text)) == text
 }
+
+test "a wording ignores spaces at either end and repeated spaces, and nothing else" (
+  pieces: List<Text>,
+) {
+  text = pieces.join(" ")
+  expect written(text, 1).wording() == text.split(' ').filter(word => word != "").join(" ")
+}
