@@ -9,6 +9,7 @@ import ./note { Note }
 import ./operator
 import ./pages { Page }
 import ./sheet { Viewport }
+import ./standing { Standing }
 import ./store { Store }
 
 pub type Screen =
@@ -21,12 +22,13 @@ pub type Screen =
 
 // `editor` has the draft of the shift that's under way, if there is one, and `saved` is what the
 // folder has of that. `typed` is the answer to the current question, and `notice` is shown until
-// the next key.
+// the next key. `standing` is read at each sign-in and takeover, so that typing reads no notes.
 pub data App {
   store: Store,
   zone: Zone,
   editor: Editor?,
   saved: Draft?,
+  standing: Standing = Standing.empty(),
   screen: Screen = :sign_in,
   viewport: Viewport = Viewport {},
   typed: Text = "",
@@ -46,6 +48,11 @@ pub fn App.show(edit self, take screen: Screen) { (@screen, @typed) = (screen, "
 // Signing in only shows the briefing, so anyone can read it without starting a shift.
 pub fn App.sign_in(edit self, now: Moment) {
   name = operator.tidy_name(@typed) else return
+  @standing = Standing.read(@store) catch e {
+    @notice = "Can't read the last note: {e}"
+    return
+  }
+
   @show_briefing(name, now)
 }
 
@@ -88,6 +95,7 @@ fn App.prepare_draft(edit self, name: Str, now: Moment) {
   if @editor is not none and unsigned is none { return }
   sections = @store.sections()
   if unsigned is some(note) { @file(note) }
+  if @standing.last_shift != @store.last_shift { @standing = Standing.read(@store) }
   @editor = Editor.new(Draft.begin(@store.read_last_note(), name, sections))
 }
 

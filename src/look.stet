@@ -123,6 +123,11 @@ pub fn margin_word(word: Str, style: Style = muted) -> Run {
   Run { text: "{word.pad_start(margin_width - 1)} ", style }
 }
 
+// Goes on a row of its own under a paragraph. It starts in the margin, where no words can be.
+pub fn unchanged_mark(stood: Duration) -> Run {
+  Run { text: "  └ unchanged {stood / 24h}d", style: accent }
+}
+
 pub fn limit_label(section: Section) -> Text {
   hours = section.limit_hours
   if hours > 24 and hours % 24 == 0 { return "limit {hours / 24} days" }

@@ -7,6 +7,7 @@ import ./changes { Change, Statement }
 import ./draft { Draft }
 import ./look { Present }
 import ./note { Handling, Id, Note, Paragraph }
+import ./standing { Occasion }
 import ./store { Duty }
 
 pub data Block { margin: Run? = none, body: List<Run> }
@@ -296,6 +297,21 @@ pub fn draft_label(shift: Int, operator: Str) -> Text {
 pub fn duty_label(duty: Duty, zone: Zone) -> Text {
   ending = if duty.is_signed { "signed" } else { "NOT SIGNED, taken over" }
   "Shift {duty.shift} · {duty.operator} · {ending} {look.when(duty.ended, zone)}"
+}
+
+pub fn worded_label(occasion: Occasion, zone: Zone) -> Text {
+  bound = if occasion.operator() is none { "no later than " } else { "" }
+  "Worded {occasion_label(occasion)}, {bound}{look.when(occasion.duty.ended, zone)}"
+}
+
+fn occasion_label(occasion: Occasion) -> Text {
+  (first, last) = (occasion.earliest, occasion.duty.shift)
+  if occasion.operator() is some(name) { return "by {name} in shift {last}" }
+  if first + 1 == last {
+    "in shift {first} or {last}"
+  } else {
+    "in one of shifts {first} to {last}"
+  }
 }
 
 fn line(text: Str, style: Style = Style {}) -> Block { Block { body: [Run { text, style }] } }

@@ -3,6 +3,7 @@ import extra/tui { Frame, Run, Style }
 import ./editor { Editor }
 import ./layout
 import ./look { Present }
+import ./standing { Standing }
 
 // `top` is the first row in view, and `columns` is the width that paragraphs were last wrapped to.
 pub data Viewport { top: Int = 0, columns: Int = 70 }
@@ -15,10 +16,17 @@ type Line =
   | heading(List<Run>)
   | empty_section(spot: Size)
   | words(spot: Size, paragraph: Size, row: layout.Row)
+  | unchanged(spot: Size, stood: Duration)
 
-pub fn draw(edit frame: Frame, edit viewport: Viewport, editor: Editor, now: Moment) {
+pub fn draw(
+  edit frame: Frame,
+  edit viewport: Viewport,
+  editor: Editor,
+  standing: Standing,
+  now: Moment,
+) {
   viewport.columns = max(frame.columns - text_column - 1, 1)  // The cursor needs the last column.
-  lines = lay_out(editor, viewport.columns)
+  lines = lay_out(editor, standing, viewport.columns, now)
   first = lines.find_where(line => line.spot() == some(editor.selected)) else panic("it's laid out")
   count = lines.count(line => line.spot() == some(editor.selected))
 
@@ -49,7 +57,7 @@ fn Viewport.reveal_line(edit self, line: Int, height: Int) {
   @top = min(max(@top, line - height + 1), line)
 }
 
-fn lay_out(editor: Editor, columns: Int) -> List<Line> {
+fn lay_out(editor: Editor, standing: Standing, columns: Int, now: Moment) -> List<Line> {
   spots = editor.spots()
   var lines = List<Line>()
   for position, spot in spots {
@@ -59,8 +67,13 @@ fn lay_out(editor: Editor, columns: Int) -> List<Line> {
     }
 
     if spot.paragraph is some(at) {
-      rows = layout.wrap(editor.draft.paragraphs[at].text, columns)
+      paragraph = editor.draft.paragraphs[at]
+      rows = layout.wrap(paragraph.text, columns)
       for row in take rows { lines.push(:words(position, at, row)) }
+      if editor.draft.keeps(paragraph)
+          and standing.unchanged_for(paragraph.text, now) is some(stood) {
+        lines.push(:unchanged(position, stood))
+      }
     } else {
       lines.push(:empty_section(position))
     }
@@ -71,7 +84,7 @@ fn lay_out(editor: Editor, columns: Int) -> List<Line> {
 
 fn Line.spot(self) -> Size? {
   match self {
-    :empty_section(spot) | :words(spot, _, _) => spot
+    :empty_section(spot) | :words(spot, _, _) | :unchanged(spot, _) => spot
     :blank | :heading(_) => none
   }
 }
@@ -83,6 +96,7 @@ fn Line.runs(self, editor: Editor, present: Present) -> List<Run> {
     :heading(runs) => [mark] + runs
     :empty_section(_) => [mark, look.margin_word(""), Run { text: "(nothing)", style: look.muted }]
     :words(_, at, row) => [mark] + row_runs(editor, at, row, present)
+    :unchanged(_, stood) => [mark, look.unchanged_mark(stood)]
   }
 }
 

@@ -4,7 +4,7 @@ fn bobs_editor() -> Editor { Editor.new(draft_after(first_note(), "Bob")) }
 
 fn drawn(editor: Editor, size: (Int, Int)) -> Frame {
   var frame = Frame.new(size), viewport = Viewport {}
-  draw(edit frame, edit viewport, editor, hour(12))
+  draw(edit frame, edit viewport, editor, Standing.empty(), hour(12))
   frame
 }
 

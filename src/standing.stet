@@ -12,16 +12,16 @@ pub fn Occasion.operator(self) -> Text? {
   if @earliest == @duty.shift { @duty.operator } else { none }
 }
 
-// `starts` says where each wording's unbroken run of filed notes began.
-pub type Standing { starts: Map<Text, Occasion> }
+// `starts` says where each wording's unbroken run of filed notes, up to `last_shift`, began.
+pub type Standing { pub readonly last_shift: Int, starts: Map<Text, Occasion> }
 
-pub fn Standing.empty() -> Standing { Standing { starts: Map() } }
+pub fn Standing.empty() -> Standing { Standing { last_shift: 0, starts: Map() } }
 
 // Reads back from the last note as far as its oldest wording goes. Fails only if the last note
 // can't be read.
 pub fn Standing.read(store: Store) -> Standing {
-  var standing = Standing.empty()
-  last = store.read_last_note() else return standing
+  last = store.read_last_note() else return Standing.empty()
+  var standing = Standing { last_shift: last.shift, starts: Map() }
   var unbroken = wordings_in(last), first = Duty.of(last)
   for shift in reverse 1..last.shift {
     if unbroken.is_empty() { break }

@@ -121,9 +121,9 @@ fn editing(edit app: App, now: Moment) {
   title_with_clock(app, "Shift {draft.shift} · {draft.operator} · {status}", now)
 
   var viewport = app.viewport
-  ui.canvas((edit frame) => sheet.draw(edit frame, edit viewport, editor, now))
+  ui.canvas((edit frame) => sheet.draw(edit frame, edit viewport, editor, app.standing, now))
   ui.separator()
-  ui.column(height: :fixed(2), padding: (1, 0), () => provenance(app, editor, now))
+  ui.column(height: :fixed(3), padding: (1, 0), () => provenance(app, editor, now))
   legend()
   is_typing = editor.typing is not none
   app.viewport = viewport
@@ -152,7 +152,7 @@ fn apply(edit app: App, event: Event, now: Moment) -> Bool {
   true
 }
 
-// Says who answers for the selected paragraph's text, and since when.
+// Says who answers for the selected paragraph's text, who worded it, and since when.
 fn provenance(app: App, editor: Editor, now: Moment) {
   paragraph =
     editor.paragraph() else return ui.label("Press a to add a paragraph here.", style: look.muted)
@@ -163,13 +163,16 @@ fn provenance(app: App, editor: Editor, now: Moment) {
 
   present = Present { shift: editor.draft.shift, now }
   match look.stamps_by_age(paragraph.text, now)[..] {
-    [] => {}
+    [] => return
     [only] => stamp_label(app, "All of it", only, present)
     [oldest, .., newest] => {
       stamp_label(app, "Oldest part", oldest, present)
       stamp_label(app, "Newest part", newest, present)
     }
   }
+
+  start = app.standing.start_of(paragraph.text) else return ui.label("Worded in this shift")
+  ui.label(pages.worded_label(start, app.zone))
 }
 
 fn stamp_label(app: App, part: Str, stamp: Stamp, present: Present) {

@@ -7,6 +7,7 @@ import ./aged { AgedText }
 import ./helpers { draft_after, equipment, first_note, hour, marked, written }
 import ./note { Note }
 import ./store { Store }
+import ./draft { Draft }
 
 with Fs, Disk, FileInfo, FileControl = FakeDisk.new()
 
@@ -47,14 +48,19 @@ fn Desk.with_bob_on_duty() -> Desk {
   desk
 }
 
-// Bob starts twelve hours after Ann wrote this note, under the default limits. The inlet's reading
-// is selected.
-fn Desk.with_five_paragraphs() -> Desk {
+// Ann has just signed this note, under the default limits.
+fn Desk.after_five_paragraphs() -> Desk {
   io.make_folders("notes")
   var desk = Desk.start(hour(0))
   _ = desk.press("Ann\r\raGas detector GD-4 is inhibited{escape}")
   _ = desk.press("jaInlet at 64 bar\rTank 2 at 81%{escape}")
   _ = desk.press("jaPump A is running\rValve 7 is locked shut{escape}sY")
+  desk
+}
+
+// Bob starts twelve hours after that. The inlet's reading is selected.
+fn Desk.with_five_paragraphs() -> Desk {
+  var desk = Desk.after_five_paragraphs()
   desk.now = hour(12)
   expect desk.press("Bob\r\r").contains("Shift 2 · Bob · 2 to confirm")
   desk
@@ -686,6 +692,124 @@ test "a note that's damaged while the program runs is named, and isn't shown" {
   expect desk.press("h").contains("shift-000001.json can't be read")
   refused = desk.press("{escape}oCy\r")
   expect refused.contains("Can't read the last note") and refused.contains("Who is coming on duty?")
+}
+
+// Shifts 2 to 43 have each confirmed all five paragraphs, and it's an hour after the last.
+fn Desk.three_weeks_on() -> Desk {
+  var store = Desk.after_five_paragraphs().app.store
+  for turn in 1..=42 {
+    name = ["Ann", "Bob", "Cy", "Di"][turn % 4]
+    var draft = Draft.begin(store.read_last_note(), name, store.sections())
+    now = hour(12 * turn)
+    for at in 0..5 { draft.confirm(at, now) }
+    expect store.file(draft.to_note(now).signed() else panic("it's all confirmed")) is none
+  }
+
+  Desk.start(hour(12 * 42 + 1))
+}
+
+const five_unchanged = """
+   Safety  limit 24 hours
+        1h Gas detector GD-4 is inhibited
+     └ unchanged 21d
+
+   Readings  limit 4 hours
+        1h Inlet at 64 bar
+     └ unchanged 21d
+        1h Tank 2 at 81%
+     └ unchanged 21d
+
+   Equipment  limit 3 days
+        1h Pump A is running
+     └ unchanged 21d
+        1h Valve 7 is locked shut
+     └ unchanged 21d
+  """
+
+const worded_by_ann = "Worded by Ann in shift 1, Mon 4 Jan 2027 06:00"
+
+test "the draft marks what has only been confirmed for three weeks, and says who worded it" {
+  var desk = Desk.three_weeks_on()
+  if each(false, true) { io.remove("notes/shift-000020.json") }
+  shown = desk.press("Di\r\r")
+  expect shown.replace("▌", " ").contains(five_unchanged) and shown.contains(worded_by_ann)
+  expect desk.press("c").count("unchanged 21d") == 5
+  desk.now = hour(24 * 22)
+  expect desk.press("").count("unchanged 22d") == 5
+}
+
+// These retype the inlet's reading, move the tank's, put a space after the pump's paragraph, and
+// replace the valve's with a copy.
+const same_words = "jrInlet at 64 bar\x1bjJje \x1bjyx\rp"
+
+test "retyping, moving, spacing and copying a paragraph all leave it marked" {
+  var desk = Desk.three_weeks_on()
+  desk.session.resize((80, 30))
+  shown = desk.press("Di\r\r{same_words}")
+  expect shown.count("unchanged 21d") == 5
+  expect shown.contains("closed Valve 7 is locked shut\n▌     1h Valve 7 is locked shut\n")
+  expect desk.press("sYAnn\r\r").count("unchanged 21d") == 5
+}
+
+// Changes the second digit of the inlet's reading, which has to be selected.
+fn set_inlet(digit: Int) -> Text { "e{"\x1b[D".repeat(4)}\x7f{digit}" }
+
+test "the mark goes as soon as the words change, and comes back with them" {
+  var desk = Desk.three_weeks_on()
+  changed = desk.press("Di\r\rj{set_inlet(6)}")
+  expect changed.contains("1h Inlet at 66 bar\n      1h Tank") and changed.count("unchanged") == 4
+  expect changed.contains("Newest part") and changed.contains("Worded in this shift")
+  restored = desk.press("{escape}{set_inlet(4)}")
+  expect restored.count("unchanged 21d") == 5 and restored.contains(worded_by_ann)
+}
+
+// Bob puts in a "not", Cy takes it out, and Di is on duty.
+fn Desk.after_not_came_and_went() -> Desk {
+  var desk = Desk.after_five_paragraphs()
+  desk.now += 20m
+  _ = desk.press("Bob\r\re\x1b[1;5Dnot {escape}sY")
+  desk.now += 20m
+  _ = desk.press("Cy\r\re\x1b[1;5D\x17{escape}sYDi\r\r")
+  desk
+}
+
+test "someone who only deletes a word is named for the wording" {
+  var desk = Desk.after_not_came_and_went()
+  expect desk.screen().contains("""
+     All of it: written by Ann in shift 1, Mon 4 Jan 2027 06:00
+     Worded by Cy in shift 3, Mon 4 Jan 2027 06:40
+    """)
+}
+
+// Bob closes the pump's paragraph, Cy writes it again and leaves, and Di takes over and selects it.
+fn Desk.after_pump_came_back() -> Desk {
+  var desk = Desk.after_five_paragraphs()
+  _ = desk.press("Bob\r\rjjjx\rsYCy\r\rjjjaPump A is running{escape}oDi\r")
+  desk.now = hour(1)
+  _ = desk.press("Tjjjj")
+  desk
+}
+
+test "a note that lacks a wording ends its run, and an unsigned one can start another" {
+  var desk = Desk.after_pump_came_back()
+  expect desk.screen().contains("Worded by Cy in shift 3, Mon 4 Jan 2027 07:00")
+}
+
+// Bob changes the inlet's reading, Cy confirms it, Bob's note is lost, and Di selects the reading.
+fn Desk.after_lost_change() -> Desk {
+  var desk = Desk.after_five_paragraphs()
+  _ = desk.press("Bob\r\rj{set_inlet(6)}{escape}sYCy\r\rjcsY")
+  io.remove("notes/shift-000002.json")
+  _ = desk.press("Di\r\rj")
+  desk
+}
+
+test "nobody is named for a wording that may have come from a lost note" {
+  var desk = Desk.after_lost_change()
+  expect desk.screen().contains("Worded in shift 2 or 3, no later than Mon 4 Jan 2027 06:00")
+  expect desk.press("j").contains(worded_by_ann)
+  io.save("notes/shift-000001.json", "")
+  expect desk.press("oDi\r\r").contains("Worded in one of shifts 1 to 3, no later than")
 }
 
 // Each of these is sent whatever is on the screen, so its letters may be commands or text.
