@@ -17,7 +17,7 @@ pub type Screen =
   | briefing(name: Text, Page, ages_at: Moment)
   | editing
   | closing
-  | review(Page)
+  | review(Page, ages_at: Moment)
   | history(Shift, Page, back: Screen)
 
 // `editor` has the draft of the shift that's under way, if there is one, and `saved` is what the
@@ -57,9 +57,13 @@ pub fn App.sign_in(edit self, now: Moment) {
 }
 
 // A page has its ages built in, so one that's left on the screen is made again each minute.
-pub fn App.age_briefing(edit self, now: Moment) {
-  if @screen is :briefing(name, _, ages_at) and ages_at.round_down(1m) != now.round_down(1m) {
-    @show_briefing(name, now)
+pub fn App.age_page(edit self, now: Moment) {
+  minute = now.round_down(1m)
+  match @screen {
+    :briefing(name, _, ages_at) if ages_at.round_down(1m) != minute => @show_briefing(name, now)
+    :review(_, ages_at) if ages_at.round_down(1m) != minute =>
+      @show_review(@working().draft.to_note(now))
+    else => {}
   }
 }
 
@@ -70,7 +74,7 @@ fn App.show_briefing(edit self, name: Str, now: Moment) {
   }
 
   present = Present { shift: (briefing.latest?.shift else 0) + 1, now }
-  @show(:briefing(name, pages.handover(briefing, present, @zone), now))
+  @show(:briefing(name, pages.handover(briefing, @standing, present, @zone), now))
 }
 
 // Returns the note of the shift that's under way, if that isn't this operator's.
@@ -125,7 +129,11 @@ fn App.signed_note(edit self, now: Moment) -> Note? {
 
 pub fn App.review(edit self, now: Moment) {
   note = @signed_note(now) else return
-  @show(:review(pages.review(@working().draft, note)))
+  @show_review(note)
+}
+
+fn App.show_review(edit self, note: Note) {
+  @show(:review(pages.review(@working().draft, note, @standing), note.ended))
 }
 
 // The ages are checked again, since a limit may have passed during the review.

@@ -30,10 +30,7 @@ pub fn statements_in(note: Note) -> List<Statement> {
     any paragraph in note.paragraphs { statement == Statement.of(paragraph) }
   }
 
-  statements(note.paragraphs).sorted_by(
-    statement => note.sections.find(statement.section)
-      else panic("a note lists its paragraphs' sections")
-  )
+  statements(note.paragraphs).sorted_by(statement => note.position_of(statement.section))
 }
 
 pub fn Change.statement(self) -> read Statement {

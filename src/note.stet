@@ -67,6 +67,10 @@ pub fn Note.unsigned(
   Note { shift, operator, ended, is_signed: false, sections, paragraphs, removed }
 }
 
+pub fn Note.position_of(self, section: Section) -> Int {
+  @sections.find(section) else panic("a note lists its paragraphs' sections")
+}
+
 // Returns none if anything has to be confirmed first.
 pub fn Note.signed(self) -> Note? {
   // Only overdue text stops a signature, and signing changes nothing else.

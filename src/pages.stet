@@ -7,7 +7,7 @@ import ./changes { Change, Statement }
 import ./draft { Draft }
 import ./look { Present }
 import ./note { Handling, Id, Note, Paragraph }
-import ./standing { Occasion }
+import ./standing { Occasion, Standing }
 import ./store { Duty }
 
 pub data Block { margin: Run? = none, body: List<Run> }
@@ -15,19 +15,46 @@ pub data Block { margin: Run? = none, body: List<Run> }
 pub type Page = Frozen<List<Block>>
 
 // What an operator sees before signing.
-pub fn review(draft: Draft, note: Note) -> Page {
+pub fn review(draft: Draft, note: Note, standing: Standing) -> Page {
   claim every change in changes.since(changes.statements(draft.carried), note) {
     has_all(result.value, change_blocks(change))
   }
 
   found = changes.since(changes.statements(draft.carried), note)
   intro = if found.is_empty() { "You've changed nothing." } else { "The next reader will be told:" }
-  Frozen.of([line(intro), line("")] + found.flat_map(change => change_blocks(change)))
+  listed = found.flat_map(change => change_blocks(change))
+  Frozen.of([line(intro)] + after_gap(listed) + after_gap(unchanged_list(note, standing)))
 }
+
+fn after_gap(blocks: [Block]) -> List<Block> {
+  if blocks.is_empty() { [] } else { [line("")] + blocks }
+}
+
+// The longest comes first, and ties are in the note's order.
+fn unchanged_list(note: Note, standing: Standing) -> List<Block> {
+  var found = List<(Statement, Duration)>()
+  for paragraph in note.paragraphs {
+    stood = standing.unchanged_for(paragraph.text, note.ended) else continue
+    found.push((Statement.of(paragraph), stood))
+  }
+
+  found.sort_by(((statement, stood)) => (-stood, note.position_of(statement.section)))
+  unchanged_count(found.size) + found.flat_map(((statement, stood)) => {
+    body = [section_run(statement), Run { text: statement.words }]
+    [Block { margin: look.margin_word(""), body }, unchanged_block(stood)]
+  })
+}
+
+fn unchanged_count(count: Int) -> List<Block> {
+  if count == 0 { return [] }
+  [line("{count.with_noun("paragraph", "paragraphs")} unchanged for over a week.")]
+}
+
+fn unchanged_block(stood: Duration) -> Block { Block { body: [look.unchanged_mark(stood)] } }
 
 // What an incoming operator reads: a summary, what has been removed, the note with its changes
 // marked, and then what each shift did.
-pub fn handover(briefing: Briefing, present: Present, zone: Zone) -> Page {
+pub fn handover(briefing: Briefing, standing: Standing, present: Present, zone: Zone) -> Page {
   // What any missed shift removed is there in its own words, with the reason and who did it.
   claim tells_removals(result.value, briefing)
 
@@ -49,8 +76,11 @@ pub fn handover(briefing: Briefing, present: Present, zone: Zone) -> Page {
   latest =
     briefing.latest else return Frozen.of([line("There are no notes yet. Yours is the first.")])
   net = changes.between(briefing.known, changes.statements_in(latest), [])
-  body = marked_note(latest, net, altered_ids(briefing), present)
-  Frozen.of(summary(briefing, zone) + removals(briefing) + body + shift_by_shift(briefing, zone))
+  body = marked_note(latest, net, altered_ids(briefing), standing, present)
+  unchanged =
+    latest.paragraphs.count(each => standing.unchanged_for(each.text, present.now) is not none)
+  top = summary(briefing, zone) + unchanged_count(unchanged)
+  Frozen.of(top + removals(briefing) + body + shift_by_shift(briefing, zone))
 }
 
 // A note with the ages that it had when it was filed.
@@ -238,17 +268,24 @@ fn altered_ids(briefing: Briefing) -> Set<Id> {
 
 // `net` compares the note with the one that the reader knew, and `touched` has every paragraph
 // whose words or section any shift changed on the way.
-fn marked_note(note: Note, net: [Change], touched: Set<Id>, present: Present) -> List<Block> {
+fn marked_note(
+  note: Note,
+  net: [Change],
+  touched: Set<Id>,
+  standing: Standing,
+  present: Present,
+) -> List<Block> {
   claim shows_ages(result, note, present)
   claim shows_marks(result, note, net, present)
 
-  by_section(note, paragraph => marked_blocks(paragraph, net, touched, present))
+  by_section(note, paragraph => marked_blocks(paragraph, net, touched, standing, present))
 }
 
 fn marked_blocks(
   paragraph: Paragraph,
   net: [Change],
   touched: Set<Id>,
+  standing: Standing,
   present: Present,
 ) -> List<Block> {
   claim result.size > 0 and is_aged(result[0], paragraph, present)
@@ -256,7 +293,12 @@ fn marked_blocks(
 
   found = net.filter(change => change.statement().id == paragraph.id)
   var block = aged_block(paragraph, present)
-  if found.is_empty() and not touched.has(paragraph.id) { return [block] }
+  var below = List<Block>()
+  if standing.unchanged_for(paragraph.text, present.now) is some(stood) {
+    below.push(unchanged_block(stood))
+  }
+
+  if found.is_empty() and not touched.has(paragraph.id) { return [block] + below }
   tag = if found.is_empty() {
     "changed back"
   } else {
@@ -264,7 +306,7 @@ fn marked_blocks(
   }
 
   block.body = [Run { text: tag.upper_ascii(), style: look.added }, Run { text: " " }] + block.body
-  [block] + found.flat_map(change => detail_blocks(change))
+  [block] + below + found.flat_map(change => detail_blocks(change))
 }
 
 fn aged_block(paragraph: Paragraph, present: Present) -> Block {
@@ -345,9 +387,13 @@ fn change_blocks(change: Change) -> List<Block> {
   }
 
   tag_style = if change is :removed(_, _, _) { look.warning } else { look.accent }
-  section = Run { text: "{statement.section.name}: ", style: look.muted }
+  section = section_run(statement)
   [Block { margin: look.margin_word(tag_of(change), tag_style), body: [section] + words }]
     + detail_blocks(change)
+}
+
+fn section_run(statement: Statement) -> Run {
+  Run { text: "{statement.section.name}: ", style: look.muted }
 }
 
 // What goes under a changed paragraph, to say how it was before or why it went.

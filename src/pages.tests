@@ -201,7 +201,8 @@ fn check_briefings(turns: [Turn], is_last_filed: Bool) {
   for name in Name.all {
     since = sound.last_where(record => record.turn.name == name)?.shift else (last_signed - 1)
     briefing = Briefing.for_operator(name.name.upper_ascii(), store, unfinished)
-    lines = handover(briefing, present, Zone.new_utc()).map(block => block.plain())
+    lines =
+      handover(briefing, Standing.read(store), present, Zone.new_utc()).map(block => block.plain())
     summary_size = lines.find("") else lines.size
     readable = records.filter(record => not lost.has(record.shift))
     expect lines[summary_size..] == expected_lines(readable, since, filed.size)
@@ -268,6 +269,11 @@ test "shifts that only reorder and close paragraphs change none back" (shuffles:
   }
 
   present = Present { shift: store.last_shift + 1, now: hour(13) }
-  page = handover(Briefing.for_operator("ann", store, none), present, Zone.new_utc())
+  page = handover(
+    Briefing.for_operator("ann", store, none),
+    Standing.read(store),
+    present,
+    Zone.new_utc(),
+  )
   expect page.all(block => not block.plain().lower_ascii().contains("changed back"))
 }

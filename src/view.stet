@@ -51,7 +51,7 @@ pub fn show(edit app: App, now: Moment) {
   // This also redraws the screen, so that text ages while nobody touches it.
   if ui.every("save", save_interval) {
     app.save_draft()
-    app.age_briefing(now)
+    app.age_page(now)
   }
 
   ui.column(height: :fill, style: look.paper, () => {
@@ -59,7 +59,7 @@ pub fn show(edit app: App, now: Moment) {
       :sign_in => sign_in(edit app, now)
       :briefing(name, page, _) => briefing(edit app, name, page, now)
       :editing | :closing => editing(edit app, now)
-      :review(page) => review(edit app, page, now)
+      :review(page, _) => review(edit app, page, now)
       :history(shift, page, back) => history(edit app, shift, page, back)
     }
   })
