@@ -1,0 +1,94 @@
+// What has become of one paragraph: each wording that it has had, and who confirmed or moved it.
+import ./aged { AgedText, Shift }
+import ./draft { Draft }
+import ./note { Id, Note, Paragraph }
+import ./standing { Occasion }
+import ./store { Duty, Store }
+
+// A change of section. With `is_copy`, it was added there in the words of a paragraph elsewhere.
+pub data Transfer { from: Text, to: Text, is_copy: Bool, occasion: Occasion }
+
+// One wording, and what happened while the paragraph had it. The lists are oldest first. `lost` has
+// the shifts whose notes can't be read, including any that may have given it this wording.
+pub data Version {
+  wording: Text,
+  given: Occasion,
+  confirmations: List<Duty> = [],
+  transfers: List<Transfer> = [],
+  lost: List<Shift> = [],
+}
+
+// How one shift left the paragraph. `occasion` is of any change from the sighting before.
+data Sighting { occasion: Occasion, id: Id, section: Text, wording: Text, is_checked: Bool }
+
+fn Sighting.of(paragraph: Paragraph, take duty: Duty) -> Sighting {
+  Sighting {
+    id: paragraph.id,
+    section: paragraph.section.name,
+    wording: paragraph.text.wording(),
+    is_checked: is_checked_in(duty.shift, paragraph.text),
+    occasion: Occasion { earliest: 1, duty },
+  }
+}
+
+// Whether that shift confirmed or typed all of the text.
+fn is_checked_in(shift: Shift, text: AgedText) -> Bool {
+  text.glyphs.all(
+    glyph => glyph.char == ' ' or (glyph.stamp.shift == shift and glyph.stamp.origin is not :pasted)
+  )
+}
+
+// Returns the past of one of the draft's paragraphs, oldest first. The draft is the latest shift,
+// as if it were filed now.
+pub fn versions_of(paragraph: Paragraph, draft: Draft, store: Store, now: Moment) -> List<Version> {
+  var versions = List<Version>()
+  sightings = trace_back(paragraph, draft, store, now).reversed()
+  for at, sighting in sightings {
+    occasion = sighting.occasion
+    is_kept = at > 0 and sightings[at - 1].wording == sighting.wording
+    if not is_kept {
+      versions.push(Version { wording: sighting.wording, given: occasion })
+    }
+
+    edit version = versions[versions.size - 1]
+    for shift in occasion.earliest..occasion.duty.shift { version.lost.push(shift) }
+    if is_kept and sighting.is_checked { version.confirmations.push(occasion.duty) }
+    if sightings.get(at - 1) is some(was) and was.section != sighting.section {
+      is_copy = was.id != sighting.id
+      version.transfers.push(Transfer {
+        from: was.section,
+        to: sighting.section,
+        is_copy,
+        occasion,
+      })
+    }
+  }
+
+  // A restart can leave a paragraph of the draft with no words.
+  versions.retain(version => not version.wording.is_empty())
+  versions
+}
+
+// Follows the paragraph back through the notes that can be read, until one has no trace of it.
+fn trace_back(paragraph: Paragraph, draft: Draft, store: Store, now: Moment) -> List<Sighting> {
+  var later = List<Sighting>(), oldest = Sighting.of(paragraph, Duty.of(draft.to_note(now)))
+  if not draft.keeps(paragraph) { oldest.is_checked = false }
+  for shift in reverse 1..draft.shift {
+    note = store.read_note(shift) catch _ { continue }
+    oldest.occasion.earliest = shift + 1
+    was = forerunner(oldest, note) else break
+    later.push(replace(edit oldest, Sighting.of(was, Duty.of(note))))
+  }
+
+  later.push(oldest)
+  later
+}
+
+// Returns the same paragraph in an earlier note, or if it was added since, the first in its
+// wording.
+fn forerunner(sighting: Sighting, note: Note) -> Paragraph? {
+  note.paragraphs.first_where(was => was.id == sighting.id)
+    else note.paragraphs
+      .filter(was => was.text.wording() == sighting.wording)
+      .min_by(was => note.position_of(was.section))
+}

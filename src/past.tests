@@ -1,0 +1,66 @@
+import system { FakeDisk }
+import ./shifts { Entry, Record, Turn, Turns, work_through }
+
+with Fs, Disk, FileInfo, FileControl = FakeDisk.new()
+
+// This model goes forward, and hands each paragraph's whole past on from note to note.
+fn expected_pasts(records: [Record]) -> Map<Int, List<Version>> {
+  var pasts = Map<Int, List<Version>>(), before = List<Entry>(), earliest = 1
+  for record in records {
+    occasion = Occasion { earliest, duty: record.duty }
+    var next = Map<Int, List<Version>>()
+    for entry in record.entries {
+      wording = entry.phrase.wording
+      source = before.first_where(was => was.key == entry.key)
+        else before.first_where(was => was.phrase.wording == wording)
+      var past: List<Version> = if source is some(was) { pasts[was.key] } else { [] }
+      if source?.phrase.wording != some(wording) {
+        past.push(Version { wording, given: occasion })
+      } else if entry.is_checked and not entry.is_closed {
+        past[past.size - 1].confirmations.push(record.duty)
+      }
+
+      if source is some(was) and was.area != entry.area {
+        past[past.size - 1].transfers.push(Transfer {
+          from: was.area.name,
+          to: entry.area.name,
+          is_copy: was.key != entry.key,
+          occasion,
+        })
+      }
+
+      for shift in earliest..record.duty.shift { past[past.size - 1].lost.push(shift) }
+      next[entry.key] = past
+    }
+
+    pasts = next
+    before = record.entries.sorted_by(entry => Int(entry.area))
+    earliest = record.duty.shift + 1
+  }
+
+  pasts
+}
+
+fn check_pasts(turns: Turns) {
+  worked = work_through(turns)
+  expected = expected_pasts(worked.readable + [worked.current])
+  for at, paragraph in worked.draft.paragraphs {
+    expect versions_of(paragraph, worked.draft, worked.store, worked.current.duty.ended)
+      == expected[worked.current.entries[at].key]
+  }
+}
+
+test "each paragraph's past is what the shifts did to it" (turns: Turns) { check_pasts(turns) }
+
+test "of several in its wording, an added paragraph takes on the past of the one that's shown first" {
+  turns: Turns = [
+    Turn { name: :ann, edits: [:add(:pumps, :open), :add(:tanks, :shut)] },
+    Turn { name: :bob, edits: [:retype(1, :spaced)] },
+    Turn { name: :cy, edits: [:add(:pumps, :open)] },
+  ]
+
+  worked = work_through(turns)
+  found = versions_of(worked.draft.paragraphs[2], worked.draft, worked.store, Moment.epoch())
+  expect found.map(version => version.wording) == ["is shut", "is open"]
+  expect found[1].given.operator() == "bob"
+}
