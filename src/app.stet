@@ -8,6 +8,7 @@ import ./look { Present }
 import ./note { Note }
 import ./operator
 import ./pages { Page }
+import ./past
 import ./sheet { Viewport }
 import ./standing { Standing }
 import ./store { Store }
@@ -18,6 +19,7 @@ pub type Screen =
   | editing
   | closing
   | review(Page, ages_at: Moment)
+  | past(Page)
   | history(Shift, Page, back: Screen)
 
 // `editor` has the draft of the shift that's under way, if there is one, and `saved` is what the
@@ -164,6 +166,14 @@ pub fn App.show_history(edit self, shift: Int, take back: Screen) {
   if not 1 <= shift <= @store.last_shift { return }
   page = pages.filed(@store.read_note(shift), @zone) catch e { pages.unreadable("{e}") }
   @show(:history(shift, page, back))
+}
+
+// Does nothing in an empty section.
+pub fn App.show_past(edit self, now: Moment) {
+  editor = @working()
+  paragraph = editor.paragraph() else return
+  versions = past.versions_of(paragraph, editor.draft, @store, now)
+  @show(:past(pages.paragraph_past(versions, editor.draft.shift, @zone)))
 }
 
 // Work goes on after a failure, which stays on the screen until a later call succeeds.

@@ -6,7 +6,7 @@ import ./typing { Motion }
 const page_steps = 10
 
 // These include the letters that the view handles, since they lead to another screen.
-const command_letters = "jkceraJKypuxshoq"
+const command_letters = "jkceraJKypuxswhoq"
 
 // Returns false for a key that means nothing here.
 pub fn apply(edit editor: Editor, event: Event, columns: Int, now: Moment) -> Bool {

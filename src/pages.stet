@@ -2,11 +2,14 @@
 import diff
 import zone { Zone }
 import extra/tui { Run, Style }
+import ./aged { Shift }
 import ./briefing { Briefing, Step }
 import ./changes { Change, Statement }
 import ./draft { Draft }
 import ./look { Present }
 import ./note { Handling, Id, Note, Paragraph }
+import ./operator
+import ./past { Transfer, Version }
 import ./standing { Occasion, Standing }
 import ./store { Duty }
 
@@ -105,6 +108,25 @@ pub fn filed(note: Note, zone: Zone) -> Page {
   }
 
   Frozen.of([title] + under_removed(removed) + body)
+}
+
+// Each wording that a paragraph has had, newest first. `on_duty` is the shift that's still a draft.
+pub fn paragraph_past(versions: [Version], on_duty: Shift, zone: Zone) -> Page {
+  if versions.is_empty() { return Frozen.of([line("It has no words yet.")]) }
+  var blocks = List<Block>()
+  for at, version in reverse versions {
+    blocks.append(wording_blocks(version.wording, versions.get(at - 1)?.wording))
+    blocks.push(aside("", given_label(version.given, on_duty, zone)))
+    blocks.append(confirmation_blocks(version.confirmations))
+    for transfer in reverse version.transfers { blocks.push(aside("", transfer_label(transfer))) }
+    for shift in reverse version.lost {
+      blocks.push(line("Shift {shift}'s note can't be read.", look.warning))
+    }
+
+    if at > 0 { blocks.push(line("")) }
+  }
+
+  Frozen.of(blocks)
 }
 
 pub fn unreadable(cause: Str) -> Page { Frozen.of([line(cause, look.warning)]) }
@@ -341,6 +363,48 @@ pub fn duty_label(duty: Duty, zone: Zone) -> Text {
   "Shift {duty.shift} · {duty.operator} · {ending} {look.when(duty.ended, zone)}"
 }
 
+fn wording_blocks(wording: Str, before: Str?) -> List<Block> {
+  margin = look.margin_word("wording", look.accent)
+  was = before else return [Block { margin, body: [Run { text: wording }] }]
+  [
+    Block { margin, body: differing_words(was, wording, :added) },
+    Block { margin: look.margin_word("was"), body: differing_words(was, wording, :removed) },
+  ]
+}
+
+fn confirmation_blocks(confirmations: [Duty]) -> List<Block> {
+  last = confirmations.last() else return []
+  counts = operator.tally(confirmations.map(duty => duty.operator))
+    .map(((name, count)) => "{name} {count.with_commas()}")
+  [
+    aside(
+      "",
+      "Confirmed in {confirmations.size.with_noun("shift", "shifts")}: {counts.join(", ")}",
+    ),
+    aside("", "Last confirmed by {last.operator} in shift {last.shift}"),
+  ]
+}
+
+fn transfer_label(transfer: Transfer) -> Text {
+  verb = if transfer.is_copy { "Copied" } else { "Moved" }
+  "{verb} from {transfer.from} to {transfer.to} {occasion_label(transfer.occasion)}"
+}
+
+fn given_label(given: Occasion, on_duty: Shift, zone: Zone) -> Text {
+  duty = given.duty
+  if duty.shift == on_duty {
+    return "Worded {occasion_label(given)}, still a draft, not signed"
+  }
+
+  label = worded_label(given, zone)
+  if duty.is_signed { return label }
+  if given.operator() is none {
+    "{label}, shift {duty.shift} not signed"
+  } else {
+    "{label}, not signed"
+  }
+}
+
 pub fn worded_label(occasion: Occasion, zone: Zone) -> Text {
   bound = if occasion.operator() is none { "no later than " } else { "" }
   "Worded {occasion_label(occasion)}, {bound}{look.when(occasion.duty.ended, zone)}"
@@ -382,7 +446,7 @@ fn change_blocks(change: Change) -> List<Block> {
 
   statement = change.statement()
   words: List<Run> = match change {
-    :altered(was, now) => differing_words(was, now, :added)
+    :altered(was, now) => differing_words(was.words, now.words, :added)
     else => [Run { text: statement.words }]
   }
 
@@ -406,7 +470,7 @@ fn detail_blocks(change: Change) -> List<Block> {
     :altered(was, now) => {
       var blocks = List<Block>()
       if was.words != now.words {
-        body = differing_words(was, now, :removed)
+        body = differing_words(was.words, now.words, :removed)
         blocks.push(Block { margin: look.margin_word("was"), body })
       }
 
@@ -429,14 +493,14 @@ fn handling_blocks(handling: Handling) -> List<Block> {
 
 // Returns the later text if `side` is :added, or the earlier if it's :removed, and highlights the
 // words that only that one has.
-fn differing_words(was: Statement, now: Statement, side: diff.ChangeKind) -> List<Run> {
+fn differing_words(was: Str, now: Str, side: diff.ChangeKind) -> List<Run> {
   (same, different) = if side is :added {
     (Style {}, look.added)
   } else {
     (look.muted, look.dropped)
   }
 
-  diff.words(was.words, now.words)
+  diff.words(was, now)
     .filter(segment => segment.kind is :same or segment.kind == side)
     .map(segment => Run {
       text: segment.text,

@@ -24,6 +24,7 @@ const note_keys: List<(Str, Str)> = [
   ("y/p", "copy/paste"),
   ("u", "undo"),
   ("s", "sign"),
+  ("w", "past"),
   ("h", "history"),
   ("o", "other operator"),
   ("q", "quit"),
@@ -60,6 +61,7 @@ pub fn show(edit app: App, now: Moment) {
       :briefing(name, page, _) => briefing(edit app, name, page, now)
       :editing | :closing => editing(edit app, now)
       :review(page, _) => review(edit app, page, now)
+      :past(page) => past(edit app, page, now)
       :history(shift, page, back) => history(edit app, shift, page, back)
     }
   })
@@ -143,6 +145,7 @@ fn apply(edit app: App, event: Event, now: Moment) -> Bool {
   match event {
     :key(:char('x'), :plain) if is_command => app.close_or_reopen()
     :key(:char('s'), :plain) if is_command => app.review(now)
+    :key(:char('w'), :plain) if is_command => app.show_past(now)
     :key(:char('h'), :plain) if is_command => app.show_history(app.store.last_shift, app.screen)
     :key(:char('o'), :plain) if is_command => app.show(:sign_in)
     :key(:char('q'), :plain) if is_command => ui.quit()
@@ -212,6 +215,13 @@ fn review(edit app: App, page: Page, now: Moment) {
 
   // It's a capital so that a word typed by mistake, such as "system", can't sign the note.
   if ui.is_pressed(:char('Y')) { app.sign(now) }
+  if ui.is_pressed(:escape) { app.show(:editing) }
+}
+
+fn past(edit app: App, page: Page, now: Moment) {
+  title_with_clock(app, "This paragraph's past · newest first", now)
+  scrolling("past", page)
+  footer(app, [("↑↓", "scroll"), ("Esc", "back")])
   if ui.is_pressed(:escape) { app.show(:editing) }
 }
 

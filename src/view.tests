@@ -890,6 +890,187 @@ test "the review lists what's unchanged after the changes, longest first" {
     """
 }
 
+// Presses the keys and then w, and returns the past that's shown before going back to the draft.
+fn Desk.past_after(edit self, keys: Str) -> Text {
+  lines = @press("{keys}w").lines().map(line => copy line)
+  expect lines[0].contains("This paragraph's past") and @press(escape).contains("w past")
+  lines[1..lines.size - 2].join("\n").trim_end()
+}
+
+test "a past counts the shifts that confirmed a wording, up to the draft as it stands" {
+  var desk = Desk.three_weeks_on()
+  first = desk.past_after("Di\r\r")
+  expect first == """
+     wording Gas detector GD-4 is inhibited
+             Worded by Ann in shift 1, Mon 4 Jan 2027 06:00
+             Confirmed in 42 shifts: Bob 11, Cy 11, Ann 10, Di 10
+             Last confirmed by Cy in shift 43
+    """
+  confirmed = desk.past_after("c")
+  expect confirmed.contains("Confirmed in 43 shifts: Bob 11, Cy 11, Di 11, Ann 10")
+  expect confirmed.ends_with("Last confirmed by Di in shift 44") and desk.past_after("u") == first
+}
+
+test "a copy takes on a past, retyping confirms, and a move is listed" {
+  var desk = Desk.three_weeks_on()
+  inlet = desk.past_after("Di\r\r{same_words}sYAnn\r\rj")
+  expect inlet.starts_with(" wording Inlet at 64 bar") and inlet.contains("Confirmed in 43 shifts")
+  expect desk.past_after("j").ends_with("Moved from Readings to Equipment by Di in shift 44")
+  for words in ["Pump A is running", "Valve 7 is locked shut"] {
+    expect desk.past_after("j") == """
+       wording {words}
+               Worded by Ann in shift 1, Mon 4 Jan 2027 06:00
+               Confirmed in 42 shifts: Bob 11, Cy 11, Ann 10, Di 10
+               Last confirmed by Cy in shift 43
+      """
+  }
+
+  expect desk.past_after("yjp")
+    .ends_with("Copied from Equipment to Work in progress by Ann in shift 45")
+}
+
+test "only how the draft stands counts in a past" {
+  var desk = Desk.three_weeks_on()
+  anns = desk.past_after("Di\r\rj")
+  expect desk.past_after("{set_inlet(6)}{escape}") == """
+     wording Inlet at 66 bar
+         was Inlet at 64 bar
+             Worded by Di in shift 44, still a draft, not signed
+
+    {anns}
+    """
+  expect desk.past_after("{set_inlet(4)}{escape}") == anns and anns.contains("in 42 shifts")
+}
+
+test "words of unknown age confirm nothing, and nor does a paragraph that's then closed" {
+  var desk = Desk.three_weeks_on()
+  before = desk.past_after("Di\r\rj")
+  pieces = "r\x1b[200~Inlet at\x1b[201~\x1b[200~ 64 bar\x1b[201~{escape}"
+  expect desk.past_after(each(pieces[..], "cx\r")) == before
+}
+
+test "a past shows who put a word in and who took it out" {
+  var desk = Desk.after_not_came_and_went()
+  expect desk.past_after("") == """
+     wording Gas detector GD-4 is inhibited
+         was Gas detector GD-4 is not inhibited
+             Worded by Cy in shift 3, Mon 4 Jan 2027 06:40
+
+     wording Gas detector GD-4 is not inhibited
+         was Gas detector GD-4 is inhibited
+             Worded by Bob in shift 2, Mon 4 Jan 2027 06:20
+
+     wording Gas detector GD-4 is inhibited
+             Worded by Ann in shift 1, Mon 4 Jan 2027 06:00
+    """
+
+  _ = desk.press("w")
+  var highlighted = List<Text>()
+  for row, runs in desk.frame().runs() {
+    for run in runs {
+      if run.style == look.added { highlighted.push("{row} +{run.text}") }
+      if run.style == look.dropped { highlighted.push("{row} -{run.text}") }
+    }
+  }
+
+  expect highlighted == ["2 -not ", "5 +not "]
+}
+
+test "a paragraph that's written again after it was removed has a past of its own" {
+  var desk = Desk.after_pump_came_back()
+  expect desk.past_after("") == """
+     wording Pump A is running
+             Worded by Cy in shift 3, Mon 4 Jan 2027 07:00, not signed
+    """
+}
+
+test "w is a letter while typing, and does nothing in an empty section" {
+  var desk = Desk.after_pump_came_back()
+  expect desk.press("e westward{escape}").contains("Pump A is running westward")
+  general = desk.press("\x1b[F")
+  expect desk.press("w") == general
+}
+
+test "a past goes on across a lost note, and names it" {
+  var desk = Desk.three_weeks_on()
+  io.remove("notes/shift-000020.json")
+  if each(false, true) { desk = Desk.start(desk.now) }
+  expect desk.past_after("Di\r\r") == """
+     wording Gas detector GD-4 is inhibited
+             Worded by Ann in shift 1, Mon 4 Jan 2027 06:00
+             Confirmed in 41 shifts: Bob 11, Cy 11, Ann 10, Di 9
+             Last confirmed by Cy in shift 43
+     Shift 20's note can't be read.
+    """
+}
+
+test "a past names nobody for a change that may have been made in a lost note" {
+  var desk = Desk.after_lost_change()
+  expect desk.past_after("") == """
+     wording Inlet at 66 bar
+         was Inlet at 64 bar
+             Worded in shift 2 or 3, no later than Mon 4 Jan 2027 06:00
+     Shift 2's note can't be read.
+
+     wording Inlet at 64 bar
+             Worded by Ann in shift 1, Mon 4 Jan 2027 06:00
+    """
+}
+
+test "nor does it name anyone for such a move, even if the next note is unsigned" {
+  var desk = Desk.after_five_paragraphs()
+  _ = desk.press("Bob\r\rsYCy\r\rjjJe full{escape}oDi\rT")
+  io.save("notes/shift-000002.json", "")
+  desk.session.resize((100, 24))
+  expect desk.past_after("jj").lines()[2..5] == [
+    "         Worded in shift 2 or 3, no later than Mon 4 Jan 2027 06:00, shift 3 not signed",
+    "         Moved from Readings to Equipment in shift 2 or 3",
+    " Shift 2's note can't be read.",
+  ]
+}
+
+test "a paragraph that a restart left empty has no wording of its own" {
+  var desk = Desk.with_five_paragraphs()
+  (typed, selecting, expected) = each(
+    ("r\x7f", "j", " wording Inlet at 64 bar\n         {worded_by_ann}"),
+    ("a", "jj", copy " It has no words yet."),
+  )
+
+  _ = desk.press(typed)
+  var restarted = Desk.start(hour(13))
+  expect not restarted.press("Bob\r\r\x1b[H{selecting}").contains("Worded")
+  expect restarted.past_after("") == expected
+}
+
+test "a long past scrolls, and opens at its top again" {
+  var desk = Desk.after_five_paragraphs()
+  for digit in 0..10 { _ = desk.press("Bob\r\rj{set_inlet(digit)}{escape}sY") }
+  top = desk.press("Cy\r\rjw")
+  expect not top.contains(worded_by_ann) and desk.press("\x1b[F").contains(worded_by_ann)
+  expect desk.press("{escape}w") == top
+}
+
+test "no key that's pressed while reading a past changes the draft or any file" (
+  edits: Edits,
+  pressed: Edits,
+) {
+  set_time_limit(120s)
+  var desk = Desk.with_bob_on_duty()
+  for keys in edits.map(move => move.keys) + [escape] { _ = desk.press(keys) }
+  if desk.app.screen is not :editing or desk.app.working().paragraph() is none { return }
+  (editor, writes) = (copy desk.app.working(), Fs.changes_tried)
+  _ = desk.press("w")
+  for move in pressed {
+    // These begin with Esc, which would leave the past.
+    if move is :escape | :close | :close_as_done | :sign | :hand_over | :take_over { continue }
+    expect desk.press(move.keys).contains("This paragraph's past")
+  }
+
+  _ = desk.press("xsYoqu{escape}")
+  expect desk.app.screen is :editing and desk.app.working() == editor
+  expect Fs.changes_tried == writes
+}
+
 // Each of these is sent whatever is on the screen, so its letters may be commands or text.
 table Move       | keys: Str                             | is_typed: Bool {
   up             | "\x1b[A"                              | false
@@ -919,6 +1100,7 @@ table Move       | keys: Str                             | is_typed: Bool {
   hand_over      | "\x1b\tc\tc\tc\tc\tc\tcsYBob\r\r"     | true
   take_over      | "\x1boCy\r\rT"                        | true
   history        | "h"                                   | true
+  past           | "w"                                   | true
 }
 
 fn check_note(note: Note, before: Note) {
