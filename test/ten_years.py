@@ -2,6 +2,7 @@
 """Runs the built program, $PROGRAM, on ten years of notes at three shifts a day.
 
 The operator who signs in was last on duty in the very first shift, so the briefing covers them all.
+One paragraph has been confirmed in every shift, and each reading has had a wording in every shift.
 """
 import datetime
 import fcntl
@@ -42,14 +43,16 @@ def remark(shift):
 
 def write_note(shift):
     """Each shift changes three readings, adds a remark and closes the one from 20 shifts before."""
+    detector = paragraph(1, 4, GENERAL, "Gas detector GD-4 is inhibited", shift)
     readings = [paragraph(1, n, READINGS, f"Line {n} at {shift % 70} bar", shift) for n in (1, 2, 3)]
+    remarks = [remark(n) for n in range(max(shift - 19, 1), shift + 1)]
     content = json.dumps({
         "shift": shift,
         "operator": "Rip" if shift == 1 else f"Operator {shift % 5}",
         "ended": end_of(shift),
         "is_signed": True,
         "sections": [READINGS, GENERAL],
-        "paragraphs": readings + [remark(n) for n in range(max(shift - 19, 1), shift + 1)],
+        "paragraphs": readings + [detector] + remarks,
         "removed": [{"paragraph": remark(shift - 20), "reason": "done"}] if shift > 20 else [],
     })
     checksum = hashlib.sha256(content.encode()).hexdigest()
@@ -65,16 +68,21 @@ def digest_of_old_notes():
     return digest.digest()
 
 
-def press(keys, expected):
+def press(keys, expected, seconds=60):
     """Types the keys and then Ctrl-L, so that the whole screen is sent, and waits for the text."""
     started, output = time.monotonic(), b""
     if keys:
-        os.write(keyboard, keys.encode() + b"\x0c")
+        os.write(keyboard, keys.encode())
+        if keys.endswith("\x1b"):
+            time.sleep(0.5)  # Otherwise Esc and the next key would be read as Alt and that key.
+        os.write(keyboard, b"\x0c")
     while expected.encode() not in re.sub(rb"\x1b\[[0-9;?]*[A-Za-z]", b"", output):
         assert select.select([keyboard], [], [], 60)[0], f"no output while waiting for {expected}"
         assert time.monotonic() - started < 60, f"it didn't show {expected}"
         output += os.read(keyboard, 65536)
-    print(f"{time.monotonic() - started:6.2f} s  {expected}")
+    taken = time.monotonic() - started
+    print(f"{taken:6.2f} s  {expected}")
+    assert taken < seconds, f"it took {taken:.2f} s to show {expected}"
 
 
 os.mkdir("notes")
@@ -88,10 +96,16 @@ program = subprocess.Popen([os.environ["PROGRAM"], "notes"], stdin=terminal, std
 os.close(terminal)
 try:
     press("", "Who is coming on duty?")
-    press("Rip\r", f"Shifts 2 to {SHIFTS} made {5 * (SHIFTS - 1) - 19:,} changes")
+    press("Rip\r", f"Shifts 2 to {SHIFTS} made {5 * (SHIFTS - 1) - 19:,} changes", seconds=3)
     press("\x1b[F", f"Remark {SHIFTS}:")
     press("\r", "3 to confirm")
     press("c\tc\tc", "nothing overdue")
+    press("w", f"by Operator {SHIFTS % 5} in shift {SHIFTS},", seconds=3)
+    press("\x1b[F", "Worded by Rip in shift 1,")
+    press("\x1b", "nothing overdue")
+    press("jjj", f"unchanged {SHIFTS // 3}d")
+    press("w", f"Confirmed in {SHIFTS - 1:,} shifts", seconds=3)
+    press("\x1b", "nothing overdue")
     press("a" + "A long paragraph, typed a key at a time. " * 50 + "The end.\r\r\x1bs", "Sign shift")
     press("Y", f"Shift {SHIFTS + 1} is signed.")
 finally:
@@ -101,4 +115,4 @@ finally:
 assert digest_of_old_notes() == before
 with open(f"notes/shift-{SHIFTS + 1:06}.json") as file:
     signed = json.load(file)["content"]
-assert signed["is_signed"] and len(signed["paragraphs"]) == 24, signed
+assert signed["is_signed"] and len(signed["paragraphs"]) == 25, signed
