@@ -58,14 +58,26 @@ pub fn AgedText.plain(self) -> Text {
 
 // Returns the words without spaces at either end or repeated spaces.
 pub fn AgedText.wording(self) -> Text {
+  claim result.char_list() == single_spaced(@glyphs.map(glyph => glyph.char))
+
   var text = ""
   for at, glyph in @glyphs {
+    invariant text.char_list() == single_spaced(@glyphs[..at].map(each => each.char))
+
     if glyph.char == ' ' { continue }
     if not text.is_empty() and @glyphs[at - 1].char == ' ' { text.push_char(' ') }
     text.push_char(glyph.char)
   }
 
   text
+}
+
+spec fn single_spaced(chars: [Char]) -> [Char] {
+  last = chars.last() else return []
+  before = chars[..chars.size - 1]
+  words = single_spaced(before)
+  if last == ' ' { return words }
+  if before.last() == some(' ') and words.size > 0 { words + [' ', last] } else { words + [last] }
 }
 
 pub fn AgedText.is_blank(self) -> Bool { @glyphs.all(glyph => glyph.char == ' ') }

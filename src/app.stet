@@ -170,6 +170,10 @@ pub fn App.show_history(edit self, shift: Int, take back: Screen) {
 
 // Does nothing in an empty section.
 pub fn App.show_past(edit self, now: Moment) {
+  // Only the screen changes, and no file is written.
+  claim identical(self, App { ..old self, screen: @screen, typed: @typed })
+  claim never uses files except [files.read]
+
   editor = @working()
   paragraph = editor.paragraph() else return
   versions = past.versions_of(paragraph, editor.draft, @store, now)

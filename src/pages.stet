@@ -312,6 +312,9 @@ fn marked_blocks(
 ) -> List<Block> {
   claim result.size > 0 and is_aged(result[0], paragraph, present)
   claim marks(result, paragraph, net, present)
+  claim if standing.unchanged_for(paragraph.text, present.now) is some(stood) {
+    result.get(1) == some(unchanged_block(stood))
+  }
 
   found = net.filter(change => change.statement().id == paragraph.id)
   var block = aged_block(paragraph, present)

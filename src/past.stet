@@ -2,7 +2,7 @@
 import ./aged { AgedText, Shift }
 import ./draft { Draft }
 import ./note { Id, Note, Paragraph }
-import ./standing { Occasion }
+import ./standing { Occasion, blames_nobody_for_a_lost_note }
 import ./store { Duty, Store }
 
 // A change of section. With `is_copy`, it was added there in the words of a paragraph elsewhere.
@@ -41,6 +41,11 @@ fn is_checked_in(shift: Shift, text: AgedText) -> Bool {
 // Returns the past of one of the draft's paragraphs, oldest first. The draft is the latest shift,
 // as if it were filed now.
 pub fn versions_of(paragraph: Paragraph, draft: Draft, store: Store, now: Moment) -> List<Version> {
+  claim every version in result {
+    blames_nobody_for_a_lost_note(version.given)
+      and every transfer in version.transfers { blames_nobody_for_a_lost_note(transfer.occasion) }
+  }
+
   var versions = List<Version>()
   sightings = trace_back(paragraph, draft, store, now).reversed()
   for at, sighting in sightings {
@@ -71,6 +76,8 @@ pub fn versions_of(paragraph: Paragraph, draft: Draft, store: Store, now: Moment
 
 // Follows the paragraph back through the notes that can be read, until one has no trace of it.
 fn trace_back(paragraph: Paragraph, draft: Draft, store: Store, now: Moment) -> List<Sighting> {
+  claim every sighting in result { blames_nobody_for_a_lost_note(sighting.occasion) }
+
   var later = List<Sighting>(), oldest = Sighting.of(paragraph, Duty.of(draft.to_note(now)))
   if not draft.keeps(paragraph) { oldest.is_checked = false }
   for shift in reverse 1..draft.shift {

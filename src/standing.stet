@@ -20,29 +20,118 @@ pub fn Standing.empty() -> Standing { Standing { last_shift: 0, starts: Map() } 
 // Reads back from the last note as far as its oldest wording goes. Fails only if the last note
 // can't be read.
 pub fn Standing.read(store: Store) -> Standing {
+  // Every wording of the last note has a start.
+  claim if succeeds {
+    every Store.read_note(_, _) returned note {
+      if note.shift == store.last_shift {
+        every paragraph in note.paragraphs { result.starts.has(paragraph.text.wording()) }
+      }
+    }
+  }
+
+  // Each start agrees with all the notes that were read, and no note that bears on it was skipped.
+  claim if succeeds {
+    every wording, start in result.starts {
+      every Store.read_note(_, _) returned note { agrees(note, wording, start) }
+    }
+  }
+
+  claim if succeeds {
+    every _, start in result.starts { is_traced(start, store.last_shift) }
+  }
+
+  claim if succeeds {
+    every _, start in result.starts { blames_nobody_for_a_lost_note(start) }
+  }
+
+  claim if succeeds and store.last_shift > 0 { was_read(store.last_shift) }
+  claim if fails { is_lost(store.last_shift) }
+
   last = store.read_last_note() else return Standing.empty()
   var standing = Standing { last_shift: last.shift, starts: Map() }
   var unbroken = wordings_in(last), first = Duty.of(last)
   for shift in reverse 1..last.shift {
+    invariant shift <= first.shift <= last.shift and was_read(first.shift)
+    invariant every skipped in shift..first.shift { is_lost(skipped) }
+    invariant every later in first.shift..last.shift { was_read(later) or is_lost(later) }
+    invariant every wording in wordings_in(last) {
+      unbroken.has(wording) or standing.starts.has(wording)
+    }
+
+    invariant every _, start in standing.starts {
+      start.earliest > shift and is_traced(start, last.shift)
+    }
+
+    invariant every Store.read_note(_, _) returned note {
+      (note.shift < last.shift or note == last)
+        and (note.shift > first.shift or Duty.of(note) == first)
+    }
+
+    invariant every Store.read_note(_, _) returned note {
+      every wording in unbroken { has_wording(note, wording) }
+    }
+
+    invariant every wording, start in standing.starts {
+      every Store.read_note(_, _) returned note { agrees(note, wording, start) }
+    }
+
     if unbroken.is_empty() { break }
     note = store.read_note(shift) catch _ { continue }
     had = wordings_in(note)
-    for wording in unbroken.difference(had) {
-      standing.starts[wording] = Occasion { earliest: shift + 1, duty: first }
-    }
-
+    standing.set_starts(unbroken.difference(had), Occasion { earliest: shift + 1, duty: first })
     unbroken.retain_all(had)
     first = Duty.of(note)
   }
 
-  for wording in unbroken {
-    standing.starts[wording] = Occasion { earliest: 1, duty: first }
-  }
-
+  standing.set_starts(unbroken, Occasion { earliest: 1, duty: first })
   standing
 }
 
+fn Standing.set_starts(edit self, wordings: Set<Text>, start: Occasion) {
+  claim every wording: Text {
+    @starts.get(wording)
+      == if wordings.has(wording) { some(start) } else { (old @starts).get(wording) }
+  }
+
+  for wording in wordings { @starts[wording] = start }
+}
+
+spec fn has_wording(note: Note, wording: Str) -> Bool {
+  any paragraph in note.paragraphs { paragraph.text.wording() == wording }
+}
+
+spec fn is_lost(shift: Int) -> Bool {
+  any Store.read_note(_, tried) failed _ { tried == shift }
+}
+
+spec fn was_read(shift: Int) -> Bool {
+  any Store.read_note(_, tried) returned _ { tried == shift }
+}
+
+// An operator is named for a change only if the note just before theirs was read.
+pub spec fn blames_nobody_for_a_lost_note(occasion: Occasion) -> Bool {
+  occasion.operator() is none or occasion.duty.shift == 1 or was_read(occasion.duty.shift - 1)
+}
+
+// Every note from the start on has the wording, and the one before the run lacks it.
+spec fn agrees(note: Note, wording: Str, start: Occasion) -> Bool {
+  (note.shift < start.duty.shift or has_wording(note, wording))
+    and (note.shift != start.duty.shift or Duty.of(note) == start.duty)
+    and (note.shift != start.earliest - 1 or not has_wording(note, wording))
+}
+
+// The notes on both sides of the start were read, and so was each later one that could be.
+spec fn is_traced(start: Occasion, last_shift: Int) -> Bool {
+  start.earliest <= start.duty.shift <= last_shift
+    and (start.earliest == 1 or was_read(start.earliest - 1))
+    and (every shift in start.earliest..start.duty.shift { is_lost(shift) })
+    and was_read(start.duty.shift)
+    and every shift in start.duty.shift..last_shift { was_read(shift) or is_lost(shift) }
+}
+
 fn wordings_in(note: Note) -> Set<Text> {
+  claim every wording: Text { result.has(wording) == has_wording(note, wording) }
+
   Set.of(note.paragraphs.map(paragraph => paragraph.text.wording()))
 }
 
@@ -51,6 +140,26 @@ pub fn Standing.start_of(self, text: AgedText) -> Occasion? { @starts.get(text.w
 
 // Returns how long this text's wording has stood, if that's more than seven days.
 pub fn Standing.unchanged_for(self, text: AgedText, now: Moment) -> Duration? {
+  claim if @start_of(text) is some(start) and now - start.duty.ended > 24h * 7 {
+    result == some(now - start.duty.ended)
+  } else {
+    result is none
+  }
+
   stood = now - (try @start_of(text)).duty.ended
   if stood > 168h { stood } else { none }
+}
+
+// Confirming, moving, copying and retyping leave a paragraph's characters as they were, and those
+// are all that its time goes by.
+pub proof fn same_words_stand_as_long(
+  standing: Standing,
+  one: AgedText,
+  other: AgedText,
+  now: Moment,
+) {
+  require one.glyphs.map(glyph => glyph.char) == other.glyphs.map(glyph => glyph.char)
+
+  claim standing.start_of(one) == standing.start_of(other)
+  claim standing.unchanged_for(one, now) == standing.unchanged_for(other, now)
 }
