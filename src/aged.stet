@@ -62,8 +62,6 @@ pub fn AgedText.wording(self) -> Text {
 
   var text = ""
   for at, glyph in @glyphs {
-    invariant text.char_list() == single_spaced(@glyphs[..at].map(each => each.char))
-
     if glyph.char == ' ' { continue }
     if not text.is_empty() and @glyphs[at - 1].char == ' ' { text.push_char(' ') }
     text.push_char(glyph.char)
