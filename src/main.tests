@@ -131,3 +131,13 @@ test "a power cut loses neither a signed note nor the next shift's words" with s
     expect signed is not none and read_file("notes/shift-000001.json") == signed
   })
 }
+
+test "Ctrl-Z in a past suspends the program, and undoes nothing" with scenarios {
+  scenarios.run(main, autostart: false, () => {
+    program = start_as("Ann")
+    press(program, "aFlare is lit\x1bw", "This paragraph's past")
+    program.type_text("\x1a")
+    scenarios.wait(1s)
+    press(program, "\x1b", "now Flare is lit")
+  })
+}

@@ -51,8 +51,7 @@ pub fn Standing.read(store: Store) -> Standing {
   var standing = Standing { last_shift: last.shift, starts: Map() }
   var unbroken = wordings_in(last), first = Duty.of(last)
   for shift in reverse 1..last.shift {
-    // `first` is of the oldest note read so far, and `unbroken` has the wordings that go back to
-    // it.
+    // `first` is of the oldest note read so far, and `unbroken` has the wordings that reach it.
     invariant shift <= first.shift <= last.shift and was_read(first.shift)
     invariant every skipped in shift..first.shift { is_lost(skipped) }
     invariant every later in first.shift..last.shift { was_read(later) or is_lost(later) }

@@ -1064,6 +1064,9 @@ test "no key that's pressed while reading a past changes the draft or any file" 
     // These begin with Esc, which would leave the past.
     if move is :escape | :close | :close_as_done | :sign | :hand_over | :take_over { continue }
     expect desk.press(move.keys).contains("This paragraph's past")
+
+    // Ctrl-Z suspends the program here. A Session can't be resumed, so a new one carries on.
+    if move is :undo { desk.session = ui.Session.new((80, 24)) }
   }
 
   _ = desk.press("xsYoqu{escape}")
