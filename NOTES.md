@@ -1,8 +1,8 @@
 # Notes
 
 ## Open questions
-- Is a copy that's put in another section a move? The ticket doesn't say. Its past lists it like one, but as "Copied from", since the original may still be in its place.
-- Does a shift that confirms a paragraph and then closes it count as confirming it? It doesn't while the paragraph is closed, since it hasn't kept the wording.
+- How old are the words that `b` brings back? The ticket doesn't say. By rule 1 they're as old as in the newest note in which the paragraph had them, so they may be overdue at once, and `b` confirms nothing.
+- Should a copy that was made in this shift keep its original's past after `b`? It loses it, as after any other change of its words, so a second `b` doesn't bring the copied words back. `u` does.
 
 ## Rules that must always hold
 1. Old text never passes for new. Carrying it forward, moving it or copying it keeps its age.
@@ -17,6 +17,8 @@
 10. Pressing Enter never confirms a paragraph or loses what I typed, and no signed note has an empty paragraph.
 11. Confirming, moving or copying a paragraph, or retyping the same words, never shortens the time that its wording is shown to have stood.
 12. Reading a past changes nothing in the draft or in any note.
+13. `b` only ever gives a paragraph a wording from its own past, and changes no other paragraph.
+14. After a `b` that changed something, one `u` leaves the draft exactly as it was.
 
 ## Other rules
 - A new folder starts with Safety 24 hours, Readings 4, Equipment 72, Work in progress 48 and General 168.
@@ -27,7 +29,7 @@
 - Spaces are never overdue. A tab, a no-break space or a line break that's pasted becomes a plain space. Deleting words refreshes nothing, and needs no confirmation.
 - Text dated more than five minutes in the future has no known age, and must be confirmed.
 - The lines of a terminal's paste are joined by spaces, and a closed paragraph counts among those that a line may match. A terminal that doesn't mark its pastes makes them look like typing.
-- A terminal sends Alt and a key just as it sends a quick Esc and that key. On the draft, a command key then counts as Esc and the command, and any other leaves the paragraph open. Other screens don't take it as Esc.
+- A terminal sends Alt and a key just as it sends a quick Esc and that key. On the draft, a command key then counts as Esc and the command, and any other leaves the paragraph open. Alt-b is the exception: it may be Option-Left, so it does nothing, whether or not a paragraph is being typed in. Other screens don't take it as Esc.
 - There's no way to confirm several paragraphs at once.
 - A paragraph that's moved to another section comes under that section's limit, even if it was overdue.
 - Enter does nothing in a paragraph that's empty or has only spaces, whether it's new or its words were just deleted, and it adds no step to undo.
@@ -41,6 +43,9 @@
 - A briefing that shows someone's unfinished draft marks and counts that draft's open paragraphs. Two paragraphs in the same wording count as two. The review's list of them is brought up to date each minute.
 - How long each wording has stood is read from the notes at each sign-in and takeover. A past is read each time that it's opened.
 - A note that follows lost ones is compared with the nearest one before them that can be read. A wording or a move that first shows in it is given the shifts that may have made it, and no operator, and that note doesn't count as confirming the new wording.
+- A copy that's put in another section is listed in its past as "Copied from", and not as a move.
+- A paragraph that's left closed doesn't count as confirmed, even if the shift confirmed it first.
+- `b` brings a wording back with the spaces and ages that the paragraph was last filed with in it. So two `b`s don't bring back what was typed or confirmed in this shift, which takes `u`. A paragraph that a restart left empty gets its last filed wording.
 - A closed paragraph's past has the words and the section that it was closed with. A paragraph with no words has no wording and no "Worded" line, and its past is what the filed notes say of it.
 - Spaces needn't be retyped for a shift to count as confirming, and text of unknown age never counts. An operator's count goes under their name as it was spelled in the first of those shifts.
 - A section that's dropped from sections.json stays, with its old limit, until it's empty.
