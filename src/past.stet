@@ -83,7 +83,7 @@ fn trace_back(paragraph: Paragraph, draft: Draft, store: Store, now: Moment) -> 
   for shift in reverse 1..draft.shift {
     note = store.read_note(shift) catch _ { continue }
     oldest.occasion.earliest = shift + 1
-    was = forerunner(oldest, note) else break
+    was = forerunner(oldest.id, oldest.wording, note) else break
     later.push(replace(edit oldest, Sighting.of(was, Duty.of(note))))
   }
 
@@ -91,11 +91,26 @@ fn trace_back(paragraph: Paragraph, draft: Draft, store: Store, now: Moment) -> 
   later
 }
 
+// Returns the newest wording in the paragraph's past that differs from its own, as it was last
+// filed. It has its old ages, so that it can't pass for new.
+pub fn previous_text(paragraph: Paragraph, on_duty: Shift, store: Store) -> AgedText? {
+  wording = paragraph.text.wording()
+  var id = paragraph.id
+  for shift in reverse 1..on_duty {
+    note = store.read_note(shift) catch _ { continue }
+    was = try forerunner(id, wording, note)
+    if was.text.wording() != wording { return was.text }
+    id = was.id
+  }
+
+  none
+}
+
 // Returns the same paragraph in an earlier note, or if it was added since, the first in its
 // wording.
-fn forerunner(sighting: Sighting, note: Note) -> Paragraph? {
-  note.paragraphs.first_where(was => was.id == sighting.id)
+fn forerunner(id: Id, wording: Str, note: Note) -> Paragraph? {
+  note.paragraphs.first_where(was => was.id == id)
     else note.paragraphs
-      .filter(was => was.text.wording() == sighting.wording)
+      .filter(was => was.text.wording() == wording)
       .min_by(was => note.position_of(was.section))
 }

@@ -1,5 +1,6 @@
 import system { FakeDisk }
-import ./shifts { Entry, Record, Turn, Turns, work_through }
+import ./helpers { marked }
+import ./shifts { Ending, Entry, Record, Turn, Turns, work_through }
 
 with Fs, Disk, FileInfo, FileControl = FakeDisk.new()
 
@@ -63,4 +64,34 @@ test "of several in its wording, an added paragraph takes on the past of the one
   found = versions_of(worked.draft.paragraphs[2], worked.draft, worked.store, Moment.epoch())
   expect found.map(version => version.wording) == ["is shut", "is open"]
   expect found[1].given.operator() == "bob"
+}
+
+test "a paragraph's previous wording is the last but one in its past" (turns: Turns) {
+  worked = work_through(turns)
+  pasts = expected_pasts(worked.readable + [worked.current])
+  for at, paragraph in worked.draft.paragraphs {
+    past = pasts[worked.current.entries[at].key]
+    found = previous_text(paragraph, worked.draft.shift, worked.store)
+    expect found?.wording() == past.get(past.size - 2)?.wording
+
+    // Its spaces and ages are those in the last note before the wording changed.
+    text = found else continue
+    last_filed = worked.store.read_note(past[past.size - 1].given.earliest - 1)
+    expect last_filed.paragraphs.any(was => was.text == text)
+  }
+}
+
+test "two paragraphs in one wording each have their own previous one, and a copy has the first's" {
+  turns: Turns = [
+    Turn { name: :ann, edits: [:add(:pumps, :open), :add(:pumps, :typo)] },
+    Turn { name: :bob, edits: [:retype(0, :spaced), :retype_first_character(1)] },
+    Turn { name: :cy, edits: [:retype(0, :shut), :retype(1, :shut)] },
+    Turn { name: :ann, edits: [:duplicate(1, :tanks)], ending: each(Ending.all) },
+    Turn { name: :bob, edits: [] },
+    Turn { name: :cy, edits: [] },
+  ]
+
+  worked = work_through(turns)
+  found = worked.draft.paragraphs.filter_map(paragraph => previous_text(paragraph, 6, worked.store))
+  expect found.map(text => marked(text)) == ["<2> is   open ", "<2>I<1>s shut", "<2> is   open "]
 }
