@@ -180,6 +180,23 @@ pub fn App.show_past(edit self, now: Moment) {
   @show(:past(pages.paragraph_past(versions, editor.draft.shift, @zone)))
 }
 
+// Gives the selected paragraph its previous wording, or says why it can't.
+pub fn App.restore_wording(edit self) {
+  editor = @working()
+  paragraph = editor.paragraph() else {
+    @notice = "Not changed: this section has no paragraph."
+    return
+  }
+
+  if editor.is_closed() {
+    @notice = "Not changed: this paragraph is closed."
+  } else if past.previous_text(paragraph, editor.draft.shift, @store) is some(text) {
+    @working().reword(text)
+  } else {
+    @notice = "Not changed: no previous wording was found."
+  }
+}
+
 // Work goes on after a failure, which stays on the screen until a later call succeeds.
 pub fn App.save_draft(edit self) {
   draft = @editor?.draft_to_save() else return

@@ -78,6 +78,13 @@ pub fn Editor.confirm(edit self, now: Moment) {
   @draft.confirm(at, now)
 }
 
+// Replaces all of the selected paragraph's text, as one step to undo.
+pub fn Editor.reword(edit self, text: AgedText) {
+  at = @spot().paragraph else return
+  @remember()
+  @draft.replace(at, 0, @draft.paragraphs[at].text.glyphs.size, text)
+}
+
 pub fn Editor.close(edit self, reason: Str) {
   id = @paragraph()?.id else return
   @remember()

@@ -5,7 +5,8 @@ import ./typing { Motion }
 
 const page_steps = 10
 
-// These include the letters that the view handles, since they lead to another screen.
+// These include the letters that the view handles, since they lead to another screen. It handles b
+// too, but that's left out because some terminals send Alt-b for Option-Left.
 const command_letters = "jkceraJKypuxswhoq"
 
 // Returns false for a key that means nothing here.

@@ -25,6 +25,7 @@ const note_keys: List<(Str, Str)> = [
   ("u", "undo"),
   ("s", "sign"),
   ("w", "past"),
+  ("b", "previous wording"),
   ("h", "history"),
   ("o", "other operator"),
   ("q", "quit"),
@@ -146,6 +147,7 @@ fn apply(edit app: App, event: Event, now: Moment) -> Bool {
     :key(:char('x'), :plain) if is_command => app.close_or_reopen()
     :key(:char('s'), :plain) if is_command => app.review(now)
     :key(:char('w'), :plain) if is_command => app.show_past(now)
+    :key(:char('b'), :plain) if is_command => app.restore_wording()
     :key(:char('h'), :plain) if is_command => app.show_history(app.store.last_shift, app.screen)
     :key(:char('o'), :plain) if is_command => app.show(:sign_in)
     :key(:char('q'), :plain) if is_command => ui.quit()

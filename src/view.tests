@@ -224,7 +224,10 @@ test "a command does the same however soon it follows Esc, and Alt with any othe
   for key in keys {
     together = after_bursts(desk.app, ["{escape}{key}"])
     apart = after_bursts(desk.app, [escape, key])
-    if apart != after_bursts(desk.app, [escape]) {
+    if key == "b" {
+      // It's a command, but Alt-b may be Option-Left.
+      expect together == after_bursts(desk.app, [])
+    } else if apart != after_bursts(desk.app, [escape]) {
       expect (key, together) == (key, apart)
     } else {
       expect (key, together.1?.typing is none) == (key, desk.app.working().typing is none)
@@ -1072,6 +1075,155 @@ test "no key that's pressed while reading a past changes the draft or any file" 
   _ = desk.press("xsYoqu{escape}")
   expect desk.app.screen is :editing and desk.app.working() == editor
   expect Fs.changes_tried == writes
+}
+
+const running = "<1>Pump A is running"
+const stopped = "<2>Pump A is stopped for a seal change"
+const locked = "<1>Valve 7 is locked shut"
+const none_found = "Not changed: no previous wording was found."
+
+// Bob rewrote Ann's paragraph about the pump. Cy is on duty, and has selected it.
+fn Desk.after_pump_stopped() -> Desk {
+  io.make_folders("notes")
+  var desk = Desk.start(hour(0))
+  _ = desk.press("Ann\r\raGas detector GD-4 is inhibited{escape}")
+  _ = desk.press("jjaPump A is running\rValve 7 is locked shut{escape}sY")
+  desk.now = hour(8)
+  _ = desk.press("Bob\r\rjjrPump A is stopped for a seal change{escape}sY")
+  desk.now = hour(16)
+  expect desk.press("Cy\r\rjj").contains("▌     8h Pump A is stopped for a seal change")
+  desk
+}
+
+test "b brings back the previous wording, which shows like any other change of words" {
+  var desk = Desk.after_pump_stopped()
+  shown = desk.press("b")
+  expect shown.contains("▌    16h Pump A is running\n     16h Valve 7 is locked shut")
+  expect shown.contains("Worded in this shift") and desk.app.working().typing is none
+  expect desk.past_after("").lines().filter(line => line.contains("Worded")) == [
+    "         Worded by Cy in shift 3, still a draft, not signed",
+    "         Worded by Bob in shift 2, Mon 4 Jan 2027 14:00",
+    "         Worded by Ann in shift 1, Mon 4 Jan 2027 06:00",
+  ]
+
+  expect desk.press("cs").lines()[3..20].join("\n").trim_end() == """
+     changed Equipment: Pump A is running
+         was Pump A is stopped for a seal change
+    """
+  expect desk.press("YBob\r")
+    .contains("now CHANGED Pump A is running\n     was Pump A is stopped for a seal change")
+}
+
+test "a second b goes back again, and each is a step to undo" {
+  var desk = Desk.after_pump_stopped()
+  start = copy desk.app.working().draft
+  expect desk.past_after("bb").count("Worded") == 2 and desk.app.working().draft == start
+  expect desk.press("s").contains("You've changed nothing.")
+  _ = desk.press("{escape}u")
+  expect desk.section("Equipment") == [running, locked]
+  _ = desk.press("u")
+  expect desk.app.working().draft == start
+}
+
+test "after a rewrite, b brings back the last note's wording" {
+  var desk = Desk.after_pump_stopped()
+  _ = desk.press("rPump A is on test{escape}b")
+  expect desk.section("Equipment") == [stopped, locked]
+  _ = desk.press("u")
+  expect desk.section("Equipment") == ["<3>Pump A is on test", locked]
+}
+
+test "b leaves a paragraph in the section that it was moved to" {
+  var desk = Desk.after_pump_stopped()
+  expect desk.press("JJb").contains("▌    16h Pump A is running")
+  expect desk.section("Work in progress") == [running] and desk.section("Equipment") == [locked]
+}
+
+test "with nothing to go back to, b says why and is no step to undo" {
+  var desk = Desk.after_pump_stopped()
+  start = copy desk.app.working().draft
+  for (keys, why) in [
+    ("aFlare pilot relit\x1b", none_found),
+    ("j", none_found),
+    ("\x1b[F", "Not changed: this section has no paragraph."),
+  ] {
+    expect not desk.press(keys).contains("Not changed")
+    before = copy desk.app.working()
+    expect desk.press("b").contains(why) and desk.app.working() == before
+  }
+
+  expect not desk.press("u").contains("Flare pilot relit") and desk.app.working().draft == start
+}
+
+test "b leaves a closed paragraph alone until it's reopened" {
+  var desk = Desk.after_pump_stopped()
+  _ = desk.press("xsold\r")
+  closed = copy desk.app.working()
+  shown = desk.press("b")
+  expect shown.contains("Not changed: this paragraph is closed.") and desk.app.working() == closed
+  expect shown.contains("closed Pump A is stopped") and shown.contains("Closed: sold")
+  expect desk.press("xb").contains("▌    16h Pump A is running")
+}
+
+test "b is a letter while typing, and neither Alt-b nor b on another screen rewords anything" {
+  var desk = Desk.after_pump_stopped()
+  _ = desk.press("e by")
+  desk.session.send_keys("{escape}b")
+  _ = desk.press(" the boiler crew{escape}")
+  expect desk.section("Equipment") == ["{stopped}<3> by the boiler crew", locked]
+  edited = copy desk.app.working()
+  for (there, back) in [("w", escape), ("s", escape), ("h", escape), ("oCy\r", "\r")] {
+    shown = desk.press(there)
+    expect desk.press("b") == shown
+    expect desk.press(back).contains("Shift 3 · Cy") and desk.app.working() == edited
+  }
+
+  expect desk.press("xb").contains("Why is it closed? b") and desk.app.working() == edited
+}
+
+test "b passes over a note that can't be read" {
+  var desk = Desk.after_pump_stopped()
+  _ = desk.press("rPump A is on test{escape}sY")
+  lost: Path = "notes/shift-000002.json"
+  if each(true, false) { io.remove(lost) } else { io.save(lost, "") }
+  if each(false, true) { desk = Desk.start(desk.now) }
+  _ = desk.press("Di\r\rjjb")
+  expect desk.section("Equipment") == [running, locked]
+}
+
+test "words that b brings back are as old as they were, and stop a signature if they're overdue" {
+  var desk = Desk.after_pump_stopped()
+  desk.now = hour(73)
+  expect desk.press("\tc\tcjj").contains("nothing overdue")
+  shown = desk.press("bs")
+  expect shown.contains("! 3d Pump A is running") and shown.contains("Not signed")
+  expect shown.contains("All of it: written by Ann in shift 1, Mon 4 Jan 2027 06:00")
+  expect Desk.start(desk.now).section("Equipment")[0] == running
+  expect desk.press("csY").contains("Shift 3 is signed.")
+}
+
+test "b on a new copy changes only the copy, which then has a past of its own" {
+  var desk = Desk.after_pump_stopped()
+  _ = desk.press("ypb")
+  expect desk.press("b").contains(none_found)
+  expect desk.section("Equipment") == [stopped, running, locked]
+}
+
+test "b gives a paragraph that a restart left empty its last filed wording" {
+  var desk = Desk.after_pump_stopped()
+  _ = desk.press("r\x7f")
+  var restarted = Desk.start(desk.now)
+  _ = restarted.press("Cy\r\rjjb")
+  expect restarted.section("Equipment") == [stopped, locked]
+}
+
+test "the draft's help takes three rows in 80 columns" {
+  var desk = Desk.after_pump_stopped()
+  expect desk.screen().lines()[21..] == [
+    " ↑↓ select  Tab next overdue  c confirm  e edit  r rewrite  x close  a add",
+    " J/K move  y/p copy/paste  u undo  s sign  w past  b previous wording",
+    " h history  o other operator  q quit",
+  ]
 }
 
 // Each of these is sent whatever is on the screen, so its letters may be commands or text.
