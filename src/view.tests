@@ -5,7 +5,8 @@ import zone
 import extra/tui { Frame }
 import ./aged { AgedText }
 import ./helpers { draft_after, equipment, first_note, hour, marked, written }
-import ./note { Note }
+import ./note { Note, Paragraph }
+import ./past { versions_of }
 import ./store { Store }
 import ./draft { Draft }
 
@@ -1256,6 +1257,7 @@ table Move       | keys: Str                             | is_typed: Bool {
   take_over      | "\x1boCy\r\rT"                        | true
   history        | "h"                                   | true
   past           | "w"                                   | true
+  go_back        | "b"                                   | true
 }
 
 fn check_note(note: Note, before: Note) {
@@ -1422,6 +1424,46 @@ test "whatever came before, the letters after e, Enter or r are words" (edits: E
     expect open.text.plain() == kept + letters
     expect editor.draft.paragraphs.filter(each => each.id != open.id)
       == before.filter(each => each.id != open.id)
+  }
+}
+
+test "whatever came before, b gives one paragraph a wording from its past, and u takes it back" (
+  edits: Edits,
+) {
+  set_time_limit(120s)
+  var desk = Desk.after_pump_stopped()
+  for keys in edits.map(move => move.keys) + [escape] { _ = desk.press(keys) }
+  if desk.app.screen is not :editing { return }
+  store = copy desk.app.store
+  filed = List
+    .filled_by(store.last_shift, at => store.read_note(at + 1))
+    .flat_map(note => note.paragraphs.map(paragraph => paragraph.text))
+
+  for position in 0..desk.app.working().spots().size {
+    _ = desk.press(if position == 0 { "\x1b[H" } else { "j" })
+    before = copy desk.app.working()
+    var wordings = List<Text>()
+    if before.paragraph() is some(open) and not before.is_closed() {
+      wordings = versions_of(open, before.draft, store, desk.now).map(version => version.wording)
+    }
+
+    expect desk.press("b").contains("Not changed") == (wordings.size < 2)
+    if wordings.get(wordings.size - 2) is some(previous) {
+      after = copy desk.app.working()
+      text = after.paragraph()?.text else panic("it's still selected")
+      expect text.wording() == previous and filed.has(text)
+      expect after.draft.closed == before.draft.closed
+      expect after.draft.paragraphs
+        == before.draft.paragraphs.map(was => if before.paragraph()?.id == some(was.id) {
+          Paragraph { ..was, text }
+        } else {
+          was
+        })
+
+      _ = desk.press("u")
+    }
+
+    expect desk.app.working() == before
   }
 }
 
