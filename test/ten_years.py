@@ -103,7 +103,10 @@ try:
     press("w", f"by Operator {SHIFTS % 5} in shift {SHIFTS},", seconds=3)
     press("\x1b[F", "Worded by Rip in shift 1,")
     press("\x1b", "nothing overdue")
+    press("b", f"Line 3 at {(SHIFTS - 1) % 70} bar", seconds=3)
+    press("u", "nothing overdue")
     press("jjj", f"unchanged {SHIFTS // 3}d")
+    press("b", "no previous wording was found", seconds=3)
     press("w", f"Confirmed in {SHIFTS - 1:,} shifts", seconds=3)
     press("\x1b", "nothing overdue")
     press("a" + "A long paragraph, typed a key at a time. " * 50 + "The end.\r\r\x1bs", "Sign shift")
