@@ -182,6 +182,20 @@ pub fn App.show_past(edit self, now: Moment) {
 
 // Gives the selected paragraph its previous wording, or says why it can't.
 pub fn App.restore_wording(edit self) {
+  // Only an open paragraph is reworded, once, and with what was found for that paragraph.
+  claim before Editor.reword(reworded, text) {
+    not reworded.is_closed() and any past.previous_text(asked, _, _) returned found {
+      reworded.paragraph() == some(asked) and found == some(text)
+    }
+  }
+
+  claim Editor.reword.calls.size <= 1
+
+  // Otherwise there's a notice, and nothing else changes.
+  claim if Editor.reword never called {
+    not @notice.is_empty() and identical(self, App { ..old self, notice: @notice })
+  }
+
   editor = @working()
   paragraph = editor.paragraph() else {
     @notice = "Not changed: this section has no paragraph."

@@ -80,9 +80,30 @@ pub fn Editor.confirm(edit self, now: Moment) {
 
 // Replaces all of the selected paragraph's text, as one step to undo.
 pub fn Editor.reword(edit self, text: AgedText) {
+  // Only that paragraph's text changes, and it has the ages that it came with.
+  spec chosen = (old self).spot().paragraph
+  claim @draft.paragraphs.size == (old @draft).paragraphs.size
+  claim every at, was in (old @draft).paragraphs {
+    @draft.paragraphs[at] == if chosen == some(at) { Paragraph { ..was, text } } else { was }
+  }
+
+  claim @draft.closed == (old @draft).closed
+  claim identical(self, Editor { ..old self, draft: @draft, earlier: @earlier })
+
   at = @spot().paragraph else return
   @remember()
   @draft.replace(at, 0, @draft.paragraphs[at].text.glyphs.size, text)
+}
+
+// Nothing calls this. It's here for its claim, that one undo puts the whole editor back as it was.
+pub fn undo_takes_back_rewording(editor: Editor, text: AgedText) -> Bool {
+  require editor.spot().paragraph is not none
+
+  claim result
+
+  var changed = copy editor
+  changed.reword(text)
+  changed.undo() and changed == editor
 }
 
 pub fn Editor.close(edit self, reason: Str) {

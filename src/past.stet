@@ -2,7 +2,7 @@
 import ./aged { AgedText, Shift }
 import ./draft { Draft }
 import ./note { Id, Note, Paragraph }
-import ./standing { Occasion, blames_nobody_for_a_lost_note }
+import ./standing { Occasion, blames_nobody_for_a_lost_note, has_wording, is_lost, was_read }
 import ./store { Duty, Store }
 
 // A change of section. With `is_copy`, it was added there in the words of a paragraph elsewhere.
@@ -94,9 +94,35 @@ fn trace_back(paragraph: Paragraph, draft: Draft, store: Store, now: Moment) -> 
 // Returns the newest wording in the paragraph's past that differs from its own, as it was last
 // filed. It has its old ages, so that it can't pass for new.
 pub fn previous_text(paragraph: Paragraph, on_duty: Shift, store: Store) -> AgedText? {
+  // It's another wording, and a filed note has it in this paragraph, with these very ages.
+  claim if result is some(text) {
+    text.wording() != paragraph.text.wording()
+      and any Store.read_note(_, _) returned note {
+        any was in note.paragraphs {
+          was.text == text and may_descend_from(paragraph, was.id, note.shift + 1)
+        }
+      }
+  }
+
+  // No newer note is skipped unless it can't be read, and each has the present wording.
+  claim every Store.read_note(_, _) returned note {
+    (every shift in note.shift..on_duty { was_read(shift) or is_lost(shift) })
+      and every Store.read_note(_, _) returned newer {
+        newer.shift <= note.shift or has_wording(newer, paragraph.text.wording())
+      }
+  }
+
   wording = paragraph.text.wording()
   var id = paragraph.id
   for shift in reverse 1..on_duty {
+    // Every note so far has the present wording, and `id` is the paragraph's in the oldest of them.
+    invariant every later in shift..on_duty { was_read(later) or is_lost(later) }
+    invariant every Store.read_note(_, _) returned note {
+      note.shift >= shift and has_wording(note, wording)
+    }
+
+    invariant may_descend_from(paragraph, id, shift)
+
     note = store.read_note(shift) catch _ { continue }
     was = try forerunner(id, wording, note)
     if was.text.wording() != wording { return was.text }
@@ -104,6 +130,22 @@ pub fn previous_text(paragraph: Paragraph, on_duty: Shift, store: Store) -> Aged
   }
 
   none
+}
+
+// It has that id, or else, going by the notes from shift `since` on, it was added after one of them
+// and the paragraph with that id has had its wording.
+spec fn may_descend_from(paragraph: Paragraph, id: Id, since: Int) -> Bool {
+  was_added = any Store.read_note(_, _) returned note {
+    note.shift >= since and every was in note.paragraphs { was.id != paragraph.id }
+  }
+
+  shares_wording = any Store.read_note(_, _) returned note {
+    note.shift >= since and any was in note.paragraphs {
+      was.id == id and was.text.wording() == paragraph.text.wording()
+    }
+  }
+
+  id == paragraph.id or (was_added and shares_wording)
 }
 
 // Returns the same paragraph in an earlier note, or if it was added since, the first in its

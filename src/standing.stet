@@ -97,15 +97,15 @@ fn Standing.set_starts(edit self, wordings: Set<Text>, start: Occasion) {
   for wording in wordings { @starts[wording] = start }
 }
 
-spec fn has_wording(note: Note, wording: Str) -> Bool {
+pub spec fn has_wording(note: Note, wording: Str) -> Bool {
   any paragraph in note.paragraphs { paragraph.text.wording() == wording }
 }
 
-spec fn is_lost(shift: Int) -> Bool {
+pub spec fn is_lost(shift: Int) -> Bool {
   any Store.read_note(_, tried) failed _ { tried == shift }
 }
 
-spec fn was_read(shift: Int) -> Bool {
+pub spec fn was_read(shift: Int) -> Bool {
   any Store.read_note(_, tried) returned _ { tried == shift }
 }
 
