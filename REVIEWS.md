@@ -38,3 +38,52 @@ README.md or NOTES.md allows each of these. I saw each, and each could hurt some
 6. **Should an accent's encoding count as a change of words?** "Kårstø" was pasted with its ring as a separate character. Retyping it dropped "unchanged 21d", and the review listed a change between two lines that look the same. Rule 11 could be read to forbid that. A paragraph of one zero-width space can also be signed, and looks empty.
 7. **Should tabs and line feeds count as spaces while typing?** From a terminal that doesn't mark its pastes, "Tank", "2" and "81" with tabs between became "Tank281", as newly written.
 8. **Should a clock that's put back always warn?** Put back seven hours, eight hours after the last note, it showed a 16-hour-old safety statement as "9h", with no warning.
+
+## 7 January 2027, a second look
+The program is the same, so the bugs and questions above still stand. I drove it on a terminal, where that review hadn't looked.
+
+- **Text:** pasted spreadsheet cells, closing reasons, spellings of a name, paragraphs taller than the screen, and terminals with 16 colors or none.
+- **Settings:** a `sections.json` that's empty, missing or has odd names and limits, a limit that's changed and changed back, and time zones.
+- **Files:** README.md's steps for a lost note, a folder inside another, a second window through a link, and piped input and output. Forty kills at the moment of signing lost nothing.
+- **Size:** ten years of fuller notes, with 60 paragraphs of 110 characters. An everyday briefing, a past and `b` each take under 2 s. A briefing for someone who was away for all ten years takes 2.6 to 4.6 s, so README.md's three seconds depend on the size of the notes.
+
+### Bugs, worst first
+Only the first needs a file to be lost.
+
+**1. Restoring a lost note from a backup throws away the draft that was begun meanwhile, without warning.**
+- Input: Bob signs shift 2, and Cy begins shift 3 and quits. Shift 2's file is lost, so `draft.json` is moved out, as README.md says. Cy begins again, now as shift 2, adds "Leak at flange 3" and quits. A backup of Bob's note then turns up and is copied in. Cy starts the program and signs in.
+- Right: Cy's words are kept, or the program stops and names the two files that clash. They're the only copy, and README.md says that "you can quit and carry on later".
+- Seen: there's no warning, and no shift is under way. Cy gets a fresh shift 3, and "Leak at flange 3" is then in no file.
+
+**2. A pasted line break or tab can vanish, so that two readings become one number.**
+- Input: on a terminal that marks its pastes, type "Tank levels: " and paste two spreadsheet cells in turn, "64" and "81", each ending in a line break. In another paragraph, type "Tank 2", paste just a tab, and type "81".
+- Right: "Tank levels: 64 81" and "Tank 2 81". NOTES.md says "A tab, a no-break space or a line break that's pasted becomes a plain space."
+- Seen: "Tank levels: 6481" and "Tank 281", on the draft and in the next briefing. The first had to be confirmed, like any paste, and the second didn't.
+
+**3. A crash loses all of a closing reason that's being typed.**
+- Input: press `x` on a paragraph and type "detector replaced and tested by the instrument crew". Wait three seconds without pressing Enter, kill the program, start it and sign in again.
+- Right: the reason can still be had. By rule 7, a crash loses no more than the last moment of typing, and no exception is made for a reason.
+- Seen: the paragraph is open, and the reason is neither on the screen nor in any file.
+
+**4. A name with a dotless ı doesn't match its own capitals, so its owner misses a removal.**
+- Input: Yılmaz signs shift 1 with "Gas detector GD-4 is inhibited". Bob closes that with "back in service" and signs. Cy signs shift 3. Sign in as "YILMAZ".
+- Right: the briefing starts from shift 1 and lists Bob's removal, as it does for "yılmaz". NOTES.md says "Names match whatever their case", and rule 6 applies.
+- Seen: "You have no earlier shift under this name" and "Cy made 0 changes in shift 3". The removal isn't listed.
+
+**5. A limit that's changed and changed back marks an untouched paragraph CHANGED BACK.**
+- Input: Ann signs shift 1 with a paragraph in Safety. Safety's limit is set to 30 hours for Bob's shift, and back to 24 for Cy's. Both sign without touching the paragraph, and Ann signs in.
+- Right: it has no such mark. NOTES.md says "CHANGED BACK marks only one whose words or section changed and changed back", and this one kept its words and never left Safety.
+- Seen: "CHANGED BACK Gas detector GD-4 is inhibited". The lists at the end do say that it was the limit.
+
+**6. A paragraph's oldest and newest parts are swapped if two shifts wrote them in one minute.**
+- Input: within one minute, Ann adds "Pump A is running" and signs, and Bob begins shift 2 and types "Now " at its start.
+- Right: the oldest part is Ann's, since shift 1 came first.
+- Seen: "Oldest part: written by Bob in shift 2" and "Newest part: written by Ann in shift 1".
+
+### For the owner to decide
+Nothing rules these out. I saw each, and each could hurt someone.
+
+1. **Should the draft scroll within a tall paragraph?** At 80 by 24, a selected paragraph shows only its first 14 rows, about 950 characters, and ↓ leaves it. So `c` confirms words that aren't on the screen. In one of 400 words, no arrow or page key showed words 155 to 275. It takes `e` to see them.
+2. **Should a missing `sections.json` bring back the first limits?** Safety's limit was 6 hours, and the file was gone. It was written again with 24, and an 8-hour-old statement that the briefing had marked `!` was signed unconfirmed. The new limit was listed as a change, but nothing said that the file had been lost.
+3. **Should a name that's nearly known bring a question?** "O’Neil" with a curly apostrophe isn't "O'Neil". He's told that he has no earlier shift, and isn't shown what was removed before the last one.
+4. **Should ages differ more on a 16-color terminal?** There, "2-6 days" and "a week+" are the same gray, and only italics tell them apart.
