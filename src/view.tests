@@ -67,6 +67,15 @@ fn Desk.with_five_paragraphs() -> Desk {
   desk
 }
 
+// Ann has just signed this shorter note, which has no readings to fall overdue.
+fn Desk.after_three_paragraphs() -> Desk {
+  io.make_folders("notes")
+  var desk = Desk.start(hour(0))
+  _ = desk.press("Ann\r\raGas detector GD-4 is inhibited{escape}")
+  _ = desk.press("jjaPump A is running\rValve 7 is locked shut{escape}sY")
+  desk
+}
+
 test "a blank name isn't accepted" {
   var desk = Desk.after_ann()
   expect desk.press(" \r").contains("Who is coming on duty?")
@@ -617,6 +626,37 @@ test "a pasted no-break space isn't overdue once the words around it are retyped
   expect retyped.contains("now 93 psi") and retyped.contains("nothing overdue")
 }
 
+// What a terminal sends for a paste.
+fn paste(text: Str) -> Text { "\x1b[200~{text}\x1b[201~" }
+
+test "cells that are pasted in turn stay apart" {
+  var desk = Desk.after_three_paragraphs()
+  end = each("\r\n", "\n", "\r")
+  shown = desk.press("Bob\r\raTank levels: {paste("64{end}")}{paste("81{end}")}{escape}")
+  expect shown.contains("! ? Tank levels: 64 81\n") and shown.contains("1 to confirm")
+}
+
+test "a paste with no words leaves one space, which needs no confirming" {
+  var desk = Desk.after_three_paragraphs()
+  shown = desk.press("Bob\r\raTank 2{paste(each("\t", " ", "\n", "\r", " \t\r\n"))}81{escape}")
+  expect shown.contains("now Tank 2 81\n") and shown.contains("nothing overdue")
+}
+
+test "a whole paragraph that's pasted with its line break keeps its ages" {
+  var desk = Desk.after_three_paragraphs()
+  (keys, space) = each(("a", "<2> "), ("", ""))
+  _ = desk.press("Bob\r\r{keys}{paste("Pump A is running\n")}{escape}")
+  expect desk.section("Safety")[1] == "<1>Pump A is running{space}"
+}
+
+test "a paste with no words does nothing over selected words" {
+  var desk = Desk.after_three_paragraphs()
+  _ = desk.press("Bob\r\rjjj")
+  before = copy desk.app.working()
+  _ = desk.press("r{paste(each("\n", "\t", " ", ""))}{escape}")
+  expect desk.app.working() == before
+}
+
 test "the history shows each note as it was signed" {
   var desk = Desk.with_bob_on_duty()
   _ = desk.press("xgauge is out\rsY")
@@ -1085,10 +1125,7 @@ const none_found = "Not changed: no previous wording was found."
 
 // Bob rewrote Ann's paragraph about the pump. Cy is on duty, and has selected it.
 fn Desk.after_pump_stopped() -> Desk {
-  io.make_folders("notes")
-  var desk = Desk.start(hour(0))
-  _ = desk.press("Ann\r\raGas detector GD-4 is inhibited{escape}")
-  _ = desk.press("jjaPump A is running\rValve 7 is locked shut{escape}sY")
+  var desk = Desk.after_three_paragraphs()
   desk.now = hour(8)
   _ = desk.press("Bob\r\rjjrPump A is stopped for a seal change{escape}sY")
   desk.now = hour(16)
