@@ -1,6 +1,7 @@
 // These tests type at the real view, over a folder on a fake disk.
 import io
 import system { FakeDisk }
+import unicode
 import zone
 import extra/tui { Frame }
 import ./aged { AgedText }
@@ -655,6 +656,33 @@ test "a paste with no words does nothing over selected words" {
   before = copy desk.app.working()
   _ = desk.press("r{paste(each("\n", "\t", " ", ""))}{escape}")
   expect desk.app.working() == before
+}
+
+// Every text that's made of up to three of these.
+fn short_pastes() -> Set<Text> {
+  pieces = ["", "64", " ", "\t", "\n", "\r", "\u{a0}"]
+  pairs = pieces.flat_map(first => pieces.map(second => "{first}{second}"))
+  Set.of(pairs.flat_map(pair => pieces.map(third => "{pair}{third}")))
+}
+
+test "no paste joins or splits words, in a paragraph" {
+  set_time_limit(120s)
+  var desk = Desk.with_bob_on_duty()
+  for text in short_pastes() {
+    _ = desk.press("ua()\x1b[D{paste(text)}bar{paste(text)}{paste(text)}{escape}")
+    added = desk.app.working().paragraph()?.text.plain() else panic("it's selected")
+    expect (text, unicode.words(added)) == (text, unicode.words("({text}bar{text}{text})"))
+  }
+}
+
+test "no paste joins or splits words, in a reason" {
+  set_time_limit(120s)
+  var desk = Desk.with_bob_on_duty()
+  for text in short_pastes() {
+    _ = desk.press("ux()\x1b[D{paste(text)}bar{paste(text)}{paste(text)}\r")
+    reason = desk.app.working().draft.closed.values()[0]
+    expect (text, unicode.words(reason)) == (text, unicode.words("({text}bar{text}{text})"))
+  }
 }
 
 test "the history shows each note as it was signed" {
