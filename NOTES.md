@@ -19,6 +19,7 @@
 12. Reading a past changes nothing in the draft or in any note.
 13. `b` only ever gives a paragraph a wording from its own past, and changes no other paragraph.
 14. After a `b` that changed something, one `u` leaves the draft exactly as it was.
+15. Pasting never joins two words that a space, tab or line break kept apart.
 
 ## Other rules
 - A new folder starts with Safety 24 hours, Readings 4, Equipment 72, Work in progress 48 and General 168.
@@ -29,6 +30,7 @@
 - Spaces are never overdue. A tab, a no-break space or a line break that's pasted becomes a plain space. Deleting words refreshes nothing, and needs no confirmation.
 - Text dated more than five minutes in the future has no known age, and must be confirmed.
 - The lines of a terminal's paste are joined by spaces, and a closed paragraph counts among those that a line may match. A terminal that doesn't mark its pastes makes them look like typing.
+- While typing, a paste's last line break leaves a space, unless one comes just before it. A paste of only spaces, tabs or line breaks leaves one space, or does nothing if anything is selected. A paste that becomes a paragraph of its own gets no space at its end.
 - A terminal sends Alt and a key just as it sends a quick Esc and that key. On the draft, a command key then counts as Esc and the command, and any other leaves the paragraph open. Alt-b is the exception: it may be Option-Left, so it does nothing, whether or not a paragraph is being typed in. Other screens don't take it as Esc.
 - There's no way to confirm several paragraphs at once.
 - A paragraph that's moved to another section comes under that section's limit, even if it was overdue.

@@ -191,8 +191,20 @@ pub fn Editor.insert(edit self, text: AgedText) {
 pub fn Editor.paste(edit self, pasted: Str, now: Moment) {
   unknown = Stamp.new(@draft.shift, now, :pasted)
   text = pasting.date(pasted, @draft.paragraphs, unknown)
-  if text.is_blank() { return }
-  if @typing is none { @add(text) } else { @insert(text) }
+  typing = @typing else {
+    if not text.is_blank() { @add(text) }
+    return
+  }
+
+  // A space keeps what's typed or pasted next apart from what came before.
+  space = AgedText.stamped(" ", unknown)
+  if text.is_blank() {
+    if not pasted.is_empty() and not typing.has_selection() { @insert(space) }
+  } else if pasting.ends_in_line_break(pasted) and text.glyphs.last()?.char != some(' ') {
+    @insert(AgedText { glyphs: text.glyphs + space.glyphs })
+  } else {
+    @insert(text)
+  }
 }
 
 // Deleting all of a paragraph's words closes it, so that it can be seen and reopened.

@@ -31,6 +31,9 @@ pub fn date(pasted: Str, sources: [Paragraph], unknown: Stamp) -> AgedText {
   AgedText { glyphs }
 }
 
+// `date` leaves out that last one.
+pub fn ends_in_line_break(pasted: Str) -> Bool { pasted.ends_with("\n") or pasted.ends_with("\r") }
+
 spec fn is_in(sources: [Paragraph], glyph: Glyph) -> Bool {
   any source in sources { source.text.glyphs.has(glyph) }
 }
