@@ -4,6 +4,7 @@ import ./aged { Shift }
 import ./briefing { Briefing }
 import ./draft { Draft }
 import ./editor { Editor }
+import ./field { Field }
 import ./look { Present }
 import ./note { Note }
 import ./operator
@@ -33,7 +34,7 @@ pub data App {
   standing: Standing = Standing.empty(),
   screen: Screen = :sign_in,
   viewport: Viewport = Viewport {},
-  typed: Text = "",
+  typed: Field = Field.new(),
   notice: Text = "",
   save_failure: Text? = none,
 }
@@ -45,11 +46,11 @@ pub fn App.open(folder: Path, take zone: Zone) -> App {
   App { store, zone, editor: saved.map(draft => Editor.new(draft)), saved }
 }
 
-pub fn App.show(edit self, take screen: Screen) { (@screen, @typed) = (screen, "") }
+pub fn App.show(edit self, take screen: Screen) { (@screen, @typed) = (screen, Field.new()) }
 
 // Signing in only shows the briefing, so anyone can read it without starting a shift.
 pub fn App.sign_in(edit self, now: Moment) {
-  name = operator.tidy_name(@typed) else return
+  name = operator.tidy_name(@typed.text()) else return
   @standing = Standing.read(@store) catch e {
     @notice = "Can't read the last note: {e}"
     return

@@ -4,6 +4,7 @@ import extra/tui { Event, Key, Run }
 import ./aged { Shift, Stamp }
 import ./app { App, Screen }
 import ./editor { Editor }
+import ./field { Field }
 import ./keys
 import ./look { Band, Present }
 import ./pages { Page }
@@ -196,7 +197,7 @@ fn closing(edit app: App) {
 
   ui.row(padding: (1, 0), () => {
     if question("Why is it closed?", edit app.typed) {
-      app.working().close(app.typed)
+      app.working().close(app.typed.text())
       app.show(:editing)
     }
   })
@@ -254,11 +255,11 @@ fn scrolling(name: Str, page: Page) {
 }
 
 // Returns true at Enter.
-fn question(prompt: Str, edit answer: Text) -> Bool {
+fn question(prompt: Str, edit answer: Field) -> Bool {
   var is_answered = false
   ui.row(gap: 1, () => {
     ui.label(prompt, style: look.accent)
-    is_answered = ui.text_input(prompt, edit answer)
+    is_answered = answer.show()
   })
 
   is_answered
