@@ -1275,6 +1275,37 @@ test "b on a new copy changes only the copy, which then has a past of its own" {
   expect desk.section("Equipment") == [stopped, running, locked]
 }
 
+// Bob rewrote Ann's gas leak in Safety as "Nothing to report", and Cy is on duty.
+fn Desk.after_gas_leak() -> Desk {
+  io.make_folders("notes")
+  var desk = Desk.start(hour(0))
+  _ = desk.press("Ann\r\raGas leak at flange 3{escape}sYBob\r\rrNothing to report{escape}sYCy\r\r")
+  desk
+}
+
+test "b gives a typed or pasted copy nothing, though w shows the past that it took on" {
+  var desk = Desk.after_gas_leak()
+  for keys in ["\x1b[FaNothing to report\x1b", "\x1b[Hyjjp"] {
+    _ = desk.press(keys)
+    before = copy desk.app.working()
+    expect desk.press("b").contains(none_found) and desk.app.working() == before
+    expect desk.past_after("").lines().filter(line => line.starts_with(" wording"))
+      == [" wording Nothing to report", " wording Gas leak at flange 3"]
+  }
+
+  _ = desk.press("\x1b[Hb")
+  expect desk.section("Safety") == ["<1>Gas leak at flange 3"]
+}
+
+test "b takes no other paragraph's words across a lost note" {
+  var desk = Desk.after_gas_leak()
+  _ = desk.press("jjaPump A is stopped{escape}sYDi\r\rjjrNothing to report{escape}sY")
+  (is_lost, expected) = each((false, "<3>Pump A is stopped"), (true, "<4>Nothing to report"))
+  if is_lost { io.remove("notes/shift-000003.json") }
+  expect desk.press("Ed\r\rjjb").contains(none_found) == is_lost
+  expect desk.section("Equipment") == [expected]
+}
+
 test "b gives a paragraph that a restart left empty its last filed wording" {
   var desk = Desk.after_pump_stopped()
   _ = desk.press("r\x7f")
