@@ -98,9 +98,7 @@ pub fn previous_text(paragraph: Paragraph, on_duty: Shift, store: Store) -> Aged
   claim if result is some(text) {
     text.wording() != paragraph.text.wording()
       and any Store.read_note(_, _) returned note {
-        any was in note.paragraphs {
-          was.text == text and may_descend_from(paragraph, was.id, note.shift + 1)
-        }
+        any was in note.paragraphs { was.id == paragraph.id and was.text == text }
       }
   }
 

@@ -66,22 +66,26 @@ test "of several in its wording, an added paragraph takes on the past of the one
   expect found[1].given.operator() == "bob"
 }
 
-test "a paragraph's previous wording is the last but one in its past" (turns: Turns) {
+test "a paragraph's previous wording is the last other one that it was filed with" (turns: Turns) {
   worked = work_through(turns)
-  pasts = expected_pasts(worked.readable + [worked.current])
   for at, paragraph in worked.draft.paragraphs {
-    past = pasts[worked.current.entries[at].key]
-    found = previous_text(paragraph, worked.draft.shift, worked.store)
-    expect found?.wording() == past.get(past.size - 2)?.wording
+    entry = worked.current.entries[at]
+    record = worked.readable.last_where(each => {
+      each.entries.any(was => was.key == entry.key and was.phrase.wording != entry.phrase.wording)
+    })
 
-    // Its spaces and ages are those in the last note before the wording changed.
-    text = found else continue
-    last_filed = worked.store.read_note(past[past.size - 1].given.earliest - 1)
-    expect last_filed.paragraphs.any(was => was.text == text)
+    // It has the spaces and ages that it has in that note.
+    var expected: AgedText? = none
+    if record is some(filed)
+        and filed.entries.find_where(was => was.key == entry.key) is some(place) {
+      expected = worked.store.read_note(filed.duty.shift).paragraphs[place].text
+    }
+
+    expect previous_text(paragraph, worked.draft.shift, worked.store) == expected
   }
 }
 
-test "two paragraphs in one wording each have their own previous one, and a copy has the first's" {
+test "two paragraphs in one wording each have their own previous one, and a copy has none" {
   turns: Turns = [
     Turn { name: :ann, edits: [:add(:pumps, :open), :add(:pumps, :typo)] },
     Turn { name: :bob, edits: [:retype(0, :spaced), :retype_first_character(1)] },
@@ -93,5 +97,5 @@ test "two paragraphs in one wording each have their own previous one, and a copy
 
   worked = work_through(turns)
   found = worked.draft.paragraphs.filter_map(paragraph => previous_text(paragraph, 6, worked.store))
-  expect found.map(text => marked(text)) == ["<2> is   open ", "<2>I<1>s shut", "<2> is   open "]
+  expect found.map(text => marked(text)) == ["<2> is   open ", "<2>I<1>s shut"]
 }
