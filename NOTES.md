@@ -1,8 +1,7 @@
 # Notes
 
 ## Open questions
-- How old are the words that `b` brings back? The ticket doesn't say. By rule 1 they're as old as in the newest note in which the paragraph had them, so they may be overdue at once, and `b` confirms nothing.
-- Should a copy that was made in this shift keep its original's past after `b`? It loses it, as after any other change of its words, so a second `b` doesn't bring the copied words back. `u` does.
+None.
 
 ## Rules that must always hold
 1. Old text never passes for new. Carrying it forward, moving it or copying it keeps its age.
@@ -17,7 +16,7 @@
 10. Pressing Enter never confirms a paragraph or loses what I typed, and no signed note has an empty paragraph.
 11. Confirming, moving or copying a paragraph, or retyping the same words, never shortens the time that its wording is shown to have stood.
 12. Reading a past changes nothing in the draft or in any note.
-13. `b` only ever gives a paragraph a wording from its own past, and changes no other paragraph.
+13. `b` only ever gives a paragraph words that it was itself filed with, and changes no other paragraph.
 14. After a `b` that changed something, one `u` leaves the draft exactly as it was.
 15. Pasting never joins two words that a space, tab or line break kept apart.
 

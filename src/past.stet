@@ -91,8 +91,9 @@ fn trace_back(paragraph: Paragraph, draft: Draft, store: Store, now: Moment) -> 
   later
 }
 
-// Returns the newest wording in the paragraph's past that differs from its own, as it was last
-// filed. It has its old ages, so that it can't pass for new.
+// Returns the newest other wording that this very paragraph was filed with. A past that it took on
+// doesn't count, since that may be another paragraph's. The text has its old ages, so that it can't
+// pass for new.
 pub fn previous_text(paragraph: Paragraph, on_duty: Shift, store: Store) -> AgedText? {
   // It's another wording, and a filed note has it in this paragraph, with these very ages.
   claim if result is some(text) {
@@ -111,39 +112,19 @@ pub fn previous_text(paragraph: Paragraph, on_duty: Shift, store: Store) -> Aged
   }
 
   wording = paragraph.text.wording()
-  var id = paragraph.id
   for shift in reverse 1..on_duty {
-    // Every note so far has the present wording, and `id` is the paragraph's in the oldest of them.
+    // Every note so far has the present wording.
     invariant every later in shift..on_duty { was_read(later) or is_lost(later) }
     invariant every Store.read_note(_, _) returned note {
       note.shift >= shift and has_wording(note, wording)
     }
 
-    invariant may_descend_from(paragraph, id, shift)
-
     note = store.read_note(shift) catch _ { continue }
-    was = try forerunner(id, wording, note)
+    was = try note.paragraphs.first_where(each => each.id == paragraph.id)
     if was.text.wording() != wording { return was.text }
-    id = was.id
   }
 
   none
-}
-
-// It has that id, or else, going by the notes from shift `since` on, it was added after one of them
-// and the paragraph with that id has had its wording.
-spec fn may_descend_from(paragraph: Paragraph, id: Id, since: Int) -> Bool {
-  was_added = any Store.read_note(_, _) returned note {
-    note.shift >= since and every was in note.paragraphs { was.id != paragraph.id }
-  }
-
-  shares_wording = any Store.read_note(_, _) returned note {
-    note.shift >= since and any was in note.paragraphs {
-      was.id == id and was.text.wording() == paragraph.text.wording()
-    }
-  }
-
-  id == paragraph.id or (was_added and shares_wording)
 }
 
 // Returns the same paragraph in an earlier note, or if it was added since, the first in its

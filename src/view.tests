@@ -7,7 +7,6 @@ import extra/tui { Frame }
 import ./aged { AgedText }
 import ./helpers { draft_after, equipment, first_note, hour, marked, written }
 import ./note { Note, Paragraph }
-import ./past { versions_of }
 import ./store { Store }
 import ./draft { Draft }
 
@@ -1268,11 +1267,10 @@ test "words that b brings back are as old as they were, and stop a signature if 
   expect desk.press("csY").contains("Shift 3 is signed.")
 }
 
-test "b on a new copy changes only the copy, which then has a past of its own" {
+test "b on a new copy changes neither it nor its original" {
   var desk = Desk.after_pump_stopped()
-  _ = desk.press("ypb")
-  expect desk.press("b").contains(none_found)
-  expect desk.section("Equipment") == [stopped, running, locked]
+  expect desk.press("ypb").contains(none_found)
+  expect desk.section("Equipment") == [stopped, stopped, locked]
 }
 
 // Bob rewrote Ann's gas leak in Safety as "Nothing to report", and Cy is on duty.
@@ -1523,7 +1521,7 @@ test "whatever came before, the letters after e, Enter or r are words" (edits: E
   }
 }
 
-test "whatever came before, b gives one paragraph a wording from its past, and u takes it back" (
+test "whatever came before, b gives one paragraph words that it was filed with, and u takes it back" (
   edits: Edits,
 ) {
   set_time_limit(120s)
@@ -1533,21 +1531,22 @@ test "whatever came before, b gives one paragraph a wording from its past, and u
   store = copy desk.app.store
   filed = List
     .filled_by(store.last_shift, at => store.read_note(at + 1))
-    .flat_map(note => note.paragraphs.map(paragraph => paragraph.text))
+    .flat_map(note => note.paragraphs)
 
   for position in 0..desk.app.working().spots().size {
     _ = desk.press(if position == 0 { "\x1b[H" } else { "j" })
     before = copy desk.app.working()
-    var wordings = List<Text>()
+    var previous: AgedText? = none
     if before.paragraph() is some(open) and not before.is_closed() {
-      wordings = versions_of(open, before.draft, store, desk.now).map(version => version.wording)
+      previous = filed.last_where(
+        was => was.id == open.id and was.text.wording() != open.text.wording()
+      )?.text
     }
 
-    expect desk.press("b").contains("Not changed") == (wordings.size < 2)
-    if wordings.get(wordings.size - 2) is some(previous) {
+    expect desk.press("b").contains("Not changed") == (previous is none)
+    if previous is some(text) {
       after = copy desk.app.working()
-      text = after.paragraph()?.text else panic("it's still selected")
-      expect text.wording() == previous and filed.has(text)
+      expect after.paragraph()?.text == text
       expect after.draft.closed == before.draft.closed
       expect after.draft.paragraphs
         == before.draft.paragraphs.map(was => if before.paragraph()?.id == some(was.id) {
