@@ -1246,6 +1246,18 @@ test "b is a letter while typing, and neither Alt-b nor b on another screen rewo
   expect desk.press("xb").contains("Why is it closed? b") and desk.app.working() == edited
 }
 
+test "the letters after Alt-Up, Alt-Enter and their like are still words" {
+  var desk = Desk.after_pump_stopped()
+  _ = desk.press("je")
+  before = copy desk.app.working()
+  alt = ["[1;3A", "[1;3B", "[1;4A", "[1;3H", "[1;4H", "[6;3~", "\t", "\r"]
+  quick_escape = ["\x1b[A", "\x1b[1;2B", "\x1b[F", "\x1b[5~", "\x1b[Z"]
+  desk.session.send_keys("{escape}{each(alt[..] + quick_escape[..])}")
+  expect desk.screen().contains("Esc done") and desk.app.working() == before
+  _ = desk.press(" back{escape}")
+  expect desk.section("Equipment") == [stopped, "{locked}<3> back"]
+}
+
 test "b passes over a note that can't be read" {
   var desk = Desk.after_pump_stopped()
   _ = desk.press("rPump A is on test{escape}sY")
