@@ -134,11 +134,27 @@ fn editing(edit app: App, now: Moment) {
 
   if app.screen is :closing { return closing(edit app) }
   footer(app, if is_typing { typing_keys } else { note_keys })
-  ui.on_event(event => {
-    command = keys.command_after_escape(event) else return apply(edit app, event, now)
-    app.working().finish_typing()
-    apply(edit app, command, now)
-  })
+  ui.on_event(event => handle(edit app, event, now))
+}
+
+// Every key and paste on the draft's screen comes through here.
+fn handle(edit app: App, event: Event, now: Moment) -> Bool {
+  spec was_typing = (old app).editor?.typing is not none
+
+  // What's typed next is still words, unless this was Esc, or may have been Esc and a letter.
+  claim if was_typing and event is not :key(:escape, :plain) | :key(:char(_), :alt | :ctrl_alt) {
+    app.editor?.typing is not none
+  }
+
+  claim if was_typing
+      and event is :key(key, :alt | :alt_shift)
+      and key is :up | :down | :home | :end | :page_up | :page_down | :tab | :enter {
+    identical(app, old app)
+  }
+
+  command = keys.command_after_escape(event) else return apply(edit app, event, now)
+  app.working().finish_typing()
+  apply(edit app, command, now)
 }
 
 // Returns false for a key that means nothing to the draft's screen.
