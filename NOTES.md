@@ -30,7 +30,7 @@ None.
 - Text dated more than five minutes in the future has no known age, and must be confirmed.
 - The lines of a terminal's paste are joined by spaces, and a closed paragraph counts among those that a line may match. A terminal that doesn't mark its pastes makes them look like typing.
 - While typing, a paste's last line break leaves a space, unless one comes just before it. A paste of only spaces, tabs or line breaks leaves one space, or does nothing if anything is selected. A paste that becomes a paragraph of its own gets no space at its end. In a name or a reason, each pasted line break is a space.
-- A terminal sends Alt and a key just as it sends a quick Esc and that key. On the draft, a command key then counts as Esc and the command, and any other leaves the paragraph open. Alt-b is the exception: it may be Option-Left, so it does nothing, whether or not a paragraph is being typed in. Other screens don't take it as Esc.
+- A terminal sends Alt and a key just as it sends a quick Esc and that key. On the draft, a command key then counts as Esc and the command, and any other leaves the paragraph open. While typing, though, Alt with Up, Down, Home, End, a page key, Tab or Enter does nothing, with or without Shift. Alt-b may be Option-Left, so it does nothing whether or not a paragraph is being typed in. Other screens don't take it as Esc.
 - There's no way to confirm several paragraphs at once.
 - A paragraph that's moved to another section comes under that section's limit, even if it was overdue.
 - Enter does nothing in a paragraph that's empty or has only spaces, whether it's new or its words were just deleted, and it adds no step to undo.

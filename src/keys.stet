@@ -26,6 +26,12 @@ pub fn apply(edit editor: Editor, event: Event, columns: Int, now: Moment) -> Bo
   apply_to_words(edit editor, key, mods, columns, now)
 }
 
+// Someone who presses one of these may mean to go on typing, so it mustn't count as a quick Esc.
+pub fn is_ignored_while_typing(event: Event) -> Bool {
+  event is :key(key, :alt | :alt_shift)
+    and key is :up | :down | :page_up | :page_down | :home | :end | :tab | :enter
+}
+
 // Esc with another key close behind it is read as Alt and that key. This returns that key if it's a
 // command. With any other, such as Backspace, someone really pressed Alt and means to go on typing.
 pub fn command_after_escape(event: Event) -> Event? {

@@ -152,6 +152,7 @@ fn handle(edit app: App, event: Event, now: Moment) -> Bool {
     identical(app, old app)
   }
 
+  if app.working().typing is not none and keys.is_ignored_while_typing(event) { return false }
   command = keys.command_after_escape(event) else return apply(edit app, event, now)
   app.working().finish_typing()
   apply(edit app, command, now)

@@ -223,19 +223,22 @@ fn after_bursts(app: App, bursts: [Str]) -> (Text, Editor?, Bool) {
 }
 
 // A terminal sends Alt and a key as Esc and that key. If the key isn't a command, Alt was meant.
-test "a command does the same however soon it follows Esc, and Alt with any other key is no Esc" {
+test "most commands do the same however soon they follow Esc, and Alt with any other key is no Esc" {
   var desk = Desk.with_bob_on_duty()
   _ = desk.press("jypj{each("", "r", "e hot")}")
-  arrows = ["A", "B", "C", "D", "H", "F", "5~", "6~", "3~", "1;2A", "1;2B", "1;2C"]
+  is_typing = desk.app.working().typing is not none
+  navigation =
+    ["A", "B", "H", "F", "5~", "6~", "1;2A", "1;2B"].map(code => "{escape}[{code}") + ["\t", "\r"]
   keys = List.filled_by(96, at => "{Char(u8(32 + at))}")
-    + arrows.map(code => "{escape}[{code}")
-    + ["\t", "\r", "\x1a"]
+    + ["C", "D", "3~", "1;2C"].map(code => "{escape}[{code}")
+    + navigation
+    + ["\x1a"]
 
   for key in keys {
     together = after_bursts(desk.app, ["{escape}{key}"])
     apart = after_bursts(desk.app, [escape, key])
-    if key == "b" {
-      // It's a command, but Alt-b may be Option-Left.
+    if key == "b" or (is_typing and navigation.has(key)) {
+      // These are commands, but Alt-b may be Option-Left, and a typist may press the others.
       expect together == after_bursts(desk.app, [])
     } else if apart != after_bursts(desk.app, [escape]) {
       expect (key, together) == (key, apart)
