@@ -1,7 +1,7 @@
 // These tests run the real main on a simulated machine.
 import extra/tui
 import server/scenarios {
-  HostProcess, becomes_true, read_file, run_command, start_command, write_file,
+  HostProcess, becomes_true, read_file, remove_file, run_command, start_command, write_file,
 }
 
 fn screen(program: HostProcess) -> Text {
@@ -74,6 +74,59 @@ test "a draft that can't be saved is printed" with scenarios {
     program.type_text("q")
     expect program.wait_for_exit(5s) == 1
     expect program.terminal_output().contains("Safety: Flare is lit")
+  })
+}
+
+const draft_file = "notes/draft.json"
+
+// Ann signs shift 1, and the program is left at the sign-in screen.
+fn after_ann() -> HostProcess {
+  program = start_as("Ann")
+  press(program, "aGas detector GD-4 is inhibited\x1bjjaPump A is running\r", "Pump A")
+  press(program, "Valve 7 is locked shut\x1bsY", "Shift 1 is signed.")
+  program
+}
+
+// Begins a shift, adds a paragraph, and lets that be saved.
+fn report_leak(program: HostProcess, name: Str) {
+  press(program, "{name}\r\raLeak at flange 3\x1b", "Leak at flange 3")
+  scenarios.wait(1s)
+}
+
+test "a draft whose file is deleted or replaced is saved again, however the program ends"
+    with scenarios {
+  scenarios.run(main, autostart: false, () => {
+    program = after_ann()
+    backup = read_file(draft_file) else panic("it has a copy of Ann's note")
+    report_leak(program, "Bob")
+    if each(true, false) { remove_file(draft_file) } else { write_file(draft_file, backup) }
+    match each(0..5) {
+      0 => program.type_text("q")
+      1 => program.type_text("\x03")
+      2 => program.signal(:term)
+      3 => program.signal(:hup)
+      else => {
+        scenarios.wait(2s)
+        program.signal(:kill)
+      }
+    }
+
+    expect program.wait_for_exit(5s) is not none
+    expect screen(start_as("Bob")).contains("Leak at flange 3")
+  })
+}
+
+test "if a folder takes the draft's place, it warns unasked, and prints the draft" with scenarios {
+  scenarios.run(main, autostart: false, () => {
+    program = after_ann()
+    report_leak(program, "Bob")
+    remove_file(draft_file)
+    write_file("{draft_file}/inside", "")
+    scenarios.wait(2s)
+    expect screen(program).contains("NOT SAVED")
+    program.type_text("q")
+    expect program.wait_for_exit(5s) == 1
+    expect program.terminal_output().contains("Safety: Leak at flange 3")
   })
 }
 
