@@ -1476,6 +1476,32 @@ test "whatever keys each shift presses, the others are shown what came of them" 
   }
 }
 
+test "whatever becomes of its file, on any screen, the open draft is saved again" (edits: Edits) {
+  set_time_limit(120s)
+  var desk = Desk.after_ann(), backups = Set<List<u8>>()
+  for keys in ["Bob\r\r"[..]] + edits.map(move => move.keys) + [escape, "h", "{escape}o"] {
+    _ = backups.add(io.read("notes/draft.json"))
+    _ = desk.press(keys)
+    draft = desk.app.editor?.draft_to_save() else continue
+    saved = io.read("notes/draft.json")
+    damaged: List<List<u8>?> = [
+      none,
+      [],
+      copy saved[..saved.size / 2],
+      saved.replace("Safety", "Safely"),
+    ]
+    for contents in damaged + backups.map(backup => some(backup)) {
+      if contents is some(bytes) {
+        io.save("notes/draft.json", bytes)
+      } else {
+        io.remove("notes/draft.json")
+      }
+
+      expect not desk.press("").contains("NOT SAVED") and Store.open("notes").read_draft() == draft
+    }
+  }
+}
+
 test "the next reader sees the last words and reason of all that's closed with one" (edits: Edits) {
   set_time_limit(120s)
   var desk = Desk.with_bob_on_duty()
