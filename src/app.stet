@@ -23,14 +23,13 @@ pub type Screen =
   | past(Page)
   | history(Shift, Page, back: Screen)
 
-// `editor` has the draft of the shift that's under way, if there is one, and `saved` is what the
-// folder has of that. `typed` is the answer to the current question, and `notice` is shown until
-// the next key. `standing` is read at each sign-in and takeover, so that typing reads no notes.
+// `editor` has the draft of the shift that's under way, if there is one. `typed` is the answer to
+// the current question, and `notice` is shown until the next key. `standing` is read at each
+// sign-in and takeover, so that typing reads no notes.
 pub data App {
   store: Store,
   zone: Zone,
   editor: Editor?,
-  saved: Draft?,
   standing: Standing = Standing.empty(),
   screen: Screen = :sign_in,
   viewport: Viewport = Viewport {},
@@ -42,8 +41,8 @@ pub data App {
 pub fn App.open(folder: Path, take zone: Zone) -> App {
   store = Store.open(folder)
   _ = store.sections()  // A mistake in them is better found now than at the next handover.
-  saved = store.read_draft()
-  App { store, zone, editor: saved.map(draft => Editor.new(draft)), saved }
+  editor = store.read_draft().map(draft => Editor.new(draft))
+  App { store, zone, editor }
 }
 
 pub fn App.show(edit self, take screen: Screen) { (@screen, @typed) = (screen, Field.new()) }
@@ -150,7 +149,6 @@ pub fn App.sign(edit self, now: Moment) {
 
 // Ends the shift that's under way.
 fn App.file(edit self, note: Note) {
-  @saved = none  // Even a failure may have replaced the draft's file.
   if @store.file(note) is some(warning) {
     @notice = match warning {
       :not_durable(e) => "Shift {note.shift} is filed, but may not survive a power cut: {e}"
@@ -215,13 +213,13 @@ pub fn App.restore_wording(edit self) {
 // Work goes on after a failure, which stays on the screen until a later call succeeds.
 pub fn App.save_draft(edit self) {
   draft = @editor?.draft_to_save() else return
-  if @saved is some(saved) and saved == draft and @save_failure is none { return }
+  if @save_failure is none and @store.holds_draft(draft) { return }
   @store.save_draft(draft) catch e {
     @save_failure = "{e}"
     return
   }
 
-  (@saved, @save_failure) = (draft, none)
+  @save_failure = none
 }
 
 // Returns when the last note was filed, if the clock is too far behind that for ages to be trusted.

@@ -160,6 +160,13 @@ pub fn Store.read_draft(self) -> Draft? {
   draft
 }
 
+// This reads the file each time, since anything may have deleted or replaced it. One that can't be
+// read doesn't count as saved.
+pub fn Store.holds_draft(self, draft: Draft) -> Bool {
+  files = io.Folder.open_to_read(@folder) catch _ { return false }
+  holds(files, draft_file, seal(json.encode_raw(draft)))
+}
+
 pub fn Store.save_draft(self, draft: Draft) {
   files = io.Folder.open_to_edit(@folder)
 
