@@ -130,6 +130,40 @@ test "if a folder takes the draft's place, it warns unasked, and prints the draf
   })
 }
 
+fn quit(program: HostProcess) {
+  program.type_text("q")
+  expect program.wait_for_exit(5s) == 0
+}
+
+test "a restored note doesn't cost the draft that was begun under its number" with scenarios {
+  scenarios.run(main, autostart: false, () => {
+    first = after_ann()
+    press(first, "Bob\r\raFlare pilot relit\x1bsYCy\r\r", "Shift 3 · Cy")
+    quit(first)
+    bobs_note = read_file("notes/shift-000002.json") else panic("he signed it")
+    remove_file("notes/shift-000002.json")
+    remove_file(draft_file)
+
+    second = start_as(each("Cy", "Bob"))
+    press(second, "aLeak at flange 3\x1b", "Leak at flange 3")
+    scenarios.wait(1s)
+    quit(second)
+    write_file("notes/shift-000002.json", bobs_note)
+
+    names = ["draft.json", "sections.json", "shift-000001.json", "shift-000002.json"]
+    before = names.map(name => read_file("notes/{name}"))
+    refused = start_command("notes", has_terminal: true)
+    expect refused.wait_for_exit(5s) == 1
+    expect ["draft.json", "shift-000002.json"].all(name => refused.terminal_output().contains(name))
+    expect names.map(name => read_file("notes/{name}")) == before
+    expect read_file(draft_file) is some(kept) and kept.contains("Leak at flange 3")
+
+    remove_file(draft_file)
+    shown = screen(start_as("Cy"))
+    expect shown.contains("Shift 3 · Cy") and shown.contains("Flare pilot relit")
+  })
+}
+
 test "a damaged draft is named and left alone" with scenarios {
   scenarios.run(main, autostart: false, () => {
     write_file("notes/draft.json", "shopping list")
