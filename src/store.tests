@@ -1,4 +1,6 @@
 import system { FakeDisk }
+import zone { Zone }
+import ./app { App }
 import ./helpers { draft_after, first_note, hour }
 
 with Fs, Disk, FileInfo, FileControl = FakeDisk.new()
@@ -114,6 +116,29 @@ test "the draft that an earlier release left behind counts only if its note is m
   expect Store.open("notes").read_draft() is none
   io.remove("notes/shift-000002.json")
   expect Store.open("notes").read_draft() == draft
+}
+
+test "whichever notes the folder has, a start either opens the draft or changes nothing" {
+  var store = store_with_two_notes()
+  expect store.file(draft_after(store.read_note(2), "Cy").to_note(hour(36))) is none
+  shift = each(1..=4)
+  previous: Note? = if shift > 1 { store.read_note(shift - 1) } else { none }
+  draft = Draft.begin(previous, "Di", first_sections)
+  io.save("notes/draft.json", seal(json.encode_raw(draft)))
+  var last = 0
+  for filed in 1..=3 {
+    if each(true, false) { last = filed } else { io.remove("notes/{note_file(filed)}") }
+  }
+
+  before = copy Fs.files
+  app = App.open("notes", Zone.new_utc()) catch e {
+    expect shift != last + 1 and Fs.files == before
+    if shift <= last { expect "{e}".contains("draft.json") }
+    if io.exists("notes/{note_file(shift)}") { expect "{e}".contains(note_file(shift)) }
+    return
+  }
+
+  expect shift == last + 1 and app.editor?.draft == draft
 }
 
 test "other files in the folder are ignored" {
