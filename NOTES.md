@@ -54,6 +54,7 @@ None.
 - Undo reaches back to when the shift began or the program started.
 - Only one window can have a folder open.
 - If the last note or the draft is damaged, the program names the file and doesn't start. An older note that's missing or damaged only brings a warning, at sign-in and in any briefing that needs it. What that shift changed is then listed under the next one. If the next one removed a paragraph that the lost one had reworded, both wordings are listed.
+- A draft from before the last note stops the program even if its own shift's note is missing. The last note's file is named with it.
 - A note is filed once its copy is in draft.json, so it can't be signed while that file can't be saved. If its own file then can't be written, the screen asks for a restart, and no shift can begin until then. A note that's filed by a takeover is copied too. The sign-in screen names a file that was put back until the next note is filed or the program ends.
 - A draft is open on every screen, even the sign-in screen, from when it's begun or the program starts until it's filed.
 - If the draft can't be saved, the screen says so and editing goes on. If it still can't at the end, it's printed.

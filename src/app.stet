@@ -40,8 +40,8 @@ pub data App {
 
 pub fn App.open(folder: Path, take zone: Zone) -> App {
   store = Store.open(folder)
-  _ = store.sections()  // A mistake in them is better found now than at the next handover.
   editor = store.read_draft().map(draft => Editor.new(draft))
+  _ = store.sections()  // A mistake in them is better found now than at the next handover.
   App { store, zone, editor }
 }
 

@@ -146,13 +146,22 @@ fn holds(files: io.Folder, name: Str, sealed: Str) -> Bool {
   (files.read(name) == sealed.bytes) catch _ { false }
 }
 
-// An earlier release left a shift's draft behind when it filed the note, and that's ignored here.
+// A draft that doesn't follow the last note is refused, since the next shift would save over it.
 pub fn Store.read_draft(self) -> Draft? {
   files = io.Folder.open_to_read(@folder)
   if not files.exists(draft_file) or copied_shift(files) is not none { return none }
   content = unseal(files, draft_file)
   draft = json.decode_saved<Draft>(content) catch e { fail unreadable(draft_file, e) }
-  if draft.shift <= @last_shift { return none }
+  if draft.shift <= @last_shift {
+    own = note_file(draft.shift)
+    filed = if files.exists(own) { own } else { note_file(@last_shift) }
+    fail BadFile {
+      name: draft_file,
+      problem: "is a draft of shift {draft.shift}, but {filed} has already been filed. "
+        + "To carry on, move {draft_file} out of the folder, and keep it",
+    }
+  }
+
   if draft.shift - 1 > @last_shift {
     fail BadFile { name: note_file(draft.shift - 1), problem: "is missing" }
   }
@@ -170,7 +179,7 @@ pub fn Store.holds_draft(self, draft: Draft) -> Bool {
 pub fn Store.save_draft(self, draft: Draft) {
   files = io.Folder.open_to_edit(@folder)
 
-  // `read_draft` would ignore this one, so saving it would only seem to work.
+  // `read_draft` would refuse this one, so saving it would only seem to work.
   name = note_file(draft.shift)
   if files.exists(name) { fail BadFile { name, problem: "has already been filed" } }
   files.save(draft_file, seal(json.encode_raw(draft)))

@@ -109,11 +109,11 @@ test "a missing note isn't put back once the next shift has begun" {
   }
 }
 
-test "the draft that an earlier release left behind counts only if its note is missing" {
+test "the draft that an earlier release left behind is refused unless its note is missing" {
   _ = store_with_two_notes()
   draft = draft_after(first_note(), "Bob")
   io.save("notes/draft.json", seal(json.encode_raw(draft)))
-  expect Store.open("notes").read_draft() is none
+  expect Store.open("notes").read_draft() fails BadFile { name: "draft.json", .. }
   io.remove("notes/shift-000002.json")
   expect Store.open("notes").read_draft() == draft
 }
