@@ -603,6 +603,45 @@ test "an operator whose only note is damaged is warned that changes may be missi
   expect restarted.press("Ann\r").contains("1 earlier note can't be read")
 }
 
+// Bob presses the keys and signs shift 2, and Cy signs shift 3 with no change.
+fn Desk.after_bob_and_cy(keys: Str) -> Desk {
+  var desk = Desk.after_three_paragraphs()
+  expect desk.press("Bob\r\r{keys}sYCy\r\rsY").contains("Shift 3 is signed.")
+  desk
+}
+
+const no_shift_found = "No earlier shift was found under this name, so read all of the note."
+
+test "a count that may include a lost note's changes names its shifts, and no operator" {
+  var desk = Desk.after_bob_and_cy("aFlare pilot relit{escape}")
+  expect desk.press("Di\r").lines()[1..3] == [
+    " You have no earlier shift under this name, so read all of the note.",
+    " Cy made 0 changes in shift 3.",
+  ]
+
+  io.remove("notes/shift-000002.json")
+  desk = Desk.start(desk.now)
+  warning = " Shift 2's note can't be read, so changes may be missing."
+  expect desk.press("Ann\r").lines()[2..4] == [" Shifts 2 to 3 made 1 change.", warning]
+  expect desk.press("{escape}Bob\r")
+    .contains("{no_shift_found}\n Shifts 1 to 3 made 4 changes.\n{warning}")
+}
+
+test "nobody is told that they have no earlier shift if a note has gone or come back since the start" {
+  var desk = Desk.after_bob_and_cy("")
+  io.rename("notes/shift-000001.json", "notes/aside")
+  expect desk.press("Di\r").contains(no_shift_found)
+  desk = Desk.start(desk.now)
+  io.rename("notes/aside", "notes/shift-000001.json")
+  expect desk.press("Ann\r").contains(no_shift_found)
+}
+
+test "what a lost note removed isn't put down to the next operator" {
+  var desk = Desk.after_bob_and_cy("xback in service\r")
+  io.remove("notes/shift-000002.json")
+  expect desk.press("Ann\r").contains("reason none given\n      by someone in shift 2 or 3")
+}
+
 test "the terminal's own paste can't make old text new" {
   var desk = Desk.with_bob_on_duty()
   expect desk.press("\x1b[200~Inlet at 62 bar\x1b[201~").count("! 12h Inlet at 62 bar") == 2
