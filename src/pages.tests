@@ -116,6 +116,29 @@ fn Record.removal_lines(self, was: Entry) -> List<Text> {
   ["removed {was.area.name}: {was.word.name}"] + details
 }
 
+// Returns the first shift whose changes may show for the first time in that shift's note.
+fn first_covered(readable: [Record], shift: Int) -> Int {
+  (readable.last_where(record => record.shift < shift)?.shift else 0) + 1
+}
+
+// Returns the summary's second line.
+fn expected_count(readable: [Record], since: Int) -> Text {
+  missed = readable.filter(record => record.shift > since)
+  last = missed.last() else return "Nothing has changed since."
+  var latest: List<Entry> = readable.first_where(record => record.shift == since)?.entries else []
+  var count = 0
+  for record in missed {
+    count += record.entries.count(now => not latest.has(now)) + record.gone(latest).size
+    latest = record.entries
+  }
+
+  made = if count == 1 { "made 1 change" } else { "made {count} changes" }
+  first = first_covered(readable, missed[0].shift)
+  if first == last.shift { return "{last.turn.name.name} {made} in shift {first}." }
+  listed = if missed.size > 1 { ", which are also listed at the end" } else { "" }
+  "Shifts {first} to {last.shift} {made}{listed}."
+}
+
 // Returns all of a briefing but its summary, for someone who knew the note of shift `since`.
 fn expected_lines(readable: [Record], since: Int, last_filed: Int) -> List<Text> {
   known: List<Entry> = readable.first_where(record => record.shift == since)?.entries else []
@@ -130,16 +153,27 @@ fn expected_lines(readable: [Record], since: Int, last_filed: Int) -> List<Text>
       _ = touched.add(now.key)
     }
 
+    (first, shift) = (first_covered(readable, record.shift), record.shift)
+    span = if shift - first == 1 {
+      "shift {first} or {shift}"
+    } else {
+      "one of shifts {first} to {shift}"
+    }
+
     for was in record.gone(latest) {
       lines.append(record.removal_lines(was))
       removed.append(record.removal_lines(was))
-      removed.push("by {record.turn.name.name} in shift {record.shift}")
+      is_own = record.closed.any(each => each.0.key == was.key)
+      removed.push(
+        if is_own { "by {record.turn.name.name} in shift {shift}" } else { "by someone in {span}" }
+      )
     }
 
     ending = if record.turn.ending is :taken_over { "NOT SIGNED, taken over" } else { "signed" }
     ended = look.when(hour(12 * record.shift), Zone.new_utc())
     state = if record.shift > last_filed { "on duty, not yet signed" } else { "{ending} {ended}" }
     shifts.append(["", "Shift {record.shift} · {record.turn.name.name} · {state}"])
+    if first < shift and not lines.is_empty() { shifts.push("Each of these was made in {span}.") }
     shifts.append(if lines.is_empty() { ["no changes"] } else { lines })
     latest = record.entries
   }
@@ -206,6 +240,16 @@ fn check_briefings(turns: [Turn], is_last_filed: Bool) {
     summary_size = lines.find("") else lines.size
     readable = records.filter(record => not lost.has(record.shift))
     expect lines[summary_size..] == expected_lines(readable, since, filed.size)
+    expect lines[1] == expected_count(readable, since)
+    opening = if sound.any(record => record.turn.name == name) {
+      "You were last on duty in shift {since},"
+    } else if lost.is_empty() {
+      "You have no earlier shift under"
+    } else {
+      "No earlier shift was found under"
+    }
+
+    expect lines[0].starts_with(opening)
 
     // Counting from when they really were last on duty, they're told everything or else warned.
     if filed.last_where(record => record.turn.name == name) is some(own) {
