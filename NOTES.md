@@ -39,6 +39,8 @@ None.
 - A removed paragraph is listed as the previous note had it, and also with its last words if the shift reworded it before closing it. One that the shift added is listed with its last words and section, and says so. Either is one change, and its age never stops a signature.
 - A closed paragraph that's retyped in the same words hasn't changed, so it stays closed and keeps its ages. One `u` after any edit of a closed paragraph leaves it closed with its reason, even if the edit changed nothing. If the program stops during that edit, it counts as finished.
 - An operator was last on duty in the last shift that was filed under their name, signed or not. Names match whatever their case. Someone with no such shift gets the whole note, with the changes from the last signed shift on, and a warning if any earlier note can't be read, since it may be theirs.
+- They're told "You have no earlier shift" only if every note could be read when the program started, and still can. Otherwise it's "No earlier shift was found".
+- A briefing's count that may include a lost note's changes names no operator, and gives all the shifts that it covers. That's from shift 1 if the note that the briefing starts from is lost. A removal that first shows after a lost note is "by someone" in those shifts, unless the later note itself lists it.
 - When two paragraphs swap places, either may be listed as moved. CHANGED BACK marks only one whose words or section changed and changed back.
 - A confirmation isn't listed as a change. A section's new limit is, for each paragraph in it.
 - Reading a briefing doesn't start a shift. Its ages are brought up to date each minute.
@@ -53,7 +55,7 @@ None.
 - A section that's dropped from sections.json stays, with its old limit, until it's empty.
 - Undo reaches back to when the shift began or the program started.
 - Only one window can have a folder open.
-- If the last note or the draft is damaged, the program names the file and doesn't start. An older note that's missing or damaged only brings a warning, at sign-in and in any briefing that needs it. What that shift changed is then listed under the next one. If the next one removed a paragraph that the lost one had reworded, both wordings are listed.
+- If the last note or the draft is damaged, the program names the file and doesn't start. An older note that's missing or damaged only brings a warning, at sign-in and in any briefing that needs it. What that shift changed is then listed under the next one, below a line that gives the shifts that may have made those changes. If the next one removed a paragraph that the lost one had reworded, both wordings are listed.
 - A draft from before the last note stops the program even if its own shift's note is missing. The last note's file is named with it.
 - A note is filed once its copy is in draft.json, so it can't be signed while that file can't be saved. If its own file then can't be written, the screen asks for a restart, and no shift can begin until then. A note that's filed by a takeover is copied too. The sign-in screen names a file that was put back until the next note is filed or the program ends.
 - A draft is open on every screen, even the sign-in screen, from when it's begun or the program starts until it's filed.

@@ -1,25 +1,35 @@
 // What an incoming operator has to be told: all that has happened since they were last on duty.
 import ./aged { Shift }
 import ./changes { Change, Statement }
-import ./note { Note }
+import ./note { Id, Note }
 import ./operator
+import ./standing { Occasion }
 import ./store { Duty, Store }
 
-// What one shift did to the note. `earlier` is the note that its own was compared with.
+// What one shift did to the note. `earlier` is the note that its own was compared with. If any were
+// lost in between, the changes may be those of any shift from `earliest` on, apart from the
+// removals that its own note lists.
 pub type Step {
   pub readonly duty: Duty,
+  pub readonly earliest: Shift,
   pub readonly is_filed: Bool,
   pub readonly changes: List<Change>,
+  pub readonly own_removals: List<Id>,
   note: ProofOnly<Note>,
   earlier: ProofOnly<Note?>,
 }
   claim @duty == Duty.of(@note) and @changes == changes.leading_to(@note, @earlier)
+  claim @earliest == if @earlier is some(note) { note.shift + 1 } else { 1 }
+  claim @own_removals == @note.removed.map(removal => removal.paragraph.id)
+
+pub fn Step.occasion(self) -> Occasion { Occasion { earliest: @earliest, duty: @duty } }
 
 // `known` is what the note said before the first step, which is `start`, and `gaps` are the shifts
 // whose notes couldn't be read. `maybe_own` counts any such notes from before `start` that may be
-// the reader's last.
+// the reader's last. `is_newcomer` is set only if it's certain that they have no earlier shift.
 pub type Briefing {
   pub readonly last_duty: Duty?,
+  pub readonly is_newcomer: Bool,
   pub readonly known: List<Statement> = [],
   pub readonly steps: List<Step> = [],
   pub readonly gaps: List<Shift> = [],
@@ -93,8 +103,9 @@ pub fn Briefing.for_operator(name: Str, store: Store, unfinished: Note?) -> Brie
   last_signed = duties.last_where(duty => duty.is_signed)?.shift else 1
   last_known = last_duty?.shift else (last_signed - 1)
   maybe_own = if last_duty is none { store.lost_before(last_known) } else { 0 }
+  is_newcomer = last_duty is none and store.has_every_note()
 
-  var briefing = Briefing { last_duty, maybe_own }
+  var briefing = Briefing { last_duty, is_newcomer, maybe_own }
   for shift in max(last_known, 1)..=store.last_shift {
     invariant every done in since + 1..shift { briefing.covers(done) }
     invariant every step in briefing.steps {
@@ -125,8 +136,10 @@ fn Briefing.start_from(edit self, take note: Note) {
 fn Briefing.add_step(edit self, take note: Note, is_filed: Bool) {
   @steps.push(Step {
     duty: Duty.of(note),
+    earliest: (@latest?.shift else 0) + 1,
     is_filed,
     changes: changes.leading_to(note, @latest),
+    own_removals: note.removed.map(removal => removal.paragraph.id),
     note: proof_only(note),
     earlier: proof_only(@latest),
   })

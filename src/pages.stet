@@ -143,16 +143,20 @@ spec fn says_last_words(blocks: [Block], handling: Handling) -> Bool {
 
 spec fn tells_removals(blocks: [Block], briefing: Briefing) -> Bool {
   every step in briefing.steps {
-    every change in step.changes { tells_removal(blocks, change, step.duty) }
+    every change in step.changes { tells_removal(blocks, change, step) }
   }
 }
 
-spec fn tells_removal(blocks: [Block], change: Change, duty: Duty) -> Bool {
+spec fn tells_removal(blocks: [Block], change: Change, step: Step) -> Bool {
   if change is :removed(was, reason, handling) {
     says(blocks, was.words)
       and says_last_words(blocks, handling)
       and (reason.is_empty() or says(blocks, reason))
-      and says(blocks, "{duty.operator} in shift {duty.shift}")
+      and if step.own_removals.has(was.id) or step.earliest == step.duty.shift {
+        says(blocks, "{step.duty.operator} in shift {step.duty.shift}")
+      } else {
+        says(blocks, someone_in(step.occasion()))
+      }
   } else {
     true
   }
@@ -208,19 +212,22 @@ fn summary(briefing: Briefing, zone: Zone) -> List<Block> {
     line(match briefing.last_duty {
       some(duty) =>
         "You were last on duty in shift {duty.shift}, until {look.when(duty.ended, zone)}."
-      none => "You have no earlier shift under this name, so read all of the note."
+      none if briefing.is_newcomer =>
+        "You have no earlier shift under this name, so read all of the note."
+      none => "No earlier shift was found under this name, so read all of the note."
     }),
   ]
 
   if briefing.steps.last() is some(last) {
-    first = briefing.steps[0].duty.shift
+    first = briefing.steps[0].earliest
     count = briefing.steps.sum(step => step.changes.size).with_noun("change", "changes")
+    listed = if briefing.steps.size > 1 { ", which are also listed at the end" } else { "" }
     blocks.push(
       line(
-        if briefing.steps.size == 1 {
+        if first == last.duty.shift {
           "{last.duty.operator} made {count} in shift {first}."
         } else {
-          "Shifts {first} to {last.duty.shift} made {count}, which are also listed at the end."
+          "Shifts {first} to {last.duty.shift} made {count}{listed}."
         }
       )
     )
@@ -252,18 +259,24 @@ fn removals(briefing: Briefing) -> List<Block> {
   claim tells_removals(result, briefing)
 
   under_removed(
-    briefing.steps.flat_map(
-      step => step.changes.flat_map(change => removal_blocks(change, step.duty))
-    )
+    briefing.steps.flat_map(step => step.changes.flat_map(change => removal_blocks(change, step)))
   )
 }
 
-fn removal_blocks(change: Change, duty: Duty) -> List<Block> {
-  claim tells_removal(result, change, duty)
+fn removal_blocks(change: Change, step: Step) -> List<Block> {
+  claim tells_removal(result, change, step)
 
-  if change is not :removed(_, _, _) { return [] }
-  change_blocks(change) + [aside("by", "{duty.operator} in shift {duty.shift}")]
+  :removed(was, _, _) = change else return []
+  who = if step.own_removals.has(was.id) or step.occasion().operator() is not none {
+    "{step.duty.operator} in shift {step.duty.shift}"
+  } else {
+    someone_in(step.occasion())
+  }
+
+  change_blocks(change) + [aside("by", who)]
 }
+
+fn someone_in(occasion: Occasion) -> Text { "someone {occasion_label(occasion)}" }
 
 fn under_removed(blocks: [Block]) -> List<Block> {
   if blocks.is_empty() { [] } else { [line(""), line("Removed", look.warning)] + blocks }
@@ -348,8 +361,18 @@ fn shift_by_shift(briefing: Briefing, zone: Zone) -> List<Block> {
   briefing.steps.flat_map(step => {
     found = step.changes.flat_map(change => change_blocks(change))
     [line(""), line(step_label(step, zone), look.accent)]
-      + if found.is_empty() { [aside("", "no changes")] } else { found }
+      + if found.is_empty() {
+        [aside("", "no changes")]
+      } else {
+        doubt_blocks(step.occasion()) + found
+      }
   })
+}
+
+// A lost note's changes are listed under the next shift, but mustn't pass for that operator's.
+fn doubt_blocks(occasion: Occasion) -> List<Block> {
+  if occasion.operator() is not none { return [] }
+  [line("Each of these was made {occasion_label(occasion)}.", look.warning)]
 }
 
 fn step_label(step: Step, zone: Zone) -> Text {

@@ -116,9 +116,10 @@ fn Record.removal_lines(self, was: Entry) -> List<Text> {
   ["removed {was.area.name}: {was.word.name}"] + details
 }
 
-// Returns the first shift whose changes may show for the first time in that shift's note.
-fn first_covered(readable: [Record], shift: Int) -> Int {
-  (readable.last_where(record => record.shift < shift)?.shift else 0) + 1
+// Returns the first shift whose changes may be listed with that shift's. No note from before
+// `since` is looked at.
+fn first_covered(readable: [Record], since: Int, shift: Int) -> Int {
+  (readable.last_where(record => since <= record.shift < shift)?.shift else 0) + 1
 }
 
 // Returns the summary's second line.
@@ -133,7 +134,7 @@ fn expected_count(readable: [Record], since: Int) -> Text {
   }
 
   made = if count == 1 { "made 1 change" } else { "made {count} changes" }
-  first = first_covered(readable, missed[0].shift)
+  first = first_covered(readable, since, missed[0].shift)
   if first == last.shift { return "{last.turn.name.name} {made} in shift {first}." }
   listed = if missed.size > 1 { ", which are also listed at the end" } else { "" }
   "Shifts {first} to {last.shift} {made}{listed}."
@@ -153,7 +154,7 @@ fn expected_lines(readable: [Record], since: Int, last_filed: Int) -> List<Text>
       _ = touched.add(now.key)
     }
 
-    (first, shift) = (first_covered(readable, record.shift), record.shift)
+    (first, shift) = (first_covered(readable, since, record.shift), record.shift)
     span = if shift - first == 1 {
       "shift {first} or {shift}"
     } else {

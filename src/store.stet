@@ -83,6 +83,17 @@ pub fn Store.lost_before(self, end: Int) -> Int {
   max(end - 1, 0) - @duties.count((shift, _) => shift < end)
 }
 
+// Whether every note could be read when the folder was opened, and still can.
+pub fn Store.has_every_note(self) -> Bool {
+  if @duties.size < @last_shift { return false }
+  files = io.Folder.open_to_read(@folder) catch _ { return false }
+  for shift, _ in @duties {
+    _ = read_duty(files, shift) catch _ { return false }
+  }
+
+  true
+}
+
 fn note_file(shift: Shift) -> Text { "shift-{shift.zero_pad(6)}.json" }
 
 fn shift_of(name: Str) -> Shift? {
