@@ -726,6 +726,15 @@ test "no paste joins or splits words, in a reason" {
   }
 }
 
+test "a pasted zero-width space doesn't outlast the words around it" {
+  var desk = Desk.after_three_paragraphs()
+  shown = desk.press("Bob\r\ra{paste("Pump B\u{200b}")}\x1b[H{"\x1b[3~".repeat(6)}Pump C{escape}")
+  expect shown.contains("now Pump C") and not shown.contains("!")
+  _ = desk.press("a{each("\u{200b}", paste("\u{200b}"))}{escape}")
+  expect desk.section("Safety")[1..] == ["<2>Pump C"]
+  expect desk.press("sY").contains("Shift 2 is signed.")
+}
+
 test "the history shows each note as it was signed" {
   var desk = Desk.with_bob_on_duty()
   _ = desk.press("xgauge is out\rsY")
