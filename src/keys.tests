@@ -242,3 +242,31 @@ test "every kind of space is a plain one, whether it's typed or pasted" {
     expect editor.paragraph()?.text.plain() == "64 bar "
   }
 }
+
+// Bob's editor after he has typed the keys, and then pasted the text.
+fn after_input(keys: Str, pasted: Str) -> Editor {
+  var editor = Editor.new(draft_after(first_note(), "Bob"))
+  for char in keys.chars {
+    _ = apply(edit editor, :key(:char(char), :plain), 70, hour(12))
+  }
+
+  _ = apply(edit editor, :paste(pasted), 70, hour(12))
+  editor
+}
+
+test "wherever an invisible character is typed or pasted, it's as if it weren't there" {
+  invisible = each("\u{200b}", "\u{200e}", "\u{200f}", "\u{2060}", "\u{feff}")
+  opening = each("", "a", "e", "r")
+  for text in ["", " ", "\n", "64\r\n81\n", "Pump A is running"] {
+    for at in 0..=text.size {
+      mixed = "{text[..at]}{invisible}{text[at..]}"
+      expect after_input(opening, mixed) == after_input(opening, text)
+      expect after_input(opening + mixed, "") == after_input(opening + text, "")
+    }
+  }
+}
+
+test "the joiners that some scripts are spelled with are kept" {
+  text = "a\u{200c}b\u{200d}c"
+  expect after_input("r{text}", text).paragraph()?.text.plain() == text + text
+}

@@ -735,6 +735,25 @@ test "a pasted zero-width space doesn't outlast the words around it" {
   expect desk.press("sY").contains("Shift 2 is signed.")
 }
 
+test "a saved invisible character stays, and a copy without it has stood as long" {
+  io.make_folders("notes")
+  var store = Store.open("notes"), draft = Draft.begin(none, "Ann", [equipment])
+  draft.add(0, equipment, written("Pump\u{200b} B", 1))
+  expect store.file(draft.to_note(hour(0))) is none
+
+  var desk = Desk.start(hour(200))
+  (keys, shift) = each(
+    (copy "yp", 1),
+    (copy "r\x03\r\x16", 1),
+    (paste("Pump\u{200b} B"), 1),
+    (paste("Pump B"), 1),
+    (copy "aPump\u{200b} B", 2),
+  )
+
+  expect desk.press("Bob\r\r{keys}").count("unchanged 8d") == 2
+  expect desk.section("Equipment") == ["<1>Pump\u{200b} B", "<{shift}>Pump B"]
+}
+
 test "the history shows each note as it was signed" {
   var desk = Desk.with_bob_on_duty()
   _ = desk.press("xgauge is out\rsY")
