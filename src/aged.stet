@@ -41,6 +41,11 @@ pub fn Glyph.is_overdue(self, limit: Duration, now: Moment) -> Bool {
   age > limit
 }
 
+// These are dropped from what's typed or pasted, since nobody could see them to retype them.
+pub fn is_invisible(char: Char) -> Bool {
+  char is '\u{200b}' | '\u{200e}' | '\u{200f}' | '\u{2060}' | '\u{feff}'
+}
+
 pub fn AgedText.stamped(text: Str, stamp: Stamp) -> AgedText {
   claim every glyph in result.glyphs { glyph.stamp == stamp }
   claim result.glyphs.map(glyph => glyph.char) == text.char_list()

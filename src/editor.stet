@@ -172,9 +172,13 @@ pub fn Editor.with_typing(edit self, change: fn(edit Typing, edit Draft)) {
   if edit @typing is some(typing) { change(edit typing, edit @draft) }
 }
 
+// A copy of a whole paragraph keeps any invisible characters, or it would be a new wording.
 pub fn Editor.copy_selection(edit self) {
   if @typing is some(typing) and typing.has_selection() {
     @clipboard = typing.selected_text(@draft)
+    if @clipboard.wording() != @draft.paragraphs[typing.paragraph].text.wording() {
+      @clipboard.glyphs.retain(glyph => not aged.is_invisible(glyph.char))
+    }
   }
 }
 
@@ -188,8 +192,9 @@ pub fn Editor.insert(edit self, text: AgedText) {
 }
 
 // Takes text from the terminal. It goes in at the cursor, or else becomes a paragraph.
-pub fn Editor.paste(edit self, pasted: Str, now: Moment) {
+pub fn Editor.paste(edit self, sent: Str, now: Moment) {
   unknown = Stamp.new(@draft.shift, now, :pasted)
+  pasted = pasting.without_invisibles(sent, @draft.paragraphs)
   text = pasting.date(pasted, @draft.paragraphs, unknown)
   typing = @typing else {
     if not text.is_blank() { @add(text) }

@@ -1,5 +1,6 @@
 // Dates the text that the terminal pastes. That arrives with no stamps, and if it counted as just
 // written, then copying with the mouse would make any old statement new.
+import unicode
 import ./aged { AgedText, Glyph, Stamp }
 import ./note { Paragraph }
 
@@ -16,12 +17,12 @@ pub fn date(pasted: Str, sources: [Paragraph], unknown: Stamp) -> AgedText {
   }
 
   var glyphs = List<Glyph>()
-  for index, line in pasted.replace("\r\n", "\n").replace("\r", "\n").lines() {
+  for index, line in with_line_feeds(pasted).lines() {
     if index > 0 and glyphs.last()?.char != some(' ') {
       glyphs.push(Glyph { char: ' ', stamp: unknown })
     }
 
-    chars = line.char_list().map(char => if char.is_space() { ' ' } else { char })
+    chars = with_plain_spaces(line)
     var dated = AgedText { glyphs: chars.map(char => Glyph { char, stamp: unknown }) }
     (from, to) = word_range(dated.glyphs)
     if oldest_copy(chars[from..to], sources) is some(found) { dated.replace(from, to, found) }
@@ -31,7 +32,28 @@ pub fn date(pasted: Str, sources: [Paragraph], unknown: Stamp) -> AgedText {
   AgedText { glyphs }
 }
 
-// `date` leaves out that last one.
+fn with_line_feeds(pasted: Str) -> Text { pasted.replace("\r\n", "\n").replace("\r", "\n") }
+
+fn with_plain_spaces(line: Str) -> List<Char> {
+  line.char_list().map(char => if char.is_space() { ' ' } else { char })
+}
+
+// A line that's the whole of one of `sources` keeps them, or the copy would be a new wording.
+pub fn without_invisibles(pasted: Str, sources: [Paragraph]) -> Text {
+  var kept = ""
+  for index, line in with_line_feeds(pasted).split('\n').list() {
+    if index > 0 { kept.push('\n') }
+    words = with_plain_spaces(unicode.trim(line))
+    is_copy = sources.any(source => says_just(source, words))
+    for char in line.chars {
+      if is_copy or not aged.is_invisible(char) { kept.push_char(char) }
+    }
+  }
+
+  kept
+}
+
+// `date` puts a space between lines, but none after the last.
 pub fn ends_in_line_break(pasted: Str) -> Bool { pasted.ends_with("\n") or pasted.ends_with("\r") }
 
 spec fn is_in(sources: [Paragraph], glyph: Glyph) -> Bool {

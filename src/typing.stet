@@ -76,6 +76,7 @@ fn destination(text: AgedText, cursor: Size, motion: Motion, columns: Int) -> Si
 
 // A word that's typed without a pause to move or delete is undone as a whole.
 pub fn Typing.type_char(edit self, edit draft: Draft, char: Char, now: Moment) {
+  if aged.is_invisible(char) { return }
   is_space = unicode.trim("{char}").is_empty()
   if not @is_in_word { @remember(draft) }
   stamp = Stamp.new(draft.shift, now, :written)

@@ -735,23 +735,24 @@ test "a pasted zero-width space doesn't outlast the words around it" {
   expect desk.press("sY").contains("Shift 2 is signed.")
 }
 
-test "a saved invisible character stays, and a copy without it has stood as long" {
+test "a saved invisible character stays, and is copied only with the whole of its paragraph" {
   io.make_folders("notes")
+  saved = "Pump\u{200b} B runs"
   var store = Store.open("notes"), draft = Draft.begin(none, "Ann", [equipment])
-  draft.add(0, equipment, written("Pump\u{200b} B", 1))
+  draft.add(0, equipment, written(saved, 1))
   expect store.file(draft.to_note(hour(0))) is none
 
   var desk = Desk.start(hour(200))
-  (keys, shift) = each(
-    (copy "yp", 1),
-    (copy "r\x03\r\x16", 1),
-    (paste("Pump\u{200b} B"), 1),
-    (paste("Pump B"), 1),
-    (copy "aPump\u{200b} B", 2),
+  (keys, added, marks) = each(
+    (copy "yp", "<1>{saved}", 2),
+    (copy "r\x03\r\x16", "<1>{saved}", 2),
+    (paste(saved), "<1>{saved}", 2),
+    (copy "e\x1b[1;5D\x1b[1;2H\x03\r\x16", copy "<1>Pump B ", 1),
+    (paste("Pump\u{200b} B"), copy "<2>Pump B", 1),
   )
 
-  expect desk.press("Bob\r\r{keys}").count("unchanged 8d") == 2
-  expect desk.section("Equipment") == ["<1>Pump\u{200b} B", "<{shift}>Pump B"]
+  expect desk.press("Bob\r\r{keys}").count("unchanged 8d") == marks
+  expect desk.section("Equipment") == ["<1>{saved}", added]
 }
 
 test "the history shows each note as it was signed" {
