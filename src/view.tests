@@ -1404,6 +1404,22 @@ test "the draft's help takes three rows in 80 columns" {
   ]
 }
 
+test "a shift can be worked in 40 columns by 10 rows" {
+  var desk = Desk.after_three_paragraphs()
+  desk.session.resize((40, 10))
+  expect desk.press("Bob\r\r").contains("▌    now Gas detector GD-4 is inhibited")
+  expect desk.press("jjj").contains("▌    now Valve 7 is locked shut")
+  expect desk.press("a{paste("Pump B\u{200b}")}").contains("▌    ! ? Pump B")
+  _ = desk.press("\x1b[H{"\x1b[3~".repeat(6)}")
+  var typed = ""
+  for char in "Pump C".chars {
+    typed.push_char(char)
+    expect desk.press("{char}").contains("▌    now {typed.trim()}")
+  }
+
+  expect not desk.press(escape).contains("!") and desk.press("sY").contains("Shift 2 is signed.")
+}
+
 // Each of these is sent whatever is on the screen, so its letters may be commands or text.
 table Move       | keys: Str                             | is_typed: Bool {
   up             | "\x1b[A"                              | false
