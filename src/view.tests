@@ -1420,6 +1420,36 @@ test "a shift can be worked in 40 columns by 10 rows" {
   expect not desk.press(escape).contains("!") and desk.press("sY").contains("Shift 2 is signed.")
 }
 
+test "from 40 by 10 up, the draft has three rows with its selection, and every warning shows" {
+  set_time_limit(120s)
+  var desk = Desk.with_bob_on_duty()
+  _ = desk.press("a{"@@@@ ".repeat(80)}\r{"@@@@ ".repeat(80)}END{escape}")
+  var wanted = List<Str>()
+  if each(false, true) {
+    (desk.now, Fs.free_bytes) = (hour(0), 0)
+    io.remove("notes/draft.json")
+    wanted = ["Clock is behind", "NOT SAVED"]
+  }
+
+  (keys, shown) = each(("", "Worded"), ("e", "END"), ("b", "Not changed"), ("x", "You added it"))
+  if keys != "" or wanted.is_empty() { wanted.push(shown) }
+  _ = desk.press(keys)
+  for columns in [40, 41, 53, 79, 80] {
+    for rows in 10..=25 {
+      desk.session.resize((columns, rows))
+      (screen, cursor) = (desk.screen(), desk.frame().cursor)
+      expect screen.lines().count(line => line.starts_with("▌")) >= 3
+      expect wanted.all(text => screen.contains(text))
+      if keys is "e" | "x" {
+        expect cursor is some((_, row))
+          and screen.lines()[row].contains(if keys == "e" { "END" } else { "Why is it closed?" })
+      }
+
+      if (columns, rows) == (80, 24) { expect screen.contains("■ this shift") }
+    }
+  }
+}
+
 // Each of these is sent whatever is on the screen, so its letters may be commands or text.
 table Move       | keys: Str                             | is_typed: Bool {
   up             | "\x1b[A"                              | false
