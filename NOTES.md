@@ -55,6 +55,7 @@
 - Spaces needn't be retyped for a shift to count as confirming, and text of unknown age never counts. An operator's count goes under their name as it was spelled in the first of those shifts.
 - A section that's dropped from sections.json stays, with its old limit, until it's empty.
 - Undo reaches back to when the shift began or the program started.
+- In a small window, the parts of the draft's screen give up rows in this order, and only until the draft has three: the color key, the help, the lines about who wrote the paragraph, the rule above them, the title and the warnings. Each warning keeps its first row, and the question of why a paragraph is closed always stays.
 - Only one window can have a folder open.
 - If the last note or the draft is damaged, the program names the file and doesn't start. An older note that's missing or damaged only brings a warning, at sign-in and in any briefing that needs it. What that shift changed is then listed under the next one, below a line that gives the shifts that may have made those changes. If the next one removed a paragraph that the lost one had reworded, both wordings are listed.
 - A draft from before the last note stops the program even if its own shift's note is missing. The last note's file is named with it.

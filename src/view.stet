@@ -5,6 +5,7 @@ import ./aged { Shift, Stamp }
 import ./app { App, Screen }
 import ./editor { Editor }
 import ./field { Field }
+import ./heights { Heights }
 import ./keys
 import ./look { Band, Present }
 import ./pages { Page }
@@ -44,6 +45,11 @@ const typing_keys: List<(Str, Str)> = [
   ("^Z", "undo"),
 ]
 
+const closing_keys: List<(Str, Str)> = [
+  ("Enter", "close it, with or without a reason"),
+  ("Esc", "keep it"),
+]
+
 pub fn show(edit app: App, now: Moment) {
   ui.intercept_keys(event => {
     is_redraw = event is :key(:char('l'), :ctrl)
@@ -57,16 +63,16 @@ pub fn show(edit app: App, now: Moment) {
     app.age_page(now)
   }
 
-  ui.column(height: :fill, style: look.paper, () => {
+  ui.with_size((columns, rows) => ui.column(height: :fill, style: look.paper, () => {
     match copy app.screen {
       :sign_in => sign_in(edit app, now)
       :briefing(name, page, _) => briefing(edit app, name, page, now)
-      :editing | :closing => editing(edit app, now)
+      :editing | :closing => editing(edit app, columns, rows, now)
       :review(page, _) => review(edit app, page, now)
       :past(page) => past(edit app, page, now)
       :history(shift, page, back) => history(edit app, shift, page, back)
     }
-  })
+  }))
 }
 
 fn sign_in(edit app: App, now: Moment) {
@@ -117,24 +123,48 @@ fn briefing(edit app: App, name: Str, page: Page, now: Moment) {
   if ui.is_pressed(:escape) { app.show(:sign_in) }
 }
 
-fn editing(edit app: App, now: Moment) {
+fn editing(edit app: App, columns: Size, rows: Size, now: Moment) {
   editor = app.working()
-  draft = editor.draft
-  overdue = draft.paragraphs.count(paragraph => draft.must_confirm(paragraph, now))
-  status = if overdue > 0 { "{overdue} to confirm" } else { "nothing overdue" }
-  title_with_clock(app, "Shift {draft.shift} · {draft.operator} · {status}", now)
+  is_closing = app.screen is :closing
+  (clock, slip) = (clock_warning(app, now), slip_warning(app))
+  (save_failure, notice) = (save_warning(app), notice_warning(app))
+  help = help_runs(
+    if is_closing { closing_keys } else if editor.typing is none { note_keys } else { typing_keys }
+  )
+
+  heights = Heights {
+    clock: wrapped_height(clock, columns),
+    slip: wrapped_height(slip, columns),
+    question: if is_closing { 1 } else { 0 },
+    save_failure: wrapped_height(save_failure, columns),
+    notice: wrapped_height(notice, columns),
+    help: wrapped_height(help, columns),
+  }.fitted(rows)
+
+  in_rows(heights.title, () => title_bar(draft_title(editor, now), app.when(now)))
+  in_rows(heights.clock, () => wrapped(clock))
 
   var viewport = app.viewport
   ui.canvas((edit frame) => sheet.draw(edit frame, edit viewport, editor, app.standing, now))
-  ui.separator()
-  ui.column(height: :fixed(3), padding: (1, 0), () => provenance(app, editor, now))
-  legend()
-  is_typing = editor.typing is not none
+  in_rows(heights.separator, () => ui.separator())
+  ui.column(height: :fixed(heights.provenance), padding: (1, 0), () => provenance(app, editor, now))
   app.viewport = viewport
 
-  if app.screen is :closing { return closing(edit app) }
-  footer(app, if is_typing { typing_keys } else { note_keys })
-  ui.on_event(event => handle(edit app, event, now))
+  in_rows(heights.legend, () => legend())
+  in_rows(heights.slip, () => wrapped(slip))
+  if is_closing { closing(edit app) } else { ui.on_event(event => handle(edit app, event, now)) }
+  in_rows(heights.save_failure, () => wrapped(save_failure))
+  in_rows(heights.notice, () => wrapped(notice))
+  in_rows(heights.help, () => wrapped(help))
+}
+
+fn in_rows(height: Size, children: fn()) { ui.column(height: :fixed(height), children) }
+
+fn draft_title(editor: Editor, now: Moment) -> Text {
+  draft = editor.draft
+  overdue = draft.paragraphs.count(paragraph => draft.must_confirm(paragraph, now))
+  status = if overdue > 0 { "{overdue} to confirm" } else { "nothing overdue" }
+  "Shift {draft.shift} · {draft.operator} · {status}"
 }
 
 // Every key and paste on the draft's screen comes through here.
@@ -206,12 +236,6 @@ fn stamp_label(app: App, part: Str, stamp: Stamp, present: Present) {
 }
 
 fn closing(edit app: App) {
-  if app.working().paragraph() is some(selected)
-      and not app.working().draft.is_carried(selected.id) {
-    slip = "You added it in this shift. With no reason, it's a slip, and isn't listed."
-    ui.column(padding: (1, 0), () => ui.text(slip, style: look.accent))
-  }
-
   ui.row(padding: (1, 0), () => {
     if question("Why is it closed?", edit app.typed) {
       app.working().close(app.typed.text())
@@ -220,7 +244,6 @@ fn closing(edit app: App) {
   })
 
   if ui.is_pressed(:escape) { app.show(:editing) }
-  footer(app, [("Enter", "close it, with or without a reason"), ("Esc", "keep it")])
 }
 
 fn review(edit app: App, page: Page, now: Moment) {
@@ -282,12 +305,9 @@ fn question(prompt: Str, edit answer: Field) -> Bool {
   is_answered
 }
 
-// It only warns, since it may be the note's date that's wrong.
 fn title_with_clock(app: App, title: Str, now: Moment) {
   title_bar(title, app.when(now))
-  filed = app.filed_ahead_of(now) else return
-  warning = "Clock is behind the last note ({app.when(filed)}). Ages may be too low."
-  ui.column(padding: (1, 0), () => ui.text(warning, style: look.warning))
+  wrapped(clock_warning(app, now))
 }
 
 fn title_bar(title: Str, aside: Str) {
@@ -302,14 +322,47 @@ fn legend() {
 }
 
 fn footer(app: App, help: [(Str, Str)]) {
-  ui.column(padding: (1, 0), () => {
-    if app.save_failure is some(cause) { ui.text("NOT SAVED: {cause}", style: look.warning) }
-    if not app.notice.is_empty() { ui.text(app.notice, style: look.warning) }
+  wrapped(save_warning(app))
+  wrapped(notice_warning(app))
+  wrapped(help_runs(help))
+}
 
-    // Non-breaking spaces keep each key on one row with its meaning.
-    ui.styled_text(help.flat_map(((key, meaning)) => [
-      Run { text: key, style: look.accent },
-      Run { text: "\u{a0}{meaning.replace(" ", "\u{a0}")}  ", style: look.muted },
-    ]))
-  })
+// Text with a blank column on each side. With no runs, it takes no rows.
+fn wrapped(runs: [Run]) {
+  if not runs.is_empty() { ui.column(padding: (1, 0), () => ui.styled_text(runs)) }
+}
+
+fn wrapped_height(runs: [Run], columns: Size) -> Size {
+  if runs.is_empty() { 0 } else { tui.wrap(runs, max(columns - 2, 0)).size }
+}
+
+// It only warns, since it may be the note's date that's wrong.
+fn clock_warning(app: App, now: Moment) -> List<Run> {
+  filed = app.filed_ahead_of(now) else return []
+  text = "Clock is behind the last note ({app.when(filed)}). Ages may be too low."
+  [Run { text, style: look.warning }]
+}
+
+fn slip_warning(app: App) -> List<Run> {
+  selected = app.working().paragraph() else return []
+  if app.screen is not :closing or app.working().draft.is_carried(selected.id) { return [] }
+  text = "You added it in this shift. With no reason, it's a slip, and isn't listed."
+  [Run { text, style: look.accent }]
+}
+
+fn save_warning(app: App) -> List<Run> {
+  cause = app.save_failure else return []
+  [Run { text: "NOT SAVED: {cause}", style: look.warning }]
+}
+
+fn notice_warning(app: App) -> List<Run> {
+  if app.notice.is_empty() { [] } else { [Run { text: app.notice, style: look.warning }] }
+}
+
+// Non-breaking spaces keep each key on one row with its meaning.
+fn help_runs(help: [(Str, Str)]) -> List<Run> {
+  help.flat_map(((key, meaning)) => [
+    Run { text: key, style: look.accent },
+    Run { text: "\u{a0}{meaning.replace(" ", "\u{a0}")}  ", style: look.muted },
+  ])
 }

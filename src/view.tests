@@ -508,7 +508,7 @@ test "a briefing that's left on the screen goes on aging" {
   expect desk.press("").contains("19h Valve 7")
 }
 
-const clock_warning = "Clock is behind the last note (Mon 4 Jan 2027 18:00). Ages may be too low."
+const clock_is_behind = "Clock is behind the last note (Mon 4 Jan 2027 18:00). Ages may be too low."
 
 test "a clock that's put back brings a warning, and doesn't stop a signature" {
   var desk = Desk.with_five_paragraphs()
@@ -522,7 +522,7 @@ test "a clock that's put back brings a warning, and doesn't stop a signature" {
     ("c\tc\tc\tc\tcs", "Sign shift 3"),
   ] {
     shown = desk.press(keys)
-    expect shown.contains(title) and shown.contains(clock_warning) == is_warned
+    expect shown.contains(title) and shown.contains(clock_is_behind) == is_warned
   }
 
   expect desk.press("Y").contains("Shift 3 is signed.")
@@ -1426,8 +1426,8 @@ test "from 40 by 10 up, the draft has three rows with its selection, and every w
   _ = desk.press("a{"@@@@ ".repeat(80)}\r{"@@@@ ".repeat(80)}END{escape}")
   var wanted = List<Str>()
   if each(false, true) {
-    (desk.now, Fs.free_bytes) = (hour(0), 0)
     io.remove("notes/draft.json")
+    (desk.now, Fs.free_bytes) = (hour(0), 0)
     wanted = ["Clock is behind", "NOT SAVED"]
   }
 
