@@ -96,6 +96,8 @@ program = subprocess.Popen([os.environ["PROGRAM"], "notes"], stdin=terminal, std
 os.close(terminal)
 try:
     press("", "Who is coming on duty?")
+    press("Newcomer\r", "You have no earlier shift", seconds=3)
+    press("\x1b", "Who is coming on duty?")
     press("Rip\r", f"Shifts 2 to {SHIFTS} made {5 * (SHIFTS - 1) - 19:,} changes", seconds=3)
     press("\x1b[F", f"Remark {SHIFTS}:")
     press("\r", "3 to confirm")
