@@ -152,11 +152,7 @@ spec fn tells_removal(blocks: [Block], change: Change, step: Step) -> Bool {
     says(blocks, was.words)
       and says_last_words(blocks, handling)
       and (reason.is_empty() or says(blocks, reason))
-      and if step.own_removals.has(was.id) or step.earliest == step.duty.shift {
-        says(blocks, "{step.duty.operator} in shift {step.duty.shift}")
-      } else {
-        says(blocks, someone_in(step.occasion()))
-      }
+      and says(blocks, remover_of(was.id, step))
   } else {
     true
   }
@@ -267,16 +263,21 @@ fn removal_blocks(change: Change, step: Step) -> List<Block> {
   claim tells_removal(result, change, step)
 
   :removed(was, _, _) = change else return []
-  who = if step.own_removals.has(was.id) or step.occasion().operator() is not none {
-    "{step.duty.operator} in shift {step.duty.shift}"
-  } else {
-    someone_in(step.occasion())
-  }
-
-  change_blocks(change) + [aside("by", who)]
+  change_blocks(change) + [aside("by", remover_of(was.id, step))]
 }
 
-fn someone_in(occasion: Occasion) -> Text { "someone {occasion_label(occasion)}" }
+fn remover_of(id: Id, step: Step) -> Text {
+  // The operator is named if their own note lists the removal, or no note was lost before it.
+  claim if step.own_removals.has(id) or step.earliest == step.duty.shift {
+    result == "{step.duty.operator} in shift {step.duty.shift}"
+  }
+
+  if step.own_removals.has(id) or step.occasion().operator() is not none {
+    "{step.duty.operator} in shift {step.duty.shift}"
+  } else {
+    "someone {occasion_label(step.occasion())}"
+  }
+}
 
 fn under_removed(blocks: [Block]) -> List<Block> {
   if blocks.is_empty() { [] } else { [line(""), line("Removed", look.warning)] + blocks }
