@@ -2,6 +2,7 @@
 
 ## Open questions
 - Should a copy of a whole saved paragraph lose its invisible characters? They're to be dropped from whatever is pasted, but the copy would then be a new wording, against rule 11. So it keeps them, whether it's made by `p`, Ctrl-V or the terminal.
+- Should a paste's last line break leave a space when no paragraph is open? That was asked for only while typing, so it doesn't, and whatever is added after `e` follows straight on.
 
 ## Rules that must always hold
 1. Old text never passes for new. Carrying it forward, moving it or copying it keeps its age.
@@ -31,7 +32,7 @@
 - Typing or pasting only invisible characters does nothing, even over a selection. Ctrl-V drops them from part of a paragraph. They aren't dropped from what `b` brings back, a name or a reason.
  than five minutes in the future has no known age, and must be confirmed.
 - The lines of a terminal's paste are joined by spaces, and a closed paragraph counts among those that a line may match. A terminal that doesn't mark its pastes makes them look like typing.
-- While typing, a paste's last line break leaves a space, unless one comes just before it. A paste of only spaces, tabs or line breaks leaves one space, or does nothing if anything is selected. A paste that becomes a paragraph of its own gets no space at its end. In a name or a reason, each pasted line break is a space.
+- While typing, a paste's last line break leaves a space, unless one comes just before it. A paste of only spaces, tabs or line breaks leaves one space, or does nothing if anything is selected. In a name or a reason, each pasted line break is a space.
 - A terminal sends Alt and a key just as it sends a quick Esc and that key. On the draft, a command key then counts as Esc and the command, and any other leaves the paragraph open. While typing, though, Alt with Up, Down, Home, End, a page key, Tab or Enter does nothing, with or without Shift. Alt-b may be Option-Left, so it does nothing whether or not a paragraph is being typed in. Other screens don't take it as Esc.
 - There's no way to confirm several paragraphs at once.
 - A paragraph that's moved to another section comes under that section's limit, even if it was overdue.
