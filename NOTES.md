@@ -30,7 +30,7 @@
 - Age is clock time, counted from the start of the minute in which the text was typed or confirmed. Text exactly at its limit isn't yet past it. A shift's own text can become overdue before that shift ends.
 - Spaces are never overdue. A tab, a no-break space or a line break that's pasted becomes a plain space. Deleting words refreshes nothing, and needs no confirmation.
 - Typing or pasting only invisible characters does nothing, even over a selection. Ctrl-V drops them from part of a paragraph. They aren't dropped from what `b` brings back, a name or a reason.
- than five minutes in the future has no known age, and must be confirmed.
+- Text dated more than five minutes in the future has no known age, and must be confirmed.
 - The lines of a terminal's paste are joined by spaces, and a closed paragraph counts among those that a line may match. A terminal that doesn't mark its pastes makes them look like typing.
 - While typing, a paste's last line break leaves a space, unless one comes just before it. A paste of only spaces, tabs or line breaks leaves one space, or does nothing if anything is selected. In a name or a reason, each pasted line break is a space.
 - A terminal sends Alt and a key just as it sends a quick Esc and that key. On the draft, a command key then counts as Esc and the command, and any other leaves the paragraph open. While typing, though, Alt with Up, Down, Home, End, a page key, Tab or Enter does nothing, with or without Shift. Alt-b may be Option-Left, so it does nothing whether or not a paragraph is being typed in. Other screens don't take it as Esc.
@@ -41,7 +41,7 @@
 - A removed paragraph is listed as the previous note had it, and also with its last words if the shift reworded it before closing it. One that the shift added is listed with its last words and section, and says so. Either is one change, and its age never stops a signature.
 - A closed paragraph that's retyped in the same words hasn't changed, so it stays closed and keeps its ages. One `u` after any edit of a closed paragraph leaves it closed with its reason, even if the edit changed nothing. If the program stops during that edit, it counts as finished.
 - An operator was last on duty in the last shift that was filed under their name, signed or not. Names match whatever their case. Someone with no such shift gets the whole note, with the changes from the last signed shift on, and a warning if any earlier note can't be read, since it may be theirs.
-- They're told "You have no earlier shift" only if every note could be read when the program started, and still can. Otherwise it's "No earlier shift was found".
+- An operator is told "You have no earlier shift" only if every note could be read when the program started, and still can. Otherwise it's "No earlier shift was found".
 - A briefing's count that may include a lost note's changes names no operator, and gives all the shifts that it covers. That's from shift 1 if the note that the briefing starts from is lost. A removal that first shows after a lost note is "by someone" in those shifts, unless the later note itself lists it.
 - When two paragraphs swap places, either may be listed as moved. CHANGED BACK marks only one whose words or section changed and changed back.
 - A confirmation isn't listed as a change. A section's new limit is, for each paragraph in it.
