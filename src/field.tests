@@ -1,3 +1,5 @@
+import ./keyboard { ctrl_left, delete, down, end, escape, home, left, paste, right, up }
+
 // `enters` and `escapes` count how often the answer was given or abandoned.
 data Outcome { text: Text, row: Text, cursor: (Int, Int)?, enters: Int, escapes: Int, quit: Bool }
 
@@ -26,16 +28,16 @@ fn check_against_text_input(keys: Str) {
 }
 
 test "each key does what it does in a text input, with or without Alt" {
-  codes = ["A", "B", "C", "D", "H", "F", "3~", "1;5D"]
-  for key in List.filled_by(128, at => "{Char(u8(at))}") + codes.map(code => "\x1b[{code}") {
-    check_against_text_input("\x1b[D{key}")
-    check_against_text_input("\x1b[D\x1b{key}")
+  others: List<Text> = [up, down, right, left, home, end, delete, ctrl_left]
+  for key in List.filled_by(128, at => "{Char(u8(at))}") + others {
+    check_against_text_input("{left}{key}")
+    check_against_text_input("{left}{escape}{key}")
   }
 }
 
 test "a long answer, or a paste with breaks inside it, looks as it does in a text input" {
   long = " is full, and so is tank 3 at the jetty"
-  for keys in [copy long, "{long}\x1b[H", "\x1b[200~\n1\t2\r\n3\r4\x1b[201~"] {
+  for keys in [copy long, "{long}{home}", paste("\n1\t2\r\n3\r4")] {
     check_against_text_input(keys)
   }
 }

@@ -1,6 +1,7 @@
 import extra/tui { InputParser }
 import ./aged { AgedText, Glyph, Stamp }
 import ./helpers { draft_after, first_note, hour, marked, written }
+import ./keyboard { ctrl_shift_left, ctrl_v, ctrl_x, escape }
 import ./note { Paragraph }
 
 // Bob types these bytes at the start of the second shift. Returns the paragraphs that he'd hand on.
@@ -14,12 +15,11 @@ fn after_typing(bytes: Str) -> List<Text> {
 
 const pump = "<1>Pump A is running"
 const valve = "<1>Valve 7 is locked shut"
-const select_word_left = "\x1b[1;6D"
 
 test "c confirms one paragraph, r rewrites one, and u takes either back" {
   expect after_typing("c") == ["<2>Inlet at 62 bar", pump, valve]
-  expect after_typing("rInlet at 64\x1b") == ["<2>Inlet at 64", pump, valve]
-  expect after_typing("cjrStopped\x1buu") == after_typing("")
+  expect after_typing("rInlet at 64{escape}") == ["<2>Inlet at 64", pump, valve]
+  expect after_typing("cjrStopped{escape}uu") == after_typing("")
 }
 
 test "Enter goes on to a new paragraph, and a second Enter does nothing" {
@@ -28,7 +28,7 @@ test "Enter goes on to a new paragraph, and a second Enter does nothing" {
 }
 
 test "words that are cut from one paragraph keep their age in another" {
-  expect after_typing("je{select_word_left}\x18off\x1bje, \x16\x1b")
+  expect after_typing("je{ctrl_shift_left}{ctrl_x}off{escape}je, {ctrl_v}{escape}")
     == ["<1>Inlet at 62 bar", "<1>Pump A is <2>off", "{valve}<2>, <1>running"]
 }
 
@@ -44,7 +44,9 @@ test "a closed paragraph can't be confirmed" {
   expect editor.draft == closed and editor.typing is none
 }
 
-test "pasting nothing changes nothing" { expect after_typing("pr\x16\x1b") == after_typing("") }
+test "pasting nothing changes nothing" {
+  expect after_typing("pr{ctrl_v}{escape}") == after_typing("")
+}
 
 // While a paragraph is open, the letters are typed. Otherwise they're commands.
 table Press    | key: Key   | mods: Mods {

@@ -3,6 +3,7 @@ import extra/tui
 import server/scenarios {
   HostProcess, becomes_true, read_file, remove_file, run_command, start_command, write_file,
 }
+import ./keyboard { ctrl_c, ctrl_z, escape }
 
 fn screen(program: HostProcess) -> Text {
   var pane = tui.Pane.new(80, 24, 0)
@@ -26,17 +27,17 @@ fn start_as(name: Str) -> HostProcess {
 test "the last keys are saved, however the program is asked to stop" with scenarios {
   scenarios.run(main, autostart: false, () => {
     program = start_as("Ann")
-    press(program, "aFlare is lit\x1b", "Flare is lit")
+    press(program, "aFlare is lit{escape}", "Flare is lit")
     press(program, "", "confirm")
     press(program, "e again", "lit again")
-    press(program, "\x1b", "confirm")
+    press(program, escape, "confirm")
     match each(0, 1, 2) {
       0 => {
         program.type_text("q")
         expect program.wait_for_exit(5s) == 0
       }
       1 => {
-        program.type_text("\x03")
+        program.type_text(ctrl_c)
         expect program.wait_for_exit(5s) == 130
       }
       else => {
@@ -52,7 +53,7 @@ test "the last keys are saved, however the program is asked to stop" with scenar
 test "Esc finishes a paragraph even if the next key arrives with it" with scenarios {
   scenarios.run(main, autostart: false, () => {
     program = start_as("Ann")
-    press(program, "aFlare is lit\x1bsY", "Shift 1 is signed.")
+    press(program, "aFlare is lit{escape}sY", "Shift 1 is signed.")
   })
 }
 
@@ -70,7 +71,7 @@ test "a draft that can't be saved is printed" with scenarios {
     program = start_as("Ann")
     scenarios.set_disk_fault(:full)
     press(program, "aFlare is lit", "NOT SAVED")
-    press(program, "\x1b", "confirm")
+    press(program, escape, "confirm")
     program.type_text("q")
     expect program.wait_for_exit(5s) == 1
     expect program.terminal_output().contains("Safety: Flare is lit")
@@ -82,14 +83,14 @@ const draft_file = "notes/draft.json"
 // Ann signs shift 1, and the program is left at the sign-in screen.
 fn after_ann() -> HostProcess {
   program = start_as("Ann")
-  press(program, "aGas detector GD-4 is inhibited\x1bjjaPump A is running\r", "Pump A")
-  press(program, "Valve 7 is locked shut\x1bsY", "Shift 1 is signed.")
+  press(program, "aGas detector GD-4 is inhibited{escape}jjaPump A is running\r", "Pump A")
+  press(program, "Valve 7 is locked shut{escape}sY", "Shift 1 is signed.")
   program
 }
 
 // Begins a shift, adds a paragraph, and lets that be saved.
 fn report_leak(program: HostProcess, name: Str) {
-  press(program, "{name}\r\raLeak at flange 3\x1b", "Leak at flange 3")
+  press(program, "{name}\r\raLeak at flange 3{escape}", "Leak at flange 3")
   scenarios.wait(1s)
 }
 
@@ -102,7 +103,7 @@ test "a draft whose file is deleted or replaced is saved again, however the prog
     if each(true, false) { remove_file(draft_file) } else { write_file(draft_file, backup) }
     match each(0..5) {
       0 => program.type_text("q")
-      1 => program.type_text("\x03")
+      1 => program.type_text(ctrl_c)
       2 => program.signal(:term)
       3 => program.signal(:hup)
       else => {
@@ -138,14 +139,14 @@ fn quit(program: HostProcess) {
 test "a restored note doesn't cost the draft that was begun under its number" with scenarios {
   scenarios.run(main, autostart: false, () => {
     first = after_ann()
-    press(first, "Bob\r\raFlare pilot relit\x1bsYCy\r\r", "Shift 3 · Cy")
+    press(first, "Bob\r\raFlare pilot relit{escape}sYCy\r\r", "Shift 3 · Cy")
     quit(first)
     bobs_note = read_file("notes/shift-000002.json") else panic("he signed it")
     remove_file("notes/shift-000002.json")
     remove_file(draft_file)
 
     second = start_as(each("Cy", "Bob"))
-    press(second, "aLeak at flange 3\x1b", "Leak at flange 3")
+    press(second, "aLeak at flange 3{escape}", "Leak at flange 3")
     scenarios.wait(1s)
     quit(second)
     write_file("notes/shift-000002.json", bobs_note)
@@ -207,7 +208,7 @@ test "a crash during steady typing loses only the last moment of it" with scenar
 test "a power cut loses neither a signed note nor the next shift's words" with scenarios {
   scenarios.run(main, autostart: false, () => {
     program = start_as("Ann")
-    press(program, "aFlare is lit\x1bsY", "Shift 1 is signed.")
+    press(program, "aFlare is lit{escape}sY", "Shift 1 is signed.")
     signed = read_file("notes/shift-000001.json")
     press(program, "Bob\r\raPilot is out", "Pilot is out")
     scenarios.wait(1s)
@@ -222,9 +223,9 @@ test "a power cut loses neither a signed note nor the next shift's words" with s
 test "Ctrl-Z in a past suspends the program, and undoes nothing" with scenarios {
   scenarios.run(main, autostart: false, () => {
     program = start_as("Ann")
-    press(program, "aFlare is lit\x1bw", "This paragraph's past")
-    program.type_text("\x1a")
+    press(program, "aFlare is lit{escape}w", "This paragraph's past")
+    program.type_text(ctrl_z)
     scenarios.wait(1s)
-    press(program, "\x1b", "now Flare is lit")
+    press(program, escape, "now Flare is lit")
   })
 }

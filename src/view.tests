@@ -6,13 +6,17 @@ import zone
 import extra/tui { Frame }
 import ./aged { AgedText }
 import ./helpers { draft_after, equipment, first_note, hour, marked, written }
+import ./keyboard {
+  alt_down, alt_home, alt_page_down, alt_shift_home, alt_shift_up, alt_up, backspace, ctrl_a,
+  ctrl_c, ctrl_left, ctrl_shift_left, ctrl_v, ctrl_w, ctrl_x, ctrl_z, delete, down, end, escape,
+  home, left, page_down, page_up, paste, right, shift_down, shift_home, shift_right, shift_tab,
+  shift_up, up,
+}
 import ./note { Note, Paragraph }
 import ./store { Store }
 import ./draft { Draft }
 
 with Fs, Disk, FileInfo, FileControl = FakeDisk.new()
-
-const escape = "\x1b"
 
 type Desk { app: App, session: ui.Session, now: Moment }
 
@@ -85,7 +89,7 @@ test "a shift starts from the last note, and shows who wrote what" {
   var desk = Desk.with_bob_on_duty()
   expect desk.screen().contains("Shift 2 · Bob · 1 to confirm")
   expect desk.screen().contains("All of it: written by Ann in shift 1, Mon 4 Jan 2027 06:00")
-  corrected = desk.press("e\x17psi{escape}")
+  corrected = desk.press("e{ctrl_w}psi{escape}")
   expect corrected.contains("! 12h Inlet at 62 psi") and corrected.contains("1 to confirm")
   expect corrected.contains("Newest part: written by Bob in shift 2, Mon 4 Jan 2027 18:00")
   confirmed = desk.press("c")
@@ -126,7 +130,7 @@ test "a closed paragraph keeps its words and its reason if the program stops whi
   var desk = Desk.with_five_paragraphs()
   _ = desk.press("jjjxdone\r")
   closed = copy desk.app.working().draft
-  _ = desk.press(each("e", "r\x7f", "e\x17shut"))
+  _ = desk.press(each("e", "r{backspace}", "e{ctrl_w}shut"))
   expect Desk.start(hour(13)).app.working().draft == closed
 }
 
@@ -159,13 +163,13 @@ test "a blank line between two new paragraphs loses neither, and is no step to u
 
 test "a second Enter in an empty section starts no second paragraph" {
   var desk = Desk.with_five_paragraphs()
-  expect desk.press("\x1b[F\r\rcrane on site{escape}").contains("All of it: written by Bob")
+  expect desk.press("{end}\r\rcrane on site{escape}").contains("All of it: written by Bob")
   expect desk.section("General") == ["<2>crane on site"]
 }
 
 test "a paragraph whose words were just deleted can still be rewritten after Enter" {
   var desk = Desk.with_five_paragraphs()
-  expect desk.press("r\x7f\rInlet at 66 bar{escape}").contains("All of it: written by Bob")
+  expect desk.press("r{backspace}\rInlet at 66 bar{escape}").contains("All of it: written by Bob")
   expect desk.section("Readings") == ["<2>Inlet at 66 bar", "<1>Tank 2 at 81%"]
   expect not desk.app.working().is_closed()
   expect desk.press("jcs").lines()[3..20].join("\n").trim_end() == """
@@ -176,9 +180,9 @@ test "a paragraph whose words were just deleted can still be rewritten after Ent
 
 test "Esc after Enter closes a paragraph whose words were deleted, and keeps its reason" {
   var desk = Desk.with_five_paragraphs()
-  inlet = desk.press("r\x7f\r{escape}")
+  inlet = desk.press("r{backspace}\r{escape}")
   expect inlet.contains("closed Inlet at 64 bar") and inlet.contains("Closed.")
-  valve = desk.press("jjjxdone\rr\x7f\r{escape}")
+  valve = desk.press("jjjxdone\rr{backspace}\r{escape}")
   expect valve.contains("closed Valve 7 is locked shut") and valve.contains("Closed: done")
   expect desk.section("Readings") == ["<1>Inlet at 64 bar", "<1>Tank 2 at 81%"]
   expect desk.section("Equipment") == ["<1>Pump A is running", "<1>Valve 7 is locked shut"]
@@ -227,12 +231,10 @@ test "most commands do the same however soon they follow Esc, and Alt with any o
   var desk = Desk.with_bob_on_duty()
   _ = desk.press("jypj{each("", "r", "e hot")}")
   is_typing = desk.app.working().typing is not none
-  navigation =
-    ["A", "B", "H", "F", "5~", "6~", "1;2A", "1;2B"].map(code => "{escape}[{code}") + ["\t", "\r"]
-  keys = List.filled_by(96, at => "{Char(u8(32 + at))}")
-    + ["C", "D", "3~", "1;2C"].map(code => "{escape}[{code}")
-    + navigation
-    + ["\x1a"]
+  arrows: List<Text> = [up, down, shift_up, shift_down]
+  navigation = arrows + [home, end, page_up, page_down, "\t", "\r"]
+  others: List<Text> = [right, left, delete, shift_right, ctrl_z]
+  keys = List.filled_by(96, at => "{Char(u8(32 + at))}") + navigation + others
 
   for key in keys {
     together = after_bursts(desk.app, ["{escape}{key}"])
@@ -297,7 +299,7 @@ const came_and_went = """
 fn Desk.after_bobs_false_alarm() -> Desk {
   var desk = Desk.with_five_paragraphs()
   desk.session.resize((80, 50))
-  _ = desk.press("cjc\x1b[HaGas smell at jetty{escape}xnothing found\raOops{escape}x\r")
+  _ = desk.press("cjc{home}aGas smell at jetty{escape}xnothing found\raOops{escape}x\r")
   desk
 }
 
@@ -309,7 +311,7 @@ test "what's added and closed with a reason is listed as removed, and a slip isn
   expect told.contains("Shifts 2 to 3 made 1 change,")
   expect told.contains("{came_and_went}\n      by Bob in shift 2")
     and told.count(came_and_went) == 2
-  filed = desk.press("h\x1b[D")
+  filed = desk.press("h{left}")
   expect filed.contains("Shift 2 · Bob · signed") and filed.contains(came_and_went)
   expect not told.contains("Oops") and not filed.contains("Oops")
 }
@@ -337,7 +339,7 @@ test "the question says that no reason makes a slip, but only of this shift's ow
 
 test "a paragraph that's reworded and then closed is listed once, with both wordings" {
   var desk = Desk.with_five_paragraphs()
-  _ = desk.press("cjc\x1b[He, now back in service{escape}x\r")
+  _ = desk.press("cjc{home}e, now back in service{escape}x\r")
   for keys in ["s", "YAnn\r", "h"] {
     shown = desk.press(keys)
     expect shown.count("removed") == 1 and shown.contains("""
@@ -437,7 +439,7 @@ test "the incoming operator reads what changed since their last shift" {
   var desk = Desk.with_bob_on_duty()
   _ = desk.press("rInlet at 64 bar\rLeak at flange{escape}je off{escape}sY")
   desk.now = hour(24)
-  _ = desk.press("Cy\r\rcjxtightened\rje\x17\x7f{escape}jxlock is off\rsY")
+  _ = desk.press("Cy\r\rcjxtightened\rje{ctrl_w}{backspace}{escape}jxlock is off\rsY")
   desk.session.resize((80, 40))
   expect desk.press("Ann\r").lines()[1..36].join("\n").trim_end() == """
      You were last on duty in shift 1, until Mon 4 Jan 2027 07:00.
@@ -488,7 +490,7 @@ test "a paragraph that one shift both reworded and moved is marked as both" {
 
 test "a paragraph that was only passed by another isn't marked as changed back" {
   var desk = Desk.with_bob_on_duty()
-  _ = desk.press("cjjKsYCy\r\r\x1b[Hjjxlock is off\rsY")
+  _ = desk.press("cjjKsYCy\r\r{home}jjxlock is off\rsY")
   expect desk.press("Ann\r").contains("12h Pump A is running")
 }
 
@@ -503,7 +505,7 @@ test "a briefing that's left on the screen goes on aging" {
   desk.now = hour(18)
   expect desk.press(escape).contains("! 6h Inlet at 62 bar")
   desk.session.resize((80, 8))
-  expect desk.press("\x1b[F").contains("18h Valve 7")
+  expect desk.press(end).contains("18h Valve 7")
   desk.now = hour(19)
   expect desk.press("").contains("19h Valve 7")
 }
@@ -530,7 +532,7 @@ test "a clock that's put back brings a warning, and doesn't stop a signature" {
 
 test "the clock's warning comes and goes without disturbing what's being typed" {
   var desk = Desk.after_ann()
-  _ = desk.press("Bb\x1b[D")
+  _ = desk.press("Bb{left}")
   desk.now = hour(0)
   expect desk.press("o").contains("Ages may be too low.")
   desk.now = hour(1)
@@ -540,9 +542,9 @@ test "the clock's warning comes and goes without disturbing what's being typed" 
 test "every word of a long briefing can be scrolled to" {
   var desk = Desk.with_bob_on_duty()
   words = List.filled_by(400, at => "w{at}.")
-  _ = desk.press("c\x1b[200~{words.join(" ")}\x1b[201~cjxstopped\rsY")
+  _ = desk.press("c{paste(words.join(" "))}cjxstopped\rsY")
   var seen = desk.press("Ann\r")
-  for _ in 0..5 { seen += desk.press("\x1b[6~") }
+  for _ in 0..5 { seen += desk.press(page_down) }
   expect words.all(word => seen.contains(word)) and seen.contains("Valve 7 is locked shut")
 }
 
@@ -552,7 +554,7 @@ test "the review, the briefing and the history list each of many removals with i
   _ = desk.press("ca{tags.join("\r")}{escape}sYCy\r\r")
 
   // Home selects the first spot, which is in Safety and empty. The inlet's reading is next.
-  _ = desk.press("\x1b[Hj{tags.map(tag => "jx{tag} is off\r").join("")}")
+  _ = desk.press("{home}j{tags.map(tag => "jx{tag} is off\r").join("")}")
   desk.session.resize((80, 120))
   for keys in ["s", "YBob\r", "h"] {
     shown = desk.press(keys)
@@ -644,37 +646,34 @@ test "what a lost note removed isn't put down to the next operator" {
 
 test "the terminal's own paste can't make old text new" {
   var desk = Desk.with_bob_on_duty()
-  expect desk.press("\x1b[200~Inlet at 62 bar\x1b[201~").count("! 12h Inlet at 62 bar") == 2
-  outside = desk.press("a\x1b[200~sent by e-mail\x1b[201~{escape}")
+  expect desk.press(paste("Inlet at 62 bar")).count("! 12h Inlet at 62 bar") == 2
+  outside = desk.press("a{paste("sent by e-mail")}{escape}")
   expect outside.contains("! ? sent by e-mail") and outside.contains("so its age is unknown")
   expect desk.press("c").contains("now sent by e-mail")
 }
 
 test "part of a paragraph keeps its age by the clipboard, but not by the terminal's paste" {
   var desk = Desk.with_five_paragraphs()
-  part = desk.press("jjj\x1b[200~Valve 7 is locked\x1b[201~")
+  part = desk.press("jjj{paste("Valve 7 is locked")}")
   expect part.contains("! ? Valve 7 is locked\n") and part.contains("3 to confirm")
   anns = "All of it: written by Ann in shift 1, Mon 4 Jan 2027 06:00"
-  whole = desk.press("\x1b[200~ Valve 7 is locked shut \x1b[201~")
+  whole = desk.press(paste(" Valve 7 is locked shut "))
   expect whole.contains("▌    12h  Valve 7 is locked shut") and whole.contains(anns)
-  copied = desk.press("kke\x1b[H{"\x1b[1;2C".repeat(17)}\x03\r\x16{escape}")
+  copied = desk.press("kke{home}{shift_right.repeat(17)}{ctrl_c}\r{ctrl_v}{escape}")
   expect copied.contains("▌    12h Valve 7 is locked\n") and copied.contains(anns)
 }
 
 test "a pasted no-break space isn't overdue once the words around it are retyped" {
   var desk = Desk.with_bob_on_duty()
-  _ = desk.press("c\x1b[200~64\u{a0}bar\x1b[201~")
-  retyped = desk.press("e\x7f\x7f\x7fpsi\x1b[H\x1b[3~\x1b[3~93{escape}")
+  _ = desk.press("c{paste("64\u{a0}bar")}")
+  retyped = desk.press("e{backspace}{backspace}{backspace}psi{home}{delete}{delete}93{escape}")
   expect retyped.contains("now 93 psi") and retyped.contains("nothing overdue")
 }
 
-// What a terminal sends for a paste.
-fn paste(text: Str) -> Text { "\x1b[200~{text}\x1b[201~" }
-
 test "cells that are pasted in turn stay apart" {
   var desk = Desk.after_three_paragraphs()
-  end = each("\r\n", "\n", "\r")
-  shown = desk.press("Bob\r\raTank levels: {paste("64{end}")}{paste("81{end}")}{escape}")
+  ending = each("\r\n", "\n", "\r")
+  shown = desk.press("Bob\r\raTank levels: {paste("64{ending}")}{paste("81{ending}")}{escape}")
   expect shown.contains("! ? Tank levels: 64 81\n") and shown.contains("1 to confirm")
 }
 
@@ -710,7 +709,7 @@ test "no paste joins or splits words, in a paragraph" {
   set_time_limit(120s)
   var desk = Desk.with_bob_on_duty()
   for text in short_pastes() {
-    _ = desk.press("ua()\x1b[D{paste(text)}bar{paste(text)}{paste(text)}{escape}")
+    _ = desk.press("ua(){left}{paste(text)}bar{paste(text)}{paste(text)}{escape}")
     added = desk.app.working().paragraph()?.text.plain() else panic("it's selected")
     expect (text, unicode.words(added)) == (text, unicode.words("({text}bar{text}{text})"))
   }
@@ -720,7 +719,7 @@ test "no paste joins or splits words, in a reason" {
   set_time_limit(120s)
   var desk = Desk.with_bob_on_duty()
   for text in short_pastes() {
-    _ = desk.press("ux()\x1b[D{paste(text)}bar{paste(text)}{paste(text)}\r")
+    _ = desk.press("ux(){left}{paste(text)}bar{paste(text)}{paste(text)}\r")
     reason = desk.app.working().draft.closed.values()[0]
     expect (text, unicode.words(reason)) == (text, unicode.words("({text}bar{text}{text})"))
   }
@@ -728,7 +727,7 @@ test "no paste joins or splits words, in a reason" {
 
 test "a pasted zero-width space doesn't outlast the words around it" {
   var desk = Desk.after_three_paragraphs()
-  shown = desk.press("Bob\r\ra{paste("Pump B\u{200b}")}\x1b[H{"\x1b[3~".repeat(6)}Pump C{escape}")
+  shown = desk.press("Bob\r\ra{paste("Pump B\u{200b}")}{home}{delete.repeat(6)}Pump C{escape}")
   expect shown.contains("now Pump C") and not shown.contains("!")
   _ = desk.press("a{each("\u{200b}", paste("\u{200b}"))}{escape}")
   expect desk.section("Safety")[1..] == ["<2>Pump C"]
@@ -745,9 +744,9 @@ test "a saved invisible character stays, and is copied only with the whole of it
   var desk = Desk.start(hour(200))
   (keys, added, marks) = each(
     (copy "yp", "<1>{saved}", 2),
-    (copy "r\x03\r\x16", "<1>{saved}", 2),
+    (copy "r{ctrl_c}\r{ctrl_v}", "<1>{saved}", 2),
     (paste(saved), "<1>{saved}", 2),
-    (copy "e\x1b[1;5D\x1b[1;2H\x03\r\x16", copy "<1>Pump B ", 1),
+    (copy "e{ctrl_left}{shift_home}{ctrl_c}\r{ctrl_v}", copy "<1>Pump B ", 1),
     (paste("Pump\u{200b} B"), copy "<2>Pump B", 1),
   )
 
@@ -759,9 +758,9 @@ test "the history shows each note as it was signed" {
   var desk = Desk.with_bob_on_duty()
   _ = desk.press("xgauge is out\rsY")
   desk.now = hour(500)
-  second = desk.press("Ann\r\rh\x1b[C")
+  second = desk.press("Ann\r\rh{right}")
   expect second.contains("Shift 2 · Bob · signed") and second.contains("reason gauge is out")
-  first = desk.press("\x1b[D\x1b[D")
+  first = desk.press("{left}{left}")
   expect first.contains("Shift 1 · Ann · signed") and first.contains("1h Inlet at 62 bar")
   expect desk.press(escape).contains("Shift 3 · Ann · 2 to confirm")
 }
@@ -882,7 +881,7 @@ test "the draft marks what has only been confirmed for three weeks, and says who
 
 // These retype the inlet's reading, move the tank's, put a space after the pump's paragraph, and
 // replace the valve's with a copy.
-const same_words = "jrInlet at 64 bar\x1bjJje \x1bjyx\rp"
+const same_words = "jrInlet at 64 bar{escape}jJje {escape}jyx\rp"
 
 test "retyping, moving, spacing and copying a paragraph all leave it marked" {
   var desk = Desk.three_weeks_on()
@@ -894,7 +893,7 @@ test "retyping, moving, spacing and copying a paragraph all leave it marked" {
 }
 
 // Changes the second digit of the inlet's reading, which has to be selected.
-fn set_inlet(digit: Int) -> Text { "e{"\x1b[D".repeat(4)}\x7f{digit}" }
+fn set_inlet(digit: Int) -> Text { "e{left.repeat(4)}{backspace}{digit}" }
 
 test "the mark goes as soon as the words change, and comes back with them" {
   var desk = Desk.three_weeks_on()
@@ -909,9 +908,9 @@ test "the mark goes as soon as the words change, and comes back with them" {
 fn Desk.after_not_came_and_went() -> Desk {
   var desk = Desk.after_five_paragraphs()
   desk.now += 20m
-  _ = desk.press("Bob\r\re\x1b[1;5Dnot {escape}sY")
+  _ = desk.press("Bob\r\re{ctrl_left}not {escape}sY")
   desk.now += 20m
-  _ = desk.press("Cy\r\re\x1b[1;5D\x17{escape}sYDi\r\r")
+  _ = desk.press("Cy\r\re{ctrl_left}{ctrl_w}{escape}sYDi\r\r")
   desk
 }
 
@@ -1087,7 +1086,7 @@ test "only how the draft stands counts in a past" {
 test "words of unknown age confirm nothing, and nor does a paragraph that's then closed" {
   var desk = Desk.three_weeks_on()
   before = desk.past_after("Di\r\rj")
-  pieces = "r\x1b[200~Inlet at\x1b[201~\x1b[200~ 64 bar\x1b[201~{escape}"
+  pieces = "r{paste("Inlet at")}{paste(" 64 bar")}{escape}"
   expect desk.past_after(each(pieces[..], "cx\r")) == before
 }
 
@@ -1129,7 +1128,7 @@ test "a paragraph that's written again after it was removed has a past of its ow
 test "w is a letter while typing, and does nothing in an empty section" {
   var desk = Desk.after_pump_came_back()
   expect desk.press("e westward{escape}").contains("Pump A is running westward")
-  general = desk.press("\x1b[F")
+  general = desk.press(end)
   expect desk.press("w") == general
 }
 
@@ -1174,13 +1173,13 @@ test "nor does it name anyone for such a move, even if the next note is unsigned
 test "a paragraph that a restart left empty has no wording of its own" {
   var desk = Desk.with_five_paragraphs()
   (typed, selecting, expected) = each(
-    ("r\x7f", "j", " wording Inlet at 64 bar\n         {worded_by_ann}"),
+    ("r{backspace}", "j", " wording Inlet at 64 bar\n         {worded_by_ann}"),
     ("a", "jj", copy " It has no words yet."),
   )
 
   _ = desk.press(typed)
   var restarted = Desk.start(hour(13))
-  expect not restarted.press("Bob\r\r\x1b[H{selecting}").contains("Worded")
+  expect not restarted.press("Bob\r\r{home}{selecting}").contains("Worded")
   expect restarted.past_after("") == expected
 }
 
@@ -1188,7 +1187,7 @@ test "a long past scrolls, and opens at its top again" {
   var desk = Desk.after_five_paragraphs()
   for digit in 0..10 { _ = desk.press("Bob\r\rj{set_inlet(digit)}{escape}sY") }
   top = desk.press("Cy\r\rjw")
-  expect not top.contains(worded_by_ann) and desk.press("\x1b[F").contains(worded_by_ann)
+  expect not top.contains(worded_by_ann) and desk.press(end).contains(worded_by_ann)
   expect desk.press("{escape}w") == top
 }
 
@@ -1279,9 +1278,9 @@ test "with nothing to go back to, b says why and is no step to undo" {
   var desk = Desk.after_pump_stopped()
   start = copy desk.app.working().draft
   for (keys, why) in [
-    ("aFlare pilot relit\x1b", none_found),
+    ("aFlare pilot relit{escape}", none_found),
     ("j", none_found),
-    ("\x1b[F", "Not changed: this section has no paragraph."),
+    (end, "Not changed: this section has no paragraph."),
   ] {
     expect not desk.press(keys).contains("Not changed")
     before = copy desk.app.working()
@@ -1321,9 +1320,9 @@ test "the letters after Alt-Up, Alt-Enter and their like are still words" {
   var desk = Desk.after_pump_stopped()
   _ = desk.press("je")
   before = copy desk.app.working()
-  alt = ["[1;3A", "[1;3B", "[1;4A", "[1;3H", "[1;4H", "[6;3~", "\t", "\r"]
-  quick_escape = ["\x1b[A", "\x1b[1;2B", "\x1b[F", "\x1b[5~", "\x1b[Z"]
-  desk.session.send_keys("{escape}{each(alt[..] + quick_escape[..])}")
+  with_alt: List<Text> = [alt_up, alt_down, alt_shift_up, alt_home, alt_shift_home, alt_page_down]
+  after_escape = [up, shift_down, end, page_up, shift_tab, "\t", "\r"].map(key => "{escape}{key}")
+  desk.session.send_keys(each(with_alt + after_escape))
   expect desk.screen().contains("Esc done") and desk.app.working() == before
   _ = desk.press(" back{escape}")
   expect desk.section("Equipment") == [stopped, "{locked}<3> back"]
@@ -1366,7 +1365,7 @@ fn Desk.after_gas_leak() -> Desk {
 
 test "b gives a typed or pasted copy nothing, though w shows the past that it took on" {
   var desk = Desk.after_gas_leak()
-  for keys in ["\x1b[FaNothing to report\x1b", "\x1b[Hyjjp"] {
+  for keys in ["{end}aNothing to report{escape}", "{home}yjjp"] {
     _ = desk.press(keys)
     before = copy desk.app.working()
     expect desk.press("b").contains(none_found) and desk.app.working() == before
@@ -1374,7 +1373,7 @@ test "b gives a typed or pasted copy nothing, though w shows the past that it to
       == [" wording Nothing to report", " wording Gas leak at flange 3"]
   }
 
-  _ = desk.press("\x1b[Hb")
+  _ = desk.press("{home}b")
   expect desk.section("Safety") == ["<1>Gas leak at flange 3"]
 }
 
@@ -1389,7 +1388,7 @@ test "b takes no other paragraph's words across a lost note" {
 
 test "b gives a paragraph that a restart left empty its last filed wording" {
   var desk = Desk.after_pump_stopped()
-  _ = desk.press("r\x7f")
+  _ = desk.press("r{backspace}")
   var restarted = Desk.start(desk.now)
   _ = restarted.press("Cy\r\rjjb")
   expect restarted.section("Equipment") == [stopped, locked]
@@ -1410,7 +1409,7 @@ test "a shift can be worked in 40 columns by 10 rows" {
   expect desk.press("Bob\r\r").contains("▌    now Gas detector GD-4 is inhibited")
   expect desk.press("jjj").contains("▌    now Valve 7 is locked shut")
   expect desk.press("a{paste("Pump B\u{200b}")}").contains("▌    ! ? Pump B")
-  _ = desk.press("\x1b[H{"\x1b[3~".repeat(6)}")
+  _ = desk.press("{home}{delete.repeat(6)}")
   var typed = ""
   for char in "Pump C".chars {
     typed.push_char(char)
@@ -1451,33 +1450,33 @@ test "from 40 by 10 up, the draft has three rows with its selection, and every w
 }
 
 // Each of these is sent whatever is on the screen, so its letters may be commands or text.
-table Move       | keys: Str                             | is_typed: Bool {
-  up             | "\x1b[A"                              | false
-  down           | "\x1b[B"                              | false
-  left           | "\x1b[D"                              | false
-  select_word    | "\x1b[1;6D"                           | false
-  move_up        | "\x1b[1;2A"                           | false
-  move_down      | "\x1b[1;2B"                           | false
-  last           | "\x1b[F"                              | false
+table Move       | keys: Text                            | is_typed: Bool {
+  up             | up                                    | false
+  down           | down                                  | false
+  left           | left                                  | false
+  select_word    | ctrl_shift_left                       | false
+  move_up        | shift_up                              | false
+  move_down      | shift_down                            | false
+  last           | end                                   | false
   next_overdue   | "\t"                                  | false
   enter          | "\r"                                  | false
-  backspace      | "\x7f"                                | false
-  select_all     | "\x01"                                | false
-  cut            | "\x18"                                | false
-  paste          | "\x16"                                | false
-  undo           | "\x1a"                                | false
-  terminal_paste | "\x1b[200~Pump A is\x1b[201~"         | false
-  paste_whole    | "\x1b[200~Pump A is running\x1b[201~" | false
-  escape         | "\x1b"                                | false
+  backspace      | backspace                             | false
+  select_all     | ctrl_a                                | false
+  cut            | ctrl_x                                | false
+  paste          | ctrl_v                                | false
+  undo           | ctrl_z                                | false
+  terminal_paste | paste("Pump A is")                    | false
+  paste_whole    | paste("Pump A is running")            | false
+  escape         | escape                                | false
   add            | "a圧 e\u{301}"                        | true
   rewrite        | "rnew words"                          | true
   confirm        | "c\tc\tc"                             | true
-  close          | "\x1bx\r"                             | true
-  close_as_done  | "\x1bxdone\r"                         | true
+  close          | "{escape}x\r"                         | true
+  close_as_done  | "{escape}xdone\r"                     | true
   duplicate      | "yp"                                  | true
-  sign           | "\x1bsYAnn\r\r"                       | true
-  hand_over      | "\x1b\tc\tc\tc\tc\tc\tcsYBob\r\r"     | true
-  take_over      | "\x1boCy\r\rT"                        | true
+  sign           | "{escape}sYAnn\r\r"                   | true
+  hand_over      | "{escape}\tc\tc\tc\tc\tc\tcsYBob\r\r" | true
+  take_over      | "{escape}oCy\r\rT"                    | true
   history        | "h"                                   | true
   past           | "w"                                   | true
   go_back        | "b"                                   | true
@@ -1689,7 +1688,7 @@ test "whatever came before, b gives one paragraph words that it was filed with, 
     .flat_map(note => note.paragraphs)
 
   for position in 0..desk.app.working().spots().size {
-    _ = desk.press(if position == 0 { "\x1b[H" } else { "j" })
+    _ = desk.press(if position == 0 { home } else { "j" })
     before = copy desk.app.working()
     var previous: AgedText? = none
     if before.paragraph() is some(open) and not before.is_closed() {
@@ -1718,13 +1717,13 @@ test "whatever came before, b gives one paragraph words that it was filed with, 
 }
 
 // Each group of letters would do harm as commands.
-table Stroke | keys: Str {
+table Stroke | keys: Text {
   enter      | "\r"
   space      | " "
   confirm    | "check"
   undo       | "up"
   leave      | "xshoq"
-  erase      | "\x01\x7f"
+  erase      | "{ctrl_a}{backspace}"
 }
 
 type Strokes = List<Stroke> where it.size <= 20
@@ -1755,13 +1754,13 @@ test "until Esc, all that's typed is kept as words, wherever Enter comes in it" 
     }
 
     paragraphs = desk.app.working().draft.paragraphs
-    end = first + lines.size
-    expect paragraphs[first..end].map(paragraph => paragraph.text.plain()) == lines
+    below = first + lines.size
+    expect paragraphs[first..below].map(paragraph => paragraph.text.plain()) == lines
     expect paragraphs[..first] == opened.draft.paragraphs[..first]
-    expect paragraphs[end..] == opened.draft.paragraphs[first + 1..]
+    expect paragraphs[below..] == opened.draft.paragraphs[first + 1..]
 
     // Nothing is confirmed: each character is as old as it was, or has just been written.
-    for glyph in paragraphs[first..end].flat_map(paragraph => paragraph.text.glyphs) {
+    for glyph in paragraphs[first..below].flat_map(paragraph => paragraph.text.glyphs) {
       expect glyph.stamp == Stamp.new(opened.draft.shift, desk.now, :written)
         or opened.draft.paragraphs[first].text.glyphs.has(glyph)
     }
