@@ -1,16 +1,9 @@
 import io
 import system { FakeDisk }
 import ./draft { Draft }
-import ./helpers { draft_after, equipment, first_note, hour, readings, written }
+import ./helpers { draft_after, equipment, hour, note_path, readings, store_after_ann, written }
 
 with Fs, Disk, FileInfo, FileControl = FakeDisk.new()
-
-fn store_after_ann() -> Store {
-  io.make_folders("notes")
-  var store = Store.open("notes")
-  expect store.file(first_note()) is none
-  store
-}
 
 fn next_draft(store: Store, name: Str) -> Draft {
   draft_after(store.read_last_note() else panic("Ann's note is there"), name)
@@ -94,7 +87,7 @@ test "a note that can't be read is named, and its lasting changes still show" {
   var store = store_after_ann()
   work(edit store, "Bob", (edit draft) => draft.close(draft.paragraphs[0].id, "lost reason"))
   work(edit store, "Cy", (edit _) => {})
-  io.remove("notes/shift-000002.json")
+  io.remove(note_path(2))
   expect Briefing.for_operator("Ann", store, none).gaps == [2]
   expect told("Ann", store) == ["Cy: removed Inlet at 62 bar ()"]
 }
@@ -111,7 +104,7 @@ test "a removal is told even if the note that had the paragraph can't be read" {
     draft.close(draft.paragraphs[3].id, "tightened")
   })
 
-  io.remove("notes/shift-000002.json")
+  io.remove(note_path(2))
   recorded: List<Text> = [
     "Cy: removed Inlet at 64 bar (gauge is out)",
     "Cy: removed Leak (tightened)",

@@ -1,6 +1,4 @@
-import ./helpers { draft_after, first_note, hour, marked }
-
-fn bobs_editor() -> Editor { Editor.new(draft_after(first_note(), "Bob")) }
+import ./helpers { bobs_editor, first_note, hour, marked }
 
 // Gives each spot's section and first word.
 fn outline(editor: Editor) -> List<Text> {

@@ -1,7 +1,10 @@
-// Short ways to write the times and texts that tests need.
+// Short ways to write the times, texts and files that tests need.
+import io
 import ./aged { AgedText, Shift, Stamp }
 import ./draft { Draft }
+import ./editor { Editor }
 import ./note { Note, Section }
+import ./store { Store }
 
 // Counts from 06:00 UTC on Monday 4 January 2027.
 pub fn hour(count: Int) -> Moment { Moment.from_seconds(1_799_042_400) + 1h * count }
@@ -30,4 +33,24 @@ pub fn first_note() -> Note {
 
 pub fn draft_after(previous: Note, operator: Str) -> Draft {
   Draft.begin(previous, operator, [readings, equipment])
+}
+
+// Bob has just begun the shift after `first_note`.
+pub fn bobs_editor() -> Editor { Editor.new(draft_after(first_note(), "Bob")) }
+
+pub const draft_path = "notes/draft.json"
+
+// This is spelled apart from the store's own, so that the tests notice if the names change.
+pub fn note_path(shift: Shift) -> Path { "notes/shift-{shift.zero_pad(6)}.json" }
+
+// Makes the folder, "notes", on the test's fake disk.
+pub fn new_store() -> Store {
+  io.make_folders("notes")
+  Store.open("notes")
+}
+
+pub fn store_after_ann() -> Store {
+  var store = new_store()
+  expect store.file(first_note()) is none
+  store
 }

@@ -1,12 +1,12 @@
 import extra/tui { InputParser }
 import ./aged { AgedText, Glyph, Stamp }
-import ./helpers { draft_after, first_note, hour, marked, written }
+import ./helpers { bobs_editor, draft_after, first_note, hour, marked, written }
 import ./keyboard { ctrl_shift_left, ctrl_v, ctrl_x, escape }
 import ./note { Paragraph }
 
 // Bob types these bytes at the start of the second shift. Returns the paragraphs that he'd hand on.
 fn after_typing(bytes: Str) -> List<Text> {
-  var editor = Editor.new(draft_after(first_note(), "Bob")), parser = InputParser.new(1000)
+  var editor = bobs_editor(), parser = InputParser.new(1000)
   parser.push(bytes)
   parser.flush()
   while parser.next_without_alt() is some(event) { expect apply(edit editor, event, 70, hour(12)) }
@@ -37,7 +37,7 @@ test "a copy made before a confirmation is still old" {
 }
 
 test "a closed paragraph can't be confirmed" {
-  var editor = Editor.new(draft_after(first_note(), "Bob"))
+  var editor = bobs_editor()
   editor.close("")
   closed = copy editor.draft
   expect apply(edit editor, :key(:char('c'), :plain), 70, hour(12))
@@ -213,7 +213,7 @@ test "a new paragraph in a closed one's words is still new" {
 }
 
 test "a closed paragraph is reopened just if it's left with other words" (presses: Presses) {
-  var editor = Editor.new(draft_after(first_note(), "Bob"))
+  var editor = bobs_editor()
   editor.close("done")
   closed = copy editor.draft
   expect apply(edit editor, :key(each(Key.char('e'), :char('r'), :enter), :plain), 10, hour(12))
@@ -235,7 +235,7 @@ test "a closed paragraph is reopened just if it's left with other words" (presse
 test "every kind of space is a plain one, whether it's typed or pasted" {
   spaces = List.filled_by(0x3001, at => u32(at)).filter_map(code => Char.of(code))
   for space in spaces.filter(char => char.is_space()) {
-    var editor = Editor.new(draft_after(first_note(), "Bob"))
+    var editor = bobs_editor()
     expect apply(edit editor, :paste("{space}"), 70, hour(12))
     expect editor.draft == draft_after(first_note(), "Bob")
     editor.start_rewriting()
@@ -247,7 +247,7 @@ test "every kind of space is a plain one, whether it's typed or pasted" {
 
 // Bob's editor after he has typed the keys, and then pasted the text.
 fn after_input(keys: Str, pasted: Str) -> Editor {
-  var editor = Editor.new(draft_after(first_note(), "Bob"))
+  var editor = bobs_editor()
   for char in keys.chars {
     _ = apply(edit editor, :key(:char(char), :plain), 70, hour(12))
   }

@@ -3,6 +3,7 @@ import extra/tui
 import server/scenarios {
   HostProcess, becomes_true, read_file, remove_file, run_command, start_command, write_file,
 }
+import ./helpers { draft_path, note_path }
 import ./keyboard { ctrl_c, ctrl_z, escape }
 
 fn screen(program: HostProcess) -> Text {
@@ -78,8 +79,6 @@ test "a draft that can't be saved is printed" with scenarios {
   })
 }
 
-const draft_file = "notes/draft.json"
-
 // Ann signs shift 1, and the program is left at the sign-in screen.
 fn after_ann() -> HostProcess {
   program = start_as("Ann")
@@ -98,9 +97,9 @@ test "a draft whose file is deleted or replaced is saved again, however the prog
     with scenarios {
   scenarios.run(main, autostart: false, () => {
     program = after_ann()
-    backup = read_file(draft_file) else panic("it has a copy of Ann's note")
+    backup = read_file(draft_path) else panic("it has a copy of Ann's note")
     report_leak(program, "Bob")
-    if each(true, false) { remove_file(draft_file) } else { write_file(draft_file, backup) }
+    if each(true, false) { remove_file(draft_path) } else { write_file(draft_path, backup) }
     match each(0..5) {
       0 => program.type_text("q")
       1 => program.type_text(ctrl_c)
@@ -121,8 +120,8 @@ test "if a folder takes the draft's place, it warns unasked, and prints the draf
   scenarios.run(main, autostart: false, () => {
     program = after_ann()
     report_leak(program, "Bob")
-    remove_file(draft_file)
-    write_file("{draft_file}/inside", "")
+    remove_file(draft_path)
+    write_file("{draft_path}/inside", "")
     scenarios.wait(2s)
     expect screen(program).contains("NOT SAVED")
     program.type_text("q")
@@ -141,15 +140,15 @@ test "a restored note doesn't cost the draft that was begun under its number" wi
     first = after_ann()
     press(first, "Bob\r\raFlare pilot relit{escape}sYCy\r\r", "Shift 3 · Cy")
     quit(first)
-    bobs_note = read_file("notes/shift-000002.json") else panic("he signed it")
-    remove_file("notes/shift-000002.json")
-    remove_file(draft_file)
+    bobs_note = read_file(note_path(2).display()) else panic("he signed it")
+    remove_file(note_path(2).display())
+    remove_file(draft_path)
 
     second = start_as(each("Cy", "Bob"))
     press(second, "aLeak at flange 3{escape}", "Leak at flange 3")
     scenarios.wait(1s)
     quit(second)
-    write_file("notes/shift-000002.json", bobs_note)
+    write_file(note_path(2).display(), bobs_note)
 
     names = ["draft.json", "sections.json", "shift-000001.json", "shift-000002.json"]
     before = names.map(name => read_file("notes/{name}"))
@@ -157,9 +156,9 @@ test "a restored note doesn't cost the draft that was begun under its number" wi
     expect refused.wait_for_exit(5s) == 1
     expect ["draft.json", "shift-000002.json"].all(name => refused.terminal_output().contains(name))
     expect names.map(name => read_file("notes/{name}")) == before
-    expect read_file(draft_file) is some(kept) and kept.contains("Leak at flange 3")
+    expect read_file(draft_path) is some(kept) and kept.contains("Leak at flange 3")
 
-    remove_file(draft_file)
+    remove_file(draft_path)
     shown = screen(start_as("Cy"))
     expect shown.contains("Shift 3 · Cy") and shown.contains("Flare pilot relit")
   })
@@ -167,10 +166,10 @@ test "a restored note doesn't cost the draft that was begun under its number" wi
 
 test "a damaged draft is named and left alone" with scenarios {
   scenarios.run(main, autostart: false, () => {
-    write_file("notes/draft.json", "shopping list")
+    write_file(draft_path, "shopping list")
     result = run_command("notes")
     expect result.exit_code == 1 and result.stderr.contains("draft.json can't be read")
-    expect read_file("notes/draft.json") == "shopping list"
+    expect read_file(draft_path) == "shopping list"
   })
 }
 
@@ -209,14 +208,14 @@ test "a power cut loses neither a signed note nor the next shift's words" with s
   scenarios.run(main, autostart: false, () => {
     program = start_as("Ann")
     press(program, "aFlare is lit{escape}sY", "Shift 1 is signed.")
-    signed = read_file("notes/shift-000001.json")
+    signed = read_file(note_path(1).display())
     press(program, "Bob\r\raPilot is out", "Pilot is out")
     scenarios.wait(1s)
     scenarios.power_loss()
 
     shown = screen(start_as("Bob"))
     expect shown.contains("Flare is lit") and shown.contains("Pilot is out")
-    expect signed is not none and read_file("notes/shift-000001.json") == signed
+    expect signed is not none and read_file(note_path(1).display()) == signed
   })
 }
 

@@ -3,7 +3,7 @@
 // order, since there's more than one right way to tell that.
 import io
 import system { FakeDisk }
-import ./helpers { hour, written }
+import ./helpers { draft_path, hour, new_store, note_path, written }
 import ./note { Section }
 import ./store { Store }
 
@@ -202,8 +202,7 @@ fn Block.plain(self) -> Text {
 
 // If `is_last_filed` is false, the last turn is left as a draft whose operator has gone.
 fn check_briefings(turns: [Turn], is_last_filed: Bool) {
-  io.make_folders("notes")
-  var store = Store.open("notes"), records = List<Record>()
+  var store = new_store(), records = List<Record>()
   for index, turn in turns {
     ending = if index + 1 < turns.size {
       turn.ending
@@ -218,7 +217,8 @@ fn check_briefings(turns: [Turn], is_last_filed: Bool) {
 
   unfinished = if is_last_filed { none } else { store.read_last_note() }
   if not is_last_filed {
-    for name in ["shift-{turns.size.zero_pad(6)}.json", "draft.json"] { io.remove("notes/{name}") }
+    io.remove(note_path(turns.size))
+    io.remove(draft_path)
   }
 
   filed = records[..records.size - if is_last_filed { 0 } else { 1 }]
@@ -227,7 +227,7 @@ fn check_briefings(turns: [Turn], is_last_filed: Bool) {
   lost = filed
     .filter(each => each.turn.ending is :signed_and_lost and each.shift < filed.size)
     .map(each => each.shift)
-  for shift in lost { io.save("notes/shift-{shift.zero_pad(6)}.json", "") }
+  for shift in lost { io.save(note_path(shift), "") }
   store = Store.open("notes")
 
   sound = filed.filter(record => not lost.has(record.shift))
@@ -297,8 +297,7 @@ type Shuffle = move(u8, u8) | close(u8)
 type Shuffles = List<Shuffle> where it.size <= 8
 
 test "shifts that only reorder and close paragraphs change none back" (shuffles: Shuffles) {
-  io.make_folders("notes")
-  var store = Store.open("notes")
+  var store = new_store()
   turn = Turn { name: :ann, edits: List.filled(5, Edit.add(:tanks, :open)) }
   _ = work(edit store, turn, [])
   for shuffle in shuffles {

@@ -1,6 +1,4 @@
-import ./helpers { draft_after, first_note, hour, written }
-
-fn bobs_editor() -> Editor { Editor.new(draft_after(first_note(), "Bob")) }
+import ./helpers { bobs_editor, hour, written }
 
 fn drawn(editor: Editor, size: (Int, Int)) -> Frame {
   var frame = Frame.new(size), viewport = Viewport {}

@@ -2,7 +2,7 @@
 import io
 import ./aged { AgedText, Shift }
 import ./draft { Draft }
-import ./helpers { hour, written }
+import ./helpers { hour, new_store, note_path, written }
 import ./note { Section }
 import ./store { Duty, Store }
 
@@ -55,8 +55,7 @@ pub data Worked { store: Store, draft: Draft, readable: List<Record>, current: R
 fn Area.section(self) -> Section { Section { name: @name, limit_hours: 1000 } }
 
 pub fn work_through(turns: Turns) -> Worked {
-  io.make_folders("notes")
-  var store = Store.open("notes"), readable = List<Record>(), carried = List<Entry>()
+  var store = new_store(), readable = List<Record>(), carried = List<Entry>()
   var lost = List<Shift>()
   for turn in turns[..turns.size - 1] {
     (draft, record) = work(store, turn, carried)
@@ -74,7 +73,7 @@ pub fn work_through(turns: Turns) -> Worked {
     }
   }
 
-  for shift in lost { io.remove("notes/shift-{shift.zero_pad(6)}.json") }
+  for shift in lost { io.remove(note_path(shift)) }
   (draft, current) = work(store, turns[turns.size - 1], carried)
   Worked { store, draft, readable, current }
 }

@@ -1,25 +1,19 @@
 import system { FakeDisk }
 import zone { Zone }
 import ./app { App }
-import ./helpers { draft_after, first_note, hour }
+import ./helpers {
+  draft_after, draft_path, first_note, hour, new_store, note_path, store_after_ann,
+}
 
 with Fs, Disk, FileInfo, FileControl = FakeDisk.new()
 
-const first_file = "notes/shift-000001.json"
-
-fn new_store() -> Store {
-  io.make_folders("notes")
-  Store.open("notes")
-}
-
 fn store_with_two_notes() -> Store {
-  var store = new_store()
-  expect store.file(first_note()) is none
+  var store = store_after_ann()
   expect store.file(draft_after(first_note(), "Bob").to_note(hour(24))) is none
   store
 }
 
-fn tamper_with(path: Str) { Fs.files[path] = Fs.files[path].replace("62 bar", "26 bar") }
+fn tamper_with(path: Path) { io.save(path, io.read(path).replace("62 bar", "26 bar")) }
 
 test "notes read back as they were filed" {
   filed = store_with_two_notes()
@@ -51,7 +45,7 @@ test "a draft is kept until its shift's note is filed" {
 
 test "an old note that has been changed is refused, but the folder still opens" {
   _ = store_with_two_notes()
-  tamper_with(first_file)
+  tamper_with(note_path(1))
   store = Store.open("notes")
   expect store.duties.keys() == [2]
   expect store.read_note(1) fails BadFile { problem: "has been changed since it was saved", .. }
@@ -59,9 +53,9 @@ test "an old note that has been changed is refused, but the folder still opens" 
 
 test "the folder doesn't open if its last note has been changed or swapped" {
   _ = store_with_two_notes()
-  tamper_with("notes/shift-000002.json")
+  tamper_with(note_path(2))
   expect Store.open("notes") fails BadFile { name: "shift-000002.json", .. }
-  Fs.files["notes/shift-000002.json"] = Fs.files[first_file]
+  io.save(note_path(2), io.read(note_path(1)))
   expect Store.open("notes") fails BadFile { problem: "holds another shift's note", .. }
 }
 
@@ -73,36 +67,36 @@ test "a draft shows that the note before it is missing" {
 
 test "the newest note is put back whatever else is missing, and an older one isn't" {
   _ = store_with_two_notes()
-  filed = io.read("notes/shift-000002.json")
-  io.remove(first_file)
+  filed = io.read(note_path(2))
+  io.remove(note_path(1))
   expect Store.open("notes").put_back is none
-  io.remove("notes/shift-000002.json")
+  io.remove(note_path(2))
   store = Store.open("notes")
-  expect store.put_back == "shift-000002.json" and io.read("notes/shift-000002.json") == filed
+  expect store.put_back == "shift-000002.json" and io.read(note_path(2)) == filed
   expect store.duties.keys() == [2] and store.read_draft() is none
 }
 
 test "a damaged last note is left alone, and put back once it has been moved away" {
   _ = store_with_two_notes()
-  filed = io.read("notes/shift-000002.json")
-  tamper_with("notes/shift-000002.json")
+  filed = io.read(note_path(2))
+  tamper_with(note_path(2))
   expect Store.open("notes") fails BadFile { name: "shift-000002.json", .. }
-  io.rename("notes/shift-000002.json", "notes/damaged.json")
-  expect Store.open("notes").last_shift == 2 and io.read("notes/shift-000002.json") == filed
+  io.rename(note_path(2), "notes/damaged.json")
+  expect Store.open("notes").last_shift == 2 and io.read(note_path(2)) == filed
 }
 
 test "a damaged copy is never put back" {
   _ = store_with_two_notes()
-  io.remove("notes/shift-000002.json")
-  tamper_with("notes/draft.json")
+  io.remove(note_path(2))
+  tamper_with(draft_path)
   expect Store.open("notes") fails BadFile { name: "draft.json", .. }
-  expect not io.exists("notes/shift-000002.json")
+  expect not io.exists(note_path(2))
 }
 
 test "a missing note isn't put back once the next shift has begun" {
   store = store_with_two_notes()
   store.save_draft(draft_after(store.read_note(2), "Cy"))
-  io.remove("notes/shift-000002.json")
+  io.remove(note_path(2))
   expect Store.open("notes").read_draft() fails BadFile {
     name: "shift-000002.json",
     problem: "is missing",
@@ -112,9 +106,9 @@ test "a missing note isn't put back once the next shift has begun" {
 test "the draft that an earlier release left behind is refused unless its note is missing" {
   _ = store_with_two_notes()
   draft = draft_after(first_note(), "Bob")
-  io.save("notes/draft.json", seal(json.encode_raw(draft)))
+  io.save(draft_path, seal(json.encode_raw(draft)))
   expect Store.open("notes").read_draft() fails BadFile { name: "draft.json", .. }
-  io.remove("notes/shift-000002.json")
+  io.remove(note_path(2))
   expect Store.open("notes").read_draft() == draft
 }
 
@@ -124,7 +118,7 @@ test "whichever notes the folder has, a start either opens the draft or changes 
   shift = each(1..=4)
   previous: Note? = if shift > 1 { store.read_note(shift - 1) } else { none }
   draft = Draft.begin(previous, "Di", first_sections)
-  io.save("notes/draft.json", seal(json.encode_raw(draft)))
+  io.save(draft_path, seal(json.encode_raw(draft)))
   var last = 0
   for filed in 1..=3 {
     if each(true, false) { last = filed } else { io.remove("notes/{note_file(filed)}") }
@@ -172,8 +166,7 @@ test "sections that make no sense are refused" {
 }
 
 test "after a power cut while signing, there's either the whole note or the draft" {
-  var store = new_store()
-  expect store.file(first_note()) is none
+  var store = store_after_ann()
   draft = draft_after(first_note(), "Bob")
   store.save_draft(draft)
   note = draft.to_note(hour(2)).signed() else panic("nothing is overdue")

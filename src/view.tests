@@ -5,7 +5,10 @@ import unicode
 import zone
 import extra/tui { Frame }
 import ./aged { AgedText }
-import ./helpers { draft_after, equipment, first_note, hour, marked, written }
+import ./helpers {
+  draft_after, draft_path, equipment, first_note, hour, marked, new_store, note_path,
+  store_after_ann, written,
+}
 import ./keyboard {
   alt_down, alt_home, alt_page_down, alt_shift_home, alt_shift_up, alt_up, backspace, ctrl_a,
   ctrl_c, ctrl_left, ctrl_shift_left, ctrl_v, ctrl_w, ctrl_x, ctrl_z, delete, down, end, escape,
@@ -27,9 +30,7 @@ fn Desk.start(now: Moment) -> Desk {
 
 // Starts it at the end of Ann's first shift.
 fn Desk.after_ann() -> Desk {
-  io.make_folders("notes")
-  var store = Store.open("notes")
-  expect store.file(first_note()) is none
+  _ = store_after_ann()
   Desk.start(hour(12))
 }
 
@@ -55,7 +56,7 @@ fn Desk.with_bob_on_duty() -> Desk {
 
 // Ann has just signed this note, under the default limits.
 fn Desk.after_five_paragraphs() -> Desk {
-  io.make_folders("notes")
+  _ = new_store()
   var desk = Desk.start(hour(0))
   _ = desk.press("Ann\r\raGas detector GD-4 is inhibited{escape}")
   _ = desk.press("jaInlet at 64 bar\rTank 2 at 81%{escape}")
@@ -73,7 +74,7 @@ fn Desk.with_five_paragraphs() -> Desk {
 
 // Ann has just signed this shorter note, which has no readings to fall overdue.
 fn Desk.after_three_paragraphs() -> Desk {
-  io.make_folders("notes")
+  _ = new_store()
   var desk = Desk.start(hour(0))
   _ = desk.press("Ann\r\raGas detector GD-4 is inhibited{escape}")
   _ = desk.press("jjaPump A is running\rValve 7 is locked shut{escape}sY")
@@ -397,13 +398,13 @@ test "wherever the power fails, what was shown as saved or signed is there after
 test "a signed note that's deleted is put back at the next start" {
   var desk = Desk.with_five_paragraphs()
   _ = desk.press("cjcaFlare pilot relit{escape}sY")
-  filed = io.read("notes/shift-000002.json")
-  io.remove("notes/shift-000002.json")
+  filed = io.read(note_path(2))
+  io.remove(note_path(2))
 
   var restarted = Desk.start(hour(13))
   first = restarted.screen()
   expect first.contains("shift-000002.json was missing, and has been put back as it was filed.")
-  expect first.contains("Shift 2 · Bob · signed") and io.read("notes/shift-000002.json") == filed
+  expect first.contains("Shift 2 · Bob · signed") and io.read(note_path(2)) == filed
   told = restarted.press("Ann\r")
   expect told.contains("NEW Flare pilot relit") and not told.contains("didn't sign")
   if each(true, false) {
@@ -426,13 +427,13 @@ test "however signing is cut short, deleting the note's file doesn't take back a
   if is_power_cut { Disk.restart(each(0..4)) }
 
   // Without power, nobody sees the screen.
-  filed = Fs.files.get("notes/shift-000002.json")
+  filed: List<u8>? = if io.exists(note_path(2)) { io.read(note_path(2)) } else { none }
   if filed is none and (is_power_cut or screen.contains("Not signed")) { return }
-  io.remove("notes/shift-000002.json")
+  io.remove(note_path(2))
   var restarted = Desk.start(hour(13))
   expect restarted.screen().contains("Shift 2 · Bob · signed")
   expect restarted.press("Bob\r\r").contains("Shift 3 · Bob")
-  if filed is some(bytes) { expect io.read("notes/shift-000002.json") == bytes }
+  if filed is some(bytes) { expect io.read(note_path(2)) == bytes }
 }
 
 test "the incoming operator reads what changed since their last shift" {
@@ -591,7 +592,7 @@ test "a shift that's still under way isn't said to have been taken over" {
 test "the sign-in screen says if an old note is damaged" {
   var desk = Desk.with_bob_on_duty()
   _ = desk.press("csY")
-  io.save("notes/shift-000001.json", "")
+  io.save(note_path(1), "")
   var restarted = Desk.start(hour(24))
   expect restarted.screen().contains("1 older note is missing or damaged.")
   expect restarted.press("Ann\r").contains("Shift 1's note can't be read")
@@ -600,7 +601,7 @@ test "the sign-in screen says if an old note is damaged" {
 test "an operator whose only note is damaged is warned that changes may be missing" {
   var desk = Desk.with_bob_on_duty()
   _ = desk.press("cjxstopped\rsYCy\r\rsYDi\r\rsY")
-  io.save("notes/shift-000001.json", "")
+  io.save(note_path(1), "")
   var restarted = Desk.start(hour(24))
   expect restarted.press("Ann\r").contains("1 earlier note can't be read")
 }
@@ -621,7 +622,7 @@ test "a count that may include a lost note's changes names its shifts, and no op
     " Cy made 0 changes in shift 3.",
   ]
 
-  io.remove("notes/shift-000002.json")
+  io.remove(note_path(2))
   desk = Desk.start(desk.now)
   warning = " Shift 2's note can't be read, so changes may be missing."
   expect desk.press("Ann\r").lines()[2..4] == [" Shifts 2 to 3 made 1 change.", warning]
@@ -631,16 +632,16 @@ test "a count that may include a lost note's changes names its shifts, and no op
 
 test "nobody is told that they have no earlier shift if a note has gone or come back since the start" {
   var desk = Desk.after_bob_and_cy("")
-  io.rename("notes/shift-000001.json", "notes/aside")
+  io.rename(note_path(1), "notes/aside")
   expect desk.press("Di\r").contains(no_shift_found)
   desk = Desk.start(desk.now)
-  io.rename("notes/aside", "notes/shift-000001.json")
+  io.rename("notes/aside", note_path(1))
   expect desk.press("Ann\r").contains(no_shift_found)
 }
 
 test "what a lost note removed isn't put down to the next operator" {
   var desk = Desk.after_bob_and_cy("xback in service\r")
-  io.remove("notes/shift-000002.json")
+  io.remove(note_path(2))
   expect desk.press("Ann\r").contains("reason none given\n      by someone in shift 2 or 3")
 }
 
@@ -735,9 +736,8 @@ test "a pasted zero-width space doesn't outlast the words around it" {
 }
 
 test "a saved invisible character stays, and is copied only with the whole of its paragraph" {
-  io.make_folders("notes")
   saved = "Pump\u{200b} B runs"
-  var store = Store.open("notes"), draft = Draft.begin(none, "Ann", [equipment])
+  var store = new_store(), draft = Draft.begin(none, "Ann", [equipment])
   draft.add(0, equipment, written(saved, 1))
   expect store.file(draft.to_note(hour(0))) is none
 
@@ -767,7 +767,6 @@ test "the history shows each note as it was signed" {
 
 // Bob files the second note at hour 200, unsigned, with a word of each age in one paragraph.
 fn Desk.with_every_age() -> Desk {
-  _ = Desk.after_ann()
   var text = written("@week ", 1)
   for (word, shift, at) in [
     ("@late ", 1, 120),
@@ -780,7 +779,7 @@ fn Desk.with_every_age() -> Desk {
   }
 
   text.glyphs.append(AgedText.stamped("@pasted", Stamp.new(2, hour(199), :pasted)).glyphs)
-  var draft = draft_after(first_note(), "Bob"), store = Store.open("notes")
+  var draft = draft_after(first_note(), "Bob"), store = store_after_ann()
   draft.add(0, equipment, text)
   expect store.file(draft.to_note(hour(200))) is none
   Desk.start(hour(200))
@@ -829,7 +828,7 @@ test "the history fades and underlines each word as it was then" {
 
 test "a note that's damaged while the program runs is named, and isn't shown" {
   var desk = Desk.with_bob_on_duty()
-  io.save("notes/shift-000001.json", "")
+  io.save(note_path(1), "")
   expect desk.press("h").contains("shift-000001.json can't be read")
   refused = desk.press("{escape}oCy\r")
   expect refused.contains("Can't read the last note") and refused.contains("Who is coming on duty?")
@@ -871,7 +870,7 @@ const worded_by_ann = "Worded by Ann in shift 1, Mon 4 Jan 2027 06:00"
 
 test "the draft marks what has only been confirmed for three weeks, and says who worded it" {
   var desk = Desk.three_weeks_on()
-  if each(false, true) { io.remove("notes/shift-000020.json") }
+  if each(false, true) { io.remove(note_path(20)) }
   shown = desk.press("Di\r\r")
   expect shown.replace("▌", " ").contains(five_unchanged) and shown.contains(worded_by_ann)
   expect desk.press("c").count("unchanged 21d") == 5
@@ -940,7 +939,7 @@ test "a note that lacks a wording ends its run, and an unsigned one can start an
 fn Desk.after_lost_change() -> Desk {
   var desk = Desk.after_five_paragraphs()
   _ = desk.press("Bob\r\rj{set_inlet(6)}{escape}sYCy\r\rjcsY")
-  io.remove("notes/shift-000002.json")
+  io.remove(note_path(2))
   _ = desk.press("Di\r\rj")
   desk
 }
@@ -949,7 +948,7 @@ test "nobody is named for a wording that may have come from a lost note" {
   var desk = Desk.after_lost_change()
   expect desk.screen().contains("Worded in shift 2 or 3, no later than Mon 4 Jan 2027 06:00")
   expect desk.press("j").contains(worded_by_ann)
-  io.save("notes/shift-000001.json", "")
+  io.save(note_path(1), "")
   expect desk.press("oDi\r\r").contains("Worded in one of shifts 1 to 3, no later than")
 }
 
@@ -1134,7 +1133,7 @@ test "w is a letter while typing, and does nothing in an empty section" {
 
 test "a past goes on across a lost note, and names it" {
   var desk = Desk.three_weeks_on()
-  io.remove("notes/shift-000020.json")
+  io.remove(note_path(20))
   if each(false, true) { desk = Desk.start(desk.now) }
   expect desk.past_after("Di\r\r") == """
      wording Gas detector GD-4 is inhibited
@@ -1161,7 +1160,7 @@ test "a past names nobody for a change that may have been made in a lost note" {
 test "nor does it name anyone for such a move, even if the next note is unsigned" {
   var desk = Desk.after_five_paragraphs()
   _ = desk.press("Bob\r\rsYCy\r\rjjJe full{escape}oDi\rT")
-  io.save("notes/shift-000002.json", "")
+  io.save(note_path(2), "")
   desk.session.resize((100, 24))
   expect desk.past_after("jj").lines()[2..5] == [
     "         Worded in shift 2 or 3, no later than Mon 4 Jan 2027 06:00, shift 3 not signed",
@@ -1331,7 +1330,7 @@ test "the letters after Alt-Up, Alt-Enter and their like are still words" {
 test "b passes over a note that can't be read" {
   var desk = Desk.after_pump_stopped()
   _ = desk.press("rPump A is on test{escape}sY")
-  lost: Path = "notes/shift-000002.json"
+  lost = note_path(2)
   if each(true, false) { io.remove(lost) } else { io.save(lost, "") }
   if each(false, true) { desk = Desk.start(desk.now) }
   _ = desk.press("Di\r\rjjb")
@@ -1357,7 +1356,7 @@ test "b on a new copy changes neither it nor its original" {
 
 // Bob rewrote Ann's gas leak in Safety as "Nothing to report", and Cy is on duty.
 fn Desk.after_gas_leak() -> Desk {
-  io.make_folders("notes")
+  _ = new_store()
   var desk = Desk.start(hour(0))
   _ = desk.press("Ann\r\raGas leak at flange 3{escape}sYBob\r\rrNothing to report{escape}sYCy\r\r")
   desk
@@ -1381,7 +1380,7 @@ test "b takes no other paragraph's words across a lost note" {
   var desk = Desk.after_gas_leak()
   _ = desk.press("jjaPump A is stopped{escape}sYDi\r\rjjrNothing to report{escape}sY")
   (is_lost, expected) = each((false, "<3>Pump A is stopped"), (true, "<4>Nothing to report"))
-  if is_lost { io.remove("notes/shift-000003.json") }
+  if is_lost { io.remove(note_path(3)) }
   expect desk.press("Ed\r\rjjb").contains(none_found) == is_lost
   expect desk.section("Equipment") == [expected]
 }
@@ -1425,7 +1424,7 @@ test "from 40 by 10 up, the draft has three rows with its selection, and every w
   _ = desk.press("a{"@@@@ ".repeat(80)}\r{"@@@@ ".repeat(80)}END{escape}")
   var wanted = List<Str>()
   if each(false, true) {
-    io.remove("notes/draft.json")
+    io.remove(draft_path)
     (desk.now, Fs.free_bytes) = (hour(0), 0)
     wanted = ["Clock is behind", "NOT SAVED"]
   }
@@ -1593,10 +1592,10 @@ test "whatever becomes of its file, on any screen, the open draft is saved again
   set_time_limit(120s)
   var desk = Desk.after_ann(), backups = Set<List<u8>>()
   for keys in ["Bob\r\r"[..]] + edits.map(move => move.keys) + [escape, "h", "{escape}o"] {
-    _ = backups.add(io.read("notes/draft.json"))
+    _ = backups.add(io.read(draft_path))
     _ = desk.press(keys)
     draft = desk.app.editor?.draft_to_save() else continue
-    saved = io.read("notes/draft.json")
+    saved = io.read(draft_path)
     damaged: List<List<u8>?> = [
       none,
       [],
@@ -1604,11 +1603,7 @@ test "whatever becomes of its file, on any screen, the open draft is saved again
       saved.replace("Safety", "Safely"),
     ]
     for contents in damaged + backups.map(backup => some(backup)) {
-      if contents is some(bytes) {
-        io.save("notes/draft.json", bytes)
-      } else {
-        io.remove("notes/draft.json")
-      }
+      if contents is some(bytes) { io.save(draft_path, bytes) } else { io.remove(draft_path) }
 
       expect not desk.press("").contains("NOT SAVED") and Store.open("notes").read_draft() == draft
     }
