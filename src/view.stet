@@ -11,7 +11,7 @@ import ./look { Band, Present }
 import ./pages { Page }
 import ./sheet
 
-const save_interval = 500ms
+pub const save_interval = 500ms
 const recent_shifts = 6
 
 const note_keys: List<(Str, Str)> = [

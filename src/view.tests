@@ -2,9 +2,9 @@
 import io
 import system { FakeDisk }
 import unicode
-import zone
-import extra/tui { Frame }
+import extra/term_ui as ui
 import ./aged { AgedText }
+import ./draft { Draft }
 import ./helpers {
   draft_after, draft_path, equipment, first_note, hour, marked, new_store, note_path,
   store_after_ann, written,
@@ -17,72 +17,12 @@ import ./keyboard {
 }
 import ./note { Note, Paragraph }
 import ./store { Store }
-import ./draft { Draft }
+import ./view_tests/desk { Desk, after_bursts, same_words, set_inlet, worded_by_ann }
 
 with Fs, Disk, FileInfo, FileControl = FakeDisk.new()
 
-type Desk { app: App, session: ui.Session, now: Moment }
-
-// Starts the program on whatever the folder has.
-fn Desk.start(now: Moment) -> Desk {
-  Desk { app: App.open("notes", zone.Zone.new_utc()), session: ui.Session.new((80, 24)), now }
-}
-
-// Starts it at the end of Ann's first shift.
-fn Desk.after_ann() -> Desk {
-  _ = store_after_ann()
-  Desk.start(hour(12))
-}
-
-// Types the keys, lets the draft be saved, and returns the screen.
-fn Desk.press(edit self, keys: Str) -> Text {
-  @session.send_keys(keys, uses_alt: false)
-  _ = @screen()
-  @session.advance(save_interval)
-  @screen()
-}
-
-fn Desk.frame(edit self) -> Frame {
-  @session.render((edit provider) => with ui.View = edit provider { show(edit @app, @now) })
-}
-
-fn Desk.screen(edit self) -> Text { @frame().text().replace("\u{a0}", " ") }
-
-fn Desk.with_bob_on_duty() -> Desk {
-  var desk = Desk.after_ann()
-  _ = desk.press("Bob\r\r")
-  desk
-}
-
-// Ann has just signed this note, under the default limits.
-fn Desk.after_five_paragraphs() -> Desk {
-  _ = new_store()
-  var desk = Desk.start(hour(0))
-  _ = desk.press("Ann\r\raGas detector GD-4 is inhibited{escape}")
-  _ = desk.press("jaInlet at 64 bar\rTank 2 at 81%{escape}")
-  _ = desk.press("jaPump A is running\rValve 7 is locked shut{escape}sY")
-  desk
-}
-
-// Bob starts twelve hours after that. The inlet's reading is selected.
-fn Desk.with_five_paragraphs() -> Desk {
-  var desk = Desk.after_five_paragraphs()
-  desk.now = hour(12)
-  expect desk.press("Bob\r\r").contains("Shift 2 · Bob · 2 to confirm")
-  desk
-}
-
-// Ann has just signed this shorter note, which has no readings to fall overdue.
-fn Desk.after_three_paragraphs() -> Desk {
-  _ = new_store()
-  var desk = Desk.start(hour(0))
-  _ = desk.press("Ann\r\raGas detector GD-4 is inhibited{escape}")
-  _ = desk.press("jjaPump A is running\rValve 7 is locked shut{escape}sY")
-  desk
-}
-
 test "a blank name isn't accepted" {
-  var desk = Desk.after_ann()
+  var desk = Desk.after_first_note()
   expect desk.press(" \r").contains("Who is coming on duty?")
 }
 
@@ -133,13 +73,6 @@ test "a closed paragraph keeps its words and its reason if the program stops whi
   closed = copy desk.app.working().draft
   _ = desk.press(each("e", "r{backspace}", "e{ctrl_w}shut"))
   expect Desk.start(hour(13)).app.working().draft == closed
-}
-
-// Gives the draft's paragraphs in one section, with the shift that answers for each stretch.
-fn Desk.section(self, name: Str) -> List<Text> {
-  @app.working().draft.paragraphs
-    .filter(paragraph => paragraph.section.name == name)
-    .map(paragraph => marked(paragraph.text))
 }
 
 test "words that are typed after a blank line are words, and confirm nothing" {
@@ -213,18 +146,6 @@ test "an empty paragraph that's left by a restart isn't in the signed note" {
   expect restarted.press("Bob\r\rsY").contains("Shift 2 is signed.")
   note = Store.open("notes").read_note(2)
   expect note.paragraphs.size == 6 and note.removed.is_empty()
-}
-
-// Starts from `app`, and reads each burst of keys as the real program does. Returns the screen and
-// the editor that result, and whether it quit.
-fn after_bursts(app: App, bursts: [Str]) -> (Text, Editor?, Bool) {
-  var desk = Desk { app, session: ui.Session.new((80, 24)), now: hour(12) }
-  for burst in bursts {
-    desk.session.send_keys(burst)
-    _ = desk.screen()
-  }
-
-  (desk.screen(), desk.app.editor, desk.session.has_quit())
 }
 
 // A terminal sends Alt and a key as Esc and that key. If the key isn't a command, Alt was meant.
@@ -532,7 +453,7 @@ test "a clock that's put back brings a warning, and doesn't stop a signature" {
 }
 
 test "the clock's warning comes and goes without disturbing what's being typed" {
-  var desk = Desk.after_ann()
+  var desk = Desk.after_first_note()
   _ = desk.press("Bb{left}")
   desk.now = hour(0)
   expect desk.press("o").contains("Ages may be too low.")
@@ -566,7 +487,7 @@ test "the review, the briefing and the history list each of many removals with i
 }
 
 test "reading a briefing starts no shift" {
-  var desk = Desk.after_ann()
+  var desk = Desk.after_first_note()
   expect desk.press("Manager\r").contains("You have no earlier shift")
   expect desk.press("{escape}Ann\r").contains("Nothing has changed since.")
   expect Store.open("notes").read_draft() is none
@@ -834,20 +755,6 @@ test "a note that's damaged while the program runs is named, and isn't shown" {
   expect refused.contains("Can't read the last note") and refused.contains("Who is coming on duty?")
 }
 
-// Shifts 2 to 43 have each confirmed all five paragraphs, and it's an hour after the last.
-fn Desk.three_weeks_on() -> Desk {
-  var store = Desk.after_five_paragraphs().app.store
-  for turn in 1..=42 {
-    name = ["Ann", "Bob", "Cy", "Di"][turn % 4]
-    var draft = Draft.begin(store.read_last_note(), name, store.sections())
-    now = hour(12 * turn)
-    for at in 0..5 { draft.confirm(at, now) }
-    expect store.file(draft.to_note(now).signed() else panic("it's all confirmed")) is none
-  }
-
-  Desk.start(hour(12 * 42 + 1))
-}
-
 const five_unchanged = """
    Safety  limit 24 hours
         1h Gas detector GD-4 is inhibited
@@ -866,10 +773,8 @@ const five_unchanged = """
      └ unchanged 21d
   """
 
-const worded_by_ann = "Worded by Ann in shift 1, Mon 4 Jan 2027 06:00"
-
 test "the draft marks what has only been confirmed for three weeks, and says who worded it" {
-  var desk = Desk.three_weeks_on()
+  var desk = Desk.after_three_weeks()
   if each(false, true) { io.remove(note_path(20)) }
   shown = desk.press("Di\r\r")
   expect shown.replace("▌", " ").contains(five_unchanged) and shown.contains(worded_by_ann)
@@ -878,12 +783,8 @@ test "the draft marks what has only been confirmed for three weeks, and says who
   expect desk.press("").count("unchanged 22d") == 5
 }
 
-// These retype the inlet's reading, move the tank's, put a space after the pump's paragraph, and
-// replace the valve's with a copy.
-const same_words = "jrInlet at 64 bar{escape}jJje {escape}jyx\rp"
-
 test "retyping, moving, spacing and copying a paragraph all leave it marked" {
-  var desk = Desk.three_weeks_on()
+  var desk = Desk.after_three_weeks()
   desk.session.resize((80, 30))
   shown = desk.press("Di\r\r{same_words}")
   expect shown.count("unchanged 21d") == 5
@@ -891,11 +792,8 @@ test "retyping, moving, spacing and copying a paragraph all leave it marked" {
   expect desk.press("sYAnn\r\r").count("unchanged 21d") == 5
 }
 
-// Changes the second digit of the inlet's reading, which has to be selected.
-fn set_inlet(digit: Int) -> Text { "e{left.repeat(4)}{backspace}{digit}" }
-
 test "the mark goes as soon as the words change, and comes back with them" {
-  var desk = Desk.three_weeks_on()
+  var desk = Desk.after_three_weeks()
   changed = desk.press("Di\r\rj{set_inlet(6)}")
   expect changed.contains("1h Inlet at 66 bar\n      1h Tank") and changed.count("unchanged") == 4
   expect changed.contains("Newest part") and changed.contains("Worded in this shift")
@@ -953,7 +851,7 @@ test "nobody is named for a wording that may have come from a lost note" {
 }
 
 test "a briefing with no changes counts and marks what has only been confirmed" {
-  var desk = Desk.three_weeks_on()
+  var desk = Desk.after_three_weeks()
   desk.session.resize((80, 40))
   shown = desk.press("Di\r")
   expect shown.contains("made 0 changes") and shown.contains(five_unchanged)
@@ -962,7 +860,7 @@ test "a briefing with no changes counts and marks what has only been confirmed" 
 }
 
 test "a briefing counts the open paragraphs of an unfinished draft" {
-  var desk = Desk.three_weeks_on()
+  var desk = Desk.after_three_weeks()
   desk.session.resize((80, 60))
   shown = desk.press("Di\r\rx\rjx\rjx\rje hot{escape}oAnn\r")
   expect shown.contains("1 paragraph unchanged for over a week") and shown.count("└") == 1
@@ -970,7 +868,7 @@ test "a briefing counts the open paragraphs of an unfinished draft" {
 }
 
 test "a paragraph that's tagged as new or moved is marked too" {
-  var desk = Desk.three_weeks_on()
+  var desk = Desk.after_three_weeks()
   desk.session.resize((80, 60))
   shown = desk.press("Di\r\r{same_words}{each("o", "sY")}Ann\r")
   expect shown.contains("5 paragraphs unchanged") and shown.count("unchanged 21d") == 5
@@ -989,7 +887,7 @@ test "a briefing or a review that's left on the screen gets its marks after seve
 }
 
 test "the review lists what's unchanged in the note's order, and it doesn't stop a signature" {
-  var desk = Desk.three_weeks_on()
+  var desk = Desk.after_three_weeks()
   expect desk.press("Di\r\rcs").lines()[1..20].join("\n").trim_end() == """
      You've changed nothing.
 
@@ -1009,7 +907,7 @@ test "the review lists what's unchanged in the note's order, and it doesn't stop
 }
 
 test "the review lists what's unchanged after the changes, longest first" {
-  var desk = Desk.three_weeks_on()
+  var desk = Desk.after_three_weeks()
   _ = desk.press("Di\r\re again{escape}sY")
   desk.now += 1h
   _ = desk.press("Ann\r\rj{set_inlet(6)}{escape}jx\rsY")
@@ -1030,15 +928,8 @@ test "the review lists what's unchanged after the changes, longest first" {
     """
 }
 
-// Presses the keys and then w, and returns the past that's shown before going back to the draft.
-fn Desk.past_after(edit self, keys: Str) -> Text {
-  lines = @press("{keys}w").lines().map(line => copy line)
-  expect lines[0].contains("This paragraph's past") and @press(escape).contains("w past")
-  lines[1..lines.size - 2].join("\n").trim_end()
-}
-
 test "a past counts the shifts that confirmed a wording, up to the draft as it stands" {
-  var desk = Desk.three_weeks_on()
+  var desk = Desk.after_three_weeks()
   first = desk.past_after("Di\r\r")
   expect first == """
      wording Gas detector GD-4 is inhibited
@@ -1052,7 +943,7 @@ test "a past counts the shifts that confirmed a wording, up to the draft as it s
 }
 
 test "a copy takes on a past, retyping confirms, and a move is listed" {
-  var desk = Desk.three_weeks_on()
+  var desk = Desk.after_three_weeks()
   inlet = desk.past_after("Di\r\r{same_words}sYAnn\r\rj")
   expect inlet.starts_with(" wording Inlet at 64 bar") and inlet.contains("Confirmed in 43 shifts")
   expect desk.past_after("j").ends_with("Moved from Readings to Equipment by Di in shift 44")
@@ -1070,7 +961,7 @@ test "a copy takes on a past, retyping confirms, and a move is listed" {
 }
 
 test "only how the draft stands counts in a past" {
-  var desk = Desk.three_weeks_on()
+  var desk = Desk.after_three_weeks()
   anns = desk.past_after("Di\r\rj")
   expect desk.past_after("{set_inlet(6)}{escape}") == """
      wording Inlet at 66 bar
@@ -1083,7 +974,7 @@ test "only how the draft stands counts in a past" {
 }
 
 test "words of unknown age confirm nothing, and nor does a paragraph that's then closed" {
-  var desk = Desk.three_weeks_on()
+  var desk = Desk.after_three_weeks()
   before = desk.past_after("Di\r\rj")
   pieces = "r{paste("Inlet at")}{paste(" 64 bar")}{escape}"
   expect desk.past_after(each(pieces[..], "cx\r")) == before
@@ -1132,7 +1023,7 @@ test "w is a letter while typing, and does nothing in an empty section" {
 }
 
 test "a past goes on across a lost note, and names it" {
-  var desk = Desk.three_weeks_on()
+  var desk = Desk.after_three_weeks()
   io.remove(note_path(20))
   if each(false, true) { desk = Desk.start(desk.now) }
   expect desk.past_after("Di\r\r") == """
@@ -1219,18 +1110,8 @@ const stopped = "<2>Pump A is stopped for a seal change"
 const locked = "<1>Valve 7 is locked shut"
 const none_found = "Not changed: no previous wording was found."
 
-// Bob rewrote Ann's paragraph about the pump. Cy is on duty, and has selected it.
-fn Desk.after_pump_stopped() -> Desk {
-  var desk = Desk.after_three_paragraphs()
-  desk.now = hour(8)
-  _ = desk.press("Bob\r\rjjrPump A is stopped for a seal change{escape}sY")
-  desk.now = hour(16)
-  expect desk.press("Cy\r\rjj").contains("▌     8h Pump A is stopped for a seal change")
-  desk
-}
-
 test "b brings back the previous wording, which shows like any other change of words" {
-  var desk = Desk.after_pump_stopped()
+  var desk = Desk.with_pump_stopped()
   shown = desk.press("b")
   expect shown.contains("▌    16h Pump A is running\n     16h Valve 7 is locked shut")
   expect shown.contains("Worded in this shift") and desk.app.working().typing is none
@@ -1249,7 +1130,7 @@ test "b brings back the previous wording, which shows like any other change of w
 }
 
 test "a second b goes back again, and each is a step to undo" {
-  var desk = Desk.after_pump_stopped()
+  var desk = Desk.with_pump_stopped()
   start = copy desk.app.working().draft
   expect desk.past_after("bb").count("Worded") == 2 and desk.app.working().draft == start
   expect desk.press("s").contains("You've changed nothing.")
@@ -1260,7 +1141,7 @@ test "a second b goes back again, and each is a step to undo" {
 }
 
 test "after a rewrite, b brings back the last note's wording" {
-  var desk = Desk.after_pump_stopped()
+  var desk = Desk.with_pump_stopped()
   _ = desk.press("rPump A is on test{escape}b")
   expect desk.section("Equipment") == [stopped, locked]
   _ = desk.press("u")
@@ -1268,13 +1149,13 @@ test "after a rewrite, b brings back the last note's wording" {
 }
 
 test "b leaves a paragraph in the section that it was moved to" {
-  var desk = Desk.after_pump_stopped()
+  var desk = Desk.with_pump_stopped()
   expect desk.press("JJb").contains("▌    16h Pump A is running")
   expect desk.section("Work in progress") == [running] and desk.section("Equipment") == [locked]
 }
 
 test "with nothing to go back to, b says why and is no step to undo" {
-  var desk = Desk.after_pump_stopped()
+  var desk = Desk.with_pump_stopped()
   start = copy desk.app.working().draft
   for (keys, why) in [
     ("aFlare pilot relit{escape}", none_found),
@@ -1290,7 +1171,7 @@ test "with nothing to go back to, b says why and is no step to undo" {
 }
 
 test "b leaves a closed paragraph alone until it's reopened" {
-  var desk = Desk.after_pump_stopped()
+  var desk = Desk.with_pump_stopped()
   _ = desk.press("xsold\r")
   closed = copy desk.app.working()
   shown = desk.press("b")
@@ -1300,7 +1181,7 @@ test "b leaves a closed paragraph alone until it's reopened" {
 }
 
 test "b is a letter while typing, and neither Alt-b nor b on another screen rewords anything" {
-  var desk = Desk.after_pump_stopped()
+  var desk = Desk.with_pump_stopped()
   _ = desk.press("e by")
   desk.session.send_keys("{escape}b")
   _ = desk.press(" the boiler crew{escape}")
@@ -1316,7 +1197,7 @@ test "b is a letter while typing, and neither Alt-b nor b on another screen rewo
 }
 
 test "the letters after Alt-Up, Alt-Enter and their like are still words" {
-  var desk = Desk.after_pump_stopped()
+  var desk = Desk.with_pump_stopped()
   _ = desk.press("je")
   before = copy desk.app.working()
   with_alt: List<Text> = [alt_up, alt_down, alt_shift_up, alt_home, alt_shift_home, alt_page_down]
@@ -1328,7 +1209,7 @@ test "the letters after Alt-Up, Alt-Enter and their like are still words" {
 }
 
 test "b passes over a note that can't be read" {
-  var desk = Desk.after_pump_stopped()
+  var desk = Desk.with_pump_stopped()
   _ = desk.press("rPump A is on test{escape}sY")
   lost = note_path(2)
   if each(true, false) { io.remove(lost) } else { io.save(lost, "") }
@@ -1338,7 +1219,7 @@ test "b passes over a note that can't be read" {
 }
 
 test "words that b brings back are as old as they were, and stop a signature if they're overdue" {
-  var desk = Desk.after_pump_stopped()
+  var desk = Desk.with_pump_stopped()
   desk.now = hour(73)
   expect desk.press("\tc\tcjj").contains("nothing overdue")
   shown = desk.press("bs")
@@ -1349,15 +1230,14 @@ test "words that b brings back are as old as they were, and stop a signature if 
 }
 
 test "b on a new copy changes neither it nor its original" {
-  var desk = Desk.after_pump_stopped()
+  var desk = Desk.with_pump_stopped()
   expect desk.press("ypb").contains(none_found)
   expect desk.section("Equipment") == [stopped, stopped, locked]
 }
 
 // Bob rewrote Ann's gas leak in Safety as "Nothing to report", and Cy is on duty.
 fn Desk.after_gas_leak() -> Desk {
-  _ = new_store()
-  var desk = Desk.start(hour(0))
+  var desk = Desk.in_new_folder()
   _ = desk.press("Ann\r\raGas leak at flange 3{escape}sYBob\r\rrNothing to report{escape}sYCy\r\r")
   desk
 }
@@ -1386,7 +1266,7 @@ test "b takes no other paragraph's words across a lost note" {
 }
 
 test "b gives a paragraph that a restart left empty its last filed wording" {
-  var desk = Desk.after_pump_stopped()
+  var desk = Desk.with_pump_stopped()
   _ = desk.press("r{backspace}")
   var restarted = Desk.start(desk.now)
   _ = restarted.press("Cy\r\rjjb")
@@ -1394,7 +1274,7 @@ test "b gives a paragraph that a restart left empty its last filed wording" {
 }
 
 test "the draft's help takes three rows in 80 columns" {
-  var desk = Desk.after_pump_stopped()
+  var desk = Desk.with_pump_stopped()
   expect desk.screen().lines()[21..] == [
     " ↑↓ select  Tab next overdue  c confirm  e edit  r rewrite  x close  a add",
     " J/K move  y/p copy/paste  u undo  s sign  w past  b previous wording",
@@ -1567,7 +1447,7 @@ type Shifts = List<Edits> where 1 <= it.size <= 5
 
 test "whatever keys each shift presses, the others are shown what came of them" (shifts: Shifts) {
   set_time_limit(120s)
-  var desk = Desk.after_ann()
+  var desk = Desk.after_first_note()
   names = ["Bob", "Cy", "Di"]
   for index, edits in shifts {
     // Of Enter and T, the one that the briefing doesn't offer does nothing.
@@ -1590,7 +1470,7 @@ test "whatever keys each shift presses, the others are shown what came of them" 
 
 test "whatever becomes of its file, on any screen, the open draft is saved again" (edits: Edits) {
   set_time_limit(120s)
-  var desk = Desk.after_ann(), backups = Set<List<u8>>()
+  var desk = Desk.after_first_note(), backups = Set<List<u8>>()
   for keys in ["Bob\r\r"[..]] + edits.map(move => move.keys) + [escape, "h", "{escape}o"] {
     _ = backups.add(io.read(draft_path))
     _ = desk.press(keys)
@@ -1674,7 +1554,7 @@ test "whatever came before, b gives one paragraph words that it was filed with, 
   edits: Edits,
 ) {
   set_time_limit(120s)
-  var desk = Desk.after_pump_stopped()
+  var desk = Desk.with_pump_stopped()
   for keys in edits.map(move => move.keys) + [escape] { _ = desk.press(keys) }
   if desk.app.screen is not :editing { return }
   store = copy desk.app.store
