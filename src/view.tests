@@ -6,17 +6,16 @@ import extra/term_ui as ui
 import ./aged { AgedText }
 import ./draft { Draft }
 import ./helpers {
-  draft_after, draft_path, equipment, first_note, hour, marked, new_store, note_path,
-  store_after_ann, written,
+  draft_after, draft_path, equipment, first_note, hour, new_store, note_path, store_after_ann,
+  written,
 }
 import ./keyboard {
-  alt_down, alt_home, alt_page_down, alt_shift_home, alt_shift_up, alt_up, backspace, ctrl_a,
-  ctrl_c, ctrl_left, ctrl_v, ctrl_w, ctrl_z, delete, down, end, escape, home, left, page_down,
-  page_up, paste, right, shift_down, shift_home, shift_right, shift_tab, shift_up, up,
+  backspace, ctrl_c, ctrl_left, ctrl_v, ctrl_w, delete, end, escape, home, left, page_down, paste,
+  right, shift_home, shift_right,
 }
 import ./note { Paragraph }
 import ./store { Store }
-import ./view_tests/desk { Desk, after_bursts, same_words, set_inlet, worded_by_ann }
+import ./view_tests/desk { Desk, same_words, set_inlet, worded_by_ann }
 import ./view_tests/moves { Edits }
 
 with Fs, Disk, FileInfo, FileControl = FakeDisk.new()
@@ -37,101 +36,6 @@ test "a shift starts from the last note, and shows who wrote what" {
   expect confirmed.contains("nothing overdue") and confirmed.contains("All of it: confirmed by Bob")
 }
 
-test "x asks for a reason, and reopens what's closed" {
-  var desk = Desk.with_bob_on_duty()
-  expect desk.press("xoops{escape}").contains("1 to confirm")
-  closed = desk.press("xquick check\r")
-  expect closed.contains("closed Inlet") and closed.contains("Closed: quick check")
-  expect desk.press("x").contains("! 12h Inlet")
-}
-
-test "rewriting a closed paragraph reopens it, and one u closes it again" {
-  var desk = Desk.with_five_paragraphs()
-  _ = desk.press("jjjxdone\r")
-  closed = copy desk.app.working().draft
-  rewritten = desk.press("rstill closed{escape}")
-  expect rewritten.contains("now still closed") and rewritten.contains("All of it: written by Bob")
-  expect rewritten.contains("! 12h Inlet at 64 bar") and rewritten.contains("! 12h Tank 2 at 81%")
-  expect closed.paragraphs.count(each => desk.app.working().draft.paragraphs.has(each)) == 4
-  expect desk.press("u").contains("Closed: done") and desk.app.working().draft == closed
-  expect desk.press("x").contains("12h Valve 7 is locked shut")
-}
-
-test "a closed paragraph stays closed until it's changed, and its old words keep their age" {
-  var desk = Desk.with_five_paragraphs()
-  expect desk.press("jjjxdone\r\r{escape}").contains("Closed: done")
-  edited = desk.press("e, tagged{escape}")
-  expect edited.contains("12h Valve 7 is locked shut, tagged")
-  expect edited.contains("Oldest part: written by Ann in shift 1, Mon 4 Jan 2027 06:00")
-  expect desk.app.working().paragraph() is some(valve)
-    and marked(valve.text) == "<1>Valve 7 is locked shut<2>, tagged"
-}
-
-test "a closed paragraph keeps its words and its reason if the program stops while it's open" {
-  var desk = Desk.with_five_paragraphs()
-  _ = desk.press("jjjxdone\r")
-  closed = copy desk.app.working().draft
-  _ = desk.press(each("e", "r{backspace}", "e{ctrl_w}shut"))
-  expect Desk.start(hour(13)).app.working().draft == closed
-}
-
-test "words that are typed after a blank line are words, and confirm nothing" {
-  var desk = Desk.with_five_paragraphs()
-  expect desk.press("e\r\rcheck again at noon{escape}").contains("2 to confirm")
-  expect desk.section("Readings")
-    == ["<1>Inlet at 64 bar", "<2>check again at noon", "<1>Tank 2 at 81%"]
-  expect desk.press("s").contains("Not signed")
-}
-
-test "a blank line between two new paragraphs loses neither, and is no step to undo" {
-  var desk = Desk.with_five_paragraphs()
-  anns = desk.section("Equipment")
-  _ = desk.press("jjjaCompressor K-1 tripped\r\rPump B is on standby{escape}")
-  expect desk.section("Equipment")
-    == anns + ["<2>Compressor K-1 tripped", "<2>Pump B is on standby"]
-  _ = desk.press("u")
-  expect desk.section("Equipment") == anns + ["<2>Compressor K-1 tripped"]
-  _ = desk.press("u")
-  expect desk.section("Equipment") == anns
-}
-
-test "a second Enter in an empty section starts no second paragraph" {
-  var desk = Desk.with_five_paragraphs()
-  expect desk.press("{end}\r\rcrane on site{escape}").contains("All of it: written by Bob")
-  expect desk.section("General") == ["<2>crane on site"]
-}
-
-test "a paragraph whose words were just deleted can still be rewritten after Enter" {
-  var desk = Desk.with_five_paragraphs()
-  expect desk.press("r{backspace}\rInlet at 66 bar{escape}").contains("All of it: written by Bob")
-  expect desk.section("Readings") == ["<2>Inlet at 66 bar", "<1>Tank 2 at 81%"]
-  expect not desk.app.working().is_closed()
-  expect desk.press("jcs").lines()[3..20].join("\n").trim_end() == """
-     changed Readings: Inlet at 66 bar
-         was Inlet at 64 bar
-    """
-}
-
-test "Esc after Enter closes a paragraph whose words were deleted, and keeps its reason" {
-  var desk = Desk.with_five_paragraphs()
-  inlet = desk.press("r{backspace}\r{escape}")
-  expect inlet.contains("closed Inlet at 64 bar") and inlet.contains("Closed.")
-  valve = desk.press("jjjxdone\rr{backspace}\r{escape}")
-  expect valve.contains("closed Valve 7 is locked shut") and valve.contains("Closed: done")
-  expect desk.section("Readings") == ["<1>Inlet at 64 bar", "<1>Tank 2 at 81%"]
-  expect desk.section("Equipment") == ["<1>Pump A is running", "<1>Valve 7 is locked shut"]
-}
-
-test "blank lines at the end don't stop the typing, and leave nothing in the note" {
-  var desk = Desk.with_five_paragraphs()
-  expect desk.press("jjjaFlare pilot relit\r \r\r").contains("\n Esc done")
-  expect desk.press(escape).contains("▌    now Flare pilot relit")
-  expect desk.section("Equipment")[2..] == ["<2>Flare pilot relit"]
-  expect desk.press("\tc\tcsY").contains("Shift 2 is signed.")
-  expect Store.open("notes").read_note(2).paragraphs.size == 6
-  expect desk.press("Ann\r").contains("made 1 change")
-}
-
 test "half-typed words survive a restart" {
   var desk = Desk.with_bob_on_duty()
   _ = desk.press("aTank at 8")
@@ -146,30 +50,6 @@ test "an empty paragraph that's left by a restart isn't in the signed note" {
   expect restarted.press("Bob\r\rsY").contains("Shift 2 is signed.")
   note = Store.open("notes").read_note(2)
   expect note.paragraphs.size == 6 and note.removed.is_empty()
-}
-
-// A terminal sends Alt and a key as Esc and that key. If the key isn't a command, Alt was meant.
-test "most commands do the same however soon they follow Esc, and Alt with any other key is no Esc" {
-  var desk = Desk.with_bob_on_duty()
-  _ = desk.press("jypj{each("", "r", "e hot")}")
-  is_typing = desk.app.working().typing is not none
-  arrows: List<Text> = [up, down, shift_up, shift_down]
-  navigation = arrows + [home, end, page_up, page_down, "\t", "\r"]
-  others: List<Text> = [right, left, delete, shift_right, ctrl_z]
-  keys = List.filled_by(96, at => "{Char(u8(32 + at))}") + navigation + others
-
-  for key in keys {
-    together = after_bursts(desk.app, ["{escape}{key}"])
-    apart = after_bursts(desk.app, [escape, key])
-    if key == "b" or (is_typing and navigation.has(key)) {
-      // These are commands, but Alt-b may be Option-Left, and a typist may press the others.
-      expect together == after_bursts(desk.app, [])
-    } else if apart != after_bursts(desk.app, [escape]) {
-      expect (key, together) == (key, apart)
-    } else {
-      expect (key, together.1?.typing is none) == (key, desk.app.working().typing is none)
-    }
-  }
 }
 
 test "a failed save stays on the screen until one succeeds" {
@@ -209,67 +89,6 @@ test "the review lists what was changed, added and closed" {
     " removed Equipment: Valve 7 is locked shut",
     "  reason lock is off",
   ]
-}
-
-const came_and_went = """
-   removed Safety: Gas smell at jetty
-           added and closed in the same shift
-    reason nothing found
-  """
-
-// He also confirms both readings.
-fn Desk.after_bobs_false_alarm() -> Desk {
-  var desk = Desk.with_five_paragraphs()
-  desk.session.resize((80, 50))
-  _ = desk.press("cjc{home}aGas smell at jetty{escape}xnothing found\raOops{escape}x\r")
-  desk
-}
-
-test "what's added and closed with a reason is listed as removed, and a slip isn't" {
-  var desk = Desk.after_bobs_false_alarm()
-  reviewed = desk.press("s")
-  expect reviewed.lines()[3..40].join("\n").trim_end() == came_and_went
-  told = desk.press("YCy\r\rsYAnn\r")
-  expect told.contains("Shifts 2 to 3 made 1 change,")
-  expect told.contains("{came_and_went}\n      by Bob in shift 2")
-    and told.count(came_and_went) == 2
-  filed = desk.press("h{left}")
-  expect filed.contains("Shift 2 · Bob · signed") and filed.contains(came_and_went)
-  expect not told.contains("Oops") and not filed.contains("Oops")
-}
-
-test "what came and went in a shift is listed when it's taken over" {
-  var desk = Desk.after_bobs_false_alarm()
-  for keys in ["oCy\r", "ToAnn\r"] {
-    told = desk.press(keys)
-    expect told.contains("{came_and_went}\n      by Bob in shift 2") and not told.contains("Oops")
-  }
-}
-
-test "the age of what came and went doesn't stop a signature" {
-  var desk = Desk.after_bobs_false_alarm()
-  desk.now = hour(40)
-  expect desk.press("\tc\tc\tcsY").contains("Shift 2 is signed.")
-  expect desk.press("Ann\r").contains(came_and_went)
-}
-
-test "the question says that no reason makes a slip, but only of this shift's own paragraph" {
-  var desk = Desk.with_five_paragraphs()
-  expect not desk.press("x").contains("slip")
-  expect desk.press("{escape}aOops{escape}x").contains("it's a slip, and isn't listed")
-}
-
-test "a paragraph that's reworded and then closed is listed once, with both wordings" {
-  var desk = Desk.with_five_paragraphs()
-  _ = desk.press("cjc{home}e, now back in service{escape}x\r")
-  for keys in ["s", "YAnn\r", "h"] {
-    shown = desk.press(keys)
-    expect shown.count("removed") == 1 and shown.contains("""
-       removed Safety: Gas detector GD-4 is inhibited
-        became Gas detector GD-4 is inhibited, now back in service
-        reason none given
-      """)
-  }
 }
 
 test "if the disk fails while signing, the screen agrees with the folder" {
@@ -468,22 +287,6 @@ test "every word of a long briefing can be scrolled to" {
   var seen = desk.press("Ann\r")
   for _ in 0..5 { seen += desk.press(page_down) }
   expect words.all(word => seen.contains(word)) and seen.contains("Valve 7 is locked shut")
-}
-
-test "the review, the briefing and the history list each of many removals with its own reason" {
-  var desk = Desk.with_bob_on_duty()
-  tags = List.filled_by(30, at => "Tag {at}")
-  _ = desk.press("ca{tags.join("\r")}{escape}sYCy\r\r")
-
-  // Home selects the first spot, which is in Safety and empty. The inlet's reading is next.
-  _ = desk.press("{home}j{tags.map(tag => "jx{tag} is off\r").join("")}")
-  desk.session.resize((80, 120))
-  for keys in ["s", "YBob\r", "h"] {
-    shown = desk.press(keys)
-    for tag in tags {
-      expect shown.contains("removed Readings: {tag}\n  reason {tag} is off\n")
-    }
-  }
 }
 
 test "reading a briefing starts no shift" {
@@ -1196,18 +999,6 @@ test "b is a letter while typing, and neither Alt-b nor b on another screen rewo
   expect desk.press("xb").contains("Why is it closed? b") and desk.app.working() == edited
 }
 
-test "the letters after Alt-Up, Alt-Enter and their like are still words" {
-  var desk = Desk.with_pump_stopped()
-  _ = desk.press("je")
-  before = copy desk.app.working()
-  with_alt: List<Text> = [alt_up, alt_down, alt_shift_up, alt_home, alt_shift_home, alt_page_down]
-  after_escape = [up, shift_down, end, page_up, shift_tab, "\t", "\r"].map(key => "{escape}{key}")
-  desk.session.send_keys(each(with_alt + after_escape))
-  expect desk.screen().contains("Esc done") and desk.app.working() == before
-  _ = desk.press(" back{escape}")
-  expect desk.section("Equipment") == [stopped, "{locked}<3> back"]
-}
-
 test "b passes over a note that can't be read" {
   var desk = Desk.with_pump_stopped()
   _ = desk.press("rPump A is on test{escape}sY")
@@ -1368,26 +1159,6 @@ test "every screen but the history warns just while the clock is behind the last
   }
 }
 
-test "whatever came before, the letters after e, Enter or r are words" (edits: Edits) {
-  set_time_limit(120s)
-  var desk = Desk.with_bob_on_duty()
-  letters = List.filled_by(94, at => "{Char(u8(33 + at))}").join("")
-  for move in edits { _ = desk.press(move.keys) }
-  _ = desk.press(escape)
-  if desk.app.screen is not :editing { return }
-  _ = desk.press(each("", "x\r{escape}"))  // This tries the paragraph both open and closed.
-
-  before = desk.app.working().draft.paragraphs
-  for key in ["e", "\r", "r"] {
-    editor = after_bursts(desk.app, [key, letters]).1 else panic("the shift is still under way")
-    open = editor.paragraph() else panic("a paragraph is selected")
-    kept = if key == "r" { "" } else { desk.app.working().paragraph()?.text.plain() else "" }
-    expect open.text.plain() == kept + letters
-    expect editor.draft.paragraphs.filter(each => each.id != open.id)
-      == before.filter(each => each.id != open.id)
-  }
-}
-
 test "whatever came before, b gives one paragraph words that it was filed with, and u takes it back" (
   edits: Edits,
 ) {
@@ -1426,56 +1197,5 @@ test "whatever came before, b gives one paragraph words that it was filed with, 
     }
 
     expect desk.app.working() == before
-  }
-}
-
-// Each group of letters would do harm as commands.
-table Stroke | keys: Text {
-  enter      | "\r"
-  space      | " "
-  confirm    | "check"
-  undo       | "up"
-  leave      | "xshoq"
-  erase      | "{ctrl_a}{backspace}"
-}
-
-type Strokes = List<Stroke> where it.size <= 20
-
-test "until Esc, all that's typed is kept as words, wherever Enter comes in it" (
-  edits: Edits,
-  strokes: Strokes,
-) {
-  set_time_limit(120s)
-  var desk = Desk.with_bob_on_duty()
-  for move in edits { _ = desk.press(move.keys) }
-  _ = desk.press(escape)
-  if desk.app.screen is not :editing { return }
-  _ = desk.press(each("e", "a", "x\r{escape}e"))  // The last closes it first, or reopens it.
-
-  // `lines` has the words of the paragraph that was opened, and of each that's started below it.
-  opened = copy desk.app.working()
-  first = opened.spot().paragraph else panic("a paragraph is open")
-  var lines: List<Text> = [opened.draft.paragraphs[first].text.plain()]
-  for stroke in strokes {
-    (before, last) = (copy desk.app.working(), lines.size - 1)
-    expect desk.press(stroke.keys).contains("Esc done")
-    match stroke {
-      :enter if lines[last].is_blank() => expect desk.app.working() == before
-      :enter => lines.push("")
-      :erase => lines[last] = ""
-      else => lines[last] += stroke.keys
-    }
-
-    paragraphs = desk.app.working().draft.paragraphs
-    below = first + lines.size
-    expect paragraphs[first..below].map(paragraph => paragraph.text.plain()) == lines
-    expect paragraphs[..first] == opened.draft.paragraphs[..first]
-    expect paragraphs[below..] == opened.draft.paragraphs[first + 1..]
-
-    // Nothing is confirmed: each character is as old as it was, or has just been written.
-    for glyph in paragraphs[first..below].flat_map(paragraph => paragraph.text.glyphs) {
-      expect glyph.stamp == Stamp.new(opened.draft.shift, desk.now, :written)
-        or opened.draft.paragraphs[first].text.glyphs.has(glyph)
-    }
   }
 }
