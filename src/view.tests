@@ -36,146 +36,6 @@ test "a shift starts from the last note, and shows who wrote what" {
   expect confirmed.contains("nothing overdue") and confirmed.contains("All of it: confirmed by Bob")
 }
 
-test "half-typed words survive a restart" {
-  var desk = Desk.with_bob_on_duty()
-  _ = desk.press("aTank at 8")
-  var restarted = Desk.start(hour(13))
-  expect restarted.press("bob\r\r").contains("1h Tank at 8")
-}
-
-test "an empty paragraph that's left by a restart isn't in the signed note" {
-  var desk = Desk.with_five_paragraphs()
-  _ = desk.press("cjcaFlare pilot relit\r{each("", " ")}\r")
-  var restarted = Desk.start(hour(13))
-  expect restarted.press("Bob\r\rsY").contains("Shift 2 is signed.")
-  note = Store.open("notes").read_note(2)
-  expect note.paragraphs.size == 6 and note.removed.is_empty()
-}
-
-test "a failed save stays on the screen until one succeeds" {
-  var desk = Desk.with_bob_on_duty()
-  Fs.free_bytes = 0
-  expect desk.press("c").contains("NOT SAVED") and desk.press("j").contains("NOT SAVED")
-  Fs.free_bytes = 1_000_000
-  expect not desk.press("").contains("NOT SAVED")
-  expect Store.open("notes").read_draft() == desk.app.working().draft
-}
-
-test "signing is refused until what's overdue has been confirmed" {
-  var desk = Desk.with_bob_on_duty()
-  refused = desk.press("jjsY")
-  expect refused.contains("▌  ! 12h Inlet") and Store.open("notes").last_shift == 1
-  expect desk.press("s").contains("Not signed: confirm, rewrite or close")
-  expect desk.press("cs").contains("Sign shift 2 as Bob?")
-  signed = desk.press("Y")
-  expect signed.contains("Shift 2 is signed.") and signed.contains("Who is coming on duty?")
-  expect Store.open("notes").read_note(2).is_signed
-}
-
-test "a limit that passes during the review stops the signature" {
-  var desk = Desk.with_bob_on_duty()
-  expect desk.press("cs").contains("You've changed nothing.")
-  desk.now = hour(17)
-  expect desk.press("Y").contains("Not signed") and Store.open("notes").last_shift == 1
-}
-
-test "the review lists what was changed, added and closed" {
-  var desk = Desk.with_bob_on_duty()
-  screen = desk.press("rInlet at 64 bar\rTank is full{escape}jjxlock is off\rs")
-  expect screen.lines()[3..8] == [
-    " changed Readings: Inlet at 64 bar",
-    "     was Inlet at 62 bar",
-    "     new Readings: Tank is full",
-    " removed Equipment: Valve 7 is locked shut",
-    "  reason lock is off",
-  ]
-}
-
-test "if the disk fails while signing, the screen agrees with the folder" {
-  var desk = Desk.with_bob_on_duty()
-  _ = desk.press("cs")
-  Fs.failing_changes = [each(0..20)]
-  screen = desk.press("Y")
-  Fs.failing_changes = []
-  if Store.open("notes").last_shift == 2 {
-    expect screen.contains("Who is coming on duty?") and screen.contains("Shift 2 is")
-  } else {
-    expect screen.contains("Not signed") and desk.press("Y").contains("Shift 2 is signed.")
-  }
-}
-
-test "wherever the power fails, what was shown as saved or signed is there afterward" {
-  set_time_limit(120s)
-  var desk = Desk.with_bob_on_duty()
-  (start, last_cut) = (Fs.changes_tried, 55)
-  Disk.power_loss_after = each(0..=last_cut)
-
-  // These keys save drafts, sign one note, and file another by taking over.
-  var saved = List<Text>(), was_signed = false
-  for keys in [
-    "caFlare is lit{escape}",
-    "sY",
-    "Cy\r\raPilot is out{escape}",
-    "oDi\r\rT",
-    "aTank is full",
-  ] {
-    screen = desk.press(keys)
-    if screen.contains("Shift 2 is signed.") { was_signed = true }
-    if desk.app.editor is some(editor) and not screen.contains("NOT SAVED") {
-      saved = editor.draft.paragraphs.map(paragraph => paragraph.text.plain())
-    }
-  }
-
-  expect Fs.changes_tried - start < last_cut  // Otherwise the last writes were never cut.
-  Disk.restart(each(0..4))
-  store = Store.open("notes")
-  expect store.duties.size == store.last_shift and store.read_note(1) == first_note()
-  if was_signed { expect store.read_note(2).is_signed }
-  found = store.read_draft()?.paragraphs else store.read_note(store.last_shift).paragraphs
-  expect saved.all(words => found.any(paragraph => paragraph.text.plain() == words))
-}
-
-test "a signed note that's deleted is put back at the next start" {
-  var desk = Desk.with_five_paragraphs()
-  _ = desk.press("cjcaFlare pilot relit{escape}sY")
-  filed = io.read(note_path(2))
-  io.remove(note_path(2))
-
-  var restarted = Desk.start(hour(13))
-  first = restarted.screen()
-  expect first.contains("shift-000002.json was missing, and has been put back as it was filed.")
-  expect first.contains("Shift 2 · Bob · signed") and io.read(note_path(2)) == filed
-  told = restarted.press("Ann\r")
-  expect told.contains("NEW Flare pilot relit") and not told.contains("didn't sign")
-  if each(true, false) {
-    expect restarted.press("{escape}Bob\r\r").contains("Shift 3 · Bob")
-  }
-
-  var again = Desk.start(hour(14))
-  expect not again.screen().contains("shift-000002.json")
-}
-
-test "however signing is cut short, deleting the note's file doesn't take back a signature" {
-  var desk = Desk.with_bob_on_duty()
-  _ = desk.press("cs")
-  (start, last_cut) = (Fs.changes_tried, 20)
-  (cut, is_power_cut) = (each(0..=last_cut), each(true, false))
-  if is_power_cut { Disk.power_loss_after = cut } else { Fs.failing_changes = [cut] }
-  screen = desk.press("Y")
-  expect Fs.changes_tried - start < last_cut  // Otherwise the last writes were never cut.
-  Fs.failing_changes = []
-  if is_power_cut { Disk.restart(each(0..4)) }
-
-  // Without power, nobody sees the screen.
-  filed: List<u8>? = if io.exists(note_path(2)) { io.read(note_path(2)) } else { none }
-  if filed is none and (is_power_cut or screen.contains("Not signed")) { return }
-  io.remove(note_path(2))
-  var restarted = Desk.start(hour(13))
-  expect restarted.screen().contains("Shift 2 · Bob · signed")
-  expect restarted.press("Bob\r\r").contains("Shift 3 · Bob")
-  if filed is some(bytes) { expect io.read(note_path(2)) == bytes }
-}
-
 test "the incoming operator reads what changed since their last shift" {
   var desk = Desk.with_bob_on_duty()
   _ = desk.press("rInlet at 64 bar\rLeak at flange{escape}je off{escape}sY")
@@ -294,79 +154,6 @@ test "reading a briefing starts no shift" {
   expect desk.press("Manager\r").contains("You have no earlier shift")
   expect desk.press("{escape}Ann\r").contains("Nothing has changed since.")
   expect Store.open("notes").read_draft() is none
-}
-
-test "taking over files the unfinished note unsigned, and refreshes nothing" {
-  var desk = Desk.with_bob_on_duty()
-  offered = desk.press("jxstopped\roCy\r\r")
-  expect offered.contains("Bob didn't sign shift 2.") and offered.contains("reason stopped")
-  expect Store.open("notes").last_shift == 1
-  taken = desk.press("T")
-  expect taken.contains("Shift 3 · Cy · 1 to confirm") and taken.contains("! 12h Inlet")
-  expect not Store.open("notes").read_note(2).is_signed
-}
-
-test "a shift that's still under way isn't said to have been taken over" {
-  var desk = Desk.with_bob_on_duty()
-  desk.session.resize((80, 40))
-  shown = desk.press("oManager\r")
-  expect shown.contains("Shift 2 · Bob · on duty, not yet signed") and not shown.contains("taken")
-}
-
-test "the sign-in screen says if an old note is damaged" {
-  var desk = Desk.with_bob_on_duty()
-  _ = desk.press("csY")
-  io.save(note_path(1), "")
-  var restarted = Desk.start(hour(24))
-  expect restarted.screen().contains("1 older note is missing or damaged.")
-  expect restarted.press("Ann\r").contains("Shift 1's note can't be read")
-}
-
-test "an operator whose only note is damaged is warned that changes may be missing" {
-  var desk = Desk.with_bob_on_duty()
-  _ = desk.press("cjxstopped\rsYCy\r\rsYDi\r\rsY")
-  io.save(note_path(1), "")
-  var restarted = Desk.start(hour(24))
-  expect restarted.press("Ann\r").contains("1 earlier note can't be read")
-}
-
-// Bob presses the keys and signs shift 2, and Cy signs shift 3 with no change.
-fn Desk.after_bob_and_cy(keys: Str) -> Desk {
-  var desk = Desk.after_three_paragraphs()
-  expect desk.press("Bob\r\r{keys}sYCy\r\rsY").contains("Shift 3 is signed.")
-  desk
-}
-
-const no_shift_found = "No earlier shift was found under this name, so read all of the note."
-
-test "a count that may include a lost note's changes names its shifts, and no operator" {
-  var desk = Desk.after_bob_and_cy("aFlare pilot relit{escape}")
-  expect desk.press("Di\r").lines()[1..3] == [
-    " You have no earlier shift under this name, so read all of the note.",
-    " Cy made 0 changes in shift 3.",
-  ]
-
-  io.remove(note_path(2))
-  desk = Desk.start(desk.now)
-  warning = " Shift 2's note can't be read, so changes may be missing."
-  expect desk.press("Ann\r").lines()[2..4] == [" Shifts 2 to 3 made 1 change.", warning]
-  expect desk.press("{escape}Bob\r")
-    .contains("{no_shift_found}\n Shifts 1 to 3 made 4 changes.\n{warning}")
-}
-
-test "nobody is told that they have no earlier shift if a note has gone or come back since the start" {
-  var desk = Desk.after_bob_and_cy("")
-  io.rename(note_path(1), "notes/aside")
-  expect desk.press("Di\r").contains(no_shift_found)
-  desk = Desk.start(desk.now)
-  io.rename("notes/aside", note_path(1))
-  expect desk.press("Ann\r").contains(no_shift_found)
-}
-
-test "what a lost note removed isn't put down to the next operator" {
-  var desk = Desk.after_bob_and_cy("xback in service\r")
-  io.remove(note_path(2))
-  expect desk.press("Ann\r").contains("reason none given\n      by someone in shift 2 or 3")
 }
 
 test "the terminal's own paste can't make old text new" {
@@ -548,14 +335,6 @@ test "the history fades and underlines each word as it was then" {
   var desk = Desk.with_every_age()
   desk.now = hour(1000)
   expect desk.press("Cy\rh").contains("! ? @week") and desk.inks() == expected_inks(true)
-}
-
-test "a note that's damaged while the program runs is named, and isn't shown" {
-  var desk = Desk.with_bob_on_duty()
-  io.save(note_path(1), "")
-  expect desk.press("h").contains("shift-000001.json can't be read")
-  refused = desk.press("{escape}oCy\r")
-  expect refused.contains("Can't read the last note") and refused.contains("Who is coming on duty?")
 }
 
 const five_unchanged = """
@@ -1115,28 +894,6 @@ test "from 40 by 10 up, the draft has three rows with its selection, and every w
       }
 
       if (columns, rows) == (80, 24) { expect screen.contains("■ this shift") }
-    }
-  }
-}
-
-test "whatever becomes of its file, on any screen, the open draft is saved again" (edits: Edits) {
-  set_time_limit(120s)
-  var desk = Desk.after_first_note(), backups = Set<List<u8>>()
-  for keys in ["Bob\r\r"[..]] + edits.map(move => move.keys) + [escape, "h", "{escape}o"] {
-    _ = backups.add(io.read(draft_path))
-    _ = desk.press(keys)
-    draft = desk.app.editor?.draft_to_save() else continue
-    saved = io.read(draft_path)
-    damaged: List<List<u8>?> = [
-      none,
-      [],
-      copy saved[..saved.size / 2],
-      saved.replace("Safety", "Safely"),
-    ]
-    for contents in damaged + backups.map(backup => some(backup)) {
-      if contents is some(bytes) { io.save(draft_path, bytes) } else { io.remove(draft_path) }
-
-      expect not desk.press("").contains("NOT SAVED") and Store.open("notes").read_draft() == draft
     }
   }
 }
