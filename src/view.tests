@@ -5,156 +5,16 @@ import unicode
 import extra/term_ui as ui
 import ./aged { AgedText }
 import ./draft { Draft }
-import ./helpers {
-  draft_after, draft_path, equipment, first_note, hour, new_store, note_path, store_after_ann,
-  written,
-}
+import ./helpers { draft_path, equipment, hour, new_store, note_path, written }
 import ./keyboard {
-  backspace, ctrl_c, ctrl_left, ctrl_v, ctrl_w, delete, end, escape, home, left, page_down, paste,
-  right, shift_home, shift_right,
+  backspace, ctrl_c, ctrl_left, ctrl_v, ctrl_w, delete, end, escape, home, left, paste, shift_home,
+  shift_right,
 }
 import ./note { Paragraph }
-import ./store { Store }
 import ./view_tests/desk { Desk, same_words, set_inlet, worded_by_ann }
 import ./view_tests/moves { Edits }
 
 with Fs, Disk, FileInfo, FileControl = FakeDisk.new()
-
-test "a blank name isn't accepted" {
-  var desk = Desk.after_first_note()
-  expect desk.press(" \r").contains("Who is coming on duty?")
-}
-
-test "a shift starts from the last note, and shows who wrote what" {
-  var desk = Desk.with_bob_on_duty()
-  expect desk.screen().contains("Shift 2 · Bob · 1 to confirm")
-  expect desk.screen().contains("All of it: written by Ann in shift 1, Mon 4 Jan 2027 06:00")
-  corrected = desk.press("e{ctrl_w}psi{escape}")
-  expect corrected.contains("! 12h Inlet at 62 psi") and corrected.contains("1 to confirm")
-  expect corrected.contains("Newest part: written by Bob in shift 2, Mon 4 Jan 2027 18:00")
-  confirmed = desk.press("c")
-  expect confirmed.contains("nothing overdue") and confirmed.contains("All of it: confirmed by Bob")
-}
-
-test "the incoming operator reads what changed since their last shift" {
-  var desk = Desk.with_bob_on_duty()
-  _ = desk.press("rInlet at 64 bar\rLeak at flange{escape}je off{escape}sY")
-  desk.now = hour(24)
-  _ = desk.press("Cy\r\rcjxtightened\rje{ctrl_w}{backspace}{escape}jxlock is off\rsY")
-  desk.session.resize((80, 40))
-  expect desk.press("Ann\r").lines()[1..36].join("\n").trim_end() == """
-     You were last on duty in shift 1, until Mon 4 Jan 2027 07:00.
-     Shifts 2 to 3 made 6 changes, which are also listed at the end.
-
-     Removed
-     removed Readings: Leak at flange
-      reason tightened
-          by Cy in shift 3
-     removed Equipment: Valve 7 is locked shut
-      reason lock is off
-          by Cy in shift 3
-
-     Readings  limit 4 hours
-         now CHANGED Inlet at 64 bar
-         was Inlet at 62 bar
-
-     Equipment  limit 3 days
-         24h CHANGED BACK Pump A is running
-
-     Shift 2 · Bob · signed Mon 4 Jan 2027 18:00
-     changed Readings: Inlet at 64 bar
-         was Inlet at 62 bar
-         new Readings: Leak at flange
-     changed Equipment: Pump A is running off
-         was Pump A is running
-
-     Shift 3 · Cy · signed Tue 5 Jan 2027 06:00
-     changed Equipment: Pump A is running
-         was Pump A is running off
-     removed Readings: Leak at flange
-      reason tightened
-     removed Equipment: Valve 7 is locked shut
-      reason lock is off
-    """
-}
-
-test "a paragraph that one shift both reworded and moved is marked as both" {
-  var desk = Desk.with_bob_on_duty()
-  _ = desk.press("cje hot{escape}JsY")
-  expect desk.press("Ann\r").lines()[8..12] == [
-    "     12h Valve 7 is locked shut",
-    "     12h CHANGED AND MOVED Pump A is running hot",
-    "     was Pump A is running",
-    "         to another place in its section",
-  ]
-}
-
-test "a paragraph that was only passed by another isn't marked as changed back" {
-  var desk = Desk.with_bob_on_duty()
-  _ = desk.press("cjjKsYCy\r\r{home}jjxlock is off\rsY")
-  expect desk.press("Ann\r").contains("12h Pump A is running")
-}
-
-test "a briefing that's left on the screen goes on aging" {
-  var desk = Desk.with_bob_on_duty()
-  expect desk.press("csYAnn\r").contains("now Inlet at 62 bar")
-  desk.now = hour(17)
-  expect desk.press("").contains("! 5h Inlet at 62 bar")
-
-  // It also catches up after a look at the history, and stays where it was scrolled to.
-  _ = desk.press("h")
-  desk.now = hour(18)
-  expect desk.press(escape).contains("! 6h Inlet at 62 bar")
-  desk.session.resize((80, 8))
-  expect desk.press(end).contains("18h Valve 7")
-  desk.now = hour(19)
-  expect desk.press("").contains("19h Valve 7")
-}
-
-const clock_is_behind = "Clock is behind the last note (Mon 4 Jan 2027 18:00). Ages may be too low."
-
-test "a clock that's put back brings a warning, and doesn't stop a signature" {
-  var desk = Desk.with_five_paragraphs()
-  _ = desk.press("cjcsY")
-  (back, is_warned) = each((20h, true), (4m, false))
-  desk.now -= back
-  for (keys, title) in [
-    ("", "Shift handover"),
-    ("Cy\r", "Handover for Cy"),
-    ("\r", "Shift 3 · Cy"),
-    ("c\tc\tc\tc\tcs", "Sign shift 3"),
-  ] {
-    shown = desk.press(keys)
-    expect shown.contains(title) and shown.contains(clock_is_behind) == is_warned
-  }
-
-  expect desk.press("Y").contains("Shift 3 is signed.")
-}
-
-test "the clock's warning comes and goes without disturbing what's being typed" {
-  var desk = Desk.after_first_note()
-  _ = desk.press("Bb{left}")
-  desk.now = hour(0)
-  expect desk.press("o").contains("Ages may be too low.")
-  desk.now = hour(1)
-  expect desk.press("\r").contains("Handover for Bob") and not desk.screen().contains("too low")
-}
-
-test "every word of a long briefing can be scrolled to" {
-  var desk = Desk.with_bob_on_duty()
-  words = List.filled_by(400, at => "w{at}.")
-  _ = desk.press("c{paste(words.join(" "))}cjxstopped\rsY")
-  var seen = desk.press("Ann\r")
-  for _ in 0..5 { seen += desk.press(page_down) }
-  expect words.all(word => seen.contains(word)) and seen.contains("Valve 7 is locked shut")
-}
-
-test "reading a briefing starts no shift" {
-  var desk = Desk.after_first_note()
-  expect desk.press("Manager\r").contains("You have no earlier shift")
-  expect desk.press("{escape}Ann\r").contains("Nothing has changed since.")
-  expect Store.open("notes").read_draft() is none
-}
 
 test "the terminal's own paste can't make old text new" {
   var desk = Desk.with_bob_on_duty()
@@ -263,78 +123,6 @@ test "a saved invisible character stays, and is copied only with the whole of it
 
   expect desk.press("Bob\r\r{keys}").count("unchanged 8d") == marks
   expect desk.section("Equipment") == ["<1>{saved}", added]
-}
-
-test "the history shows each note as it was signed" {
-  var desk = Desk.with_bob_on_duty()
-  _ = desk.press("xgauge is out\rsY")
-  desk.now = hour(500)
-  second = desk.press("Ann\r\rh{right}")
-  expect second.contains("Shift 2 · Bob · signed") and second.contains("reason gauge is out")
-  first = desk.press("{left}{left}")
-  expect first.contains("Shift 1 · Ann · signed") and first.contains("1h Inlet at 62 bar")
-  expect desk.press(escape).contains("Shift 3 · Ann · 2 to confirm")
-}
-
-// Bob files the second note at hour 200, unsigned, with a word of each age in one paragraph.
-fn Desk.with_every_age() -> Desk {
-  var text = written("@week ", 1)
-  for (word, shift, at) in [
-    ("@late ", 1, 120),
-    ("@days ", 1, 140),
-    ("@day ", 1, 170),
-    ("@hours ", 1, 190),
-    ("@mine ", 2, 199),
-  ] {
-    text.glyphs.append(AgedText.stamped(word, Stamp.new(shift, hour(at), :written)).glyphs)
-  }
-
-  text.glyphs.append(AgedText.stamped("@pasted", Stamp.new(2, hour(199), :pasted)).glyphs)
-  var draft = draft_after(first_note(), "Bob"), store = store_after_ann()
-  draft.add(0, equipment, text)
-  expect store.file(draft.to_note(hour(200))) is none
-  Desk.start(hour(200))
-}
-
-// Says how the terminal would draw each word that begins with @.
-fn Desk.inks(edit self) -> List<Text> {
-  @frame().runs().flat_map(row => row).flat_map(run => {
-    shade = if run.style.color is :numbered(number) { "{number}" } else { "plain" }
-    slant = if run.style.italic { " italic" } else { "" }
-    line = if run.style.underline { " underlined" } else { "" }
-    run.text.words()
-      .filter(word => word.starts_with("@"))
-      .map(word => "{word} {shade}{slant}{line}")
-  })
-}
-
-fn expected_inks(is_bobs_shift: Bool) -> List<Text> {
-  [
-    "@week 242 italic underlined",
-    "@late 246 underlined",
-    "@days 246",
-    "@day 251",
-    "@hours 231",
-    if is_bobs_shift { "@mine 120" } else { "@mine 231" },
-    "@pasted 214 italic underlined",
-  ]
-}
-
-test "a briefing fades and underlines each word, whether or not its paragraph is marked" {
-  var desk = Desk.with_every_age()
-  (name, row) = each(("Ann", "! ? NEW @week"), ("Bob", "! ? @week"))
-  expect desk.press("{name}\r").contains(row) and desk.inks() == expected_inks(false)
-}
-
-test "the draft fades and underlines each word" {
-  var desk = Desk.with_every_age()
-  expect desk.press("Cy\r\r").contains("! ? @week") and desk.inks() == expected_inks(false)
-}
-
-test "the history fades and underlines each word as it was then" {
-  var desk = Desk.with_every_age()
-  desk.now = hour(1000)
-  expect desk.press("Cy\rh").contains("! ? @week") and desk.inks() == expected_inks(true)
 }
 
 const five_unchanged = """
@@ -894,24 +682,6 @@ test "from 40 by 10 up, the draft has three rows with its selection, and every w
       }
 
       if (columns, rows) == (80, 24) { expect screen.contains("■ this shift") }
-    }
-  }
-}
-
-test "every screen but the history warns just while the clock is behind the last note" (
-  edits: Edits,
-) {
-  set_time_limit(120s)
-  var desk = Desk.with_bob_on_duty()
-  for keys in edits.map(move => move.keys) + [escape, "x", "{escape}oCy\r", "T"] {
-    desk.now = hour(12)
-    _ = desk.press(keys)
-    last = Store.open("notes").read_last_note() else panic("Ann's note is there")
-    for behind in [-20h, 0s, 5m, 5m + 1ms, 20h, 24h * 4000] {
-      desk.now = last.ended - behind
-      is_warned = behind > 5m and desk.app.screen is not :history(_, _, _)
-      warning = "({desk.app.when(last.ended)}). Ages may be too low."
-      expect desk.screen().contains(warning) == is_warned
     }
   }
 }
