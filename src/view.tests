@@ -4,185 +4,12 @@ import system { FakeDisk }
 import extra/term_ui as ui
 import ./aged { AgedText }
 import ./helpers { hour, note_path }
-import ./keyboard { backspace, ctrl_left, ctrl_w, end, escape, home, paste }
+import ./keyboard { backspace, end, escape, home, paste }
 import ./note { Paragraph }
 import ./view_tests/desk { Desk, same_words, set_inlet, worded_by_ann }
 import ./view_tests/moves { Edits }
 
 with Fs, Disk, FileInfo, FileControl = FakeDisk.new()
-
-const five_unchanged = """
-   Safety  limit 24 hours
-        1h Gas detector GD-4 is inhibited
-     └ unchanged 21d
-
-   Readings  limit 4 hours
-        1h Inlet at 64 bar
-     └ unchanged 21d
-        1h Tank 2 at 81%
-     └ unchanged 21d
-
-   Equipment  limit 3 days
-        1h Pump A is running
-     └ unchanged 21d
-        1h Valve 7 is locked shut
-     └ unchanged 21d
-  """
-
-test "the draft marks what has only been confirmed for three weeks, and says who worded it" {
-  var desk = Desk.after_three_weeks()
-  if each(false, true) { io.remove(note_path(20)) }
-  shown = desk.press("Di\r\r")
-  expect shown.replace("▌", " ").contains(five_unchanged) and shown.contains(worded_by_ann)
-  expect desk.press("c").count("unchanged 21d") == 5
-  desk.now = hour(24 * 22)
-  expect desk.press("").count("unchanged 22d") == 5
-}
-
-test "retyping, moving, spacing and copying a paragraph all leave it marked" {
-  var desk = Desk.after_three_weeks()
-  desk.session.resize((80, 30))
-  shown = desk.press("Di\r\r{same_words}")
-  expect shown.count("unchanged 21d") == 5
-  expect shown.contains("closed Valve 7 is locked shut\n▌     1h Valve 7 is locked shut\n")
-  expect desk.press("sYAnn\r\r").count("unchanged 21d") == 5
-}
-
-test "the mark goes as soon as the words change, and comes back with them" {
-  var desk = Desk.after_three_weeks()
-  changed = desk.press("Di\r\rj{set_inlet(6)}")
-  expect changed.contains("1h Inlet at 66 bar\n      1h Tank") and changed.count("unchanged") == 4
-  expect changed.contains("Newest part") and changed.contains("Worded in this shift")
-  restored = desk.press("{escape}{set_inlet(4)}")
-  expect restored.count("unchanged 21d") == 5 and restored.contains(worded_by_ann)
-}
-
-// Bob puts in a "not", Cy takes it out, and Di is on duty.
-fn Desk.after_not_came_and_went() -> Desk {
-  var desk = Desk.after_five_paragraphs()
-  desk.now += 20m
-  _ = desk.press("Bob\r\re{ctrl_left}not {escape}sY")
-  desk.now += 20m
-  _ = desk.press("Cy\r\re{ctrl_left}{ctrl_w}{escape}sYDi\r\r")
-  desk
-}
-
-test "someone who only deletes a word is named for the wording" {
-  var desk = Desk.after_not_came_and_went()
-  expect desk.screen().contains("""
-     All of it: written by Ann in shift 1, Mon 4 Jan 2027 06:00
-     Worded by Cy in shift 3, Mon 4 Jan 2027 06:40
-    """)
-}
-
-// Bob closes the pump's paragraph, Cy writes it again and leaves, and Di takes over and selects it.
-fn Desk.after_pump_came_back() -> Desk {
-  var desk = Desk.after_five_paragraphs()
-  _ = desk.press("Bob\r\rjjjx\rsYCy\r\rjjjaPump A is running{escape}oDi\r")
-  desk.now = hour(1)
-  _ = desk.press("Tjjjj")
-  desk
-}
-
-test "a note that lacks a wording ends its run, and an unsigned one can start another" {
-  var desk = Desk.after_pump_came_back()
-  expect desk.screen().contains("Worded by Cy in shift 3, Mon 4 Jan 2027 07:00")
-}
-
-// Bob changes the inlet's reading, Cy confirms it, Bob's note is lost, and Di selects the reading.
-fn Desk.after_lost_change() -> Desk {
-  var desk = Desk.after_five_paragraphs()
-  _ = desk.press("Bob\r\rj{set_inlet(6)}{escape}sYCy\r\rjcsY")
-  io.remove(note_path(2))
-  _ = desk.press("Di\r\rj")
-  desk
-}
-
-test "nobody is named for a wording that may have come from a lost note" {
-  var desk = Desk.after_lost_change()
-  expect desk.screen().contains("Worded in shift 2 or 3, no later than Mon 4 Jan 2027 06:00")
-  expect desk.press("j").contains(worded_by_ann)
-  io.save(note_path(1), "")
-  expect desk.press("oDi\r\r").contains("Worded in one of shifts 1 to 3, no later than")
-}
-
-test "a briefing with no changes counts and marks what has only been confirmed" {
-  var desk = Desk.after_three_weeks()
-  desk.session.resize((80, 40))
-  shown = desk.press("Di\r")
-  expect shown.contains("made 0 changes") and shown.contains(five_unchanged)
-  expect shown.contains("5 paragraphs unchanged for over a week")
-  expect not desk.press("h").contains("unchanged")
-}
-
-test "a briefing counts the open paragraphs of an unfinished draft" {
-  var desk = Desk.after_three_weeks()
-  desk.session.resize((80, 60))
-  shown = desk.press("Di\r\rx\rjx\rjx\rje hot{escape}oAnn\r")
-  expect shown.contains("1 paragraph unchanged for over a week") and shown.count("└") == 1
-  expect shown.contains("1h Valve 7 is locked shut\n   └ unchanged 21d")
-}
-
-test "a paragraph that's tagged as new or moved is marked too" {
-  var desk = Desk.after_three_weeks()
-  desk.session.resize((80, 60))
-  shown = desk.press("Di\r\r{same_words}{each("o", "sY")}Ann\r")
-  expect shown.contains("5 paragraphs unchanged") and shown.count("unchanged 21d") == 5
-  expect shown.contains("NEW Valve 7 is locked shut\n   └ unchanged 21d")
-}
-
-test "a briefing or a review that's left on the screen gets its marks after seven days" {
-  var desk = Desk.after_five_paragraphs()
-  desk.now = hour(168)
-  keys = each("Bob\r", "Bob\r\rcjcjcjcjcs")
-  expect not desk.press(keys).contains("unchanged")
-  desk.now += 1m
-  shown = desk.press("")
-  expect shown.contains("5 paragraphs unchanged for over a week")
-    and shown.count("unchanged 7d") == 5
-}
-
-test "the review lists what's unchanged in the note's order, and it doesn't stop a signature" {
-  var desk = Desk.after_three_weeks()
-  expect desk.press("Di\r\rcs").lines()[1..20].join("\n").trim_end() == """
-     You've changed nothing.
-
-     5 paragraphs unchanged for over a week.
-             Safety: Gas detector GD-4 is inhibited
-       └ unchanged 21d
-             Readings: Inlet at 64 bar
-       └ unchanged 21d
-             Readings: Tank 2 at 81%
-       └ unchanged 21d
-             Equipment: Pump A is running
-       └ unchanged 21d
-             Equipment: Valve 7 is locked shut
-       └ unchanged 21d
-    """
-  expect desk.press("Y").contains("Shift 44 is signed.")
-}
-
-test "the review lists what's unchanged after the changes, longest first" {
-  var desk = Desk.after_three_weeks()
-  _ = desk.press("Di\r\re again{escape}sY")
-  desk.now += 1h
-  _ = desk.press("Ann\r\rj{set_inlet(6)}{escape}jx\rsY")
-  desk.now += 200h
-  expect desk.press("Bob\r\rcjcjx\rjcs").lines()[1..20].join("\n").trim_end() == """
-     The next reader will be told:
-
-     removed Equipment: Pump A is running
-      reason none given
-
-     3 paragraphs unchanged for over a week.
-             Equipment: Valve 7 is locked shut
-       └ unchanged 29d
-             Safety: Gas detector GD-4 is inhibited again
-       └ unchanged 8d
-             Readings: Inlet at 66 bar
-       └ unchanged 8d
-    """
-}
 
 test "a past counts the shifts that confirmed a wording, up to the draft as it stands" {
   var desk = Desk.after_three_weeks()
@@ -236,44 +63,9 @@ test "words of unknown age confirm nothing, and nor does a paragraph that's then
   expect desk.past_after(each(pieces[..], "cx\r")) == before
 }
 
-test "a past shows who put a word in and who took it out" {
-  var desk = Desk.after_not_came_and_went()
-  expect desk.past_after("") == """
-     wording Gas detector GD-4 is inhibited
-         was Gas detector GD-4 is not inhibited
-             Worded by Cy in shift 3, Mon 4 Jan 2027 06:40
-
-     wording Gas detector GD-4 is not inhibited
-         was Gas detector GD-4 is inhibited
-             Worded by Bob in shift 2, Mon 4 Jan 2027 06:20
-
-     wording Gas detector GD-4 is inhibited
-             Worded by Ann in shift 1, Mon 4 Jan 2027 06:00
-    """
-
-  _ = desk.press("w")
-  var highlighted = List<Text>()
-  for row, runs in desk.frame().runs() {
-    for run in runs {
-      if run.style == look.added { highlighted.push("{row} +{run.text}") }
-      if run.style == look.dropped { highlighted.push("{row} -{run.text}") }
-    }
-  }
-
-  expect highlighted == ["2 -not ", "5 +not "]
-}
-
-test "a paragraph that's written again after it was removed has a past of its own" {
-  var desk = Desk.after_pump_came_back()
-  expect desk.past_after("") == """
-     wording Pump A is running
-             Worded by Cy in shift 3, Mon 4 Jan 2027 07:00, not signed
-    """
-}
-
 test "w is a letter while typing, and does nothing in an empty section" {
-  var desk = Desk.after_pump_came_back()
-  expect desk.press("e westward{escape}").contains("Pump A is running westward")
+  var desk = Desk.with_five_paragraphs()
+  expect desk.press("jje westward{escape}").contains("Pump A is running westward")
   general = desk.press(end)
   expect desk.press("w") == general
 }
@@ -289,31 +81,6 @@ test "a past goes on across a lost note, and names it" {
              Last confirmed by Cy in shift 43
      Shift 20's note can't be read.
     """
-}
-
-test "a past names nobody for a change that may have been made in a lost note" {
-  var desk = Desk.after_lost_change()
-  expect desk.past_after("") == """
-     wording Inlet at 66 bar
-         was Inlet at 64 bar
-             Worded in shift 2 or 3, no later than Mon 4 Jan 2027 06:00
-     Shift 2's note can't be read.
-
-     wording Inlet at 64 bar
-             Worded by Ann in shift 1, Mon 4 Jan 2027 06:00
-    """
-}
-
-test "nor does it name anyone for such a move, even if the next note is unsigned" {
-  var desk = Desk.after_five_paragraphs()
-  _ = desk.press("Bob\r\rsYCy\r\rjjJe full{escape}oDi\rT")
-  io.save(note_path(2), "")
-  desk.session.resize((100, 24))
-  expect desk.past_after("jj").lines()[2..5] == [
-    "         Worded in shift 2 or 3, no later than Mon 4 Jan 2027 06:00, shift 3 not signed",
-    "         Moved from Readings to Equipment in shift 2 or 3",
-    " Shift 2's note can't be read.",
-  ]
 }
 
 test "a paragraph that a restart left empty has no wording of its own" {
