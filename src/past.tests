@@ -17,7 +17,7 @@ fn expected_pasts(records: [Record]) -> Map<Int, List<Version>> {
       var past: List<Version> = if source is some(was) { pasts[was.key] } else { [] }
       if source?.phrase.wording != some(wording) {
         past.push(Version { wording, given: occasion })
-      } else if entry.is_checked and not entry.is_closed {
+      } else if entry.is_checked and entry.closed_with is none {
         past[past.size - 1].confirmations.push(record.duty)
       }
 
@@ -35,7 +35,7 @@ fn expected_pasts(records: [Record]) -> Map<Int, List<Version>> {
     }
 
     pasts = next
-    before = record.entries.sorted_by(entry => Int(entry.area))
+    before = record.kept().sorted_by(entry => Int(entry.area))
     earliest = record.duty.shift + 1
   }
 
@@ -71,13 +71,13 @@ test "a paragraph's previous wording is the last other one that it was filed wit
   for at, paragraph in worked.draft.paragraphs {
     entry = worked.current.entries[at]
     record = worked.readable.last_where(each => {
-      each.entries.any(was => was.key == entry.key and was.phrase.wording != entry.phrase.wording)
+      each.kept().any(was => was.key == entry.key and was.phrase.wording != entry.phrase.wording)
     })
 
     // It has the spaces and ages that it has in that note.
     var expected: AgedText? = none
     if record is some(filed)
-        and filed.entries.find_where(was => was.key == entry.key) is some(place) {
+        and filed.kept().find_where(was => was.key == entry.key) is some(place) {
       expected = worked.store.read_note(filed.duty.shift).paragraphs[place].text
     }
 
@@ -86,11 +86,12 @@ test "a paragraph's previous wording is the last other one that it was filed wit
 }
 
 test "two paragraphs in one wording each have their own previous one, and a copy has none" {
+  ending = each(Ending.signed, :taken_over, :signed_and_lost(:deleted), :signed_and_lost(:damaged))
   turns: Turns = [
     Turn { name: :ann, edits: [:add(:pumps, :open), :add(:pumps, :typo)] },
     Turn { name: :bob, edits: [:retype(0, :spaced), :retype_first_character(1)] },
     Turn { name: :cy, edits: [:retype(0, :shut), :retype(1, :shut)] },
-    Turn { name: :ann, edits: [:duplicate(1, :tanks)], ending: each(Ending.all) },
+    Turn { name: :ann, edits: [:duplicate(1, :tanks)], ending },
     Turn { name: :bob, edits: [] },
     Turn { name: :cy, edits: [] },
   ]

@@ -6,7 +6,7 @@ with Fs, Disk, FileInfo, FileControl = FakeDisk.new()
 
 // The run is whatever can be read after the last note that lacks the wording.
 fn expected_start(wording: Str, readable: [Record]) -> Occasion? {
-  lacking = readable.last_where(note => note.entries.all(entry => entry.phrase.wording != wording))
+  lacking = readable.last_where(note => note.kept().all(entry => entry.phrase.wording != wording))
   earliest = (lacking?.duty.shift else 0) + 1
   Occasion { earliest, duty: try readable.first_where(note => note.duty.shift >= earliest)?.duty }
 }
