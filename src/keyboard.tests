@@ -30,6 +30,7 @@ pub const ctrl_left = "\x1b[1;5D"
 pub const ctrl_shift_left = "\x1b[1;6D"
 pub const ctrl_a = "\x01"
 pub const ctrl_c = "\x03"
+pub const ctrl_l = "\x0c"
 pub const ctrl_v = "\x16"
 pub const ctrl_w = "\x17"
 pub const ctrl_x = "\x18"

@@ -130,9 +130,45 @@ test "if a folder takes the draft's place, it warns unasked, and prints the draf
   })
 }
 
-fn quit(program: HostProcess) {
-  program.type_text("q")
+fn quit(program: HostProcess, key: Str = "q") {
+  program.type_text(key)
   expect program.wait_for_exit(5s) == 0
+}
+
+fn folder_contents() -> List<Text?> {
+  notes = List.filled_by(3, at => read_file(note_path(at + 1).display()))
+  notes + [read_file(draft_path), read_file("notes/sections.json")]
+}
+
+test "the only note is put back, and Esc at sign-in then changes no file" with scenarios {
+  scenarios.run(main, autostart: false, () => {
+    quit(after_ann(), escape)
+    before = folder_contents()
+    remove_file(note_path(1).display())
+
+    program = start_command("notes", has_terminal: true)
+    press(program, "", "shift-000001.json was missing, and has been put back as it was filed.")
+    expect folder_contents() == before
+    quit(program, escape)
+    expect folder_contents() == before
+  })
+}
+
+test "a draft from before the last note is refused, though its own note is missing" with scenarios {
+  scenarios.run(main, autostart: false, () => {
+    program = after_ann()
+    report_leak(program, "Bob")
+    bobs_draft = read_file(draft_path) else panic("it has been saved")
+    press(program, "sYCy\r\rsY", "Shift 3 is signed.")
+    quit(program, escape)
+    remove_file(note_path(2).display())
+    write_file(draft_path, bobs_draft)
+
+    before = folder_contents()
+    refused = start_command("notes", has_terminal: true)
+    expect refused.wait_for_exit(5s) == 1 and folder_contents() == before
+    expect ["draft.json", "shift-000003.json"].all(name => refused.terminal_output().contains(name))
+  })
 }
 
 test "a restored note doesn't cost the draft that was begun under its number" with scenarios {
@@ -150,12 +186,11 @@ test "a restored note doesn't cost the draft that was begun under its number" wi
     quit(second)
     write_file(note_path(2).display(), bobs_note)
 
-    names = ["draft.json", "sections.json", "shift-000001.json", "shift-000002.json"]
-    before = names.map(name => read_file("notes/{name}"))
+    before = folder_contents()
     refused = start_command("notes", has_terminal: true)
     expect refused.wait_for_exit(5s) == 1
     expect ["draft.json", "shift-000002.json"].all(name => refused.terminal_output().contains(name))
-    expect names.map(name => read_file("notes/{name}")) == before
+    expect folder_contents() == before
     expect read_file(draft_path) is some(kept) and kept.contains("Leak at flange 3")
 
     remove_file(draft_path)

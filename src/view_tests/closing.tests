@@ -120,3 +120,13 @@ test "the review, the briefing and the history list each of many removals with i
     }
   }
 }
+
+test "a reason loses the spaces at its ends, so one of only spaces makes a slip" {
+  var desk = Desk.after_three_paragraphs()
+  reviewed = desk.press("Bob\r\raOops{escape}x   \rjjjx  lock is off \rs")
+  expect reviewed.lines()[3..20].join("\n").trim_end() == """
+     removed Equipment: Valve 7 is locked shut
+      reason lock is off
+    """
+  expect desk.app.working().draft.closed.values() == ["", "lock is off"]
+}

@@ -3,7 +3,7 @@ import io
 import system { FakeDisk }
 import ../aged { AgedText }
 import ../helpers { hour, note_path }
-import ../keyboard { backspace, end, escape, home }
+import ../keyboard { backspace, ctrl_l, end, escape, home }
 import ../note { Paragraph }
 import ./desk { Desk }
 import ./moves { Edits }
@@ -205,4 +205,12 @@ test "whatever came before, b gives one paragraph words that it was filed with, 
 
     expect desk.app.working() == before
   }
+}
+
+test "why b changed nothing stays through a redraw, and goes at the next key" {
+  var desk = Desk.after_three_paragraphs()
+  expect desk.press("Bob\r\rjjjb").contains(none_found) and desk.press(ctrl_l).contains(none_found)
+  expect not desk.press("e").contains(none_found)
+  _ = desk.press("{ctrl_l} back{escape}")
+  expect desk.section("Equipment") == [running, "{locked}<2> back"]
 }

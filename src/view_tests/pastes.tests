@@ -118,3 +118,10 @@ test "a saved invisible character stays, and is copied only with the whole of it
   expect desk.press("Bob\r\r{keys}").count("unchanged 8d") == marks
   expect desk.section("Equipment") == ["<1>{saved}", added]
 }
+
+test "with no paragraph open, a paste's last line break ends a new one, and leaves no space" {
+  var desk = Desk.after_three_paragraphs()
+  shown = desk.press("Bob\r\r{paste("Inlet at 64\r\n")}{paste("Outlet at 61\r\n")}")
+  expect desk.section("Safety")[1..] == ["<2>Inlet at 64", "<2>Outlet at 61"]
+  expect shown.contains("2 to confirm") and desk.press("e bar").contains("! ? Outlet at 61 bar\n")
+}

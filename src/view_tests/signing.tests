@@ -1,4 +1,5 @@
 // The review, the signature and a takeover.
+import io
 import system { FakeDisk }
 import ../helpers { hour }
 import ../keyboard { escape }
@@ -61,4 +62,14 @@ test "a shift that's still under way isn't said to have been taken over" {
   desk.session.resize((80, 40))
   shown = desk.press("oManager\r")
   expect shown.contains("Shift 2 · Bob · on duty, not yet signed") and not shown.contains("taken")
+}
+
+test "a takeover that can't read the sections files nothing, and the shift carries on" {
+  var desk = Desk.after_three_paragraphs()
+  _ = desk.press("Bob\r\raLeak at flange 3{escape}o")
+  io.save("notes/sections.json", "[]")
+  expect desk.press("Cy\rT").contains("Can't start the shift: sections.json")
+  expect Store.open("notes").last_shift == 1
+  resumed = desk.press("{escape}Bob\r\r")
+  expect resumed.contains("Shift 2 · Bob") and resumed.contains("Leak at flange 3")
 }

@@ -1,8 +1,8 @@
-// How the draft's screen fits its window.
+// How the draft's screen fits its window, and paging through a long draft.
 import io
 import system { FakeDisk }
 import ../helpers { draft_path, hour }
-import ../keyboard { delete, escape, home, paste }
+import ../keyboard { delete, escape, home, page_down, page_up, paste }
 import ./desk { Desk }
 
 with Fs, Disk, FileInfo, FileControl = FakeDisk.new()
@@ -60,4 +60,31 @@ test "from 40 by 10 up, the draft has three rows with its selection, and every w
       if (columns, rows) == (80, 24) { expect screen.contains("■ this shift") }
     }
   }
+}
+
+test "in 40 by 10, two warnings leave room for only one line about the paragraph" {
+  var desk = Desk.after_three_paragraphs()
+  desk.now -= 1h
+  desk.session.resize((40, 10))
+  expect desk.press("Bob\r\rb").lines() == [
+    " Shift 2 · Bob · … Mon 4 Jan 2027 05:00",
+    " Clock is behind the last note (Mon 4",
+    " Jan 2027 06:00). Ages may be too low.",
+    " Safety  limit 24 hours",
+    "▌    ! ? Gas detector GD-4 is inhibited",
+    "                                       ↓",
+    "────────────────────────────────────────",
+    " All of it: written by Ann in shift 1,…",
+    " Not changed: no previous wording was",
+    " found.",
+  ]
+}
+
+test "a page key moves the selection ten places, and stops at the end" {
+  var desk = Desk.after_three_paragraphs()
+  tags = List.filled_by(12, at => "Tag {at + 1}")
+  _ = desk.press("Bob\r\ra{tags.join("\r")}{escape}{home}")
+  expect desk.press(page_down).contains("▌    now Tag 10")
+  expect desk.press(page_down).contains("General  limit 7 days\n▌        (nothing)")
+  expect desk.press(page_up).contains("▌    now Tag 7")
 }
