@@ -137,6 +137,10 @@ pub fn Editor.copy_paragraph(edit self) {
   if @paragraph() is some(paragraph) { @clipboard = paragraph.text }
 }
 
+pub fn Editor.paste_paragraph(edit self) {
+  if not @clipboard.is_blank() { @add(@clipboard) }
+}
+
 // Adds a paragraph below the selected one, and selects it.
 pub fn Editor.add(edit self, take text: AgedText) {
   spot = @spot()

@@ -1,73 +1,75 @@
-// What each key does to the draft.
+// What a key means on the draft's screen, and what it does to a paragraph that's being typed in.
 import extra/tui { Event, Key, Mods }
+import ./app { App }
+import ./command { Command }
 import ./editor { Editor }
 import ./typing { Motion }
 
-const page_steps = 10
+type Meaning = command(Command) | typing | nothing
 
-// These include the letters that the view handles, since they lead to another screen. It handles b
-// too, but that's left out because some terminals send Alt-b for Option-Left.
-const command_letters = "jkceraJKypuxswhoq"
+// Every key and paste on the draft's screen comes through here. Returns false if it means nothing.
+pub fn handle(edit app: App, event: Event, now: Moment) -> Bool {
+  spec was_typing = (old app).editor?.typing is not none
 
-// Returns false for a key that means nothing here.
-pub fn apply(edit editor: Editor, event: Event, columns: Int, now: Moment) -> Bool {
-  // Only Esc ends the typing. If anything else did, the letters that follow would be commands.
-  claim if (old editor).typing is not none and event is not :key(:escape, :plain) {
-    editor.typing is not none
+  // What's typed next is still words, unless this was Esc, or may have been Esc and a letter.
+  claim if was_typing and event is not :key(:escape, :plain) | :key(:char(_), :alt | :ctrl_alt) {
+    app.editor?.typing is not none
+  }
+
+  claim if was_typing
+      and event is :key(key, :alt | :alt_shift)
+      and key is :up | :down | :home | :end | :page_up | :page_down | :tab | :enter {
+    identical(app, old app)
   }
 
   if event is :paste(text) {
-    editor.paste(text, now)
+    app.working().paste(text, now)
     return true
   }
 
   :key(key, mods) = event else return false
-  if editor.typing is none { return apply_to_note(edit editor, key, mods, now) }
-  apply_to_words(edit editor, key, mods, columns, now)
-}
-
-// Someone who presses one of these may mean to go on typing, so it mustn't count as a quick Esc.
-pub fn is_ignored_while_typing(event: Event) -> Bool {
-  event is :key(key, :alt | :alt_shift)
-    and key is :up | :down | :page_up | :page_down | :home | :end | :tab | :enter
-}
-
-// Esc with another key close behind it is read as Alt and that key. This returns that key if it's a
-// command. With any other, such as Backspace, someone really pressed Alt and means to go on typing.
-pub fn command_after_escape(event: Event) -> Event? {
-  match event {
-    :key(:char(char), :alt) if command_letters.char_list().has(char) => :key(:char(char), :plain)
-    :key(:char('z'), :ctrl_alt) => :key(:char('z'), :ctrl)
-    :key(key, :alt) if key is :up | :down | :page_up | :page_down | :home | :end | :tab | :enter =>
-      :key(key, :plain)
-    :key(key, :alt_shift) if key is :up | :down => :key(key, :shift)
-    else => none
+  match meaning_of(key, mods, app.working().typing is not none) {
+    :nothing => false
+    :typing => apply_to_words(edit app.working(), key, mods, app.viewport.columns, now)
+    :command(command) => {
+      app.working().finish_typing()
+      command.run(edit app, now)
+      true
+    }
   }
 }
 
-fn apply_to_note(edit editor: Editor, key: Key, mods: Mods, now: Moment) -> Bool {
-  match (key, mods) {
-    (:up | :char('k'), :plain) => editor.select_by(-1)
-    (:down | :char('j'), :plain) => editor.select_by(1)
-    (:page_up, :plain) => editor.select_by(-page_steps)
-    (:page_down, :plain) => editor.select_by(page_steps)
-    (:home, :plain) => editor.select_by(-editor.selected)
-    (:end, :plain) => editor.select_by(editor.spots().size)
-    (:tab, :plain) => editor.select_overdue(now)
-    (:char('c'), :plain) => editor.confirm(now)
-    (:enter | :char('e'), :plain) => editor.start_typing()
-    (:char('r'), :plain) => editor.start_rewriting()
-    (:char('a'), :plain) => editor.start_new_paragraph()
-    (:char('K'), :plain) | (:up, :shift) => editor.move(false)
-    (:char('J'), :plain) | (:down, :shift) => editor.move(true)
-    (:char('y'), :plain) => editor.copy_paragraph()
-    (:char('p'), :plain) => if not editor.clipboard.is_blank() { editor.add(editor.clipboard) }
-    (:char('u'), :plain) | (:char('z'), :ctrl) => _ = editor.undo()
-    else => return false
+// Esc with another key close behind it is read as Alt and that key, so Alt with a command's key
+// counts as that command, even while typing. With any other key, someone really pressed Alt.
+fn meaning_of(key: Key, mods: Mods, is_typing: Bool) -> Meaning {
+  found: Command? = match (key, mods) {
+    // Some terminals send this for Option-Left.
+    (:char('b'), :alt) => return :nothing
+
+    // Someone who presses one of these may mean to go on typing.
+    (:up | :down | :page_up | :page_down | :home | :end | :tab | :enter, :alt | :alt_shift)
+      if is_typing => return :nothing
+
+    (_, :alt) => Command.for_key(key, :plain)
+    (_, :alt_shift) => Command.for_key(key, :shift)
+    (_, :ctrl_alt) => Command.for_key(key, :ctrl)
+    else => if is_typing { none } else { Command.for_key(key, mods) }
   }
 
-  true
+  if found is some(command) { :command(command) } else if is_typing { :typing } else { :nothing }
 }
+
+pub const typing_help: List<(Str, Str)> = [
+  ("Esc", "done"),
+  ("Enter", "next paragraph"),
+  ("Shift+arrows", "select"),
+  ("^A", "select all"),
+  ("^X", "cut"),
+  ("^C", "copy"),
+  ("^V", "paste"),
+  ("^W", "delete word"),
+  ("^Z", "undo"),
+]
 
 table motion_of(key: Key, has_ctrl: Bool) -> Motion? {
   :left  | false => :left
@@ -82,6 +84,11 @@ table motion_of(key: Key, has_ctrl: Bool) -> Motion? {
 }
 
 fn apply_to_words(edit editor: Editor, key: Key, mods: Mods, columns: Int, now: Moment) -> Bool {
+  // Only Esc ends the typing. If anything else did, the letters that follow would be commands.
+  claim if (old editor).typing is not none and (key, mods) is not (:escape, :plain) {
+    editor.typing is not none
+  }
+
   if motion_of(key, mods.has_ctrl) is some(motion) {
     editor.with_typing(
       (edit typing, edit draft) => typing.move(draft, motion, columns, mods.has_shift)

@@ -1,8 +1,21 @@
+import system { FakeDisk }
+import zone { Zone }
 import extra/tui { InputParser }
 import ./aged { AgedText, Glyph, Stamp }
-import ./helpers { bobs_editor, draft_after, first_note, hour, marked, written }
+import ./helpers { bobs_editor, draft_after, first_note, hour, marked, new_store, written }
 import ./keyboard { ctrl_shift_left, ctrl_v, ctrl_x, escape }
 import ./note { Paragraph }
+import ./sheet { Viewport }
+
+with Fs, Disk, FileInfo, FileControl = FakeDisk.new()
+
+// Handles the event in a program that has this editor, and an empty folder.
+fn apply(edit editor: Editor, event: Event, columns: Int, now: Moment) -> Bool {
+  var app = App { store: new_store(), zone: Zone.new_utc(), editor, viewport: Viewport { columns } }
+  is_handled = handle(edit app, event, now)
+  editor = copy app.working()
+  is_handled
+}
 
 // Bob types these bytes at the start of the second shift. Returns the paragraphs that he'd hand on.
 fn after_typing(bytes: Str) -> List<Text> {

@@ -3,6 +3,7 @@ import extra/term_ui as ui
 import extra/tui { Event, Key, Run }
 import ./aged { Shift, Stamp }
 import ./app { App, Screen }
+import ./command
 import ./editor { Editor }
 import ./field { Field }
 import ./heights { Heights }
@@ -14,38 +15,7 @@ import ./sheet
 pub const save_interval = 500ms
 const recent_shifts = 6
 
-const note_keys: List<(Str, Str)> = [
-  ("↑↓", "select"),
-  ("Tab", "next overdue"),
-  ("c", "confirm"),
-  ("e", "edit"),
-  ("r", "rewrite"),
-  ("x", "close"),
-  ("a", "add"),
-  ("J/K", "move"),
-  ("y/p", "copy/paste"),
-  ("u", "undo"),
-  ("s", "sign"),
-  ("w", "past"),
-  ("b", "previous wording"),
-  ("h", "history"),
-  ("o", "other operator"),
-  ("q", "quit"),
-]
-
-const typing_keys: List<(Str, Str)> = [
-  ("Esc", "done"),
-  ("Enter", "next paragraph"),
-  ("Shift+arrows", "select"),
-  ("^A", "select all"),
-  ("^X", "cut"),
-  ("^C", "copy"),
-  ("^V", "paste"),
-  ("^W", "delete word"),
-  ("^Z", "undo"),
-]
-
-const closing_keys: List<(Str, Str)> = [
+const closing_help: List<(Str, Str)> = [
   ("Enter", "close it, with or without a reason"),
   ("Esc", "keep it"),
 ]
@@ -129,7 +99,13 @@ fn editing(edit app: App, columns: Size, rows: Size, now: Moment) {
   (clock, slip) = (clock_warning(app, now), slip_warning(app))
   (save_failure, notice) = (save_warning(app), notice_warning(app))
   help = help_runs(
-    if is_closing { closing_keys } else if editor.typing is none { note_keys } else { typing_keys }
+    if is_closing {
+      closing_help
+    } else if editor.typing is none {
+      command.help
+    } else {
+      keys.typing_help
+    }
   )
 
   heights = Heights {
@@ -152,7 +128,12 @@ fn editing(edit app: App, columns: Size, rows: Size, now: Moment) {
 
   in_rows(heights.legend, () => legend())
   in_rows(heights.slip, () => wrapped(slip))
-  if is_closing { closing(edit app) } else { ui.on_event(event => handle(edit app, event, now)) }
+  if is_closing {
+    closing(edit app)
+  } else {
+    ui.on_event(event => keys.handle(edit app, event, now))
+  }
+
   in_rows(heights.save_failure, () => wrapped(save_failure))
   in_rows(heights.notice, () => wrapped(notice))
   in_rows(heights.help, () => wrapped(help))
@@ -165,44 +146,6 @@ fn draft_title(editor: Editor, now: Moment) -> Text {
   overdue = draft.paragraphs.count(paragraph => draft.must_confirm(paragraph, now))
   status = if overdue > 0 { "{overdue} to confirm" } else { "nothing overdue" }
   "Shift {draft.shift} · {draft.operator} · {status}"
-}
-
-// Every key and paste on the draft's screen comes through here.
-fn handle(edit app: App, event: Event, now: Moment) -> Bool {
-  spec was_typing = (old app).editor?.typing is not none
-
-  // What's typed next is still words, unless this was Esc, or may have been Esc and a letter.
-  claim if was_typing and event is not :key(:escape, :plain) | :key(:char(_), :alt | :ctrl_alt) {
-    app.editor?.typing is not none
-  }
-
-  claim if was_typing
-      and event is :key(key, :alt | :alt_shift)
-      and key is :up | :down | :home | :end | :page_up | :page_down | :tab | :enter {
-    identical(app, old app)
-  }
-
-  if app.working().typing is not none and keys.is_ignored_while_typing(event) { return false }
-  command = keys.command_after_escape(event) else return apply(edit app, event, now)
-  app.working().finish_typing()
-  apply(edit app, command, now)
-}
-
-// Returns false for a key that means nothing to the draft's screen.
-fn apply(edit app: App, event: Event, now: Moment) -> Bool {
-  is_command = app.working().typing is none
-  match event {
-    :key(:char('x'), :plain) if is_command => app.close_or_reopen()
-    :key(:char('s'), :plain) if is_command => app.review(now)
-    :key(:char('w'), :plain) if is_command => app.show_past(now)
-    :key(:char('b'), :plain) if is_command => app.restore_wording()
-    :key(:char('h'), :plain) if is_command => app.show_history(app.store.last_shift, app.screen)
-    :key(:char('o'), :plain) if is_command => app.show(:sign_in)
-    :key(:char('q'), :plain) if is_command => ui.quit()
-    else => return keys.apply(edit app.working(), event, app.viewport.columns, now)
-  }
-
-  true
 }
 
 // Says who answers for the selected paragraph's text, who worded it, and since when.
