@@ -16,8 +16,9 @@ pub fn date(pasted: Str, sources: [Paragraph], unknown: Stamp) -> AgedText {
     glyph.char == ' ' or not glyph.char.is_space() or is_in(sources, glyph)
   }
 
+  // `lines` would drop a U+FEFF from the start, which a copy of a whole paragraph has to keep.
   var glyphs = List<Glyph>()
-  for index, line in with_line_feeds(pasted).lines() {
+  for index, line in with_line_feeds(pasted).trim_suffix("\n").split('\n').list() {
     if index > 0 and glyphs.last()?.char != some(' ') {
       glyphs.push(Glyph { char: ' ', stamp: unknown })
     }

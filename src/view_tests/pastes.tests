@@ -10,6 +10,14 @@ import ./desk { Desk }
 
 with Fs, Disk, FileInfo, FileControl = FakeDisk.new()
 
+// Ann's only paragraph was filed eight days ago, by a release that kept invisible characters.
+fn after_old_release(saved: Str) -> Desk {
+  var store = new_store(), draft = Draft.begin(none, "Ann", [equipment])
+  draft.add(0, equipment, written(saved, 1))
+  expect store.file(draft.to_note(hour(0))) is none
+  Desk.start(hour(200))
+}
+
 test "the terminal's own paste can't make old text new" {
   var desk = Desk.with_bob_on_duty()
   expect desk.press(paste("Inlet at 62 bar")).count("! 12h Inlet at 62 bar") == 2
@@ -100,13 +108,16 @@ test "a pasted zero-width space doesn't outlast the words around it" {
   expect desk.press("sY").contains("Shift 2 is signed.")
 }
 
+test "a pasted copy keeps its wording even if that begins with a byte order mark" {
+  saved = "\u{feff}Pump B runs"
+  var desk = after_old_release(saved)
+  expect desk.press("Bob\r\r{paste(saved)}").count("unchanged 8d") == 2
+  expect desk.section("Equipment") == ["<1>{saved}", "<1>{saved}"]
+}
+
 test "a saved invisible character stays, and is copied only with the whole of its paragraph" {
   saved = "Pump\u{200b} B runs"
-  var store = new_store(), draft = Draft.begin(none, "Ann", [equipment])
-  draft.add(0, equipment, written(saved, 1))
-  expect store.file(draft.to_note(hour(0))) is none
-
-  var desk = Desk.start(hour(200))
+  var desk = after_old_release(saved)
   (keys, added, marks) = each(
     (copy "yp", "<1>{saved}", 2),
     (copy "r{ctrl_c}\r{ctrl_v}", "<1>{saved}", 2),
