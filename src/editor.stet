@@ -196,24 +196,15 @@ pub fn Editor.insert(edit self, text: AgedText) {
 }
 
 // Takes text from the terminal. It goes in at the cursor, or else becomes a paragraph.
-pub fn Editor.paste(edit self, sent: Str, now: Moment) {
-  unknown = Stamp.new(@draft.shift, now, :pasted)
-  pasted = pasting.without_invisibles(sent, @draft.paragraphs)
-  text = pasting.date(pasted, @draft.paragraphs, unknown)
-  typing = @typing else {
-    if not text.is_blank() { @add(text) }
-    return
+pub fn Editor.paste(edit self, pasted: Str, now: Moment) {
+  target: pasting.Target = match @typing {
+    some(typing) => if typing.has_selection() { :selection } else { :cursor }
+    none => :new_paragraph
   }
 
-  // A space keeps what's typed or pasted next apart from what came before.
-  space = AgedText.stamped(" ", unknown)
-  if text.is_blank() {
-    if not pasted.is_empty() and not typing.has_selection() { @insert(space) }
-  } else if pasting.ends_in_line_break(pasted) and text.glyphs.last()?.char != some(' ') {
-    @insert(AgedText { glyphs: text.glyphs + space.glyphs })
-  } else {
-    @insert(text)
-  }
+  text = pasting.text_for(target, pasted, @draft.paragraphs, Stamp.new(@draft.shift, now, :pasted))
+  if text.glyphs.is_empty() { return }
+  if target is :new_paragraph { @add(text) } else { @insert(text) }
 }
 
 // Deleting all of a paragraph's words closes it, so that it can be seen and reopened.

@@ -1,13 +1,13 @@
-// Dates the text that the terminal pastes. That arrives with no stamps, and if it counted as just
-// written, then copying with the mouse would make any old statement new.
-import unicode
+// What a paste from the terminal puts into the draft. It arrives with no stamps, and if it counted
+// as just written, then copying with the mouse would make any old statement new.
 import ./aged { AgedText, Glyph, Stamp }
 import ./note { Paragraph }
 
-// A line that's the whole of one of `sources` gets the stamps that it has there, and any other gets
-// `unknown`. Part of a paragraph can say the opposite of it, as by leaving out a "not".
-// Lines are joined by spaces, since they're often the rows of one wrapped paragraph.
-pub fn date(pasted: Str, sources: [Paragraph], unknown: Stamp) -> AgedText {
+pub type Target = new_paragraph | cursor | selection
+
+// Returns the text to put there, which is empty if the paste does nothing. Each character has a
+// stamp from `sources`, or else `unknown`.
+pub fn text_for(target: Target, pasted: Str, sources: [Paragraph], unknown: Stamp) -> AgedText {
   // No character gets an age unless the draft has that character with that age.
   claim every glyph in result.glyphs { glyph.stamp == unknown or is_in(sources, glyph) }
 
@@ -16,46 +16,64 @@ pub fn date(pasted: Str, sources: [Paragraph], unknown: Stamp) -> AgedText {
     glyph.char == ' ' or not glyph.char.is_space() or is_in(sources, glyph)
   }
 
-  // `lines` would drop a U+FEFF from the start, which a copy of a whole paragraph has to keep.
+  var lines = lines_of(pasted).map(line => dated_line(line, sources, unknown))
+
+  // A last line break just ends a new paragraph. In an open one it leaves a space like any other,
+  // which keeps what's typed or pasted next apart from what came before.
+  if target is :new_paragraph and lines.last() == some(AgedText {}) { _ = lines.pop() }
+  text = joined(lines, unknown)
+  if not text.is_blank() { return text }
+
+  // A paste with no words keeps others apart too, but doesn't replace any or make a paragraph.
+  leaves_space = target is :cursor and not text.glyphs.is_empty()
+  if leaves_space { AgedText.stamped(" ", unknown) } else { AgedText {} }
+}
+
+// `Str.lines` would lose the last line break, and a U+FEFF at the start of a copied paragraph.
+fn lines_of(pasted: Str) -> List<Text> {
+  pasted.replace("\r\n", "\n").replace("\r", "\n").split('\n').map(line => copy line)
+}
+
+// Lines are joined by spaces, since they're often the rows of one wrapped paragraph.
+fn joined(lines: [AgedText], unknown: Stamp) -> AgedText {
+  claim every glyph in result.glyphs {
+    glyph == Glyph { char: ' ', stamp: unknown } or any line in lines { line.glyphs.has(glyph) }
+  }
+
   var glyphs = List<Glyph>()
-  for index, line in with_line_feeds(pasted).trim_suffix("\n").split('\n').list() {
+  for index, line in lines {
     if index > 0 and glyphs.last()?.char != some(' ') {
       glyphs.push(Glyph { char: ' ', stamp: unknown })
     }
 
-    chars = with_plain_spaces(line)
-    var dated = AgedText { glyphs: chars.map(char => Glyph { char, stamp: unknown }) }
-    (from, to) = word_range(dated.glyphs)
-    if oldest_copy(chars[from..to], sources) is some(found) { dated.replace(from, to, found) }
-    glyphs.append(dated.glyphs)
+    glyphs.extend(line.glyphs)
   }
 
   AgedText { glyphs }
 }
 
-fn with_line_feeds(pasted: Str) -> Text { pasted.replace("\r\n", "\n").replace("\r", "\n") }
-
-fn with_plain_spaces(line: Str) -> List<Char> {
-  line.char_list().map(char => if char.is_space() { ' ' } else { char })
-}
-
-// A line that's the whole of one of `sources` keeps them, or the copy would be a new wording.
-pub fn without_invisibles(pasted: Str, sources: [Paragraph]) -> Text {
-  var kept = ""
-  for index, line in with_line_feeds(pasted).split('\n').list() {
-    if index > 0 { kept.push('\n') }
-    words = with_plain_spaces(unicode.trim(line))
-    is_copy = sources.any(source => says_just(source, words))
-    for char in line.chars {
-      if is_copy or not aged.is_invisible(char) { kept.push_char(char) }
-    }
+// An exact copy of a paragraph keeps its invisible characters, or it would be a new wording. Any
+// other line is taken as if it had none.
+fn dated_line(line: Str, sources: [Paragraph], unknown: Stamp) -> AgedText {
+  claim every glyph in result.glyphs {
+    is_in(sources, glyph)
+      or (glyph.stamp == unknown and (glyph.char == ' ' or not glyph.char.is_space()))
   }
 
-  kept
+  chars = line.char_list().map(char => if char.is_space() { ' ' } else { char })
+  var text = AgedText { glyphs: chars.map(char => Glyph { char, stamp: unknown }) }
+  if as_copy(text, sources) is some(exact) { return exact }
+  text.glyphs.retain(glyph => not aged.is_invisible(glyph.char))
+  as_copy(text, sources) else text
 }
 
-// `date` puts a space between lines, but none after the last.
-pub fn ends_in_line_break(pasted: Str) -> Bool { pasted.ends_with("\n") or pasted.ends_with("\r") }
+// Gives a line the stamps that it has in `sources`, if it's the whole of one of them. Part of a
+// paragraph can say the opposite of it, as by leaving out a "not".
+fn as_copy(line: AgedText, sources: [Paragraph]) -> AgedText? {
+  (from, to) = word_range(line.glyphs)
+  found = try oldest_copy(line.glyphs[from..to].map(glyph => glyph.char), sources)
+  AgedText { glyphs: line.glyphs[..from] + found.glyphs + line.glyphs[to..] }
+}
 
 spec fn is_in(sources: [Paragraph], glyph: Glyph) -> Bool {
   any source in sources { source.text.glyphs.has(glyph) }

@@ -1,7 +1,7 @@
 import ./helpers { first_note, hour, marked, written }
 
 fn dated(pasted: Str, sources: [Paragraph]) -> Text {
-  marked(date(pasted, sources, Stamp.new(9, hour(96), :pasted)))
+  marked(text_for(:new_paragraph, pasted, sources, Stamp.new(9, hour(96), :pasted)))
 }
 
 test "each line that's a whole paragraph keeps its age, but the rows of a wrapped one don't" {
@@ -31,7 +31,8 @@ test "of two copies from one shift, the earlier counts, and one of unknown age o
     text: AgedText.stamped("Pump A is running", Stamp.new(1, hour(1), origin)),
   }
 
-  pasted = date(
+  pasted = text_for(
+    :new_paragraph,
     "Pump A is running",
     each([earlier, other], [other, earlier]),
     Stamp.new(9, hour(96), :pasted),
