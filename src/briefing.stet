@@ -4,7 +4,7 @@ import ./changes { Change, Statement }
 import ./note { Id, Note }
 import ./operator
 import ./standing { Occasion }
-import ./store { Duty, Store }
+import ./store { Duty, Store, note_was_read }
 
 // What one shift did to the note. `earlier` is the note that its own was compared with. If any were
 // lost in between, the changes may be those of any shift from `earliest` on, apart from the
@@ -59,10 +59,6 @@ spec fn Briefing.covers(self, shift: Int) -> Bool {
   (any gap in @gaps { gap == shift }) or any step in @steps { step.duty.shift == shift }
 }
 
-spec fn was_read(note: Note) -> Bool {
-  any Store.read_note(_, _) returned found { found == note }
-}
-
 // `unfinished` is the draft of an operator who left without signing.
 pub fn Briefing.for_operator(name: Str, store: Store, unfinished: Note?) -> Briefing {
   spec since = last_known_by(name, store.duties.values())
@@ -81,11 +77,14 @@ pub fn Briefing.for_operator(name: Str, store: Store, unfinished: Note?) -> Brie
     result.gaps.has(since) or result.start is not none
   }
 
-  claim if succeeds and result.start is some(start) { start.shift == since and was_read(start) }
+  claim if succeeds and result.start is some(start) {
+    start.shift == since and note_was_read(start)
+  }
+
   claim if succeeds {
     every at, step in result.steps {
       if unfinished is none or at < result.steps.size - 1 {
-        was_read(step.note)
+        note_was_read(step.note)
           and step.duty.shift > if at == 0 { since } else { result.steps[at - 1].duty.shift }
       }
     }
@@ -109,7 +108,7 @@ pub fn Briefing.for_operator(name: Str, store: Store, unfinished: Note?) -> Brie
   for shift in max(last_known, 1)..=store.last_shift {
     invariant every done in since + 1..shift { briefing.covers(done) }
     invariant every step in briefing.steps {
-      since < step.duty.shift < shift and was_read(step.note)
+      since < step.duty.shift < shift and note_was_read(step.note)
     }
 
     note = store.read_note(shift) catch e {

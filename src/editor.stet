@@ -96,6 +96,7 @@ pub fn Editor.reword(edit self, text: AgedText) {
 }
 
 // Nothing calls this. It's here for its claim, that one undo puts the whole editor back as it was.
+// It can't be a `proof fn`, since a claim can't make calls that edit, so its body makes them.
 pub fn undo_takes_back_rewording(editor: Editor, text: AgedText) -> Bool {
   require editor.spot().paragraph is not none
 
@@ -125,6 +126,9 @@ pub fn Editor.move(edit self, is_down: Bool) {
   neighbor = @spots().get(if is_down { @selected + 1 } else { @selected - 1 }) else return
   to = match neighbor.paragraph {
     some(at) if neighbor.section == spot.section => at
+
+    // The draft's order counts only within a section. So the start of its list is the top of the
+    // section below, and the end is the bottom of the section above.
     else => if is_down { 0 } else { @draft.paragraphs.size - 1 }
   }
 

@@ -2,8 +2,8 @@
 import ./aged { AgedText, Shift }
 import ./draft { Draft }
 import ./note { Id, Note, Paragraph }
-import ./standing { Occasion, blames_nobody_for_a_lost_note, has_wording, is_lost, was_read }
-import ./store { Duty, Store }
+import ./standing { Occasion, blames_nobody_for_a_lost_note, has_wording }
+import ./store { Duty, Store, is_lost, shift_was_read }
 
 // A change of section. With `is_copy`, it was added there in the words of a paragraph elsewhere.
 pub data Transfer { from: Text, to: Text, is_copy: Bool, occasion: Occasion }
@@ -105,7 +105,7 @@ pub fn previous_text(paragraph: Paragraph, on_duty: Shift, store: Store) -> Aged
 
   // No newer note is skipped unless it can't be read, and each has the present wording.
   claim every Store.read_note(_, _) returned note {
-    (every shift in note.shift..on_duty { was_read(shift) or is_lost(shift) })
+    (every shift in note.shift..on_duty { shift_was_read(shift) or is_lost(shift) })
       and every Store.read_note(_, _) returned newer {
         newer.shift <= note.shift or has_wording(newer, paragraph.text.wording())
       }
@@ -114,7 +114,7 @@ pub fn previous_text(paragraph: Paragraph, on_duty: Shift, store: Store) -> Aged
   wording = paragraph.text.wording()
   for shift in reverse 1..on_duty {
     // Every note so far has the present wording.
-    invariant every later in shift..on_duty { was_read(later) or is_lost(later) }
+    invariant every later in shift..on_duty { shift_was_read(later) or is_lost(later) }
     invariant every Store.read_note(_, _) returned note {
       note.shift >= shift and has_wording(note, wording)
     }

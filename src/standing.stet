@@ -1,7 +1,7 @@
 // How long each wording of the last note has stood, however often it has been confirmed since.
 import ./aged { AgedText, Shift }
 import ./note { Note }
-import ./store { Duty, Store }
+import ./store { Duty, Store, is_lost, shift_was_read }
 
 // When something was changed. `duty` is of the first note that's known to have the change. If the
 // notes just before that one can't be read, any shift from `earliest` on may have made it.
@@ -44,7 +44,7 @@ pub fn Standing.read(store: Store) -> Standing {
     every _, start in result.starts { blames_nobody_for_a_lost_note(start) }
   }
 
-  claim if succeeds and store.last_shift > 0 { was_read(store.last_shift) }
+  claim if succeeds and store.last_shift > 0 { shift_was_read(store.last_shift) }
   claim if fails { is_lost(store.last_shift) }
 
   last = store.read_last_note() else return Standing.empty()
@@ -52,9 +52,9 @@ pub fn Standing.read(store: Store) -> Standing {
   var unbroken = wordings_in(last), first = Duty.of(last)
   for shift in reverse 1..last.shift {
     // `first` is of the oldest note read so far, and `unbroken` has the wordings that reach it.
-    invariant shift <= first.shift <= last.shift and was_read(first.shift)
+    invariant shift <= first.shift <= last.shift and shift_was_read(first.shift)
     invariant every skipped in shift..first.shift { is_lost(skipped) }
-    invariant every later in first.shift..last.shift { was_read(later) or is_lost(later) }
+    invariant every later in first.shift..last.shift { shift_was_read(later) or is_lost(later) }
     invariant every wording in wordings_in(last) {
       unbroken.has(wording) or standing.starts.has(wording)
     }
@@ -101,17 +101,9 @@ pub spec fn has_wording(note: Note, wording: Str) -> Bool {
   any paragraph in note.paragraphs { paragraph.text.wording() == wording }
 }
 
-pub spec fn is_lost(shift: Int) -> Bool {
-  any Store.read_note(_, tried) failed _ { tried == shift }
-}
-
-pub spec fn was_read(shift: Int) -> Bool {
-  any Store.read_note(_, tried) returned _ { tried == shift }
-}
-
 // An operator is named for a change only if the note just before theirs was read.
 pub spec fn blames_nobody_for_a_lost_note(occasion: Occasion) -> Bool {
-  occasion.operator() is none or occasion.duty.shift == 1 or was_read(occasion.duty.shift - 1)
+  occasion.operator() is none or occasion.duty.shift == 1 or shift_was_read(occasion.duty.shift - 1)
 }
 
 // Every note from the start on has the wording, and the one before the run lacks it.
@@ -124,10 +116,10 @@ spec fn agrees(note: Note, wording: Str, start: Occasion) -> Bool {
 // The notes on both sides of the start were read, and so was each later one that could be.
 spec fn is_traced(start: Occasion, last_shift: Int) -> Bool {
   start.earliest <= start.duty.shift <= last_shift
-    and (start.earliest == 1 or was_read(start.earliest - 1))
+    and (start.earliest == 1 or shift_was_read(start.earliest - 1))
     and (every shift in start.earliest..start.duty.shift { is_lost(shift) })
-    and was_read(start.duty.shift)
-    and every shift in start.duty.shift..last_shift { was_read(shift) or is_lost(shift) }
+    and shift_was_read(start.duty.shift)
+    and every shift in start.duty.shift..last_shift { shift_was_read(shift) or is_lost(shift) }
 }
 
 fn wordings_in(note: Note) -> Set<Text> {
@@ -151,8 +143,9 @@ pub fn Standing.unchanged_for(self, text: AgedText, now: Moment) -> Duration? {
   if stood > 168h { stood } else { none }
 }
 
-// Confirming, moving, copying and retyping leave a paragraph's characters as they were, and those
-// are all that its time goes by.
+// Nothing calls this. It's here for its claims, that a paragraph's time goes only by its
+// characters, which confirming, moving, copying and retyping leave as they were. The calls that it
+// compares edit nothing, so the claims can make them, and it's a `proof fn` with no code.
 pub proof fn same_words_stand_as_long(
   standing: Standing,
   one: AgedText,

@@ -119,6 +119,19 @@ pub fn Store.read_note(self, shift: Shift) -> Note {
   note
 }
 
+// These three say how the calls of `read_note` ended, in the function whose claim uses them.
+pub spec fn is_lost(shift: Int) -> Bool {
+  any Store.read_note(_, tried) failed _ { tried == shift }
+}
+
+pub spec fn shift_was_read(shift: Int) -> Bool {
+  any Store.read_note(_, tried) returned _ { tried == shift }
+}
+
+pub spec fn note_was_read(note: Note) -> Bool {
+  any Store.read_note(_, _) returned found { found == note }
+}
+
 pub fn Store.read_last_note(self) -> Note? { @read_note(try Shift.of(@last_shift)) }
 
 // Fails if the shift already has a note. The copy is saved first, so that there's never a note's
@@ -196,7 +209,7 @@ pub fn Store.save_draft(self, draft: Draft) {
   files.save(draft_file, seal(json.encode_raw(draft)))
 }
 
-// If there's no such file, this writes one for the terminal to edit.
+// If there's no such file, this writes one with the first limits, which the staff can then edit.
 pub fn Store.sections(self) -> List<Section> {
   files = io.Folder.open_to_edit(@folder)
   if not files.exists(sections_file) {

@@ -97,7 +97,7 @@ fn editing(edit app: App, columns: Size, rows: Size, now: Moment) {
   editor = app.working()
   is_closing = app.screen is :closing
   (clock, slip) = (clock_warning(app, now), slip_warning(app))
-  (save_failure, notice) = (save_warning(app), notice_warning(app))
+  (save_failure, notice) = (save_warning(app), notice_runs(app))
   help = help_runs(
     if is_closing {
       closing_help
@@ -266,7 +266,7 @@ fn legend() {
 
 fn footer(app: App, help: [(Str, Str)]) {
   wrapped(save_warning(app))
-  wrapped(notice_warning(app))
+  wrapped(notice_runs(app))
   wrapped(help_runs(help))
 }
 
@@ -298,7 +298,8 @@ fn save_warning(app: App) -> List<Run> {
   [Run { text: "NOT SAVED: {cause}", style: look.warning }]
 }
 
-fn notice_warning(app: App) -> List<Run> {
+// A notice may be good news, such as that a shift is signed. The style just makes it stand out.
+fn notice_runs(app: App) -> List<Run> {
   if app.notice.is_empty() { [] } else { [Run { text: app.notice, style: look.warning }] }
 }
 
