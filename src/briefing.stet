@@ -2,27 +2,29 @@
 import ./aged { Shift }
 import ./changes { Change, Statement }
 import ./note { Id, Note }
+import ./occasion { Occasion }
 import ./operator
-import ./standing { Occasion }
 import ./store { Duty, Store, note_was_read }
 
 // What one shift did to the note. `earlier` is the note that its own was compared with. If any were
-// lost in between, the changes may be those of any shift from `earliest` on, apart from the
-// removals that its own note lists.
+// lost in between, `occasion` covers their shifts too, since the changes may be theirs.
 pub type Step {
-  pub readonly duty: Duty,
-  pub readonly earliest: Shift,
+  pub readonly occasion: Occasion,
   pub readonly is_filed: Bool,
   pub readonly changes: List<Change>,
   pub readonly own_removals: List<Id>,
   note: ProofOnly<Note>,
   earlier: ProofOnly<Note?>,
 }
-  claim @duty == Duty.of(@note) and @changes == changes.leading_to(@note, @earlier)
-  claim @earliest == if @earlier is some(note) { note.shift + 1 } else { 1 }
+  claim @occasion.duty == Duty.of(@note) and @changes == changes.leading_to(@note, @earlier)
+  claim @occasion.earliest == if @earlier is some(note) { note.shift + 1 } else { 1 }
   claim @own_removals == @note.removed.map(removal => removal.paragraph.id)
 
-pub fn Step.occasion(self) -> Occasion { Occasion { earliest: @earliest, duty: @duty } }
+// A removal that the shift's own note lists was made in that shift, whatever was lost before it.
+pub fn Step.occasion_of_removal(self, id: Id) -> Occasion {
+  duty = @occasion.duty
+  if @own_removals.has(id) { Occasion { earliest: duty.shift, duty } } else { @occasion }
+}
 
 // `known` is what the note said before the first step, which is `start`, and `gaps` are the shifts
 // whose notes couldn't be read. `maybe_own` counts any such notes from before `start` that may be
@@ -45,6 +47,12 @@ pub type Briefing {
   }
   claim @latest == if @steps.last() is some(step) { some(step.note) } else { @start }
 
+// Covers all of the steps' changes together. Returns none if there are no steps.
+pub fn Briefing.occasion(self) -> Occasion? {
+  last = try @steps.last()
+  Occasion { earliest: @steps[0].occasion.earliest, duty: last.occasion.duty }
+}
+
 // Returns the last shift that this operator knows about, or 0. A newcomer has no last duty, and is
 // told what the last signed note and any after it changed.
 spec fn last_known_by(name: Str, duties: [Duty]) -> Int {
@@ -56,7 +64,7 @@ spec fn last_known_by(name: Str, duties: [Duty]) -> Int {
 }
 
 spec fn Briefing.covers(self, shift: Int) -> Bool {
-  (any gap in @gaps { gap == shift }) or any step in @steps { step.duty.shift == shift }
+  (any gap in @gaps { gap == shift }) or any step in @steps { step.occasion.duty.shift == shift }
 }
 
 // `unfinished` is the draft of an operator who left without signing.
@@ -85,7 +93,8 @@ pub fn Briefing.for_operator(name: Str, store: Store, unfinished: Note?) -> Brie
     every at, step in result.steps {
       if unfinished is none or at < result.steps.size - 1 {
         note_was_read(step.note)
-          and step.duty.shift > if at == 0 { since } else { result.steps[at - 1].duty.shift }
+          and step.occasion.duty.shift
+            > if at == 0 { since } else { result.steps[at - 1].occasion.duty.shift }
       }
     }
   }
@@ -108,7 +117,7 @@ pub fn Briefing.for_operator(name: Str, store: Store, unfinished: Note?) -> Brie
   for shift in max(last_known, 1)..=store.last_shift {
     invariant every done in since + 1..shift { briefing.covers(done) }
     invariant every step in briefing.steps {
-      since < step.duty.shift < shift and note_was_read(step.note)
+      since < step.occasion.duty.shift < shift and note_was_read(step.note)
     }
 
     note = store.read_note(shift) catch e {
@@ -134,8 +143,7 @@ fn Briefing.start_from(edit self, take note: Note) {
 
 fn Briefing.add_step(edit self, take note: Note, is_filed: Bool) {
   @steps.push(Step {
-    duty: Duty.of(note),
-    earliest: (@latest?.shift else 0) + 1,
+    occasion: Occasion { earliest: (@latest?.shift else 0) + 1, duty: Duty.of(note) },
     is_filed,
     changes: changes.leading_to(note, @latest),
     own_removals: note.removed.map(removal => removal.paragraph.id),

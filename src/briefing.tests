@@ -28,8 +28,9 @@ fn describe(change: Change) -> Text {
 }
 
 fn told(name: Str, store: Store, unfinished: Note? = none) -> List<Text> {
-  Briefing.for_operator(name, store, unfinished).steps
-    .flat_map(step => step.changes.map(change => "{step.duty.operator}: {describe(change)}"))
+  Briefing.for_operator(name, store, unfinished).steps.flat_map(step => {
+    step.changes.map(change => "{step.occasion.duty.operator}: {describe(change)}")
+  })
 }
 
 test "each operator is told what changed since their own last shift" {

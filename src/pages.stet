@@ -8,9 +8,10 @@ import ./changes { Change, Statement }
 import ./draft { Draft }
 import ./look { Present }
 import ./note { Handling, Id, Note, Paragraph }
+import ./occasion { Occasion }
 import ./operator
 import ./past { Transfer, Version }
-import ./standing { Occasion, Standing }
+import ./standing { Standing }
 import ./store { Duty }
 
 pub data Block { margin: Run? = none, body: List<Run> }
@@ -203,36 +204,34 @@ spec fn is_marked(block: Block, paragraph: Paragraph, present: Present) -> Bool 
   is_aged(block, paragraph, present) and block.body.size > 0 and block.body[0].style == look.added
 }
 
+fn last_duty_sentence(briefing: Briefing, zone: Zone) -> Text {
+  match briefing.last_duty {
+    some(duty) =>
+      "You were last on duty in shift {duty.shift}, until {look.when(duty.ended, zone)}."
+    none if briefing.is_newcomer =>
+      "You have no earlier shift under this name, so read all of the note."
+    none => "No earlier shift was found under this name, so read all of the note."
+  }
+}
+
+fn count_sentence(briefing: Briefing) -> Text {
+  occasion = briefing.occasion() else return "Nothing has changed since."
+  count = briefing.steps.sum(step => step.changes.size).with_noun("change", "changes")
+  if occasion.operator() is some(name) { return "{name} made {count} {occasion.shifts_label()}." }
+  listed = if briefing.steps.size > 1 { ", which are also listed at the end" } else { "" }
+  "Shifts {occasion.earliest} to {occasion.duty.shift} made {count}{listed}."
+}
+
 fn summary(briefing: Briefing, zone: Zone) -> List<Block> {
   var blocks: List<Block> = [
-    line(match briefing.last_duty {
-      some(duty) =>
-        "You were last on duty in shift {duty.shift}, until {look.when(duty.ended, zone)}."
-      none if briefing.is_newcomer =>
-        "You have no earlier shift under this name, so read all of the note."
-      none => "No earlier shift was found under this name, so read all of the note."
-    }),
+    line(last_duty_sentence(briefing, zone)),
+    line(count_sentence(briefing)),
   ]
 
-  if briefing.steps.last() is some(last) {
-    first = briefing.steps[0].earliest
-    count = briefing.steps.sum(step => step.changes.size).with_noun("change", "changes")
-    listed = if briefing.steps.size > 1 { ", which are also listed at the end" } else { "" }
-    blocks.push(
-      line(
-        if first == last.duty.shift {
-          "{last.duty.operator} made {count} in shift {first}."
-        } else {
-          "Shifts {first} to {last.duty.shift} made {count}{listed}."
-        }
-      )
-    )
-  } else {
-    blocks.push(line("Nothing has changed since."))
-  }
-
-  for step in briefing.steps.filter(each => not each.duty.is_signed) {
-    blocks.push(line("{step.duty.operator} didn't sign shift {step.duty.shift}.", look.warning))
+  for step in briefing.steps {
+    duty = step.occasion.duty
+    if duty.is_signed { continue }
+    blocks.push(line("{duty.operator} didn't sign shift {duty.shift}.", look.warning))
   }
 
   for shift in briefing.gaps {
@@ -268,15 +267,13 @@ fn removal_blocks(change: Change, step: Step) -> List<Block> {
 
 fn remover_of(id: Id, step: Step) -> Text {
   // The operator is named if their own note lists the removal, or no note was lost before it.
-  claim if step.own_removals.has(id) or step.earliest == step.duty.shift {
-    result == "{step.duty.operator} in shift {step.duty.shift}"
+  spec duty = step.occasion.duty
+  claim if step.own_removals.has(id) or step.occasion.earliest == duty.shift {
+    result == "{duty.operator} in shift {duty.shift}"
   }
 
-  if step.own_removals.has(id) or step.occasion().operator() is not none {
-    "{step.duty.operator} in shift {step.duty.shift}"
-  } else {
-    "someone {occasion_label(step.occasion())}"
-  }
+  occasion = step.occasion_of_removal(id)
+  "{occasion.operator() else "someone"} {occasion.shifts_label()}"
 }
 
 fn under_removed(blocks: [Block]) -> List<Block> {
@@ -365,7 +362,7 @@ fn shift_by_shift(briefing: Briefing, zone: Zone) -> List<Block> {
       + if found.is_empty() {
         [aside("", "no changes")]
       } else {
-        doubt_blocks(step.occasion()) + found
+        doubt_blocks(step.occasion) + found
       }
   })
 }
@@ -373,11 +370,11 @@ fn shift_by_shift(briefing: Briefing, zone: Zone) -> List<Block> {
 // A lost note's changes are listed under the next shift, but mustn't pass for that operator's.
 fn doubt_blocks(occasion: Occasion) -> List<Block> {
   if occasion.operator() is not none { return [] }
-  [line("Each of these was made {occasion_label(occasion)}.", look.warning)]
+  [line("Each of these was made {occasion.label()}.", look.warning)]
 }
 
 fn step_label(step: Step, zone: Zone) -> Text {
-  duty = step.duty
+  duty = step.occasion.duty
   if step.is_filed { duty_label(duty, zone) } else { draft_label(duty.shift, duty.operator) }
 }
 
@@ -414,14 +411,12 @@ fn confirmation_blocks(confirmations: [Duty]) -> List<Block> {
 
 fn transfer_label(transfer: Transfer) -> Text {
   verb = if transfer.is_copy { "Copied" } else { "Moved" }
-  "{verb} from {transfer.from} to {transfer.to} {occasion_label(transfer.occasion)}"
+  "{verb} from {transfer.from} to {transfer.to} {transfer.occasion.label()}"
 }
 
 fn given_label(given: Occasion, on_duty: Shift, zone: Zone) -> Text {
   duty = given.duty
-  if duty.shift == on_duty {
-    return "Worded {occasion_label(given)}, still a draft, not signed"
-  }
+  if duty.shift == on_duty { return "Worded {given.label()}, still a draft, not signed" }
 
   label = worded_label(given, zone)
   if duty.is_signed { return label }
@@ -434,17 +429,7 @@ fn given_label(given: Occasion, on_duty: Shift, zone: Zone) -> Text {
 
 pub fn worded_label(occasion: Occasion, zone: Zone) -> Text {
   bound = if occasion.operator() is none { "no later than " } else { "" }
-  "Worded {occasion_label(occasion)}, {bound}{look.when(occasion.duty.ended, zone)}"
-}
-
-fn occasion_label(occasion: Occasion) -> Text {
-  (first, last) = (occasion.earliest, occasion.duty.shift)
-  if occasion.operator() is some(name) { return "by {name} in shift {last}" }
-  if first + 1 == last {
-    "in shift {first} or {last}"
-  } else {
-    "in one of shifts {first} to {last}"
-  }
+  "Worded {occasion.label()}, {bound}{look.when(occasion.duty.ended, zone)}"
 }
 
 fn line(text: Str, style: Style = Style {}) -> Block { Block { body: [Run { text, style }] } }

@@ -2,7 +2,8 @@
 import ./aged { AgedText, Shift }
 import ./draft { Draft }
 import ./note { Id, Note, Paragraph }
-import ./standing { Occasion, blames_nobody_for_a_lost_note, has_wording }
+import ./occasion { Occasion, blames_nobody_for_a_lost_note }
+import ./standing { has_wording }
 import ./store { Duty, Store, is_lost, shift_was_read }
 
 // A change of section. With `is_copy`, it was added there in the words of a paragraph elsewhere.

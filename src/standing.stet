@@ -1,16 +1,8 @@
 // How long each wording of the last note has stood, however often it has been confirmed since.
-import ./aged { AgedText, Shift }
+import ./aged { AgedText }
 import ./note { Note }
+import ./occasion { Occasion, blames_nobody_for_a_lost_note }
 import ./store { Duty, Store, is_lost, shift_was_read }
-
-// When something was changed. `duty` is of the first note that's known to have the change. If the
-// notes just before that one can't be read, any shift from `earliest` on may have made it.
-pub data Occasion { earliest: Shift, duty: Duty }
-
-// Returns none if there's no telling who it was.
-pub fn Occasion.operator(self) -> Text? {
-  if @earliest == @duty.shift { @duty.operator } else { none }
-}
 
 // `starts` says where each wording's unbroken run of filed notes, up to `last_shift`, began.
 pub type Standing { pub readonly last_shift: Int, starts: Map<Text, Occasion> }
@@ -99,11 +91,6 @@ fn Standing.set_starts(edit self, wordings: Set<Text>, start: Occasion) {
 
 pub spec fn has_wording(note: Note, wording: Str) -> Bool {
   any paragraph in note.paragraphs { paragraph.text.wording() == wording }
-}
-
-// An operator is named for a change only if the note just before theirs was read.
-pub spec fn blames_nobody_for_a_lost_note(occasion: Occasion) -> Bool {
-  occasion.operator() is none or occasion.duty.shift == 1 or shift_was_read(occasion.duty.shift - 1)
 }
 
 // Every note from the start on has the wording, and the one before the run lacks it.
