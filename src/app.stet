@@ -8,7 +8,8 @@ import ./field { Field }
 import ./look { Present }
 import ./note { Note }
 import ./operator
-import ./pages { Page }
+import ./pages
+import ./pages/page { Page }
 import ./past
 import ./sheet { Viewport }
 import ./standing { Standing }

@@ -1,22 +1,26 @@
 // The screens that are only read, as lists of blocks that the view wraps and scrolls.
-import diff
 import zone { Zone }
 import extra/tui { Run, Style }
 import ./aged { Shift }
 import ./briefing { Briefing, Step }
 import ./changes { Change, Statement }
 import ./draft { Draft }
+import ./labels
 import ./look { Present }
-import ./note { Handling, Id, Note, Paragraph }
+import ./note { Id, Note, Paragraph }
 import ./occasion { Occasion }
 import ./operator
+import ./pages/listing {
+  change_blocks, detail_blocks, differing_words, says_last_words, section_run, tag_of,
+  under_removed,
+}
+import ./pages/note_blocks {
+  aged_block, by_section, is_aged, shows_ages, unchanged_block, unchanged_count,
+}
+import ./pages/page { Block, Page, aside, has_all, line, says }
 import ./past { Transfer, Version }
 import ./standing { Standing }
 import ./store { Duty }
-
-pub data Block { margin: Run? = none, body: List<Run> }
-
-pub type Page = Frozen<List<Block>>
 
 // What an operator sees before signing.
 pub fn review(draft: Draft, note: Note, standing: Standing) -> Page {
@@ -48,13 +52,6 @@ fn unchanged_list(note: Note, standing: Standing) -> List<Block> {
     [Block { margin: look.margin_word(""), body }, unchanged_block(stood)]
   })
 }
-
-fn unchanged_count(count: Int) -> List<Block> {
-  if count == 0 { return [] }
-  [line("{count.with_noun("paragraph", "paragraphs")} unchanged for over a week.")]
-}
-
-fn unchanged_block(stood: Duration) -> Block { Block { body: [look.unchanged_mark(stood)] } }
 
 // What an incoming operator reads: a summary, what has been removed, the note with its changes
 // marked, and then what each shift did.
@@ -97,8 +94,10 @@ pub fn filed(note: Note, zone: Zone) -> Page {
   }
 
   present = Present { shift: note.shift, now: note.ended }
-  title =
-    line(duty_label(Duty.of(note), zone), if note.is_signed { Style {} } else { look.warning })
+  title = line(
+    labels.duty_label(Duty.of(note), zone),
+    if note.is_signed { Style {} } else { look.warning },
+  )
   removed = note.removed.flat_map(each => {
     change_blocks(:removed(Statement.of(each.paragraph), each.reason, each.handling))
   })
@@ -132,16 +131,6 @@ pub fn paragraph_past(versions: [Version], on_duty: Shift, zone: Zone) -> Page {
 
 pub fn unreadable(cause: Str) -> Page { Frozen.of([line(cause, look.warning)]) }
 
-spec fn says(blocks: [Block], text: Str) -> Bool {
-  any block in blocks {
-    any run in block.body { run.text == text }
-  }
-}
-
-spec fn says_last_words(blocks: [Block], handling: Handling) -> Bool {
-  if handling is :reworded(words) { says(blocks, words) } else { true }
-}
-
 spec fn tells_removals(blocks: [Block], briefing: Briefing) -> Bool {
   every step in briefing.steps {
     every change in step.changes { tells_removal(blocks, change, step) }
@@ -159,21 +148,9 @@ spec fn tells_removal(blocks: [Block], change: Change, step: Step) -> Bool {
   }
 }
 
-spec fn has_all(blocks: [Block], wanted: [Block]) -> Bool {
-  every block in wanted { blocks.has(block) }
-}
-
 spec fn lists_changes(blocks: [Block], briefing: Briefing) -> Bool {
   every step in briefing.steps {
     every change in step.changes { has_all(blocks, change_blocks(change)) }
-  }
-}
-
-spec fn shows_ages(blocks: [Block], note: Note, present: Present) -> Bool {
-  every paragraph in note.paragraphs {
-    if note.sections.has(paragraph.section) {
-      any block in blocks { is_aged(block, paragraph, present) }
-    }
   }
 }
 
@@ -190,14 +167,6 @@ spec fn marks(blocks: [Block], paragraph: Paragraph, net: [Change], present: Pre
         and has_all(blocks, detail_blocks(change))
     }
   }
-}
-
-// A tag may come before the paragraph's own text.
-spec fn is_aged(block: Block, paragraph: Paragraph, present: Present) -> Bool {
-  runs = look.aged_runs(paragraph, present)
-  block.margin == some(look.margin(paragraph, present))
-    and block.body.size >= runs.size
-    and block.body[block.body.size - runs.size..] == runs
 }
 
 spec fn is_marked(block: Block, paragraph: Paragraph, present: Present) -> Bool {
@@ -276,23 +245,6 @@ fn remover_of(id: Id, step: Step) -> Text {
   "{occasion.operator() else "someone"} {occasion.shifts_label()}"
 }
 
-fn under_removed(blocks: [Block]) -> List<Block> {
-  if blocks.is_empty() { [] } else { [line(""), line("Removed", look.warning)] + blocks }
-}
-
-fn by_section(note: Note, blocks_for: fn(Paragraph) -> List<Block>) -> List<Block> {
-  claim every paragraph in note.paragraphs {
-    if note.sections.has(paragraph.section) { has_all(result, blocks_for(paragraph)) }
-  }
-
-  note.sections.flat_map(section => {
-    paragraphs = note.paragraphs.filter(paragraph => paragraph.section == section)
-    if paragraphs.is_empty() { return [] }
-    [line(""), Block { body: look.heading(section) }]
-      + paragraphs.flat_map(paragraph => blocks_for(paragraph))
-  })
-}
-
 // A reordering doesn't count, since either of two paragraphs that swap places may be listed for it.
 fn altered_ids(briefing: Briefing) -> Set<Id> {
   all = briefing.steps.flat_map(step => step.changes)
@@ -345,12 +297,6 @@ fn marked_blocks(
   [block] + below + found.flat_map(change => detail_blocks(change))
 }
 
-fn aged_block(paragraph: Paragraph, present: Present) -> Block {
-  claim is_aged(result, paragraph, present)
-
-  Block { margin: look.margin(paragraph, present), body: look.aged_runs(paragraph, present) }
-}
-
 // One shift's changes are already all marked in the note.
 fn shift_by_shift(briefing: Briefing, zone: Zone) -> List<Block> {
   claim if briefing.steps.size > 1 { lists_changes(result, briefing) }
@@ -375,16 +321,11 @@ fn doubt_blocks(occasion: Occasion) -> List<Block> {
 
 fn step_label(step: Step, zone: Zone) -> Text {
   duty = step.occasion.duty
-  if step.is_filed { duty_label(duty, zone) } else { draft_label(duty.shift, duty.operator) }
-}
-
-pub fn draft_label(shift: Int, operator: Str) -> Text {
-  "Shift {shift} · {operator} · on duty, not yet signed"
-}
-
-pub fn duty_label(duty: Duty, zone: Zone) -> Text {
-  ending = if duty.is_signed { "signed" } else { "NOT SIGNED, taken over" }
-  "Shift {duty.shift} · {duty.operator} · {ending} {look.when(duty.ended, zone)}"
+  if step.is_filed {
+    labels.duty_label(duty, zone)
+  } else {
+    labels.draft_label(duty.shift, duty.operator)
+  }
 }
 
 fn wording_blocks(wording: Str, before: Str?) -> List<Block> {
@@ -418,104 +359,11 @@ fn given_label(given: Occasion, on_duty: Shift, zone: Zone) -> Text {
   duty = given.duty
   if duty.shift == on_duty { return "Worded {given.label()}, still a draft, not signed" }
 
-  label = worded_label(given, zone)
+  label = labels.worded_label(given, zone)
   if duty.is_signed { return label }
   if given.operator() is none {
     "{label}, shift {duty.shift} not signed"
   } else {
     "{label}, not signed"
   }
-}
-
-pub fn worded_label(occasion: Occasion, zone: Zone) -> Text {
-  bound = if occasion.operator() is none { "no later than " } else { "" }
-  "Worded {occasion.label()}, {bound}{look.when(occasion.duty.ended, zone)}"
-}
-
-fn line(text: Str, style: Style = Style {}) -> Block { Block { body: [Run { text, style }] } }
-
-fn aside(word: Str, text: Str) -> Block {
-  Block { margin: look.margin_word(word), body: [Run { text, style: look.muted }] }
-}
-
-fn tag_of(change: Change) -> Str {
-  match change {
-    :added(_) => "new"
-    :altered(was, now) if was.words != now.words => "changed"
-    :altered(was, now) => if was.section.name == now.section.name { "limit" } else { "moved" }
-    :reordered(_) => "moved"
-    :removed(_, _, _) => "removed"
-  }
-}
-
-fn change_blocks(change: Change) -> List<Block> {
-  claim if change is :added(now) | :reordered(now) { says(result, now.words) }
-  claim if change is :removed(was, reason, handling) {
-    says(result, was.words)
-      and says_last_words(result, handling)
-      and (reason.is_empty() or says(result, reason))
-  }
-
-  statement = change.statement()
-  words: List<Run> = match change {
-    :altered(was, now) => differing_words(was.words, now.words, :added)
-    else => [Run { text: statement.words }]
-  }
-
-  tag_style = if change is :removed(_, _, _) { look.warning } else { look.accent }
-  section = section_run(statement)
-  [Block { margin: look.margin_word(tag_of(change), tag_style), body: [section] + words }]
-    + detail_blocks(change)
-}
-
-fn section_run(statement: Statement) -> Run {
-  Run { text: "{statement.section.name}: ", style: look.muted }
-}
-
-// What goes under a changed paragraph, to say how it was before or why it went.
-fn detail_blocks(change: Change) -> List<Block> {
-  match change {
-    :added(_) => []
-    :reordered(_) => [aside("", "to another place in its section")]
-    :removed(_, reason, handling) => handling_blocks(handling)
-      + [aside("reason", if reason.is_empty() { "none given" } else { reason })]
-    :altered(was, now) => {
-      var blocks = List<Block>()
-      if was.words != now.words {
-        body = differing_words(was.words, now.words, :removed)
-        blocks.push(Block { margin: look.margin_word("was"), body })
-      }
-
-      if was.section != now.section {
-        blocks.push(aside("was in", "{was.section.name}, {look.limit_label(was.section)}"))
-      }
-
-      blocks
-    }
-  }
-}
-
-fn handling_blocks(handling: Handling) -> List<Block> {
-  match handling {
-    :untouched => []
-    :reworded(words) => [Block { margin: look.margin_word("became"), body: [Run { text: words }] }]
-    :added => [aside("", "added and closed in the same shift")]
-  }
-}
-
-// Returns the later text if `side` is :added, or the earlier if it's :removed, and highlights the
-// words that only that one has.
-fn differing_words(was: Str, now: Str, side: diff.ChangeKind) -> List<Run> {
-  (same, different) = if side is :added {
-    (Style {}, look.added)
-  } else {
-    (look.muted, look.dropped)
-  }
-
-  diff.words(was, now)
-    .filter(segment => segment.kind is :same or segment.kind == side)
-    .map(segment => Run {
-      text: segment.text,
-      style: if segment.kind is :same { same } else { different },
-    })
 }

@@ -8,8 +8,9 @@ import ./editor { Editor }
 import ./field { Field }
 import ./heights { Heights }
 import ./keys
+import ./labels
 import ./look { Band, Present }
-import ./pages { Page }
+import ./pages/page { Page }
 import ./sheet
 
 pub const save_interval = 500ms
@@ -51,12 +52,12 @@ fn sign_in(edit app: App, now: Moment) {
     if question("Who is coming on duty?", edit app.typed) { app.sign_in(now) }
     ui.label("")
     if app.editor is some(editor) {
-      ui.label(pages.draft_label(editor.draft.shift, editor.draft.operator))
+      ui.label(labels.draft_label(editor.draft.shift, editor.draft.operator))
     }
 
     for shift in reverse max(app.store.last_shift - recent_shifts + 1, 1)..=app.store.last_shift {
       duty = app.store.duties.get(shift) else continue
-      ui.label(pages.duty_label(duty, app.zone), style: look.muted)
+      ui.label(labels.duty_label(duty, app.zone), style: look.muted)
     }
 
     if app.store.put_back is some(name) {
@@ -168,7 +169,7 @@ fn provenance(app: App, editor: Editor, now: Moment) {
   }
 
   start = app.standing.start_of(paragraph.text) else return ui.label("Worded in this shift")
-  ui.label(pages.worded_label(start, app.zone))
+  ui.label(labels.worded_label(start, app.zone))
 }
 
 fn stamp_label(app: App, part: Str, stamp: Stamp, present: Present) {
