@@ -9,7 +9,10 @@ import ./look { Present }
 import ./note { Note }
 import ./operator
 import ./pages
+import ./pages/history_page
 import ./pages/page { Page }
+import ./pages/past_page
+import ./pages/review_page
 import ./past
 import ./sheet { Viewport }
 import ./standing { Standing }
@@ -136,7 +139,7 @@ pub fn App.review(edit self, now: Moment) {
 }
 
 fn App.show_review(edit self, note: Note) {
-  @show(:review(pages.review(@working().draft, note, @standing), note.ended))
+  @show(:review(review_page.build(@working().draft, note, @standing), note.ended))
 }
 
 // The ages are checked again, since a limit may have passed during the review.
@@ -164,7 +167,10 @@ fn App.file(edit self, note: Note) {
 // Does nothing if that shift has no note.
 pub fn App.show_history(edit self, shift: Int, take back: Screen) {
   if not 1 <= shift <= @store.last_shift { return }
-  page = pages.filed(@store.read_note(shift), @zone) catch e { pages.unreadable("{e}") }
+  page = history_page.build(@store.read_note(shift), @zone) catch e {
+    history_page.unreadable("{e}")
+  }
+
   @show(:history(shift, page, back))
 }
 
@@ -177,7 +183,7 @@ pub fn App.show_past(edit self, now: Moment) {
   editor = @working()
   paragraph = editor.paragraph() else return
   versions = past.versions_of(paragraph, editor.draft, @store, now)
-  @show(:past(pages.paragraph_past(versions, editor.draft.shift, @zone)))
+  @show(:past(past_page.build(versions, editor.draft.shift, @zone)))
 }
 
 // Gives the selected paragraph its previous wording, or says why it can't.

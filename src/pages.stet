@@ -1,57 +1,18 @@
 // The screens that are only read, as lists of blocks that the view wraps and scrolls.
 import zone { Zone }
-import extra/tui { Run, Style }
-import ./aged { Shift }
+import extra/tui { Run }
 import ./briefing { Briefing, Step }
-import ./changes { Change, Statement }
-import ./draft { Draft }
+import ./changes { Change }
 import ./labels
 import ./look { Present }
 import ./note { Id, Note, Paragraph }
 import ./occasion { Occasion }
-import ./operator
-import ./pages/listing {
-  change_blocks, detail_blocks, differing_words, says_last_words, section_run, tag_of,
-  under_removed,
-}
+import ./pages/listing { change_blocks, detail_blocks, says_last_words, tag_of, under_removed }
 import ./pages/note_blocks {
   aged_block, by_section, is_aged, shows_ages, unchanged_block, unchanged_count,
 }
 import ./pages/page { Block, Page, aside, has_all, line, says }
-import ./past { Transfer, Version }
 import ./standing { Standing }
-import ./store { Duty }
-
-// What an operator sees before signing.
-pub fn review(draft: Draft, note: Note, standing: Standing) -> Page {
-  claim every change in changes.since(changes.statements(draft.carried), note) {
-    has_all(result.value, change_blocks(change))
-  }
-
-  found = changes.since(changes.statements(draft.carried), note)
-  intro = if found.is_empty() { "You've changed nothing." } else { "The next reader will be told:" }
-  listed = found.flat_map(change => change_blocks(change))
-  Frozen.of([line(intro)] + after_gap(listed) + after_gap(unchanged_list(note, standing)))
-}
-
-fn after_gap(blocks: [Block]) -> List<Block> {
-  if blocks.is_empty() { [] } else { [line("")] + blocks }
-}
-
-// The longest comes first, and ties are in the note's order.
-fn unchanged_list(note: Note, standing: Standing) -> List<Block> {
-  var found = List<(Statement, Duration)>()
-  for paragraph in note.paragraphs {
-    stood = standing.unchanged_for(paragraph.text, note.ended) else continue
-    found.push((Statement.of(paragraph), stood))
-  }
-
-  found.sort_by(((statement, stood)) => (-stood, note.position_of(statement.section)))
-  unchanged_count(found.size) + found.flat_map(((statement, stood)) => {
-    body = [section_run(statement), Run { text: statement.words }]
-    [Block { margin: look.margin_word(""), body }, unchanged_block(stood)]
-  })
-}
 
 // What an incoming operator reads: a summary, what has been removed, the note with its changes
 // marked, and then what each shift did.
@@ -83,53 +44,6 @@ pub fn handover(briefing: Briefing, standing: Standing, present: Present, zone: 
   top = summary(briefing, zone) + unchanged_count(unchanged)
   Frozen.of(top + removals(briefing) + body + shift_by_shift(briefing, zone))
 }
-
-// A note with the ages that it had when it was filed.
-pub fn filed(note: Note, zone: Zone) -> Page {
-  claim shows_ages(result.value, note, Present { shift: note.shift, now: note.ended })
-  claim every removal in note.removed {
-    says(result.value, removal.paragraph.text.plain())
-      and (removal.reason.is_empty() or says(result.value, removal.reason))
-      and says_last_words(result.value, removal.handling)
-  }
-
-  present = Present { shift: note.shift, now: note.ended }
-  title = line(
-    labels.duty_label(Duty.of(note), zone),
-    if note.is_signed { Style {} } else { look.warning },
-  )
-  removed = note.removed.flat_map(each => {
-    change_blocks(:removed(Statement.of(each.paragraph), each.reason, each.handling))
-  })
-
-  body = by_section(note, paragraph => [aged_block(paragraph, present)])
-  prove every paragraph in note.paragraphs {
-    if note.sections.has(paragraph.section) { body.has(aged_block(paragraph, present)) }
-  }
-
-  Frozen.of([title] + under_removed(removed) + body)
-}
-
-// Each wording that a paragraph has had, newest first. `on_duty` is the shift that's still a draft.
-pub fn paragraph_past(versions: [Version], on_duty: Shift, zone: Zone) -> Page {
-  if versions.is_empty() { return Frozen.of([line("It has no words yet.")]) }
-  var blocks = List<Block>()
-  for at, version in reverse versions {
-    blocks.append(wording_blocks(version.wording, versions.get(at - 1)?.wording))
-    blocks.push(aside("", given_label(version.given, on_duty, zone)))
-    blocks.append(confirmation_blocks(version.confirmations))
-    for transfer in reverse version.transfers { blocks.push(aside("", transfer_label(transfer))) }
-    for shift in reverse version.lost {
-      blocks.push(line("Shift {shift}'s note can't be read.", look.warning))
-    }
-
-    if at > 0 { blocks.push(line("")) }
-  }
-
-  Frozen.of(blocks)
-}
-
-pub fn unreadable(cause: Str) -> Page { Frozen.of([line(cause, look.warning)]) }
 
 spec fn tells_removals(blocks: [Block], briefing: Briefing) -> Bool {
   every step in briefing.steps {
@@ -325,45 +239,5 @@ fn step_label(step: Step, zone: Zone) -> Text {
     labels.duty_label(duty, zone)
   } else {
     labels.draft_label(duty.shift, duty.operator)
-  }
-}
-
-fn wording_blocks(wording: Str, before: Str?) -> List<Block> {
-  margin = look.margin_word("wording", look.accent)
-  was = before else return [Block { margin, body: [Run { text: wording }] }]
-  [
-    Block { margin, body: differing_words(was, wording, :added) },
-    Block { margin: look.margin_word("was"), body: differing_words(was, wording, :removed) },
-  ]
-}
-
-fn confirmation_blocks(confirmations: [Duty]) -> List<Block> {
-  last = confirmations.last() else return []
-  counts = operator.tally(confirmations.map(duty => duty.operator))
-    .map(((name, count)) => "{name} {count.with_commas()}")
-  [
-    aside(
-      "",
-      "Confirmed in {confirmations.size.with_noun("shift", "shifts")}: {counts.join(", ")}",
-    ),
-    aside("", "Last confirmed by {last.operator} in shift {last.shift}"),
-  ]
-}
-
-fn transfer_label(transfer: Transfer) -> Text {
-  verb = if transfer.is_copy { "Copied" } else { "Moved" }
-  "{verb} from {transfer.from} to {transfer.to} {transfer.occasion.label()}"
-}
-
-fn given_label(given: Occasion, on_duty: Shift, zone: Zone) -> Text {
-  duty = given.duty
-  if duty.shift == on_duty { return "Worded {given.label()}, still a draft, not signed" }
-
-  label = labels.worded_label(given, zone)
-  if duty.is_signed { return label }
-  if given.operator() is none {
-    "{label}, shift {duty.shift} not signed"
-  } else {
-    "{label}, not signed"
   }
 }

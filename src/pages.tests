@@ -2,6 +2,7 @@
 // shift confirms everything, so all paragraphs are equally old. None changes the paragraphs' order,
 // since there's more than one right way to tell that.
 import system { FakeDisk }
+import ./draft { Draft }
 import ./helpers { hour }
 import ./shifts {
   Area, Edit, Edits, Entry, Name, Phrase, Reason, Record, Turn, Turns, work_through,
