@@ -8,7 +8,7 @@ import ./field { Field }
 import ./look { Present }
 import ./note { Note }
 import ./operator
-import ./pages
+import ./pages/briefing_page
 import ./pages/history_page
 import ./pages/page { Page }
 import ./pages/past_page
@@ -80,7 +80,7 @@ fn App.show_briefing(edit self, name: Str, now: Moment) {
   }
 
   present = Present { shift: (briefing.latest?.shift else 0) + 1, now }
-  @show(:briefing(name, pages.handover(briefing, @standing, present, @zone), now))
+  @show(:briefing(name, briefing_page.build(briefing, @standing, present, @zone), now))
 }
 
 // Returns the note of the shift that's under way, if that isn't this operator's.

@@ -6,7 +6,7 @@ import ../look
 import ../note { Handling }
 import ./page { Block, aside, line, says }
 
-pub fn change_blocks(change: Change) -> List<Block> {
+internal fn change_blocks(change: Change) -> List<Block> {
   claim if change is :added(now) | :reordered(now) { says(result, now.words) }
   claim if change is :removed(was, reason, handling) {
     says(result, was.words)
@@ -26,7 +26,7 @@ pub fn change_blocks(change: Change) -> List<Block> {
     + detail_blocks(change)
 }
 
-pub fn tag_of(change: Change) -> Str {
+internal fn tag_of(change: Change) -> Str {
   match change {
     :added(_) => "new"
     :altered(was, now) if was.words != now.words => "changed"
@@ -36,12 +36,12 @@ pub fn tag_of(change: Change) -> Str {
   }
 }
 
-pub fn section_run(statement: Statement) -> Run {
+internal fn section_run(statement: Statement) -> Run {
   Run { text: "{statement.section.name}: ", style: look.muted }
 }
 
 // What goes under a changed paragraph, to say how it was before or why it went.
-pub fn detail_blocks(change: Change) -> List<Block> {
+internal fn detail_blocks(change: Change) -> List<Block> {
   match change {
     :added(_) => []
     :reordered(_) => [aside("", "to another place in its section")]
@@ -73,7 +73,7 @@ fn handling_blocks(handling: Handling) -> List<Block> {
 
 // Returns the later text if `side` is :added, or the earlier if it's :removed, and highlights the
 // words that only that one has.
-pub fn differing_words(was: Str, now: Str, side: diff.ChangeKind) -> List<Run> {
+internal fn differing_words(was: Str, now: Str, side: diff.ChangeKind) -> List<Run> {
   (same, different) = if side is :added {
     (Style {}, look.added)
   } else {
@@ -88,10 +88,10 @@ pub fn differing_words(was: Str, now: Str, side: diff.ChangeKind) -> List<Run> {
     })
 }
 
-pub fn under_removed(blocks: [Block]) -> List<Block> {
+internal fn under_removed(blocks: [Block]) -> List<Block> {
   if blocks.is_empty() { [] } else { [line(""), line("Removed", look.warning)] + blocks }
 }
 
-pub spec fn says_last_words(blocks: [Block], handling: Handling) -> Bool {
+internal spec fn says_last_words(blocks: [Block], handling: Handling) -> Bool {
   if handling is :reworded(words) { says(blocks, words) } else { true }
 }

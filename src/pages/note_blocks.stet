@@ -3,7 +3,7 @@ import ../look { Present }
 import ../note { Note, Paragraph }
 import ./page { Block, has_all, line }
 
-pub fn by_section(note: Note, blocks_for: fn(Paragraph) -> List<Block>) -> List<Block> {
+internal fn by_section(note: Note, blocks_for: fn(Paragraph) -> List<Block>) -> List<Block> {
   claim every paragraph in note.paragraphs {
     if note.sections.has(paragraph.section) { has_all(result, blocks_for(paragraph)) }
   }
@@ -16,20 +16,22 @@ pub fn by_section(note: Note, blocks_for: fn(Paragraph) -> List<Block>) -> List<
   })
 }
 
-pub fn aged_block(paragraph: Paragraph, present: Present) -> Block {
+internal fn aged_block(paragraph: Paragraph, present: Present) -> Block {
   claim is_aged(result, paragraph, present)
 
   Block { margin: look.margin(paragraph, present), body: look.aged_runs(paragraph, present) }
 }
 
-pub fn unchanged_block(stood: Duration) -> Block { Block { body: [look.unchanged_mark(stood)] } }
+internal fn unchanged_block(stood: Duration) -> Block {
+  Block { body: [look.unchanged_mark(stood)] }
+}
 
-pub fn unchanged_count(count: Int) -> List<Block> {
+internal fn unchanged_count(count: Int) -> List<Block> {
   if count == 0 { return [] }
   [line("{count.with_noun("paragraph", "paragraphs")} unchanged for over a week.")]
 }
 
-pub spec fn shows_ages(blocks: [Block], note: Note, present: Present) -> Bool {
+internal spec fn shows_ages(blocks: [Block], note: Note, present: Present) -> Bool {
   every paragraph in note.paragraphs {
     if note.sections.has(paragraph.section) {
       any block in blocks { is_aged(block, paragraph, present) }
@@ -38,7 +40,7 @@ pub spec fn shows_ages(blocks: [Block], note: Note, present: Present) -> Bool {
 }
 
 // A tag may come before the paragraph's own text.
-pub spec fn is_aged(block: Block, paragraph: Paragraph, present: Present) -> Bool {
+internal spec fn is_aged(block: Block, paragraph: Paragraph, present: Present) -> Bool {
   runs = look.aged_runs(paragraph, present)
   block.margin == some(look.margin(paragraph, present))
     and block.body.size >= runs.size

@@ -6,18 +6,20 @@ pub data Block { margin: Run? = none, body: List<Run> }
 
 pub type Page = Frozen<List<Block>>
 
-pub fn line(text: Str, style: Style = Style {}) -> Block { Block { body: [Run { text, style }] } }
+internal fn line(text: Str, style: Style = Style {}) -> Block {
+  Block { body: [Run { text, style }] }
+}
 
-pub fn aside(word: Str, text: Str) -> Block {
+internal fn aside(word: Str, text: Str) -> Block {
   Block { margin: look.margin_word(word), body: [Run { text, style: look.muted }] }
 }
 
-pub spec fn says(blocks: [Block], text: Str) -> Bool {
+internal spec fn says(blocks: [Block], text: Str) -> Bool {
   any block in blocks {
     any run in block.body { run.text == text }
   }
 }
 
-pub spec fn has_all(blocks: [Block], wanted: [Block]) -> Bool {
+internal spec fn has_all(blocks: [Block], wanted: [Block]) -> Bool {
   every block in wanted { blocks.has(block) }
 }

@@ -1,22 +1,21 @@
-// The screens that are only read, as lists of blocks that the view wraps and scrolls.
-import zone { Zone }
-import extra/tui { Run }
-import ./briefing { Briefing, Step }
-import ./changes { Change }
-import ./labels
-import ./look { Present }
-import ./note { Id, Note, Paragraph }
-import ./occasion { Occasion }
-import ./pages/listing { change_blocks, detail_blocks, says_last_words, tag_of, under_removed }
-import ./pages/note_blocks {
-  aged_block, by_section, is_aged, shows_ages, unchanged_block, unchanged_count,
-}
-import ./pages/page { Block, Page, aside, has_all, line, says }
-import ./standing { Standing }
-
 // What an incoming operator reads: a summary, what has been removed, the note with its changes
 // marked, and then what each shift did.
-pub fn handover(briefing: Briefing, standing: Standing, present: Present, zone: Zone) -> Page {
+import zone { Zone }
+import extra/tui { Run }
+import ../briefing { Briefing, Step }
+import ../changes { Change }
+import ../labels
+import ../look { Present }
+import ../note { Id, Note, Paragraph }
+import ../occasion { Occasion }
+import ../standing { Standing }
+import ./listing { change_blocks, detail_blocks, says_last_words, tag_of, under_removed }
+import ./note_blocks {
+  aged_block, by_section, is_aged, shows_ages, unchanged_block, unchanged_count,
+}
+import ./page { Block, Page, aside, has_all, line, says }
+
+pub fn build(briefing: Briefing, standing: Standing, present: Present, zone: Zone) -> Page {
   // What any missed shift removed is there in its own words, with the reason and who did it.
   claim tells_removals(result.value, briefing)
 
@@ -45,66 +44,6 @@ pub fn handover(briefing: Briefing, standing: Standing, present: Present, zone: 
   Frozen.of(top + removals(briefing) + body + shift_by_shift(briefing, zone))
 }
 
-spec fn tells_removals(blocks: [Block], briefing: Briefing) -> Bool {
-  every step in briefing.steps {
-    every change in step.changes { tells_removal(blocks, change, step) }
-  }
-}
-
-spec fn tells_removal(blocks: [Block], change: Change, step: Step) -> Bool {
-  if change is :removed(was, reason, handling) {
-    says(blocks, was.words)
-      and says_last_words(blocks, handling)
-      and (reason.is_empty() or says(blocks, reason))
-      and says(blocks, remover_of(was.id, step))
-  } else {
-    true
-  }
-}
-
-spec fn lists_changes(blocks: [Block], briefing: Briefing) -> Bool {
-  every step in briefing.steps {
-    every change in step.changes { has_all(blocks, change_blocks(change)) }
-  }
-}
-
-spec fn shows_marks(blocks: [Block], note: Note, net: [Change], present: Present) -> Bool {
-  every paragraph in note.paragraphs {
-    if note.sections.has(paragraph.section) { marks(blocks, paragraph, net, present) }
-  }
-}
-
-spec fn marks(blocks: [Block], paragraph: Paragraph, net: [Change], present: Present) -> Bool {
-  every change in net {
-    if change.statement().id == paragraph.id {
-      (any block in blocks { is_marked(block, paragraph, present) })
-        and has_all(blocks, detail_blocks(change))
-    }
-  }
-}
-
-spec fn is_marked(block: Block, paragraph: Paragraph, present: Present) -> Bool {
-  is_aged(block, paragraph, present) and block.body.size > 0 and block.body[0].style == look.added
-}
-
-fn last_duty_sentence(briefing: Briefing, zone: Zone) -> Text {
-  match briefing.last_duty {
-    some(duty) =>
-      "You were last on duty in shift {duty.shift}, until {look.when(duty.ended, zone)}."
-    none if briefing.is_newcomer =>
-      "You have no earlier shift under this name, so read all of the note."
-    none => "No earlier shift was found under this name, so read all of the note."
-  }
-}
-
-fn count_sentence(briefing: Briefing) -> Text {
-  occasion = briefing.occasion() else return "Nothing has changed since."
-  count = briefing.steps.sum(step => step.changes.size).with_noun("change", "changes")
-  if occasion.operator() is some(name) { return "{name} made {count} {occasion.shifts_label()}." }
-  listed = if briefing.steps.size > 1 { ", which are also listed at the end" } else { "" }
-  "Shifts {occasion.earliest} to {occasion.duty.shift} made {count}{listed}."
-}
-
 fn summary(briefing: Briefing, zone: Zone) -> List<Block> {
   var blocks: List<Block> = [
     line(last_duty_sentence(briefing, zone)),
@@ -131,6 +70,24 @@ fn summary(briefing: Briefing, zone: Zone) -> List<Block> {
   }
 
   blocks
+}
+
+fn last_duty_sentence(briefing: Briefing, zone: Zone) -> Text {
+  match briefing.last_duty {
+    some(duty) =>
+      "You were last on duty in shift {duty.shift}, until {look.when(duty.ended, zone)}."
+    none if briefing.is_newcomer =>
+      "You have no earlier shift under this name, so read all of the note."
+    none => "No earlier shift was found under this name, so read all of the note."
+  }
+}
+
+fn count_sentence(briefing: Briefing) -> Text {
+  occasion = briefing.occasion() else return "Nothing has changed since."
+  count = briefing.steps.sum(step => step.changes.size).with_noun("change", "changes")
+  if occasion.operator() is some(name) { return "{name} made {count} {occasion.shifts_label()}." }
+  listed = if briefing.steps.size > 1 { ", which are also listed at the end" } else { "" }
+  "Shifts {occasion.earliest} to {occasion.duty.shift} made {count}{listed}."
 }
 
 fn removals(briefing: Briefing) -> List<Block> {
@@ -227,12 +184,6 @@ fn shift_by_shift(briefing: Briefing, zone: Zone) -> List<Block> {
   })
 }
 
-// A lost note's changes are listed under the next shift, but mustn't pass for that operator's.
-fn doubt_blocks(occasion: Occasion) -> List<Block> {
-  if occasion.operator() is not none { return [] }
-  [line("Each of these was made {occasion.label()}.", look.warning)]
-}
-
 fn step_label(step: Step, zone: Zone) -> Text {
   duty = step.occasion.duty
   if step.is_filed {
@@ -240,4 +191,52 @@ fn step_label(step: Step, zone: Zone) -> Text {
   } else {
     labels.draft_label(duty.shift, duty.operator)
   }
+}
+
+// A lost note's changes are listed under the next shift, but mustn't pass for that operator's.
+fn doubt_blocks(occasion: Occasion) -> List<Block> {
+  if occasion.operator() is not none { return [] }
+  [line("Each of these was made {occasion.label()}.", look.warning)]
+}
+
+spec fn tells_removals(blocks: [Block], briefing: Briefing) -> Bool {
+  every step in briefing.steps {
+    every change in step.changes { tells_removal(blocks, change, step) }
+  }
+}
+
+spec fn tells_removal(blocks: [Block], change: Change, step: Step) -> Bool {
+  if change is :removed(was, reason, handling) {
+    says(blocks, was.words)
+      and says_last_words(blocks, handling)
+      and (reason.is_empty() or says(blocks, reason))
+      and says(blocks, remover_of(was.id, step))
+  } else {
+    true
+  }
+}
+
+spec fn lists_changes(blocks: [Block], briefing: Briefing) -> Bool {
+  every step in briefing.steps {
+    every change in step.changes { has_all(blocks, change_blocks(change)) }
+  }
+}
+
+spec fn shows_marks(blocks: [Block], note: Note, net: [Change], present: Present) -> Bool {
+  every paragraph in note.paragraphs {
+    if note.sections.has(paragraph.section) { marks(blocks, paragraph, net, present) }
+  }
+}
+
+spec fn marks(blocks: [Block], paragraph: Paragraph, net: [Change], present: Present) -> Bool {
+  every change in net {
+    if change.statement().id == paragraph.id {
+      (any block in blocks { is_marked(block, paragraph, present) })
+        and has_all(blocks, detail_blocks(change))
+    }
+  }
+}
+
+spec fn is_marked(block: Block, paragraph: Paragraph, present: Present) -> Bool {
+  is_aged(block, paragraph, present) and block.body.size > 0 and block.body[0].style == look.added
 }

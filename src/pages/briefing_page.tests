@@ -2,12 +2,12 @@
 // shift confirms everything, so all paragraphs are equally old. None changes the paragraphs' order,
 // since there's more than one right way to tell that.
 import system { FakeDisk }
-import ./draft { Draft }
-import ./helpers { hour }
-import ./shifts {
+import ../draft { Draft }
+import ../helpers { hour }
+import ../shifts {
   Area, Edit, Edits, Entry, Name, Phrase, Reason, Record, Turn, Turns, work_through,
 }
-import ./store { Store }
+import ../store { Store }
 
 with Fs, Disk, FileInfo, FileControl = FakeDisk.new()
 
@@ -172,7 +172,7 @@ fn check_briefings(turns: [Turn], is_last_filed: Bool) {
     since = own else (last_signed - 1)
     briefing = Briefing.for_operator(name.upper_ascii(), store, unfinished)
     lines =
-      handover(briefing, Standing.read(store), present, Zone.new_utc()).map(block => block.plain())
+      build(briefing, Standing.read(store), present, Zone.new_utc()).map(block => block.plain())
     summary_size = lines.find("") else lines.size
     expect lines[summary_size..] == expected_lines(readable, since, filed.size)
     expect lines[1] == expected_count(readable, since)
@@ -246,11 +246,7 @@ test "shifts that only reorder and close paragraphs change none back" (shuffles:
   }
 
   present = Present { shift: store.last_shift + 1, now: hour(13) }
-  page = handover(
-    Briefing.for_operator("ann", store, none),
-    Standing.read(store),
-    present,
-    Zone.new_utc(),
-  )
+  page =
+    build(Briefing.for_operator("ann", store, none), Standing.read(store), present, Zone.new_utc())
   expect page.all(block => not block.plain().lower_ascii().contains("changed back"))
 }
