@@ -11,8 +11,8 @@ import ./labels
 import ./look { Band, Present }
 import ./sheet
 import ./widgets {
-  clock_warning, help_runs, in_rows, legend, notice_runs, question, save_warning, title_bar,
-  wrapped, wrapped_height,
+  clock_warning, footer, help_runs, in_rows, legend, notice_runs, question, save_warning,
+  title_with_clock, wrapped, wrapped_height,
 }
 
 const closing_help: List<(Str, Str)> = [
@@ -20,32 +20,40 @@ const closing_help: List<(Str, Str)> = [
   ("Esc", "keep it"),
 ]
 
+// The most rows that `provenance` draws: the oldest part, the newest part and the wording. It
+// always takes that many, so that the draft doesn't jump as the selection moves.
+const provenance_rows = 3
+
 pub fn show(edit app: App, columns: Size, rows: Size, now: Moment) {
-  editor = app.working()
   is_closing = app.screen is :closing
-  (clock, slip) = (clock_warning(app, now), slip_warning(app))
-  (save_failure, notice) = (save_warning(app), notice_runs(app))
-  help = help_runs(
-    if is_closing {
-      closing_help
-    } else if editor.typing is none {
-      command.help
-    } else {
-      keys.typing_help
-    }
-  )
+  help = help_runs(current_help(app))
+  draw(edit app, measure(app, help, columns, now).fitted(rows), help, now)
 
-  heights = Heights {
-    clock: wrapped_height(clock, columns),
-    slip: wrapped_height(slip, columns),
-    question: if is_closing { 1 } else { 0 },
-    save_failure: wrapped_height(save_failure, columns),
-    notice: wrapped_height(notice, columns),
+  // While a paragraph is being closed, the keys go to the question.
+  if not is_closing { ui.on_event(event => keys.handle(edit app, event, now)) }
+}
+
+fn current_help(app: App) -> [(Str, Str)] {
+  if app.screen is :closing { return closing_help }
+  if app.working().typing is none { command.help } else { keys.typing_help }
+}
+
+// Returns the rows that each part takes if there's room.
+fn measure(app: App, help: [Run], columns: Size, now: Moment) -> Heights {
+  Heights {
+    clock: wrapped_height(clock_warning(app, now), columns),
+    provenance: provenance_rows,
+    slip: wrapped_height(slip_warning(app), columns),
+    question: if app.screen is :closing { 1 } else { 0 },
+    save_failure: wrapped_height(save_warning(app), columns),
+    notice: wrapped_height(notice_runs(app), columns),
     help: wrapped_height(help, columns),
-  }.fitted(rows)
+  }
+}
 
-  in_rows(heights.title, () => title_bar(draft_title(editor, now), app.when(now)))
-  in_rows(heights.clock, () => wrapped(clock))
+fn draw(edit app: App, heights: Heights, help: [Run], now: Moment) {
+  editor = app.working()
+  title_with_clock(app, draft_title(editor, now), now, heights)
 
   var viewport = app.viewport
   ui.canvas((edit frame) => sheet.draw(edit frame, edit viewport, editor, app.standing, now))
@@ -54,16 +62,9 @@ pub fn show(edit app: App, columns: Size, rows: Size, now: Moment) {
   app.viewport = viewport
 
   in_rows(heights.legend, () => legend())
-  in_rows(heights.slip, () => wrapped(slip))
-  if is_closing {
-    closing(edit app)
-  } else {
-    ui.on_event(event => keys.handle(edit app, event, now))
-  }
-
-  in_rows(heights.save_failure, () => wrapped(save_failure))
-  in_rows(heights.notice, () => wrapped(notice))
-  in_rows(heights.help, () => wrapped(help))
+  in_rows(heights.slip, () => wrapped(slip_warning(app)))
+  if app.screen is :closing { closing_question(edit app) }
+  footer(app, help, heights)
 }
 
 fn draft_title(editor: Editor, now: Moment) -> Text {
@@ -110,7 +111,7 @@ fn slip_warning(app: App) -> List<Run> {
   [Run { text, style: look.accent }]
 }
 
-fn closing(edit app: App) {
+fn closing_question(edit app: App) {
   ui.row(padding: (1, 0), () => {
     if question("Why is it closed?", edit app.typed) {
       app.working().close(app.typed.text())

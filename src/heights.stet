@@ -7,7 +7,7 @@ pub data Heights {
   title: Size = 1,
   clock: Size,
   separator: Size = 1,
-  provenance: Size = 3,
+  provenance: Size,
   legend: Size = 1,
   slip: Size,
   question: Size,

@@ -7,7 +7,7 @@ import ./draft_screen
 import ./labels
 import ./look
 import ./pages/page { Page }
-import ./widgets { footer, legend, question, title_bar, title_with_clock }
+import ./widgets { footer, help_runs, legend, question, title_bar, title_with_clock }
 
 pub const save_interval = 500ms
 const recent_shifts = 6
@@ -65,7 +65,7 @@ fn sign_in(edit app: App, now: Moment) {
   })
 
   if ui.is_pressed(:escape) { ui.quit() }
-  footer(app, [("Enter", "sign in"), ("Esc", "quit")])
+  footer(app, help_runs([("Enter", "sign in"), ("Esc", "quit")]))
 }
 
 fn briefing(edit app: App, name: Str, page: Page, now: Moment) {
@@ -79,7 +79,7 @@ fn briefing(edit app: App, name: Str, page: Page, now: Moment) {
     none => (:enter, "Enter", if app.editor is none { "start your shift" } else { "carry on" })
   }
 
-  footer(app, [(label, meaning), ("↑↓", "scroll"), ("h", "history"), ("Esc", "back")])
+  footer(app, help_runs([(label, meaning), ("↑↓", "scroll"), ("h", "history"), ("Esc", "back")]))
   if ui.is_pressed(:char('h')) { app.show_history(app.store.last_shift, app.screen) }
   if ui.is_pressed(key) { app.take_duty(name, now) }
   if ui.is_pressed(:escape) { app.show(:sign_in) }
@@ -89,11 +89,11 @@ fn review(edit app: App, page: Page, now: Moment) {
   draft = app.working().draft
   title_with_clock(app, "Sign shift {draft.shift} as {draft.operator}?", now)
   scrolling("review", page)
-  footer(app, [
+  footer(app, help_runs([
     ("Y", "sign it, after which it can't be changed"),
     ("↑↓", "scroll"),
     ("Esc", "back"),
-  ])
+  ]))
 
   // It's a capital so that a word typed by mistake, such as "system", can't sign the note.
   if ui.is_pressed(:char('Y')) { app.sign(now) }
@@ -103,7 +103,7 @@ fn review(edit app: App, page: Page, now: Moment) {
 fn past(edit app: App, page: Page, now: Moment) {
   title_with_clock(app, "This paragraph's past · newest first", now)
   scrolling("past", page)
-  footer(app, [("↑↓", "scroll"), ("Esc", "back")])
+  footer(app, help_runs([("↑↓", "scroll"), ("Esc", "back")]))
   if ui.is_pressed(:escape) { app.show(:editing) }
 }
 
@@ -111,7 +111,7 @@ fn history(edit app: App, shift: Shift, page: Page, back: Screen) {
   title_bar("History · note {shift} of {app.store.last_shift}", "ages as they were then")
   scrolling("history {shift}", page)
   legend()
-  footer(app, [("←", "earlier"), ("→", "later"), ("↑↓", "scroll"), ("Esc", "back")])
+  footer(app, help_runs([("←", "earlier"), ("→", "later"), ("↑↓", "scroll"), ("Esc", "back")]))
   if ui.is_pressed(:left) { app.show_history(shift - 1, back) }
   if ui.is_pressed(:right) { app.show_history(shift + 1, back) }
   if ui.is_pressed(:escape) { app.show(back) }

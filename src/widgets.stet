@@ -3,11 +3,13 @@ import extra/term_ui as ui
 import extra/tui { Run }
 import ./app { App }
 import ./field { Field }
+import ./heights { Heights }
 import ./look
 
-pub fn title_with_clock(app: App, title: Str, now: Moment) {
-  title_bar(title, app.when(now))
-  wrapped(clock_warning(app, now))
+// Here and in `footer`, a screen that shares out its rows passes their `heights`.
+pub fn title_with_clock(app: App, title: Str, now: Moment, heights: Heights? = none) {
+  in_rows(heights?.title, () => title_bar(title, app.when(now)))
+  in_rows(heights?.clock, () => wrapped(clock_warning(app, now)))
 }
 
 pub fn title_bar(title: Str, aside: Str) {
@@ -32,13 +34,16 @@ pub fn question(prompt: Str, edit answer: Field) -> Bool {
   is_answered
 }
 
-pub fn footer(app: App, help: [(Str, Str)]) {
-  wrapped(save_warning(app))
-  wrapped(notice_runs(app))
-  wrapped(help_runs(help))
+pub fn footer(app: App, help: [Run], heights: Heights? = none) {
+  in_rows(heights?.save_failure, () => wrapped(save_warning(app)))
+  in_rows(heights?.notice, () => wrapped(notice_runs(app)))
+  in_rows(heights?.help, () => wrapped(help))
 }
 
-pub fn in_rows(height: Size, children: fn()) { ui.column(height: :fixed(height), children) }
+// With no height, the children take the rows that they need.
+pub fn in_rows(height: Size?, children: fn()) {
+  if height is some(rows) { ui.column(height: :fixed(rows), children) } else { children() }
+}
 
 // Text with a blank column on each side. With no runs, it takes no rows.
 pub fn wrapped(runs: [Run]) {
