@@ -34,7 +34,7 @@ These are the ones that neither SPEC.md nor README.md gives.
 - Operators are taken at their word, with no passwords. Names match whatever their case.
 - If an operator leaves without signing, the next one can take over. The unfinished note is then filed as it stands, marked as not signed, and its text keeps its age.
 - Only one window can have a folder open.
-- A draft is open on every screen, even the sign-in screen, from when it's begun or the program starts until it's filed. If it can't be saved, the screen says so and editing goes on. If it still can't at the end, it's printed.
+- A draft is open on every screen, even the sign-in screen, from when it's begun or the program starts until it's filed. If it can't be saved, the screen says so and editing goes on. It's saved once more as the program ends, or else printed.
 - A note is filed once its copy is in draft.json, even by a takeover, so it can't be filed while that file can't be saved. If its own file then can't be written, the screen asks for a restart, and no shift can begin until then.
 - A damaged draft stops the program, which names the file. So does a draft from before the last note. If its own shift's note is missing, the last note's file is named with it.
 
@@ -67,7 +67,8 @@ These are the ones that neither SPEC.md nor README.md gives.
 ### Lost notes
 - An older note that's missing or damaged only brings a warning, at sign-in and in any briefing that needs it. Someone with no known shift is warned of any such note, since it may be theirs. They're told "You have no earlier shift" only if every note could be read when the program started, and still can. Otherwise it's "No earlier shift was found".
 - A note that follows lost ones is compared with the nearest one before them that can be read. Whatever first shows in it is put down to all the shifts that may have made it, and to no operator. That goes for a past, where that note doesn't count as confirming the new wording, and for a briefing's count, its list of each shift's changes and its removals, which are "by someone" unless that note itself lists them. If the note that a briefing starts from is lost, those shifts go back to shift 1.
+- The sign-in screen names a file that was put back until the next note is filed or the program ends.
 - If a note removed a paragraph that a lost one had reworded, both wordings are listed.
 
 ### Small windows
-- The parts of the draft's screen give up rows in this order, and only until the draft has three: the color key, the help, the lines about who wrote the paragraph, the rule above them, the title and the warnings. Each warning keeps its first row, and the question of why a paragraph is closed always stays.
+- In any window from 40 columns by 10 rows up, the draft gets at least three rows. The other parts of its screen give up rows in this order, and only until it has them: the color key, the help, the lines about who wrote the paragraph, the rule above them, the title and the warnings. Each warning keeps its first row, and the question of why a paragraph is closed always stays.
