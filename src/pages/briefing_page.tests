@@ -5,7 +5,7 @@ import system { FakeDisk }
 import ../draft { Draft }
 import ../helpers { hour }
 import ../shifts {
-  Area, Edit, Edits, Entry, Name, Phrase, Reason, Record, Turn, Turns, work_through,
+  Area, Edit, Edits, Ending, Entry, Name, Phrase, Reason, Record, Turn, Turns, work_through,
 }
 import ../store { Store }
 
@@ -154,6 +154,7 @@ fn Block.plain(self) -> Text {
 
 // If `is_last_filed` is false, the last turn is left as a draft whose operator has gone.
 fn check_briefings(turns: [Turn], is_last_filed: Bool) {
+  // The runner never files its last turn, so one that does nothing takes that place.
   idle: List<Turn> = if is_last_filed { [Turn { name: :ann, edits: [] }] } else { [] }
   worked = work_through(turns + idle, confirms_all: true)
   (store, sound) = (Store.open("notes"), worked.readable)
@@ -222,6 +223,19 @@ test "after days off, each missed shift's changes and removals are shown" {
     phrase = Phrase.all[index % 4]
     edits: Edits = [:add(:pumps, phrase), :retype(0, phrase), :close(1, Reason.all[index % 3])]
     turns.push(Turn { name: [Name.bob, :cy, :di][index % 3], edits })
+  }
+
+  check_briefings(turns, each(true, false))
+}
+
+test "however each of three busy shifts ends, the briefings are as the model says" {
+  endings = [Ending.signed, :taken_over, :signed_and_lost(:deleted), :signed_and_lost(:damaged)]
+  var turns: List<Turn> = [Turn { name: :ann, edits: List.filled(6, Edit.add(:tanks, :open)) }]
+  for index, name in [Name.bob, :cy, :di, :bob, :cy] {
+    phrase = Phrase.all[index % 4]
+    edits: Edits = [:add(:pumps, phrase), :retype(1, phrase), :move(2, :pumps), :close(0, :done)]
+    ending = if index < 3 { each(endings) } else { :signed }
+    turns.push(Turn { name, edits, ending, is_strict: index == 1 })
   }
 
   check_briefings(turns, each(true, false))
