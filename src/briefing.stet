@@ -120,6 +120,10 @@ pub fn Briefing.for_operator(name: Str, store: Store, unfinished: Note?) -> Brie
       since < step.occasion.duty.shift < shift and note_was_read(step.note)
     }
 
+    invariant every at in 1..briefing.steps.size {
+      briefing.steps[at - 1].occasion.duty.shift < briefing.steps[at].occasion.duty.shift
+    }
+
     note = store.read_note(shift) catch e {
       if shift == store.last_shift { fail e }
       briefing.gaps.push(shift)
